@@ -1,0 +1,15 @@
+// What the tests of several modules share.
+import time
+import tzdata
+import zone { Zone }
+import ./shift { Shift }
+
+// Reads a time such as "2027-01-07T06:00".
+pub fn utc(text: Str) -> Moment { time.parse("{text}:00Z") else panic("that's a time") }
+
+pub fn london() -> Zone { tzdata.load("Europe/London") else panic("that's a zone") }
+
+// The start of the shift that most tests use, on a Thursday.
+pub fn six_am() -> Moment { utc("2027-01-07T06:00") }
+
+pub fn shift_of(length: Duration) -> Shift { Shift.between(six_am(), six_am() + length) }

@@ -1,0 +1,26 @@
+// The period that a page shows, as a run of whole minutes.
+
+// A longer shift would meet its own time of week.
+const minutes_in_week = 7 * 24 * 60
+
+// A number of minutes since the start of a shift.
+pub type Minute = Int where 0 <= it <= minutes_in_week
+
+pub data Shift { start: Moment, minutes: Minute } where minutes > 0
+
+pub table ShiftProblem | message: Str {
+  not_on_minute        | "a shift has to start and end on a whole minute"
+  empty                | "a shift has to end after it starts"
+  too_long             | "a shift can't be longer than a week"
+}
+
+pub fn Shift.between(start: Moment, end: Moment) -> Shift {
+  if start.round_down(1m) != start or end.round_down(1m) != end { fail ShiftProblem.not_on_minute }
+  if end <= start { fail ShiftProblem.empty }
+  Shift { start, minutes: Minute.of((end - start) / 1m) else fail ShiftProblem.too_long }
+}
+
+// When a minute begins. It may be outside the shift.
+pub fn Shift.time_of(self, minute: Int) -> Moment { @start + 1m * minute }
+
+pub fn Shift.end(self) -> Moment { @time_of(@minutes) }
