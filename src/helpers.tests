@@ -2,6 +2,7 @@
 import time
 import tzdata
 import zone { Zone }
+import ./metrics { Reading, Value }
 import ./shift { Shift }
 
 // Reads a time such as "2027-01-07T06:00".
@@ -13,3 +14,6 @@ pub fn london() -> Zone { tzdata.load("Europe/London") else panic("that's a zone
 pub fn six_am() -> Moment { utc("2027-01-07T06:00") }
 
 pub fn shift_of(length: Duration) -> Shift { Shift.between(six_am(), six_am() + length) }
+
+// A reading that was taken this long after the shift began.
+pub fn reading(after: Duration, value: Value) -> Reading { Reading { at: six_am() + after, value } }

@@ -1,0 +1,75 @@
+// The measurements, gathered by name from one or more CSV files.
+import zone { Zone }
+import ./sheet { Mistake, Sheet }
+
+// The range keeps a sum of squares from overflowing.
+pub type Value = F64 where -1e100 <= it <= 1e100
+
+pub data Reading { at: Moment, value: Value }
+
+// Its readings are in order of time.
+pub data Metric { name: Text, readings: List<Reading> }
+
+pub type Collection { by_name: Map<Text, List<Reading>> }
+
+// How exporters write that they have no value.
+const blanks: [Str; 6] = ["", "-", "nan", "null", "na", "n/a"]
+
+pub fn Collection.new() -> Collection { Collection { by_name: Map() } }
+
+// Adds a file whose columns are either `time,metric,value`, or `time` and one for each metric.
+pub fn Collection.add_file(edit self, text: Str, local: Zone) {
+  var file = Sheet.open(text)
+  if not file.begins_with(["time"]) {
+    fail Mistake { line: 1, message: "the first column has to be named time" }
+  }
+
+  if not file.header.any(name => name.equals_no_case_ascii("metric")) {
+    @add_columns(edit file, local)
+  } else if file.header.size == 3 and file.begins_with(["time", "metric", "value"]) {
+    while file.next() { @add(file, file.cell(1), file.time(0, local), file.cell(2)) }
+  } else {
+    fail Mistake {
+      line: 1,
+      message: "with a metric column, the header has to be time,metric,value",
+    }
+  }
+}
+
+fn Collection.add_columns(edit self, edit file: Sheet, local: Zone) {
+  if Set.of(file.header).size != file.header.size or file.header.has("") {
+    fail Mistake { line: 1, message: "each column needs a name of its own" }
+  }
+
+  // A column is a metric even if the file has no rows.
+  for name in file.header[1..] { _ = @by_name.get_or_insert(name, []) }
+
+  while file.next() {
+    at = file.time(0, local)
+    for column in 1..file.header.size { @add(file, file.header[column], at, file.cell(column)) }
+  }
+}
+
+fn Collection.add(edit self, file: Sheet, name: Str, at: Moment, cell: Str) {
+  if name.is_empty() { fail file.mistake("the metric has no name") }
+  edit readings = @by_name.get_or_insert(name, [])
+  if blanks.any(blank => cell.equals_no_case_ascii(blank)) { return }
+  value = parse_value(cell)
+    else fail file.mistake("{name} is \"{cell}\", which isn't a number from -1e100 to 1e100")
+  readings.push(Reading { at, value })
+}
+
+fn parse_value(cell: Str) -> Value? { Value.of(try cell.to_float()) }
+
+// The metrics in order of name. A reading that overlapping files both had is kept once.
+pub fn Collection.into_metrics(take self) -> List<Metric> {
+  var all = List<Metric>()
+  for name, edit readings in @by_name {
+    readings.sort_by(reading => (reading.at, F64(reading.value)))
+    readings.dedup()
+    all.push(Metric { name, readings: replace(edit readings, []) })
+  }
+
+  all.sort_by(metric => metric.name[..])
+  all
+}
