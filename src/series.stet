@@ -1,0 +1,56 @@
+// A metric's value in each minute, whether it's measured every second or every hour.
+import ./metrics { Reading }
+
+// The time from one reading to the next. If it had no limit, one old reading of a sparse metric
+// could stand in for a whole shift.
+pub type Interval = Duration where 0s <= it <= 1h
+
+// Only this many of the latest readings set the interval, since polling rates get changed.
+const recent_readings = 60
+
+// The median time between readings, or none if there aren't two.
+pub fn usual_interval(readings: [Reading]) -> Interval? {
+  recent = readings.last_items(recent_readings)
+  var gaps = List<Interval>()
+  for i in 1..recent.size {
+    gap = recent[i].at - recent[i - 1].at
+    if gap > 0s { gaps.push(min(gap, 1h)) }
+  }
+
+  if gaps.is_empty() { return none }
+  gaps.sort()
+  gaps[(gaps.size - 1) / 2]
+}
+
+// The value in the minute that begins at `start`: the mean of that minute's readings, or else the
+// latest reading, if it still stands. The readings have to be in order of time.
+pub fn value_in(readings: [Reading], interval: Interval, start: Moment) -> F64? {
+  // No value is made up for a metric that has fallen silent.
+  claim if result is not none {
+    any reading in readings {
+      reading.at < start + 1m and start - reading.at <= interval * 3 / 2
+    }
+  }
+
+  end = start + 1m
+  first = readings.partition_point(reading => reading.at < start)
+  next = readings.get(first)?.at
+  if next is some(at) and at < end {
+    rest = readings[first..]
+    return mean(rest[..rest.find_where(reading => reading.at >= end) else rest.size])
+  }
+
+  latest = try readings.get(first - 1)
+  is_next_due = end - latest.at > interval
+
+  // Pollers jitter, and a reading that came a little late wasn't lost.
+  came_soon_after = next is some(at) and at - latest.at <= interval * 3 / 2
+  if is_next_due and not came_soon_after { none } else { latest.value }
+}
+
+// This adds up differences, so that equal readings have exactly their own value as their mean.
+// Otherwise rounding would look like a departure in a metric that never varies.
+fn mean(readings: [Reading]) -> F64 {
+  first: F64 = readings[0].value
+  first + readings.sum(reading => reading.value - first) / F64(readings.size)
+}

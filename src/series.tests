@@ -1,0 +1,39 @@
+import ./helpers { reading, six_am }
+
+// A digit for each minute's value, or a dot if it has none.
+fn minutes(readings: [Reading], interval: Interval, count: Size) -> Text {
+  List
+    .filled_by(count, i => {
+      if value_in(readings, interval, six_am() + 1m * i) is some(value) { "{value}" } else { "." }
+    })
+    .join("")
+}
+
+test "the readings in a minute are averaged" {
+  expect minutes([reading(0s, 1.0), reading(59s, 3.0), reading(60s, 7.0)], 30s, 3) == "27."
+  expect value_in([0s, 1s, 2s].map(after => reading(after, 0.1)), 1s, six_am()) == 0.1
+}
+
+test "a reading stands until the next one is due" {
+  expect minutes([reading(-1m, 1.0), reading(2m, 2.0), reading(8m, 3.0)], 3m, 13) == "11222...333.."
+  expect minutes([reading(2m, 1.0)], 1m, 4) == "..1."
+  expect minutes([], 1h, 2) == ".."
+}
+
+test "one lost reading leaves a gap, wherever in the minute it was due" {
+  phase = 1s * each(0..60)
+  expect minutes([reading(phase, 1.0), reading(phase + 2m, 2.0)], 1m, 3) == "1.2"
+}
+
+test "a reading that's a little late leaves no gap" {
+  expect minutes([reading(59s, 1.0), reading(121s, 2.0)], 1m, 3) == "112"
+}
+
+test "the interval is the recent one, despite gaps, and at most an hour" {
+  expect usual_interval([0m, 5m, 10m, 90m, 95m].map(after => reading(after, 1.0))) == 5m
+  expect usual_interval([reading(0m, 1.0), reading(168h, 1.0)]) == 1h
+  expect usual_interval([reading(0m, 1.0), reading(0m, 2.0)]) is none
+
+  slow = List.filled_by(500, i => reading(15m * (i - 500), 1.0))
+  expect usual_interval(slow + List.filled_by(40, i => reading(1m * i, 1.0))) == 1m
+}
