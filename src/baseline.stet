@@ -1,0 +1,86 @@
+// Learns a metric's usual level and spread for each minute of a shift, from the same time in
+// earlier weeks. It uses medians, so that an incident that nobody listed does little harm.
+import sorted
+import zone { Zone }
+import ./history { History }
+import ./series
+import ./times
+
+// The spread is 0 for a metric that has never varied at this time of week.
+pub data Usual { level: F64, spread: F64 }
+
+// One week alone can't show how much weeks differ.
+const fewest_weeks = 2
+
+pub type Weeks = Int where it >= fewest_weeks, "has to be at least 2"
+
+// A few weeks are too few to give a steady spread, so it draws on this many minutes on each side.
+// The level doesn't, or a short job that runs every night would look like a departure.
+const margin = 30
+
+// Turns a median error into the standard deviation of a bell curve.
+const deviations_per_median = 1.4826
+
+// What's usual in each minute of the shift, or none where too few weeks have a value.
+pub fn learn(history: History, weeks: Weeks, local: Zone) -> List<Usual?> {
+  claim result.size == history.shift.minutes
+
+  shift = history.shift
+  interval = series.usual_interval(history.readings) else return List.filled(shift.minutes, none)
+  earlier = List.filled_by(shift.minutes + 2 * margin, i => {
+    earlier_values(history, interval, shift.time_of(i - margin), weeks, local)
+  })
+
+  errors = earlier.map(values => forecast_errors(values))
+  List.filled_by(shift.minutes, minute => {
+    usual_of(earlier[minute + margin], errors[minute..=minute + 2 * margin])
+  })
+}
+
+// The metric's value at the same time of week as `at`, in each earlier week that has one.
+fn earlier_values(
+  history: History,
+  interval: series.Interval,
+  at: Moment,
+  weeks: Weeks,
+  local: Zone,
+) -> List<F64> {
+  oldest = history.readings.first() else return []
+  var values = List<F64>()
+  for back in 1..=min(weeks, (at - oldest.at) / 168h + 1) {
+    then = times.weeks_before(at, back, local) else continue
+    if series.value_in(history.readings, interval, then) is some(value) { values.push(value) }
+  }
+
+  values
+}
+
+// How far each week is from the median of the others. The shift is judged by a level that it had
+// no part in, and measuring the weeks against their own median would understate the spread.
+fn forecast_errors(values: [F64]) -> List<F64> {
+  if values.size < fewest_weeks { return [] }
+  rising = values.sorted_by(value => value)
+  (low, high) = ((rising.size - 2) / 2, (rising.size - 1) / 2)
+  List.filled_by(rising.size, left_out => {
+    below = rising[if low < left_out { low } else { low + 1 }]
+    above = rising[if high < left_out { high } else { high + 1 }]
+    (rising[left_out] - (below + above) / 2.0).abs()
+  })
+}
+
+fn usual_of(values: [F64], nearby_errors: [List<F64>]) -> Usual? {
+  if values.size < fewest_weeks { return none }
+  Usual { level: median(values), spread: spread_of(nearby_errors.flat_map(errors => errors)) }
+}
+
+fn spread_of(errors: [F64]) -> F64 {
+  typical = median(errors)
+  if typical > 0.0 { return typical * deviations_per_median }
+
+  // A count that's nearly always 0 has no median error, but its occasional 1 is usual.
+  (errors.sum(error => error * error) / F64(errors.size)).sqrt()
+}
+
+fn median(values: [F64]) -> F64 {
+  (sorted.quantiles(values, [0.5]) else panic("there are values, and each is a number"))[0]
+}

@@ -1,0 +1,69 @@
+import random
+import ./helpers { london, reading, shift_of, utc }
+import ./metrics { Reading }
+import ./shift { Shift }
+
+// Learns an hour's shift from `value(weeks back, minute)`.
+fn learned(weeks_of_data: Int, value: fn(Int, Int) -> F64, weeks: Weeks = 8) -> List<Usual?> {
+  var readings = List<Reading>()
+  for back in reverse 1..=weeks_of_data {
+    for minute in -60..120 {
+      readings.push(reading(1m * minute - 168h * back, value(back, minute)))
+    }
+  }
+
+  learn(History.of(readings, shift_of(1h), []), weeks, Zone.new_utc())
+}
+
+test "the level is the weeks' median, and the spread is how far they miss each other" {
+  // 10, 20 and 30 miss the others' medians by 15, 0 and 15.
+  expect learned(3, (back, _) => F64(10 * back))[0] == Usual { level: 20.0, spread: 15.0 * 1.4826 }
+}
+
+test "one week isn't enough" {
+  expect learned(each(0, 1), (_, _) => 1.0).all(usual => usual is none)
+}
+
+test "only the latest weeks count" {
+  usual = learned(9, (back, _) => if back <= 3 { 0.1 } else { 50.0 }, weeks: 3)
+  expect usual[0] == Usual { level: 0.1, spread: 0.0 }
+}
+
+test "a short job that runs every week is usual, at its own time only" {
+  usual = learned(4, (_, minute) => if 20 <= minute < 23 { 90.0 } else { 5.0 })
+  expect usual[19..24].filter_map(minute => minute?.level) == [5.0, 90.0, 90.0, 90.0, 5.0]
+}
+
+test "one wild week moves neither the level nor the spread far" {
+  usual = learned(5, (back, _) => if back == 5 { 1e9 } else { F64(100 + back) })
+  expect usual[0] == Usual { level: 103.0, spread: 1.5 * 1.4826 }
+}
+
+test "a count that's nearly always 0 still has a spread" {
+  usual = learned(4, (back, minute) => if back == 1 and minute == 0 { 1.0 } else { 0.0 })
+  expect usual[0] == Usual { level: 0.0, spread: (1.0 / 244.0).sqrt() }
+}
+
+test "the spread of bell-shaped noise is a little over its standard deviation" {
+  var rng = random.new(1)
+  spreads = learned(8, (_, _) => 50.0 + 2.0 * rng.normal()).filter_map(minute => minute?.spread)
+  expect 1.9 < median(spreads) < 2.6
+}
+
+test "opening time stays at nine when the clocks change" {
+  var readings = List<Reading>()
+  for monday in ["2026-10-12", "2026-10-19"] {
+    readings.push(Reading { at: utc("{monday}T08:00"), value: 900.0 })
+    readings.push(Reading { at: utc("{monday}T09:00"), value: 5.0 })
+  }
+
+  shift = Shift.between(utc("2026-10-26T09:00"), utc("2026-10-26T09:01"))
+  expect learn(History.of(readings, shift, []), 8, london())[0]?.level == 900.0
+}
+
+test "the errors match leaving each week out in turn" (first: i8, second: i8, more: List<i8>) {
+  values = (more + [first, second]).sorted().map(value => F64(value))
+  expect forecast_errors(values) == List.filled_by(values.size, i => {
+    (values[i] - median(values[..i] + values[i + 1..])).abs()
+  })
+}
