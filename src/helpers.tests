@@ -3,6 +3,7 @@ import time
 import tzdata
 import zone { Zone }
 import ./metrics { Reading, Value }
+import ./scale { Cell }
 import ./shift { Shift }
 
 // Reads a time such as "2027-01-07T06:00".
@@ -17,3 +18,16 @@ pub fn shift_of(length: Duration) -> Shift { Shift.between(six_am(), six_am() + 
 
 // A reading that was taken this long after the shift began.
 pub fn reading(after: Duration, value: Value) -> Reading { Reading { at: six_am() + after, value } }
+
+// A cell for each character. A digit is that many spreads above usual, v is 5 below, a dot has no
+// reading, and a question mark has no baseline.
+pub fn cells_of(sketch: Str) -> List<Cell> { sketch.bytes.map(mark => cell_of(mark)) }
+
+fn cell_of(mark: u8) -> Cell {
+  match mark {
+    '.' => :no_reading
+    '?' => :no_baseline
+    'v' => :measured(-500)
+    else => :measured(100 * Int(mark - '0'))
+  }
+}
