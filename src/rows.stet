@@ -1,0 +1,91 @@
+// Judges one metric's shift against its baseline.
+import zone { Zone }
+import ./baseline { Usual, Weeks }
+import ./episodes { Episode }
+import ./history { History }
+import ./incidents { Incident }
+import ./metrics { Metric }
+import ./scale { Cell }
+import ./series
+import ./shift { Shift }
+
+// What every row is judged by.
+pub data Setup { shift: Shift, incidents: List<Incident>, weeks: Weeks, local: Zone }
+
+pub type Status =
+  | astray(Episode)   // its worst episode
+  | incomplete(Size)  // its first minute that can't be judged
+  | usual
+
+// Its values, what's usual and its cells each have an item for every minute of the shift.
+pub data Row {
+  name: Text,
+  values: List<F64?>,
+  usual: List<Usual?>,
+  cells: List<Cell>,
+  episodes: List<Episode>,
+  status: Status,
+}
+
+pub fn Row.of(metric: Metric, setup: Setup) -> Row {
+  claim result.name == metric.name
+  claim result.cells.size == setup.shift.minutes
+  claim every minute, cell in result.cells {
+    cell == Cell.of(result.values[minute], result.usual[minute])
+  }
+
+  claim if result.status is :usual {
+    every cell in result.cells { cell is :measured(_) }
+  }
+
+  shift = setup.shift
+  past = History.of(metric.readings, shift, setup.incidents)
+  usual = baseline.learn(past, setup.weeks, setup.local)
+
+  // History sets the pace, so that a feed that slows down during the shift shows gaps. Without
+  // any, there's no baseline either, and the pace only decides which kind of gap is shown.
+  interval =
+    series.usual_interval(past.readings) else series.usual_interval(metric.readings) else 0s
+  values = List.filled_by(shift.minutes, minute => {
+    series.value_in(metric.readings, interval, shift.time_of(minute))
+  })
+
+  cells = List.filled_by(shift.minutes, minute => Cell.of(values[minute], usual[minute]))
+  found = episodes.find(cells, interval)
+  status = Status.of(cells, found)
+  Row { name: metric.name, values, usual, cells, episodes: found, status }
+}
+
+// Adding, removing or changing readings in the shift, after it or in an incident changes nothing
+// about what's usual.
+pub proof fn baseline_ignores_excluded_readings(a: Metric, b: Metric, setup: Setup) {
+  require identical(
+    a.readings.filter(reading => not history.is_excluded(reading.at, setup.shift, setup.incidents)),
+    b.readings.filter(reading => not history.is_excluded(reading.at, setup.shift, setup.incidents)),
+  )
+
+  claim if Row.of(a, setup) returns first {
+    if Row.of(b, setup) returns second { identical(first.usual, second.usual) }
+  }
+}
+
+pub fn Status.of(cells: [Cell], found: [Episode]) -> Status {
+  claim (result is :astray(_)) == (found.size > 0)
+  claim (result is :usual) == (found.size == 0 and cells.all(cell => cell is :measured(_)))
+
+  if found.max_by(episode => (episode.weight, -episode.start)) is some(worst) {
+    return :astray(worst)
+  }
+
+  first_gap = cells.find_where(cell => cell is not :measured(_)) else return :usual
+  :incomplete(first_gap)
+}
+
+// The minute at which the trouble began.
+pub fn Status.onset(self) -> Size? {
+  match self {
+    :astray(episode) => episode.start
+    :incomplete(first_gap) => first_gap
+    :usual => none
+  }
+}

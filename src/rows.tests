@@ -1,0 +1,50 @@
+import ./helpers { cells_of, reading, shift_of, six_am }
+import ./metrics { Reading, Value }
+
+// Three weeks of a metric that's read every minute and is 10, or `last_week` a week ago.
+fn judged(during: [Reading], last_week: Value = 10.0, listed: [Incident] = []) -> Row {
+  var readings = List<Reading>()
+  for back in reverse 1..=3 {
+    for minute in -60..60 {
+      readings.push(reading(1m * minute - 168h * back, if back == 1 { last_week } else { 10.0 }))
+    }
+  }
+
+  setup = Setup { shift: shift_of(4m), incidents: listed, weeks: 8, local: Zone.new_utc() }
+  Row.of(Metric { name: "a", readings: readings + during }, setup)
+}
+
+fn steady(value: Value) -> List<Reading> {
+  List.filled_by(4, minute => reading(1m * minute, value))
+}
+
+test "a metric at its usual level is usual" { expect judged(steady(10.0)).status == :usual }
+
+test "a repeat of last week's incident stands out once that is listed" {
+  incident = Incident { start: six_am() - 170h, end: six_am() - 166h }
+  expect judged(steady(90.0), 90.0).status == :usual
+  expect judged(steady(90.0), 90.0, [incident]).status is :astray(Episode { start: 0, end: 4, .. })
+}
+
+test "a silent metric isn't usual" {
+  expect judged([]).cells == cells_of("....")
+  expect judged([]).status == :incomplete(0)
+}
+
+test "a feed that slows down shows gaps" {
+  row = judged(List.filled_by(100, i => reading(2m * i, 10.0)))
+  expect row.cells == cells_of("0.0.")
+  expect row.status == :incomplete(1)
+}
+
+test "a metric whose history is all incidents isn't usual" {
+  row = judged(steady(10.0), listed: [Incident { start: six_am() - 1000h, end: none }])
+  expect row.cells == cells_of("????")
+  expect row.status == :incomplete(0)
+}
+
+test "the worst episode counts, or the earlier of two that tie" {
+  found =
+    [(0, 5), (20, 9), (40, 9)].map(((start, weight)) => Episode { start, end: start + 1, weight })
+  expect Status.of([], found).onset() == 20
+}
