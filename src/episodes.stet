@@ -14,7 +14,7 @@ const dip_minutes = 2
 const lull_minutes = 15
 
 // It runs from the minute `start` up to `end`. Its weight is the sum of its departures' sizes.
-pub data Episode { start: Size, end: Size, weight: Int } where start < end
+pub data Episode { start: Size, end: Size, weight: Size } where start < end
 
 // The episodes in a row's cells, in order of time.
 pub fn find(cells: [Cell], interval: Interval) -> List<Episode> {
