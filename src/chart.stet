@@ -1,0 +1,88 @@
+// Draws one horizon chart. Its units are minutes across and hundredths of a spread down, and it's
+// stretched to the size that the page gives it.
+import markup
+import ./scale { Band, Cell, band_height }
+
+// A departure upward rises from the row's floor, and one downward hangs from its ceiling, so the
+// two differ in a gray print too.
+pub type Side = above | below
+
+pub table shade(side: Side, band: Band) -> Literal {
+  :above | :pale   => "#fbd9c4"
+  :above | :light  => "#f59a70"
+  :above | :strong => "#dc4a38"
+  :above | :deep   => "#8c0f25"
+  :below | :pale   => "#cfe2f1"
+  :below | :light  => "#82b8dc"
+  :below | :strong => "#3682bd"
+  :below | :deep   => "#0d3a75"
+}
+
+// The fills for minutes that can't be judged. A page includes them once.
+pub fn patterns() -> Html {
+  """
+    <defs>
+    <pattern id="no-reading" width="4" height="4" patternUnits="userSpaceOnUse" patternTransform="rotate(45)">
+    <rect width="4" height="4" fill="#c4c7cc"/><rect width="1.4" height="4" fill="#3f444c"/>
+    </pattern>
+    <pattern id="no-baseline" width="4" height="4" patternUnits="userSpaceOnUse" patternTransform="rotate(45)">
+    <rect width="4" height="4" fill="#f3dc6b"/><circle cx="2" cy="2" r="0.9" fill="#5e4d05"/>
+    </pattern>
+    </defs>
+    """
+}
+
+pub fn draw(cells: [Cell], width: Int, height: Int) -> Html {
+  var bands = List<Html>()
+  for side in Side.all {
+    for band in Band.all {
+      fills = cells.map(cell => fill_of(cell, side, band))
+      if fills.all(fill => fill == 0) { continue }
+      bands.push("<path fill='{shade(side, band)}' d='{outline(fills, side)}'/>")
+    }
+  }
+
+  """
+    <svg width='{width}' height='{height}' viewBox='0 0 {cells.size} {band_height}' preserveAspectRatio='none'>{bands}</svg>{gaps(cells, width, height)}
+    """
+}
+
+fn fill_of(cell: Cell, side: Side, band: Band) -> Int {
+  match cell {
+    :measured(amount) if (amount > 0) == (side == :above) => band.fill(amount)
+    :measured(_) | :no_reading | :no_baseline => 0
+  }
+}
+
+// A flat step for each minute. A slope would show values that nobody measured.
+fn outline(fills: [Int], side: Side) -> Text {
+  edge = if side == :above { band_height } else { 0 }
+  var path = "M0 {edge}", minute = 0
+  for run in fills.chunks_by(fill => fill) {
+    minute += run.size
+    path.add("V{(edge - run[0]).abs()}H{minute}")
+  }
+
+  "{path}V{edge}Z"
+}
+
+// In a long shift a minute is far less than a pixel, and a gap still has to show.
+const narrowest_gap = 2
+
+fn gaps(cells: [Cell], width: Int, height: Int) -> List<Html> {
+  var marks = List<Html>(), minute = 0
+  for run in cells.chunks_by(cell => cell) {
+    x = min(minute * width / cells.size, width - narrowest_gap)
+    minute += run.size
+    span = max((minute * width).ceil_div(cells.size) - x, narrowest_gap)
+    fill: Literal = match run[0] {
+      :no_reading => "url(#no-reading)"
+      :no_baseline => "url(#no-baseline)"
+      :measured(_) => continue
+    }
+
+    marks.push("<rect x='{x}' width='{span}' height='{height}' fill='{fill}'/>")
+  }
+
+  marks
+}
