@@ -1,0 +1,73 @@
+// The words and numbers beside a row's chart.
+import printf
+import ./episodes
+import ./rows { Row }
+import ./scale { Cell, Departure }
+
+// How a metric stands as the next shift takes it over.
+pub table Ending | words: Str      | needs_attention: Bool {
+  still_astray   | "still astray"  | true
+  just_moved     | "just moved"    | true
+  no_reading     | "no reading"    | true
+  no_baseline    | "no baseline"   | true
+  recovered      | "back to usual" | false
+  calm           | ""              | false
+}
+
+// A metric that's flapping may happen to be calm in the very last minute.
+const closing_minutes = 5
+
+pub fn ending(cells: [Cell], went_astray: Bool) -> Ending {
+  require cells.size > 0
+
+  claim if not result.needs_attention {
+    cells.last() is some(:measured(amount)) and amount.abs() <= 300
+  }
+
+  last = cells[cells.size - 1]
+  was_just_astray = cells.last_items(closing_minutes).any(cell => episodes.is_astray(cell))
+  match last {
+    :no_reading => :no_reading
+    :no_baseline => :no_baseline
+    :measured(_) if went_astray => if was_just_astray { :still_astray } else { :recovered }
+    :measured(_) => if episodes.is_astray(last) { :just_moved } else { :calm }
+  }
+}
+
+pub data Peak { amount: Departure, value: F64, level: F64 }
+
+// The row's largest departure in the shift, or none if no minute could be judged.
+pub fn peak(row: Row) -> Peak? {
+  var judged = List<Peak>()
+  for minute, cell in row.cells {
+    if (cell, row.values[minute], row.usual[minute])
+        is (:measured(amount), some(value), some(usual)) {
+      judged.push(Peak { amount, value, level: usual.level })
+    }
+  }
+
+  judged.max_by(found => (found.amount.abs(), (found.value - found.level).abs()))
+}
+
+// Whether the minute before was seen. If it wasn't, the trouble may have begun sooner.
+pub fn was_onset_seen(cells: [Cell], onset: Size) -> Bool {
+  cells.get(onset - 1) is some(:measured(_))
+}
+
+pub fn spreads(amount: Departure) -> Text {
+  sign = if amount < 0 { "−" } else if amount > 0 { "+" } else { "" }
+  if amount.abs() == scale.off_the_scale { return "{sign}off scale" }
+  size = F64(amount.abs()) / F64(scale.one_spread)
+  "{sign}{size.to_fixed(1)}"
+}
+
+// A value to three figures, as in 0.0412, 87.5 or 1.2M.
+pub fn quantity(value: F64) -> Text {
+  for (unit, suffix) in [(1e12, "T"), (1e9, "G"), (1e6, "M"), (1e3, "k")] {
+    if 0.9995 <= value.abs() / unit < 999.5 { return "{three_figures(value / unit)}{suffix}" }
+  }
+
+  three_figures(value)
+}
+
+fn three_figures(value: F64) -> Text { printf.format_double(value, 'g', 3) }

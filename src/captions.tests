@@ -1,0 +1,36 @@
+import ./baseline { Usual }
+import ./helpers { cells_of }
+
+test "a row says how it stands at the end" {
+  expect ending(cells_of("990000"), true) == :still_astray
+  expect ending(cells_of("900000"), true) == :recovered
+  expect ending(cells_of("99999."), each(true, false)) == :no_reading
+  expect ending(cells_of("00000?"), false) == :no_baseline
+  expect ending(cells_of("000044"), false) == :just_moved
+  expect ending(cells_of("000040"), false) == :calm
+}
+
+test "an onset isn't known at the start of the shift or after a gap" {
+  expect [0, 2, 4].map(onset => was_onset_seen(cells_of("909.9"), onset)) == [false, true, false]
+}
+
+test "of two departures that are off the scale, the peak is the farther" {
+  usual = Usual { level: 10.0, spread: 0.0 }
+  values: List<F64?> = [11.0, none, 2.0, 10.0]
+  row = Row {
+    name: "a",
+    values,
+    usual: [usual, usual, usual, usual],
+    cells: values.map(value => Cell.of(value, usual)),
+    episodes: [],
+    status: :incomplete(1),
+  }
+
+  expect peak(row) == Peak { amount: -scale.off_the_scale, value: 2.0, level: 10.0 }
+}
+
+test "numbers are short" {
+  expect [0, 457, -1200].map(amount => spreads(amount)).join(" ") == "0.0 +4.6 −12.0"
+  expect [0.0, 0.04123, -87.54, 999.4, 999.6, 1.2e6, 1e100].map(value => quantity(value)).join(" ")
+    == "0 0.0412 -87.5 999 1k 1.2M 1e+100"
+}
