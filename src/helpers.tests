@@ -31,3 +31,15 @@ fn cell_of(mark: u8) -> Cell {
     else => :measured(100 * Int(mark - '0'))
   }
 }
+
+// The contents of each text element whose tag contains `marker`.
+pub fn texts(svg: Str, marker: Str) -> List<Text> {
+  svg.split('<').filter_map(piece => {
+    (tag, contents) = piece.cut('>')
+    if tag.starts_with("text ") and tag.contains(marker) {
+      contents.map(text => copy text)
+    } else {
+      none
+    }
+  })
+}

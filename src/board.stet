@@ -1,0 +1,131 @@
+// Draws a section: a line of headings and times, and its rows. Here x is 0 at the charts' left
+// edge.
+import markup
+import unicode
+import ./captions
+import ./chart
+import ./rows { Row, Setup }
+import ./sections { Section }
+
+const chart_width = 720
+const chart_height = 14
+const row_pitch = chart_height + 1
+const heading_height = 34
+
+// The columns after the chart. Those that hold numbers are placed by their right edge.
+const onset_x = chart_width + 78
+const peak_x = onset_x + 64
+const value_x = peak_x + 58
+const level_x = value_x + 58
+const ending_x = level_x + 18
+pub const right_edge = ending_x + 68
+
+data Tick { x: Int, label: Text }
+
+pub type Board { setup: read Setup, ticks: List<Tick>, pub readonly names_width: Int }
+
+pub fn Board.new(found: [Section], setup: Setup) -> Board {
+  // Names are never shortened, since two of them might then look alike.
+  var names_width = 270
+  for section in found {
+    for row in section.rows {
+      names_width = max(names_width, 7 * unicode.display_width(row.name) + 20)
+    }
+  }
+
+  Board { setup, ticks: ticks_of(setup), names_width }
+}
+
+// About a dozen round times on the local clocks, or fewer.
+fn ticks_of(setup: Setup) -> List<Tick> {
+  minutes = setup.shift.minutes
+  step = [1, 5, 15, 30, 60, 120, 360, 720].first_where(size => minutes <= 12 * size) else 1440
+  var ticks = List<Tick>()
+  for minute in 0..=minutes {
+    wall = setup.local.to_local(setup.shift.time_of(minute)).time
+    if (60 * wall.hour + wall.minute) % step == 0 {
+      ticks.push(Tick { x: minute * chart_width / minutes, label: clock(setup, minute) })
+    }
+  }
+
+  ticks
+}
+
+fn clock(setup: Setup, minute: Int) -> Text {
+  pattern = if setup.shift.minutes > 24 * 60 { "%a %H:%M" } else { "%H:%M" }
+  setup.local.format(pattern, setup.shift.time_of(minute))
+}
+
+pub fn height_of(section: Section) -> Int { heading_height + row_pitch * section.rows.size }
+
+pub fn Board.draw(self, section: Section) -> Html {
+  rows_height = row_pitch * section.rows.size - 1
+  var drawing: Html = """
+    <text class='heading' x='{-@names_width}' y='-7'>{title_of(section)}</text>
+    <text class='quiet' x='{ending_x}' y='-7'>At the end</text>
+    """
+  for (x, words) in [(onset_x, "From"), (peak_x, "Peak"), (value_x, "Read"), (level_x, "Usual")] {
+    drawing.add("<text class='quiet' x='{x}' y='-7' text-anchor='end'>{words}</text>")
+  }
+
+  if section.heading is :together(_) {
+    drawing.add("<rect x='{-@names_width}' width='3' height='{rows_height}' fill='#1d232b'/>")
+  }
+
+  for i, row in section.rows {
+    drawing.add("\n<g transform='translate(0 {i * row_pitch})'>{@draw_row(row)}</g>")
+  }
+
+  for tick in @ticks {
+    drawing.add("""
+
+      <text class='quiet' x='{tick.x}' y='-7' text-anchor='middle'>{tick.label}</text>
+      <path d='M{tick.x} -4V{rows_height}' stroke='#1d232b' stroke-opacity='0.14'/>
+      """)
+  }
+
+  "<g transform='translate(0 {heading_height})'>{drawing}</g>"
+}
+
+fn title_of(section: Section) -> Text {
+  count = section.rows.size
+  match section.heading {
+    :together(_) => "{count} went astray together"
+    :alone if count == 1 => "1 went astray alone"
+    :alone => "{count} went astray separately"
+    :incomplete => "{count} can’t be fully judged"
+    :usual => "{count} ran as usual"
+  }
+}
+
+fn Board.draw_row(self, row: Row) -> Html {
+  var drawing: Html = "<text class='name' x='{10 - @names_width}' y='11'>{row.name}</text>"
+  drawing.add("<path d='M{10 - @names_width} 14.5H{right_edge}' stroke='#e6e8eb'/>")
+  drawing.add(chart.draw(row.cells, chart_width, chart_height))
+
+  if row.status is :astray(episode) {
+    x = episode.start * chart_width / row.cells.size
+    drawing.add("<path d='M{x} 7l-6 -4v8z' fill='#1d232b' stroke='#fff' stroke-width='0.6'/>")
+  }
+
+  if row.status.onset() is some(onset) {
+    qualifier = if captions.was_onset_seen(row.cells, onset) { "" } else { "by " }
+    drawing.add(figure(onset_x, "{qualifier}{clock(@setup, onset)}"))
+  }
+
+  if captions.peak(row) is some(peak) {
+    style = if row.status is :astray(_) { "plain" } else { "quiet" }
+    drawing.add(figure(peak_x, captions.spreads(peak.amount), style))
+    drawing.add(figure(value_x, captions.quantity(peak.value), style))
+    drawing.add(figure(level_x, captions.quantity(peak.level), "quiet"))
+  }
+
+  ending = captions.ending(row.cells, row.status is :astray(_))
+  tone = if ending.needs_attention { "alert" } else { "quiet" }
+  drawing.add("<text class='{tone}' x='{ending_x}' y='11'>{ending.words}</text>")
+  drawing
+}
+
+fn figure(right: Int, text: Str, style: Str = "plain") -> Html {
+  "<text class='{style}' x='{right}' y='11' text-anchor='end'>{text}</text>"
+}
