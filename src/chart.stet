@@ -18,7 +18,10 @@ pub table shade(side: Side, band: Band) -> Literal {
   :below | :deep   => "#0d3a75"
 }
 
-// The fills for minutes that can't be judged. A page includes them once.
+pub const no_reading_fill: Literal = "url(#no-reading)"
+pub const no_baseline_fill: Literal = "url(#no-baseline)"
+
+// What those two fills refer to. A page includes this once.
 pub fn patterns() -> Html {
   """
     <defs>
@@ -75,9 +78,9 @@ fn gaps(cells: [Cell], width: Int, height: Int) -> List<Html> {
     x = min(minute * width / cells.size, width - narrowest_gap)
     minute += run.size
     span = max((minute * width).ceil_div(cells.size) - x, narrowest_gap)
-    fill: Literal = match run[0] {
-      :no_reading => "url(#no-reading)"
-      :no_baseline => "url(#no-baseline)"
+    fill = match run[0] {
+      :no_reading => no_reading_fill
+      :no_baseline => no_baseline_fill
       :measured(_) => continue
     }
 

@@ -1,0 +1,106 @@
+// The whole page: its title, its key and its sections.
+import markup
+import ./board { Board }
+import ./chart { Side }
+import ./metrics { Metric }
+import ./rows { Row, Setup }
+import ./scale { Band }
+import ./sections { Section }
+
+const style: Html = embed "style.html"
+
+const margin = 28
+const header_height = 128
+
+pub fn lay_out(all: [Metric], setup: Setup) -> List<Section> {
+  claim every name: Text {
+    sections.times_listed(result, name) == all.count(metric => metric.name == name)
+  }
+
+  sections.arrange(all.map(metric => Row.of(metric, setup)))
+}
+
+// The text of an SVG file.
+pub fn draw(found: [Section], setup: Setup) -> Text {
+  layout = Board.new(found, setup)
+  var body = header(found, setup, -layout.names_width), y = header_height
+  for section in found {
+    body.add("\n<g transform='translate(0 {y})'>{layout.draw(section)}</g>")
+    y += board.height_of(section)
+  }
+
+  left = margin + layout.names_width
+  (width, height) = (left + board.right_edge + margin, y + margin)
+  image: Html = """
+    <svg xmlns='http://www.w3.org/2000/svg' width='{width}' height='{height}' viewBox='0 0 {width} {height}'>
+    {style}{chart.patterns()}
+    <rect width='{width}' height='{height}' fill='#fff'/>
+    <g transform='translate({left} 0)'>{body}</g>
+    </svg>
+
+    """
+  image.xml()
+}
+
+fn header(found: [Section], setup: Setup, left: Int) -> Html {
+  start = setup.local.format("%a %-d %b %Y, %H:%M %Z", setup.shift.start)
+  end = setup.local.format("%a %-d %b, %H:%M %Z", setup.shift.end())
+  listed = setup.incidents.size.with_noun("listed incident", "listed incidents")
+  """
+    <text class='title' x='{left}' y='48'>Shift handover</text>
+    <text class='summary' x='{left}' y='72'>{start} to {end}</text>
+    <text class='summary' x='{left}' y='92'>{summary(found)}</text>
+    <text class='quiet' x='{left}' y='114'>Usual is this time of week in up to {setup.weeks} earlier weeks, with {listed} left out.</text>
+    <g transform='translate({board.right_edge - key_width} 56)'>{key()}</g>
+    <path d='M{left} {header_height}H{board.right_edge}' stroke='#1d232b'/>
+    """
+}
+
+fn summary(found: [Section]) -> Text {
+  var astray = 0, incomplete = 0, usual = 0
+  for section in found {
+    match section.heading {
+      :together(_) | :alone => astray += section.rows.size
+      :incomplete => incomplete += section.rows.size
+      :usual => usual += section.rows.size
+    }
+  }
+
+  total = (astray + incomplete + usual).with_noun("metric", "metrics")
+  "{total}: {astray} went astray, {incomplete} can’t be fully judged, {usual} ran as usual"
+}
+
+const key_width = 690
+const swatch_width = 56
+
+fn key() -> Html {
+  middle = Band.all.size * swatch_width
+  var drawing: Html = """
+    <text x='{middle - 8}' y='-8' text-anchor='end'>← usual spreads below the usual level</text>
+    <text x='{middle + 8}' y='-8'>usual spreads above it →</text>
+    <text class='quiet' y='58'>A pointer and From mark where a metric’s worst episode began. Peak is its largest departure; Read and Usual are the values then.</text>
+    """
+  for side in Side.all {
+    for i, band in Band.all {
+      x = middle + swatch_width * (if side == :above { i } else { -1 - i })
+      drawing.add(swatch(x, chart.shade(side, band), range_of(band)))
+    }
+  }
+
+  drawing.add(swatch(key_width - 3 * swatch_width, chart.no_reading_fill, "no reading"))
+  drawing.add(swatch(key_width - swatch_width, chart.no_baseline_fill, "no baseline"))
+  drawing
+}
+
+fn range_of(band: Band) -> Text {
+  low = band.floor() / scale.one_spread
+  high = (band.floor() + scale.band_height) / scale.one_spread
+  if band == :deep { "over {low}" } else { "{low}–{high}" }
+}
+
+fn swatch(x: Int, fill: Literal, label: Str) -> Html {
+  """
+    <rect x='{x}' width='{swatch_width}' height='16' fill='{fill}'/>
+    <text x='{x + swatch_width / 2}' y='31' text-anchor='middle'>{label}</text>
+    """
+}

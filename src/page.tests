@@ -1,0 +1,51 @@
+import zone { Zone }
+import ./helpers { reading, shift_of, texts }
+
+fn drawn(all: [Metric]) -> Text {
+  setup = Setup { shift: shift_of(2m), incidents: [], weeks: 8, local: Zone.new_utc() }
+  draw(lay_out(all, setup), setup)
+}
+
+// A metric that was 0 in the two weeks before, and has these values in the shift's two minutes.
+fn metric(name: Str, during: [u8?]) -> Metric {
+  var readings = [-336h, -336h + 1m, -168h, -168h + 1m].map(after => reading(after, 0.0))
+  for minute, value in during {
+    if value is some(read) { readings.push(reading(1m * minute, F64(read))) }
+  }
+
+  Metric { name, readings }
+}
+
+test "a page has its summary, and then its sections in order" {
+  svg = drawn([
+    metric("a", [0, 0]),
+    metric("b", [0, none]),
+    metric("c", [0, 1]),
+    metric("d", [1, 1]),
+  ])
+  expect texts(svg, "'summary'") == [
+    "Thu 7 Jan 2027, 06:00 UTC to Thu 7 Jan, 06:02 UTC",
+    "4 metrics: 2 went astray, 1 can’t be fully judged, 1 ran as usual",
+  ]
+
+  expect texts(svg, "'heading'")
+    == ["2 went astray together", "1 can’t be fully judged", "1 ran as usual"]
+  expect texts(svg, "'name'") == ["d", "c", "b", "a"]
+}
+
+test "every metric is drawn exactly once" (shifts: List<[u8?; 2]>) {
+  all = List.filled_by(shifts.size, i => metric("m{i}", shifts[i]))
+  expect texts(drawn(all), "'name'").sorted() == all.map(each_one => each_one.name).sorted()
+}
+
+test "the key runs from the deepest blue to the deepest red" {
+  expect texts(key().text(), "y='31'").join("|")
+    == "0–3|3–6|6–9|over 9|0–3|3–6|6–9|over 9|no reading|no baseline"
+  expect key().text().contains("<rect x='0' width='56' height='16' fill='#0d3a75'/>")
+  expect key().text().contains("<rect x='392' width='56' height='16' fill='#8c0f25'/>")
+}
+
+test "the page defines the patterns that gaps are filled with" {
+  id = each(chart.no_reading_fill, chart.no_baseline_fill).trim_prefix("url(#").trim_suffix(")")
+  expect drawn([]).contains("<pattern id=\"{id}\"")
+}
