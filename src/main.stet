@@ -9,13 +9,17 @@ import ./incidents { Incident }
 import ./metrics { Collection, Metric }
 import ./page
 import ./rows { Setup }
+import ./sample
 import ./sheet { Mistake }
 import ./shift { Shift }
 import ./times
 
 // Draws a shift's metrics as horizon charts of their departures from the usual weekly pattern.
 type Command =
-  | draw(Draw)  // make the SVG page for a shift
+  | draw(Draw)                // make the SVG page for a shift
+  | sample(file: SampleFile)  // print made-up CSV, for the shift from 2027-01-07T06:00 to 14:00
+
+type SampleFile = readings | incidents
 
 data Draw {
   files: Files,  // CSV, with the columns time,metric,value, or time and one for each metric
@@ -57,6 +61,8 @@ fn main() -> u8 {
 fn run(command: Command) {
   match command {
     :draw(options) => draw(options)
+    :sample(:readings) => io.write_stdout(sample.readings())
+    :sample(:incidents) => io.write_stdout(sample.incidents())
   }
 }
 
