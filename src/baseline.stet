@@ -21,6 +21,10 @@ const margin = 30
 // Turns a median error into the standard deviation of a bell curve.
 const deviations_per_median = 1.4826
 
+// A metric that seldom changes is at most this many spreads off when it makes its smallest step.
+// That's astray if it lasts, and is too little to count as a spike.
+const spreads_per_step = 4.0
+
 // What's usual in each minute of the shift, or none where too few weeks have a value.
 pub fn learn(history: History, weeks: Weeks, local: Zone) -> List<Usual?> {
   claim result.size == history.shift.minutes
@@ -32,8 +36,9 @@ pub fn learn(history: History, weeks: Weeks, local: Zone) -> List<Usual?> {
   })
 
   errors = earlier.map(values => forecast_errors(values))
+  step = earlier.filter_map(values => smallest_step(values)).min_by(size => size)
   List.filled_by(shift.minutes, minute => {
-    usual_of(earlier[minute + margin], errors[minute..=minute + 2 * margin])
+    usual_of(earlier[minute + margin], errors[minute..=minute + 2 * margin], step)
   })
 }
 
@@ -68,17 +73,26 @@ fn forecast_errors(values: [F64]) -> List<F64> {
   })
 }
 
-fn usual_of(values: [F64], nearby_errors: [List<F64>]) -> Usual? {
-  if values.size < fewest_weeks { return none }
-  Usual { level: median(values), spread: spread_of(nearby_errors.flat_map(errors => errors)) }
+// The least by which two weeks differ, or none if they're all the same.
+fn smallest_step(values: [F64]) -> F64? {
+  var rising = values.sorted_by(value => value)
+  rising.dedup()
+  if rising.is_empty() { return none }
+  List.filled_by(rising.size - 1, i => rising[i + 1] - rising[i]).min_by(size => size)
 }
 
-fn spread_of(errors: [F64]) -> F64 {
+fn usual_of(values: [F64], nearby_errors: [List<F64>], step: F64?) -> Usual? {
+  if values.size < fewest_weeks { return none }
+  Usual { level: median(values), spread: spread_of(nearby_errors.flat_map(errors => errors), step) }
+}
+
+fn spread_of(errors: [F64], step: F64?) -> F64 {
   typical = median(errors)
   if typical > 0.0 { return typical * deviations_per_median }
 
   // A count that's nearly always 0 has no median error, but its occasional 1 is usual.
-  (errors.sum(error => error * error) / F64(errors.size)).sqrt()
+  root_mean_square = (errors.sum(error => error * error) / F64(errors.size)).sqrt()
+  if step is some(size) { max(root_mean_square, size / spreads_per_step) } else { root_mean_square }
 }
 
 fn median(values: [F64]) -> F64 {

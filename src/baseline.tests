@@ -41,7 +41,10 @@ test "one wild week moves neither the level nor the spread far" {
 
 test "a count that's nearly always 0 still has a spread" {
   usual = learned(4, (back, minute) => if back == 1 and minute == 0 { 1.0 } else { 0.0 })
-  expect usual[0] == Usual { level: 0.0, spread: (1.0 / 244.0).sqrt() }
+  expect usual[each(0, 59)] == Usual { level: 0.0, spread: 0.25 }
+
+  busier = learned(4, (back, minute) => if back == 1 and 0 <= minute < 30 { 1.0 } else { 0.0 })
+  expect busier[0] == Usual { level: 0.0, spread: (30.0 / 244.0).sqrt() }
 }
 
 test "the spread of bell-shaped noise is a little over its standard deviation" {

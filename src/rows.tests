@@ -48,3 +48,25 @@ test "the worst episode counts, or the earlier of two that tie" {
     [(0, 5), (20, 9), (40, 9)].map(((start, weight)) => Episode { start, end: start + 1, weight })
   expect Status.of([], found).onset() == 20
 }
+
+// An error count that's 1 for a minute in each of four earlier shifts, and `now(minute)` in this
+// one.
+fn rare_errors(now: fn(Int) -> Value) -> Status {
+  var readings = List<Reading>()
+  for back in reverse 1..=4 {
+    for minute in 0..480 {
+      readings.push(reading(1m * minute - 168h * back, if minute == 50 * back { 1.0 } else { 0.0 }))
+    }
+  }
+
+  for minute in 0..480 { readings.push(reading(1m * minute, now(minute))) }
+  setup = Setup { shift: shift_of(8h), incidents: [], weeks: 8, local: Zone.new_utc() }
+  Row.of(Metric { name: "errors", readings }, setup).status
+}
+
+test "the odd error that every shift has is usual, but a run or a burst of them isn't" {
+  at = each(100, 400)
+  expect rare_errors(minute => if minute == at { 1.0 } else { 0.0 }) == :usual
+  expect rare_errors(minute => if at <= minute < at + 5 { 1.0 } else { 0.0 }) is :astray(_)
+  expect rare_errors(minute => if minute == at { 3.0 } else { 0.0 }) is :astray(_)
+}
