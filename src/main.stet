@@ -17,7 +17,7 @@ import ./times
 // Draws a shift's metrics as horizon charts of their departures from the usual weekly pattern.
 type Command =
   | draw(Draw)                // make the SVG page for a shift
-  | sample(file: SampleFile)  // print made-up CSV, for the shift from 2027-01-07T06:00 to 14:00
+  | sample(file: SampleFile)  // print a made-up bank's CSV, where FILE is readings or incidents
 
 type SampleFile = readings | incidents
 
