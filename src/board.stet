@@ -8,8 +8,9 @@ import ./rows { Row, Setup }
 import ./sections { Section }
 
 const chart_width = 720
-const chart_height = 14
-const row_pitch = chart_height + 1
+const chart_height = 13
+const row_gap = 3
+const row_pitch = chart_height + row_gap
 const heading_height = 34
 
 // The columns after the chart. Those that hold numbers are placed by their right edge.
@@ -59,7 +60,7 @@ fn clock(setup: Setup, minute: Int) -> Text {
 pub fn height_of(section: Section) -> Int { heading_height + row_pitch * section.rows.size }
 
 pub fn Board.draw(self, section: Section) -> Html {
-  rows_height = row_pitch * section.rows.size - 1
+  rows_height = row_pitch * section.rows.size - row_gap
   var drawing: Html = """
     <text class='heading' x='{-@names_width}' y='-7'>{title_of(section)}</text>
     <text class='quiet' x='{ending_x}' y='-7'>At the end</text>
@@ -100,7 +101,7 @@ fn title_of(section: Section) -> Text {
 
 fn Board.draw_row(self, row: Row) -> Html {
   var drawing: Html = "<text class='name' x='{10 - @names_width}' y='11'>{row.name}</text>"
-  drawing.add("<path d='M{10 - @names_width} 14.5H{right_edge}' stroke='#e6e8eb'/>")
+  drawing.add("<path d='M{10 - @names_width} {row_pitch - 2}.5H{right_edge}' stroke='#dcdfe4'/>")
   drawing.add(chart.draw(row.cells, chart_width, chart_height))
 
   if row.status is :astray(episode) {

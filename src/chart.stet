@@ -8,11 +8,11 @@ import ./scale { Band, Cell, band_height }
 pub type Side = above | below
 
 pub table shade(side: Side, band: Band) -> Literal {
-  :above | :pale   => "#fbd9c4"
+  :above | :pale   => "#fce2d2"
   :above | :light  => "#f59a70"
   :above | :strong => "#dc4a38"
   :above | :deep   => "#8c0f25"
-  :below | :pale   => "#cfe2f1"
+  :below | :pale   => "#d9e8f4"
   :below | :light  => "#82b8dc"
   :below | :strong => "#3682bd"
   :below | :deep   => "#0d3a75"

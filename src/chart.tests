@@ -36,8 +36,8 @@ fn painted(drawing: Html, minute: Int) -> List<(Text, Int, Int)> {
 
 fn expected_paint(cell: Cell) -> List<(Text, Int, Int)> {
   :measured(amount) = cell else return []
-  reds = ["#fbd9c4", "#f59a70", "#dc4a38", "#8c0f25"]
-  blues = ["#cfe2f1", "#82b8dc", "#3682bd", "#0d3a75"]
+  reds = ["#fce2d2", "#f59a70", "#dc4a38", "#8c0f25"]
+  blues = ["#d9e8f4", "#82b8dc", "#3682bd", "#0d3a75"]
   List.filled_by(min(amount.abs().ceil_div(300), 4), i => {
     height = min(amount.abs() - 300 * i, 300)
     if amount > 0 { (copy reds[i], 300 - height, 300) } else { (copy blues[i], 0, height) }
