@@ -14,10 +14,6 @@ const fewest_weeks = 2
 
 pub type Weeks = Int where it >= fewest_weeks, "has to be at least 2"
 
-// A few weeks are too few to give a steady spread, so it draws on this many minutes on each side.
-// The level doesn't, or a short job that runs every night would look like a departure.
-const margin = 30
-
 // Turns a median error into the standard deviation of a bell curve.
 const deviations_per_median = 1.4826
 
@@ -31,6 +27,7 @@ pub fn learn(history: History, weeks: Weeks, local: Zone) -> List<Usual?> {
 
   shift = history.shift
   interval = series.usual_interval(history.readings) else return List.filled(shift.minutes, none)
+  margin = margin_for(interval)
   earlier = List.filled_by(shift.minutes + 2 * margin, i => {
     earlier_values(history, interval, shift.time_of(i - margin), weeks, local)
   })
@@ -41,6 +38,10 @@ pub fn learn(history: History, weeks: Weeks, local: Zone) -> List<Usual?> {
     usual_of(earlier[minute + margin], errors[minute..=minute + 2 * margin], step)
   })
 }
+
+// A few weeks are too few to give a steady spread, so it draws on this many minutes on each side.
+// The level doesn't, or a short job that runs every night would look like a departure.
+fn margin_for(interval: series.Interval) -> Size { max(30, 3 * (interval / 1m)) }
 
 // The metric's value at the same time of week as `at`, in each earlier week that has one.
 fn earlier_values(

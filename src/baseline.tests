@@ -53,6 +53,18 @@ test "the spread of bell-shaped noise is a little over its standard deviation" {
   expect 1.9 < median(spreads) < 2.6
 }
 
+test "an hourly metric's spread isn't set by two hours whose weeks happened to agree" {
+  var readings = List<Reading>()
+  for back in reverse 1..=2 {
+    for hour in -5..5 {
+      value = if hour == -1 or hour == 0 { 0.001 * F64(back) } else { F64(back) }
+      readings.push(reading(1h * hour - 168h * back, value))
+    }
+  }
+
+  expect learn(History.of(readings, shift_of(1h), []), 8, Zone.new_utc())[0]?.spread == 1.4826
+}
+
 test "opening time stays at nine when the clocks change" {
   var readings = List<Reading>()
   for monday in ["2026-10-12", "2026-10-19"] {
