@@ -3,6 +3,7 @@
 ## Open questions
 - **What is "together"?** The spec doesn't say. Here it's a matter of timing alone: two metrics were astray at the same time, and either began within 15 minutes of each other or shared two thirds of their time astray. Two unrelated faults that begin together share a group.
 - **Where does a metric go if it went astray twice?** It can appear only once, so it's grouped and ordered by its worst episode. Going by its first would let a small early blip take the cause of a large incident out of that incident's group.
+- **Who moved first in an incident that began before the shift?** Only the shift is judged, so all who were already astray tie at its first minute. The previous shift's page has their order.
 - **Is falling silent "going astray"?** Here it isn't. Such a metric is listed in a section of its own, above the usual ones.
 - **How long can a shift be?** Here, up to a week, since a longer one would meet its own time of week.
 
@@ -12,3 +13,30 @@
 3. Missing data never looks normal. A minute with no reading, or with nothing to compare it with, is marked, and its metric is never listed as usual.
 4. A shade means the same number of usual spreads in every row.
 5. Metrics that went astray together are in one group, with the earliest mover first.
+
+## Other rules
+Input
+- An empty cell, `-`, `NaN`, `null`, `NA` or `N/A` is no reading. Anything else that isn't a number from -1e100 to 1e100 stops the run, with its file and line.
+- Names are trimmed, and their case matters. One name in several files is one metric, and a reading that's repeated exactly counts once.
+- Files that name no metric are refused, as is an `--out` that is one of the inputs.
+- A date with no time is refused. So is a time with no offset that the zone's clocks skipped or showed twice.
+- A shift starts and ends on whole minutes, and doesn't include its end. An incident includes both its ends.
+
+Minutes
+- Nothing finer than a minute is shown. A minute's value is the mean of its readings, however few arrived.
+- A reading stands until the next is due, or until the next arrives if that's within one and a half polling intervals.
+- The polling interval is the median gap between the last 60 readings that the baseline may use, and at most an hour.
+
+Baseline
+- The level is the median of the same minute, on the local clocks, in earlier weeks. With fewer than two such weeks there's no baseline. Of an hour that came twice, the first is used.
+- The spread is 1.4826 times the median distance of a week from the other weeks' median, over 30 minutes or three polling intervals on each side, whichever is longer.
+- Where that is 0, as for a count that's nearly always 0, it's those distances' root mean square, and at least a quarter of the smallest difference between two weeks over the shift's hours.
+- If the weeks never differed at all, any change is "off scale", as is a departure of 999 spreads or more.
+
+Order
+- The five minutes beyond 3 spreads have to come from more than one reading, and may have dips of up to two minutes or one polling interval between them.
+- An episode carries on through a lull of up to 15 minutes, and through any gap in the data. The worst episode is the one whose departures add up to the most.
+- Groups chain: if A went astray with B, and B with C, all three share a group. Groups and lone metrics are in the order in which they began.
+- Of two metrics that began in the same minute, the worse is first. Other ties go by name. Metrics with gaps are ordered by their first gap.
+- "by 06:00" means that the minute before wasn't seen, so the trouble may have begun sooner.
+- "still astray" means beyond 3 spreads in any of the last five minutes. "just moved" means beyond 3 in the last minute, with no episode yet.
