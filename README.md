@@ -48,9 +48,9 @@ NOTES.md has the finer rules.
 These are proved of the rows and sections that the page is drawn from:
 - No reading from the shift, from after it or from a listed incident can change a baseline.
 - Each metric that was read from the files has exactly one row.
-- A minute has a value only if there's a reading in it, or at most one and a half polling intervals
-  before it. A minute with no value or no baseline gets no departure, and its metric is never listed
-  as usual.
+- A minute has a value only if there's a reading in it or in the 90 minutes before. (That faster
+  metrics go missing as soon as a reading is overdue is only tested.) A minute with no value or no
+  baseline gets no departure, and its metric is never listed as usual.
 - The shades begin at departures of 0, 3, 6 and 9 in every row, and the bands add up to the
   departure, as far as 12.
 - Each group's rows are in the order in which their worst episodes began.

@@ -34,6 +34,14 @@ pub fn Row.of(metric: Metric, setup: Setup) -> Row {
     cell == Cell.of(result.values[minute], result.usual[minute])
   }
 
+  // However its polling interval was judged, a metric that has long been silent has no value.
+  claim every minute, value in result.values {
+    value is none or any reading in metric.readings {
+      reading.at < setup.shift.time_of(minute) + 1m
+        and setup.shift.time_of(minute) - reading.at <= 90m
+    }
+  }
+
   claim if result.status is :usual {
     every cell in result.cells { cell is :measured(_) }
   }
@@ -72,6 +80,9 @@ pub proof fn baseline_ignores_excluded_readings(a: Metric, b: Metric, setup: Set
 pub fn Status.of(cells: [Cell], found: [Episode]) -> Status {
   claim (result is :astray(_)) == (found.size > 0)
   claim (result is :usual) == (found.size == 0 and cells.all(cell => cell is :measured(_)))
+  claim if result is :astray(chosen) {
+    found.has(chosen) and every other in found { other.weight <= chosen.weight }
+  }
 
   if found.max_by(episode => (episode.weight, -episode.start)) is some(worst) {
     return :astray(worst)
