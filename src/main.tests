@@ -1,6 +1,8 @@
 // These tests run the real main on a simulated machine.
 import server/scenarios { CommandResult, check_all_or_nothing, read_file, run_command }
-import ./helpers { texts }
+import ./helpers { cells_of, six_am, texts }
+import ./scale { Cell }
+import ./viewer { View }
 
 // The queue was long last week, as it is in the shift, and the disk has stopped reporting.
 const readings: Str = """
@@ -82,4 +84,94 @@ test "bad input is refused, with the reason" with scenarios {
     expect run_command("draw in.csv {hour} --incidents x")
       == CommandResult { exit_code: 1, stderr: "horizon: \"x\": no such file or folder\n" }
   })
+}
+
+// A file in which the metrics m0, m1 and so on make these departures. Each has units of its own,
+// and a level that changes by the minute.
+fn csv_for(planted: [List<Cell>]) -> Text {
+  var csv = "time,metric,value\n"
+  for i, cells in planted {
+    unit = 10.0.powi(3 * (i % 4) - 3)
+    var series = List<(Duration, F64)>()
+    for minute in -60..0 { series.push((1m * minute, 1e6)) }  // These set the polling interval.
+    for minute, cell in cells {
+      // The two earlier weeks are 2 apart, which makes the spread 2 × 1.4826.
+      (at, level) = (1m * minute, F64(50 + 7 * minute + i))
+      series.push((at - 336h, level - 1.0))
+      if cell != :no_baseline { series.push((at - 168h, level + 1.0)) }
+      match cell {
+        :measured(amount) => series.push((at, level + F64(amount) / 100.0 * 2.9652))
+        :no_baseline => series.push((at, level))
+        :no_reading => {}
+      }
+    }
+
+    for (after, value) in series { csv.add("{six_am() + after},m{i},{value * unit}\n") }
+  }
+
+  csv
+}
+
+// Runs the command on that file, and looks at the page that it saves.
+fn page_for(planted: [List<Cell>]) -> View {
+  var svg = ""
+  scenarios.run(main, autostart: false, files: [("in.csv", csv_for(planted))], () => {
+    period = "--from {six_am()} --to {six_am() + 1m * planted[0].size}"
+    expect run_command("draw in.csv {period} -o page.svg") == CommandResult {}
+    svg = read_file("page.svg") else panic("it was saved")
+  })
+
+  View.of(svg)
+}
+
+// The deepest shade fills its row at 12 spreads.
+fn as_far_as_shown(cells: [Cell]) -> List<Cell> {
+  cells.map(cell => if cell is :measured(amount) {
+    Cell.measured(amount.clamp(-1200, 1200))
+  } else {
+    cell
+  })
+}
+
+// A row of every kind, out of order, with gaps in those that went astray too.
+fn eventful() -> List<List<Cell>> {
+  [
+    "000000000000000000000000",
+    "0123000..000??0000000v00",
+    "000007999..9900000000000",
+    "0000000000000000000vvvvv",
+    "........................",
+    "004444444?44000000000000",
+    "????????????????????????",
+    "012100000000000000001210",
+    "00000000000000007000000.",
+  ].map(sketch => cells_of(sketch))
+}
+
+test "beside each name are that metric's own shades and gaps" with scenarios {
+  view = page_for(eventful())
+  for i, cells in eventful() { expect view.cells("m{i}", cells.size) == cells }
+}
+
+// These are mostly within the shades, as a generated Cell seldom is.
+type Shade = Int where -1300 <= it <= 1300
+type Planted = shaded(Shade) | other(Cell)
+type Plan = List<[Planted; 12]> where 1 <= it.size <= 5
+
+fn cells_in(plan: Plan) -> List<List<Cell>> {
+  plan.map(row => {
+    row.map(minute => match minute {
+      :shaded(amount) => Cell.measured(amount)
+      :other(cell) => cell
+    })
+  })
+}
+
+test "any departures and gaps can be read back from the page by its key" (plan: Plan)
+    with scenarios {
+  planted = cells_in(plan)
+  view = page_for(planted)
+  for i, cells in planted {
+    expect view.cells("m{i}", cells.size) == as_far_as_shown(cells)
+  }
 }

@@ -1,0 +1,242 @@
+// Reads a finished page as a person would: by where things are on it and by its own key, and not
+// by how the SVG nests them. It shares no code with the drawing. It panics at any SVG that it
+// doesn't know, since that might hide or move something.
+import html { Tag }
+import unicode
+import ./scale { Cell }
+
+// All of these are in the page's pixels, after every transform.
+pub data Point { x: F64, y: F64 }
+pub data Frame { left: F64, top: F64, right: F64, bottom: F64 }
+pub data Label { class: Text, words: Text, at: Point, frame: Frame }
+pub data Area { fill: Text, corners: List<Point>, frame: Frame }
+
+pub data View {
+  page: Frame,
+  charts: List<Frame> = [],
+  labels: List<Label> = [],
+  areas: List<Area> = [],  // in the order that they're painted
+  lines: List<Frame> = [],
+}
+
+// Where an element's own units are on the page.
+data Space { origin: Point, across: F64 = 1.0, down: F64 = 1.0 }
+
+const known_attributes: Str = """
+  class d fill height preserveaspectratio stroke stroke-opacity stroke-width text-anchor transform
+  viewbox width x xmlns y
+  """
+
+pub fn View.of(svg: Str) -> View {
+  var view = View { page: frame_of([Point { x: 0.0, y: 0.0 }]) }
+  var open = List<(Tag, Space)>(), words = ""
+  for token in html.tokenizer(svg) {
+    match token {
+      :start(tag) => {
+        outer = open.last()?.1 else Space { origin: Point { x: 0.0, y: 0.0 } }
+        is_drawn = tag.name != "defs" and not open.any(((parent, _)) => parent.name == "defs")
+        inner = if is_drawn { view.add(tag, outer, is_root: open.is_empty()) } else { outer }
+        if not tag.is_self_closing { open.push((tag, inner)) }
+        words.clear()
+      }
+      :text(text) => words.add(text)
+      :end(name) => {
+        (tag, space) = open.pop() else panic("an element is open")
+        if tag.name != name { panic("elements close in order") }
+        if name == "text" and not words.is_empty() { view.labels.push(label_of(tag, words, space)) }
+      }
+      :comment(_) => {}
+    }
+  }
+
+  if not open.is_empty() { panic("every element is closed") }
+  view
+}
+
+// Returns the space that the element's children are in.
+fn View.add(edit self, tag: Tag, space: Space, is_root: Bool) -> Space {
+  for (name, _) in tag.attributes {
+    if not known_attributes.words().has(name) or (name == "transform" and tag.name != "g") {
+      panic("the viewer knows this attribute")
+    }
+  }
+
+  match tag.name {
+    "g" => {
+      by = numbers(attribute(tag, "transform").trim_prefix("translate(").trim_suffix(")"))
+      return Space { ..space, origin: space.place(by[0], by[1]) }
+    }
+    "svg" => {
+      frame = frame_of(corners_of(tag, space))
+      if is_root { @page = frame } else { @charts.push(frame) }
+      return viewport(tag, frame)
+    }
+    "rect" => @paint(tag, corners_of(tag, space))
+    "path" => {
+      points = trace_path(attribute(tag, "d"), space)
+      if tag.get("fill") is none { @lines.push(frame_of(points)) } else { @paint(tag, points) }
+    }
+    "text" | "style" => {}
+    else => panic("the viewer knows this element")
+  }
+
+  space
+}
+
+fn View.paint(edit self, tag: Tag, corners: [Point]) {
+  @areas.push(Area { fill: attribute(tag, "fill"), corners, frame: frame_of(corners) })
+}
+
+fn viewport(tag: Tag, frame: Frame) -> Space {
+  [left, top, width, height] = numbers(attribute(tag, "viewbox")) else panic("it has four numbers")
+  (across, down) = (frame.width() / width, frame.height() / height)
+  if across != down and tag.get("preserveaspectratio") != "none" { panic("it fills its frame") }
+  Space { origin: Point { x: frame.left - across * left, y: frame.top - down * top }, across, down }
+}
+
+fn corners_of(tag: Tag, space: Space) -> List<Point> {
+  (x, y) = (measure(tag, "x"), measure(tag, "y"))
+  (right, bottom) = (x + measure(tag, "width"), y + measure(tag, "height"))
+  [space.place(x, y), space.place(right, y), space.place(right, bottom), space.place(x, bottom)]
+}
+
+fn trace_path(path: Str, space: Space) -> List<Point> {
+  var points = List<Point>(), x = 0.0, y = 0.0
+  letters = path.bytes.filter(byte => byte.is_letter())
+  for i, step in path.split_in(ascii_set("MHVlvZz")).list()[1..] {
+    given = numbers(step)
+    match letters[i] {
+      'M' if i == 0 => {
+        x = given[0]
+        y = given[1]
+      }
+      'l' => {
+        x += given[0]
+        y += given[1]
+      }
+      'H' => x = given[0]
+      'V' => y = given[0]
+      'v' => y += given[0]
+      'Z' | 'z' => continue
+      else => panic("the viewer knows this step")
+    }
+
+    points.push(space.place(x, y))
+  }
+
+  points
+}
+
+// The frame is an estimate, from the sizes in style.html and the usual widths of its fonts.
+fn label_of(tag: Tag, words: Str, space: Space) -> Label {
+  class = tag.get("class") else ""
+  size = match class {
+    "title" => 24.0
+    "summary" => 14.0
+    "heading" => 13.0
+    else => 11.0
+  }
+
+  width = size * F64(unicode.display_width(words)) * if class == "name" { 0.61 } else { 0.5 }
+  at = space.place(measure(tag, "x"), measure(tag, "y"))
+  before = match tag.get("text-anchor") else "" {
+    "end" => width
+    "middle" => width / 2.0
+    else => 0.0
+  }
+
+  left = at.x - before
+  frame = Frame { left, top: at.y - 0.8 * size, right: left + width, bottom: at.y + 0.2 * size }
+  Label { class, words, at, frame }
+}
+
+fn attribute(tag: Tag, name: Str) -> Str { tag.get(name) else panic("it has that attribute") }
+fn measure(tag: Tag, name: Str) -> F64 { number(tag.get(name) else "0") }
+fn numbers(text: Str) -> List<F64> { text.words().map(word => number(word)) }
+fn number(text: Str) -> F64 { text.to_float() else panic("that's a number") }
+
+fn Space.place(self, x: F64, y: F64) -> Point {
+  Point { x: @origin.x + @across * x, y: @origin.y + @down * y }
+}
+
+fn frame_of(points: [Point]) -> Frame {
+  var frame = Frame { left: points[0].x, top: points[0].y, right: points[0].x, bottom: points[0].y }
+  for Point { x, y } in points {
+    (left, right) = (min(frame.left, x), max(frame.right, x))
+    frame = Frame { left, top: min(frame.top, y), right, bottom: max(frame.bottom, y) }
+  }
+
+  frame
+}
+
+pub fn Frame.width(self) -> F64 { @right - @left }
+pub fn Frame.height(self) -> F64 { @bottom - @top }
+
+pub fn Frame.is_level_with(self, other: Frame) -> Bool {
+  @top < (other.top + other.bottom) / 2.0 < @bottom
+}
+
+fn only<T: Copy>(found: [T]) -> T {
+  [one] = found else panic("there's exactly one")
+  one
+}
+
+pub fn View.label(self, class: Str, words: Str) -> Label {
+  only(@labels.filter(label => label.class == class and label.words == words))
+}
+
+// The chart that's beside a metric's name.
+pub fn View.chart(self, name: Str) -> Frame {
+  beside = @label("name", name).frame
+  only(@charts.filter(chart => chart.is_level_with(beside)))
+}
+
+// What a metric's chart shows in the middle of each minute, as the key explains it.
+pub fn View.cells(self, name: Str, minutes: Size) -> List<Cell> {
+  chart = @chart(name)
+  layers = @areas.filter(area => area.frame.overlaps(chart) and not area.is_pointer())
+  List.filled_by(minutes, minute => {
+    x = chart.left + chart.width() * (F64(minute) + 0.5) / F64(minutes)
+    for area in reverse layers {
+      if area.cut_at(x) is some(cut) and cut.overlaps(chart) {
+        return @meaning_of(area, cut, chart)
+      }
+    }
+
+    panic("the page has a background")
+  })
+}
+
+pub fn Frame.overlaps(self, other: Frame) -> Bool {
+  @left < other.right and other.left < @right and @top < other.bottom and other.top < @bottom
+}
+
+pub fn Area.is_pointer(self) -> Bool { @corners.size == 3 }
+
+// The part of an upright line that's inside an area whose edges are all level or upright.
+fn Area.cut_at(self, x: F64) -> Frame? {
+  var crossings = List<Point>()
+  for i, from in @corners {
+    to = @corners[(i + 1) % @corners.size]
+    if (from.x <= x) != (to.x <= x) { crossings.push(Point { x, y: from.y }) }
+  }
+
+  if crossings.is_empty() or crossings[0] == crossings[1] { return none }
+  frame_of(crossings)
+}
+
+fn View.meaning_of(self, area: Area, cut: Frame, chart: Frame) -> Cell {
+  if area.frame == @page { return :measured(0) }
+
+  // The key is at the top of the page, with each swatch's meaning below it.
+  swatch = @areas.first_where(other => other.fill == area.fill)?.frame else panic("it's there")
+  below = Frame { ..swatch, top: swatch.bottom, bottom: swatch.bottom + swatch.height() }
+  meaning = only(@labels.filter(label => label.frame.overlaps(below))).words
+  share = (300.0 * cut.height() / chart.height()).round().to_int() else panic("it's a number")
+  if meaning == "no reading" and share == 300 { return :no_reading }
+  if meaning == "no baseline" and share == 300 { return :no_baseline }
+
+  floor = meaning.trim_prefix("over ").cut_text("–").0.to_int() else panic("it's a shade")
+  is_above = swatch.right > @label("", "usual spreads above it →").at.x
+  :measured((100 * floor + share) * if is_above { 1 } else { -1 })
+}
