@@ -153,6 +153,26 @@ test "beside each name are that metric's own shades and gaps" with scenarios {
   for i, cells in eventful() { expect view.cells("m{i}", cells.size) == cells }
 }
 
+test "from the top down, the page has each group with its earliest mover first" with scenarios {
+  view = page_for(eventful())
+  expect view.flaws() == []
+  expect view.contents() == [
+    "2 went astray together",
+    "| m5",
+    "| m2",
+    "2 went astray separately",
+    "m8",
+    "m3",
+    "3 can’t be fully judged",
+    "m4",
+    "m6",
+    "m1",
+    "2 ran as usual",
+    "m0",
+    "m7",
+  ]
+}
+
 // These are mostly within the shades, as a generated Cell seldom is.
 type Shade = Int where -1300 <= it <= 1300
 type Planted = shaded(Shade) | other(Cell)
@@ -171,6 +191,7 @@ test "any departures and gaps can be read back from the page by its key" (plan: 
     with scenarios {
   planted = cells_in(plan)
   view = page_for(planted)
+  expect view.flaws() == []
   for i, cells in planted {
     expect view.cells("m{i}", cells.size) == as_far_as_shown(cells)
   }

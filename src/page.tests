@@ -1,5 +1,6 @@
 import zone { Zone }
 import ./helpers { reading, shift_of, texts }
+import ./viewer { View }
 
 fn drawn(all: [Metric]) -> Text {
   setup = Setup { shift: shift_of(2m), incidents: [], weeks: 8, local: Zone.new_utc() }
@@ -36,6 +37,21 @@ test "a page has its summary, and then its sections in order" {
 test "every metric is drawn exactly once" (shifts: List<[u8?; 2]>) {
   all = List.filled_by(shifts.size, i => metric("m{i}", shifts[i]))
   expect texts(drawn(all), "'name'").sorted() == all.map(each_one => each_one.name).sorted()
+}
+
+test "every metric has a name and a chart that nothing covers" (shifts: List<[u8?; 2]>) {
+  all = List.filled_by(shifts.size, i => metric("m{i}", shifts[i]))
+  view = View.of(drawn(all))
+  expect view.flaws() == []
+  expect view.charts.size == all.size
+  for listed in all { expect view.chart(listed.name).height() >= 10.0 }
+}
+
+test "a name is shown whole, however long or odd it is" {
+  name = each("x".repeat(200), "決済".repeat(40), "</text><g a='&amp;'>", "a  b")
+  view = View.of(drawn([metric("a", [0, 0]), metric(name, [1, none])]))
+  expect view.flaws() == []
+  expect view.contents() == ["1 went astray alone", name, "1 ran as usual", "a"]
 }
 
 test "the key runs from the deepest blue to the deepest red" {

@@ -240,3 +240,45 @@ fn View.meaning_of(self, area: Area, cut: Frame, chart: Frame) -> Cell {
   is_above = swatch.right > @label("", "usual spreads above it →").at.x
   :measured((100 * floor + share) * if is_above { 1 } else { -1 })
 }
+
+// Why some of the page can't be read, if it can't.
+pub fn View.flaws(self) -> List<Text> {
+  var parts = @labels.map(label => (copy label.words, label.frame)), flaws = List<Text>()
+  for chart in @charts { parts.push(("a chart", chart)) }
+  for i, (name, frame) in parts {
+    if not @page.holds(frame) { flaws.push("{name} is off the page") }
+    for (other_name, other) in parts[..i] {
+      if frame.overlaps(other) { flaws.push("{name} is on {other_name}") }
+    }
+  }
+
+  for area in @areas {
+    if not @page.holds(area.frame) { flaws.push("{area.fill} is off the page") }
+    for label in @labels {
+      if area.frame != @page and area.frame.overlaps(label.frame) {
+        flaws.push("{area.fill} is on {label.words}")
+      }
+    }
+  }
+
+  if @areas[1..].any(area => area.frame == @page) { flaws.push("the page is painted over") }
+  flaws
+}
+
+// This lets through the rounding of a chart's stretched units.
+fn Frame.holds(self, part: Frame) -> Bool {
+  max(max(@left - part.left, part.right - @right), max(@top - part.top, part.bottom - @bottom))
+    < 1e-9
+}
+
+// The headings and names from the top of the page down. A name has a bar if a group's is beside it.
+pub fn View.contents(self) -> List<Text> {
+  listed = @labels.filter(label => label.class == "heading" or label.class == "name")
+  listed.sorted_by(label => label.at.y).map(label => {
+    has_bar = @areas.any(area => {
+      area.frame.right <= label.frame.left and area.frame.is_level_with(label.frame)
+    })
+
+    if has_bar { "| {label.words}" } else { label.words }
+  })
+}
