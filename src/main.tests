@@ -173,6 +173,27 @@ test "from the top down, the page has each group with its earliest mover first" 
   ]
 }
 
+test "a row's pointer, its From and the axis agree on when its trouble began" with scenarios {
+  view = page_for(eventful())
+  for (name, minute) in [("m5", 2), ("m2", 5), ("m8", 16), ("m3", 19)] {
+    expect view.pointer(name) == F64(minute) / 24.0
+    expect view.caption(name, "From") == "06:{minute.zero_pad(2)}"
+    expect view.axis(name) == [0, 5, 10, 15, 20].map(at => (F64(at) / 24.0, "06:{at.zero_pad(2)}"))
+  }
+
+  expect ["m4", "m6", "m1", "m0"].all(name => view.pointer(name) is none)
+  expect ["m4", "m1", "m0"].map(name => view.caption(name, "From")) == ["by 06:00", "06:07", ""]
+}
+
+test "a row's other captions are under their own titles" with scenarios {
+  view = page_for(eventful())
+  titles = ["Peak", "Read", "Usual", "At the end"]
+  expect titles.map(title => view.caption("m8", title)) == ["+7.0", "0.191", "0.17", "no reading"]
+  expect titles.map(title => view.caption("m4", title)) == ["", "", "", "no reading"]
+  expect ["m5", "m3", "m6", "m0"].map(name => view.caption(name, "At the end"))
+    == ["back to usual", "still astray", "no baseline", ""]
+}
+
 // These are mostly within the shades, as a generated Cell seldom is.
 type Shade = Int where -1300 <= it <= 1300
 type Planted = shaded(Shade) | other(Cell)

@@ -1,5 +1,6 @@
 import zone { Zone }
-import ./helpers { reading, shift_of, texts }
+import ./episodes { Episode }
+import ./helpers { cells_of, reading, shift_of, texts }
 import ./viewer { View }
 
 fn drawn(all: [Metric]) -> Text {
@@ -64,4 +65,50 @@ test "the key runs from the deepest blue to the deepest red" {
 test "the page defines the patterns that gaps are filled with" {
   id = each(chart.no_reading_fill, chart.no_baseline_fill).trim_prefix("url(#").trim_suffix(")")
   expect drawn([]).contains("<pattern id=\"{id}\"")
+}
+
+// The page for a row that lacks one minute, and is astray from then to the end of the shift.
+fn view_of_fault(minutes: Int, gap: Size) -> View {
+  cells = cells_of("{"0".repeat(gap)}.{"9".repeat(minutes - gap - 1)}")
+  episode = Episode { start: gap + 1, end: minutes, weight: 900 }
+  row = Row {
+    name: "a",
+    values: List.filled(minutes, none),
+    usual: List.filled(minutes, none),
+    cells,
+    episodes: [episode],
+    status: :astray(episode),
+  }
+
+  setup = Setup { shift: shift_of(1m * minutes), incidents: [], weeks: 8, local: Zone.new_utc() }
+  View.of(draw([Section { heading: :alone, rows: [row] }], setup))
+}
+
+// The time this many minutes after six on Thursday, with the day if the shift is longer than one.
+fn clock_after(minute: Int, minutes: Int) -> Text {
+  hour = 6 + minute / 60
+  day = ["Thu ", "Fri ", "Sat ", "Sun ", "Mon ", "Tue ", "Wed "][hour / 24 % 7]
+  "{if minutes > 1440 { day } else { "" }}{(hour % 24).zero_pad(2)}:{(minute % 60).zero_pad(2)}"
+}
+
+test "in a shift of any length, each time is within a pixel of where the chart has it" {
+  minutes = each(2, 12, 13, 61, 480, 721, 1440, 1441, 4320, 4321, 10_080)
+  gap = (minutes - 2) * each(0, 1, 3) / 3
+  view = view_of_fault(minutes, gap)
+  expect view.flaws() == []
+
+  minutes_per_pixel = F64(minutes) / view.chart("a").width()
+  pointed = F64(minutes) * (view.pointer("a") else panic("it went astray"))
+  expect (pointed - F64(gap + 1)).abs() < minutes_per_pixel
+  expect view.caption("a", "From") == "by {clock_after(gap + 1, minutes)}"
+  expect view.cells("a", minutes)[gap] == :no_reading
+
+  axis = view.axis("a")
+  expect axis.size >= 2
+  for (share, time) in axis {
+    expect any minute in 0..=minutes {
+      (share * F64(minutes) - F64(minute)).abs() < minutes_per_pixel
+        and clock_after(minute, minutes) == time
+    }
+  }
 }

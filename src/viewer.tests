@@ -282,3 +282,40 @@ pub fn View.contents(self) -> List<Text> {
     if has_bar { "| {label.words}" } else { label.words }
   })
 }
+
+// How far across a chart something is, from 0 to 1.
+fn Frame.share_at(self, x: F64) -> F64 { (x - @left) / @width() }
+
+// How far across a metric's chart its pointer's tip is.
+pub fn View.pointer(self, name: Str) -> F64? {
+  chart = @chart(name)
+  pointers = @areas.filter(area => area.is_pointer() and chart.is_level_with(area.frame))
+  if pointers.is_empty() { none } else { chart.share_at(only(pointers).frame.right) }
+}
+
+// The words that are level with the nearest heading above a chart.
+fn View.line_above(self, chart: Frame) -> List<Label> {
+  heading = @labels
+      .filter(label => label.class == "heading" and label.at.y < chart.top)
+      .max_by(label => label.at.y)
+    else panic("it has a heading")
+  @labels.filter(label => label.at.y == heading.at.y)
+}
+
+// For each upright line through a metric's chart, how far across it is, and the time above it.
+pub fn View.axis(self, name: Str) -> List<(F64, Text)> {
+  chart = @chart(name)
+  above = @line_above(chart)
+  @lines.filter(line => line.width() == 0.0 and line.is_level_with(chart)).map(line => {
+    time = only(above.filter(label => (label.frame.left + label.frame.right) / 2.0 == line.left))
+    (chart.share_at(line.left), time.words)
+  })
+}
+
+// What a metric's row says in the column that has this title.
+pub fn View.caption(self, name: Str, title: Str) -> Text {
+  chart = @chart(name)
+  column = only(@line_above(chart).filter(label => label.words == title)).at.x
+  found = @labels.filter(label => label.at.x == column and label.frame.is_level_with(chart))
+  found.map(label => label.words).join(" ")
+}
