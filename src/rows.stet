@@ -34,6 +34,15 @@ pub fn Row.of(metric: Metric, setup: Setup) -> Row {
     cell == Cell.of(result.values[minute], result.usual[minute])
   }
 
+  claim every minute, cell in result.cells {
+    match (result.values[minute], result.usual[minute]) {
+      (none, _) => cell is :no_reading
+      (some(_), none) => cell is :no_baseline
+      (some(value), some(expected)) =>
+        cell is :measured(amount) and scale.is_departure(amount, value, expected)
+    }
+  }
+
   // However its polling interval was judged, a metric that has long been silent has no value.
   claim every minute, value in result.values {
     value is none or any reading in metric.readings {

@@ -15,9 +15,21 @@ pub type Cell = measured(Departure) | no_reading | no_baseline
 pub fn Cell.of(value: F64?, usual: Usual?) -> Cell {
   claim (result is :no_reading) == (value is none)
   claim (result is :measured(_)) == (value is not none and usual is not none)
+  claim if (result, value, usual) is (:measured(amount), some(read), some(expected)) {
+    is_departure(amount, read, expected)
+  }
 
   read = value else return :no_reading
   :measured(departure(read, usual else return :no_baseline))
+}
+
+// The amount is the value's distance from the level, to the nearest hundredth of a spread, as far
+// as 999 spreads.
+pub spec fn is_departure(amount: Int, value: F64, usual: Usual) -> Bool {
+  hundredths = (value - usual.level) / usual.spread * 100.0
+  if value == usual.level { return amount == 0 }
+  if hundredths.abs() < 99_900.0 { return (F64(amount) - hundredths).abs() <= 0.5001 }
+  amount == if hundredths > 0.0 { 99_900 } else { -99_900 }
 }
 
 fn departure(value: F64, usual: Usual) -> Departure {
@@ -51,4 +63,25 @@ pub proof fn shades_have_fixed_meanings(amount: Departure) {
 // Stacked up again, the bands are the curve, up to 12 spreads.
 pub proof fn folding_loses_nothing(amount: Departure) {
   claim Band.all.sum(band => band.fill(amount)) == min(amount.abs(), 1200)
+}
+
+// Whatever a metric's units, its shade is on the right side of usual, and neither hides a departure
+// nor makes one up. The ranges are as wide as the prover follows rounding.
+pub proof fn shades_measure_values(value: F64, usual: Usual, amount: Departure, band: Band) {
+  require value.abs() <= 1e20, usual.level.abs() <= 1e20, 1e-20 <= usual.spread <= 1e20
+  require Cell.of(value, usual) == :measured(amount)
+
+  claim if amount != 0 { (amount > 0) == (value > usual.level) }
+
+  spec distance = (value - usual.level).abs()
+  spec begins = 3.0 * F64(Int(band))
+  claim if distance >= (begins + 0.01) * usual.spread { band.fill(amount) > 0 }
+  claim if distance <= begins * usual.spread { band.fill(amount) == 0 }
+}
+
+// A metric that has never varied can't change and still look calm.
+pub proof fn any_change_is_off_scale(value: F64, level: F64) {
+  require value != level
+
+  claim Cell.of(value, Usual { level, spread: 0.0 }) is :measured(amount) and amount.abs() == 99_900
 }
