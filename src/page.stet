@@ -5,17 +5,40 @@ import ./chart { Side }
 import ./metrics { Metric }
 import ./rows { Row, Setup }
 import ./scale { Band }
-import ./sections { Section }
+import ./sections { Heading, Section }
 
 const style: Html = embed "style.html"
 
 const margin = 28
 const header_height = 128
 
+// What a reader takes a heading to say about each row under it.
+spec fn belongs_under(heading: Heading, row: Row) -> Bool {
+  has_gap = any cell in row.cells { cell is :no_reading | :no_baseline }
+  match heading {
+    :together(_) | :alone => row.status is :astray(shown) and rows.is_worst(shown, row.episodes)
+    :incomplete => row.episodes.size == 0 and has_gap
+    :usual => row.episodes.size == 0 and not has_gap
+  }
+}
+
 pub fn lay_out(all: [Metric], setup: Setup) -> List<Section> {
   claim every name: Text {
     sections.times_listed(result, name) == all.count(metric => metric.name == name)
   }
+
+  // So all that's claimed of `Row.of` holds of the page's rows.
+  claim every section in result {
+    every row in section.rows {
+      any metric in all { identical(row, Row.of(metric, setup)) }
+    }
+  }
+
+  claim every section in result {
+    every row in section.rows { belongs_under(section.heading, row) }
+  }
+
+  claim every section in result { sections.is_earliest_first(section.rows) }
 
   sections.arrange(all.map(metric => Row.of(metric, setup)))
 }

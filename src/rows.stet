@@ -51,9 +51,7 @@ pub fn Row.of(metric: Metric, setup: Setup) -> Row {
     }
   }
 
-  claim if result.status is :usual {
-    every cell in result.cells { cell is :measured(_) }
-  }
+  claim sums_up(result.status, result.cells, result.episodes)
 
   shift = setup.shift
   past = History.of(metric.readings, shift, setup.incidents)
@@ -86,12 +84,24 @@ pub proof fn baseline_ignores_excluded_readings(a: Metric, b: Metric, setup: Set
   }
 }
 
-pub fn Status.of(cells: [Cell], found: [Episode]) -> Status {
-  claim (result is :astray(_)) == (found.size > 0)
-  claim (result is :usual) == (found.size == 0 and cells.all(cell => cell is :measured(_)))
-  claim if result is :astray(chosen) {
-    found.has(chosen) and every other in found { other.weight <= chosen.weight }
+// It's the heaviest of the episodes, or the earliest of those that tie.
+pub spec fn is_worst(chosen: Episode, found: [Episode]) -> Bool {
+  found.has(chosen) and every other in found {
+    other.weight < chosen.weight or (other.weight == chosen.weight and other.start >= chosen.start)
   }
+}
+
+pub spec fn sums_up(status: Status, cells: [Cell], found: [Episode]) -> Bool {
+  match status {
+    :astray(chosen) => is_worst(chosen, found)
+    :incomplete(first_gap) =>
+      found.size == 0 and cells.find_where(cell => cell is not :measured(_)) == first_gap
+    :usual => found.size == 0 and every cell in cells { cell is :measured(_) }
+  }
+}
+
+pub fn Status.of(cells: [Cell], found: [Episode]) -> Status {
+  claim sums_up(result, cells, found)
 
   if found.max_by(episode => (episode.weight, -episode.start)) is some(worst) {
     return :astray(worst)

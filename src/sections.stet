@@ -87,6 +87,12 @@ pub fn arrange(all: [Row]) -> List<Section> {
     every row in section.rows { fits(section.heading, row.status) }
   }
 
+  claim every section in result {
+    every row in section.rows {
+      any given in all { identical(row, given) }
+    }
+  }
+
   ordered = all.sorted_by(row => urgency(row.status))
   leaders = find_leaders(ordered)
   var found = List<Section>()
@@ -98,6 +104,12 @@ pub fn arrange(all: [Row]) -> List<Section> {
     invariant every section in found { is_earliest_first(section.rows) }
     invariant every section in found {
       every done in section.rows { fits(section.heading, done.status) }
+    }
+
+    invariant every section in found {
+      every done in section.rows {
+        any given in all { identical(done, given) }
+      }
     }
 
     invariant every section in found {
