@@ -39,6 +39,7 @@ pub fn lay_out(all: [Metric], setup: Setup) -> List<Section> {
   }
 
   claim every section in result { sections.is_earliest_first(section.rows) }
+  claim sections.keeps_partners_together(result)
 
   sections.arrange(all.map(metric => Row.of(metric, setup)))
 }

@@ -17,7 +17,18 @@ pub data Section { heading: Heading, rows: List<Row> }
 
 // Two metrics went astray together if they were astray at once, and either one soon followed the
 // other or, as in a slow drift, they shared two thirds of their time astray.
+pub spec fn went_together(first: Status, second: Status) -> Bool {
+  (:astray(a), :astray(b)) = (first, second) else return false
+  lead = (a.start - b.start).abs()
+  apart = lead + (a.end - b.end).abs()
+  a.start < b.end
+    and b.start < a.end
+    and (lead <= 15 or 2 * apart <= min(a.end, b.end) - max(a.start, b.start))
+}
+
 fn are_together(a: Episode, b: Episode) -> Bool {
+  claim result == went_together(:astray(a), :astray(b))
+
   both = min(a.end, b.end) - max(a.start, b.start)
   either = max(a.end, b.end) - min(a.start, b.start)
   both > 0 and ((a.start - b.start).abs() <= knock_on_minutes or 3 * both >= 2 * either)
@@ -32,14 +43,33 @@ fn urgency(status: Status) -> (Int, Int, Int) {
   }
 }
 
+// Row `a` is in one set with each of the first `count` rows that it went astray with.
+spec fn is_linked_to_partners(linked: graph.UnionFind, all: [Row], a: Int, count: Int) -> Bool {
+  0 <= count <= a < all.size and every b in 0..count {
+    if went_together(all[a].status, all[b].status) {
+      linked.smallest_in_set(a) == linked.smallest_in_set(b)
+    }
+  }
+}
+
 // For each row, the position of the first row that it's linked to, directly or through others.
 fn find_leaders(ordered: [Row]) -> List<Size> {
   claim result.size == ordered.size
+  claim every a in 0..ordered.size {
+    every b in 0..a {
+      if went_together(ordered[a].status, ordered[b].status) { result[a] == result[b] }
+    }
+  }
 
   var linked = graph.UnionFind.new()
   for i, row in ordered {
+    invariant every a in 0..i { is_linked_to_partners(linked, ordered, a, a) }
+
     :astray(episode) = row.status else continue
     for j, earlier in ordered[..i] {
+      invariant every a in 0..i { is_linked_to_partners(linked, ordered, a, a) }
+      invariant is_linked_to_partners(linked, ordered, i, j)
+
       if earlier.status is :astray(other) and are_together(episode, other) {
         _ = linked.union(i, j)
       }
@@ -47,6 +77,29 @@ fn find_leaders(ordered: [Row]) -> List<Size> {
   }
 
   linked.labels(ordered.size)
+}
+
+fn headings_of(ordered: [Row]) -> List<Heading> {
+  claim result.size == ordered.size
+  claim every i, row in ordered { fits(result[i], row.status) }
+  claim every a in 0..ordered.size {
+    every b in 0..ordered.size {
+      if a != b and went_together(ordered[a].status, ordered[b].status) {
+        result[a] == result[b] and result[a] is :together(_)
+      }
+    }
+  }
+
+  leaders = find_leaders(ordered)
+  List.filled_by(ordered.size, i => heading_for(ordered[i].status, leaders[i], leaders))
+}
+
+spec fn has_each_group_once(found: [Section]) -> Bool {
+  every s, section in found {
+    every t in 0..s {
+      section.heading is not :together(_) or section.heading != found[t].heading
+    }
+  }
 }
 
 fn heading_for(status: Status, leader: Size, leaders: [Size]) -> Heading {
@@ -76,6 +129,21 @@ pub spec fn times_listed(found: [Section], name: Str) -> Int {
   found.sum(section => section.rows.count(row => row.name == name))
 }
 
+// Any two metrics that went astray together are in the same section, which is headed as a group.
+pub spec fn keeps_partners_together(found: [Section]) -> Bool {
+  every s, section in found {
+    every t, other in found {
+      every a in section.rows {
+        every b in other.rows {
+          if a.name != b.name and went_together(a.status, b.status) {
+            s == t and section.heading is :together(_)
+          }
+        }
+      }
+    }
+  }
+}
+
 // Rows that tie stay in the order that they came in.
 pub fn arrange(all: [Row]) -> List<Section> {
   claim every name: Text {
@@ -93,8 +161,10 @@ pub fn arrange(all: [Row]) -> List<Section> {
     }
   }
 
+  claim keeps_partners_together(result)
+
   ordered = all.sorted_by(row => urgency(row.status))
-  leaders = find_leaders(ordered)
+  headings = headings_of(ordered)
   var found = List<Section>()
   for i, row in ordered {
     invariant every name: Text {
@@ -118,7 +188,16 @@ pub fn arrange(all: [Row]) -> List<Section> {
       }
     }
 
-    place(edit found, heading_for(row.status, leaders[i], leaders), row)
+    invariant has_each_group_once(found)
+    invariant every section in found {
+      every done in section.rows {
+        any k in 0..i {
+          identical(done, ordered[k]) and section.heading == headings[k]
+        }
+      }
+    }
+
+    place(edit found, headings[i], row)
   }
 
   found
