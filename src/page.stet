@@ -40,6 +40,7 @@ pub fn lay_out(all: [Metric], setup: Setup) -> List<Section> {
 
   claim every section in result { sections.is_earliest_first(section.rows) }
   claim sections.keeps_partners_together(result)
+  claim sections.keeps_strangers_apart(result, all.map(metric => Row.of(metric, setup)))
 
   sections.arrange(all.map(metric => Row.of(metric, setup)))
 }

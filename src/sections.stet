@@ -43,6 +43,13 @@ fn urgency(status: Status) -> (Int, Int, Int) {
   }
 }
 
+// A chain of partners leads from row `a` to row `b`, so no split that spares partners parts them.
+spec fn is_chained(all: [Row], a: Int, b: Int) -> Bool {
+  0 <= a < all.size and 0 <= b < all.size and every names: Set<Text> {
+    if stands_apart(names, all) { names.has(all[a].name) == names.has(all[b].name) }
+  }
+}
+
 // Row `a` is in one set with each of the first `count` rows that it went astray with.
 spec fn is_linked_to_partners(linked: graph.UnionFind, all: [Row], a: Int, count: Int) -> Bool {
   0 <= count <= a < all.size and every b in 0..count {
@@ -61,12 +68,16 @@ fn find_leaders(ordered: [Row]) -> List<Size> {
     }
   }
 
+  claim every k, leader in result { is_chained(ordered, k, leader) }
+
   var linked = graph.UnionFind.new()
   for i, row in ordered {
+    invariant every k in 0..ordered.size { is_chained(ordered, k, linked.smallest_in_set(k)) }
     invariant every a in 0..i { is_linked_to_partners(linked, ordered, a, a) }
 
     :astray(episode) = row.status else continue
     for j, earlier in ordered[..i] {
+      invariant every k in 0..ordered.size { is_chained(ordered, k, linked.smallest_in_set(k)) }
       invariant every a in 0..i { is_linked_to_partners(linked, ordered, a, a) }
       invariant is_linked_to_partners(linked, ordered, i, j)
 
@@ -88,6 +99,10 @@ fn headings_of(ordered: [Row]) -> List<Heading> {
         result[a] == result[b] and result[a] is :together(_)
       }
     }
+  }
+
+  claim every i, heading in result {
+    if heading is :together(leader) { is_chained(ordered, i, leader) }
   }
 
   leaders = find_leaders(ordered)
@@ -144,6 +159,28 @@ pub spec fn keeps_partners_together(found: [Section]) -> Bool {
   }
 }
 
+// None of the metrics with these names went astray with any of the others.
+spec fn stands_apart(names: Set<Text>, all: [Row]) -> Bool {
+  every a in all {
+    every b in all {
+      if went_together(a.status, b.status) { names.has(a.name) == names.has(b.name) }
+    }
+  }
+}
+
+// Two metrics share a group only if a chain of partners links them.
+pub spec fn keeps_strangers_apart(found: [Section], all: [Row]) -> Bool {
+  every names: Set<Text> {
+    if stands_apart(names, all) {
+      every section in found {
+        section.heading is not :together(_) or every a in section.rows {
+          every b in section.rows { names.has(a.name) == names.has(b.name) }
+        }
+      }
+    }
+  }
+}
+
 // Rows that tie stay in the order that they came in.
 pub fn arrange(all: [Row]) -> List<Section> {
   claim every name: Text {
@@ -162,8 +199,13 @@ pub fn arrange(all: [Row]) -> List<Section> {
   }
 
   claim keeps_partners_together(result)
+  claim keeps_strangers_apart(result, all)
 
   ordered = all.sorted_by(row => urgency(row.status))
+  prove every names: Set<Text> {
+    if stands_apart(names, all) { stands_apart(names, ordered) }
+  }
+
   headings = headings_of(ordered)
   var found = List<Section>()
   for i, row in ordered {
