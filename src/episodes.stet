@@ -16,10 +16,60 @@ const lull_minutes = 15
 // It runs from the minute `start` up to `end`. Its weight is the sum of its departures' sizes.
 pub data Episode { start: Size, end: Size, weight: Size } where start < end
 
+// That minute's departure is known, and is more than this many spreads.
+pub spec fn is_beyond(cells: [Cell], minute: Int, spreads: Int) -> Bool {
+  0 <= minute < cells.size and cells[minute] is :measured(amount) and amount.abs() > 100 * spreads
+}
+
+// It begins in a minute in which the metric passed 3 spreads, and its last minute is beyond 3 too.
+pub spec fn is_borne_out(episode: Episode, cells: [Cell]) -> Bool {
+  is_beyond(cells, episode.start, 3)
+    and not is_beyond(cells, episode.start - 1, 3)
+    and is_beyond(cells, episode.end - 1, 3)
+}
+
+spec fn covers(found: [Episode], from: Int, to: Int) -> Bool {
+  any episode in found { episode.start <= from and to <= episode.end }
+}
+
+// Every minute from `from` up to `to` is beyond 3 spreads.
+spec fn is_run(cells: [Cell], from: Int, to: Int) -> Bool {
+  from < to and every minute in from..to { is_beyond(cells, minute, 3) }
+}
+
 // The episodes in a row's cells, in order of time.
 pub fn find(cells: [Cell], interval: Interval) -> List<Episode> {
+  claim every episode in result { is_borne_out(episode, cells) }
+
+  // No spike is missed, and nor is a departure that lasts.
+  claim every minute in 0..cells.size {
+    if is_beyond(cells, minute, 6) { covers(result, minute, minute + 1) }
+  }
+
+  claim every from in 0..cells.size {
+    every to in from + 5..=cells.size {
+      if is_run(cells, from, to) and 1m * (to - from) > interval * 3 / 2 {
+        covers(result, from, to)
+      }
+    }
+  }
+
   var found = List<Episode>()
-  for burst in bursts(cells, max(dip_minutes, interval / 1m)) {
+  all = bursts(cells, max(dip_minutes, interval / 1m))
+  for i, burst in all {
+    invariant every episode in found { is_borne_out(episode, cells) }
+    invariant every done in all[..i] {
+      every minute in done {
+        if is_beyond(cells, minute, 6) { covers(found, minute, minute + 1) }
+      }
+    }
+
+    invariant every done in all[..i] {
+      if done.size >= 5 and 1m * done.size > interval * 3 / 2 {
+        covers(found, done[0], done[done.size - 1] + 1)
+      }
+    }
+
     sizes = burst.map(minute => size_of(cells[minute]))
     if not is_convincing(sizes, interval) { continue }
 
@@ -35,10 +85,60 @@ pub fn find(cells: [Cell], interval: Interval) -> List<Episode> {
   found
 }
 
+spec fn is_burst(minutes: [Size], cells: [Cell]) -> Bool {
+  minutes.size > 0 and not is_beyond(cells, minutes[0] - 1, 3) and every minute in minutes {
+    is_beyond(cells, minute, 3) and minutes[0] <= minute <= minutes[minutes.size - 1]
+  }
+}
+
+spec fn holds_run(burst: [Size], from: Int, to: Int) -> Bool {
+  0 < to - from <= burst.size and burst[0] <= from and to - 1 <= burst[burst.size - 1]
+}
+
 // The minutes that are astray, split wherever more than `longest_dip` calm ones come between.
 fn bursts(cells: [Cell], longest_dip: Int) -> List<List<Size>> {
+  require longest_dip >= 0
+
+  claim every burst in result { is_burst(burst, cells) }
+  claim every at in 0..cells.size {
+    if is_beyond(cells, at, 3) {
+      any burst in result { burst.has(at) }
+    }
+  }
+
+  claim every from in 0..cells.size {
+    every to in 0..=cells.size {
+      if is_run(cells, from, to) {
+        any burst in result { holds_run(burst, from, to) }
+      }
+    }
+  }
+
   var found = List<List<Size>>(), latest = 0
   for minute, cell in cells {
+    invariant every burst in found { is_burst(burst, cells) and burst[burst.size - 1] <= latest }
+    invariant 0 <= latest <= minute
+    invariant if is_beyond(cells, minute - 1, 3) { latest == minute - 1 and found.size > 0 }
+    invariant every at in 0..minute {
+      if is_beyond(cells, at, 3) {
+        any burst in found { burst.has(at) }
+      }
+    }
+
+    invariant every from in 0..minute {
+      if is_run(cells, from, minute) {
+        found.last() is some(burst) and holds_run(burst, from, minute)
+      }
+    }
+
+    invariant every from in 0..minute {
+      every to in 0..=minute {
+        if is_run(cells, from, to) {
+          any burst in found { holds_run(burst, from, to) }
+        }
+      }
+    }
+
     if not is_astray(cell) { continue }
     if found.is_empty() or calm_minutes(cells[latest..minute]) > longest_dip { found.push([]) }
     found[found.size - 1].push(minute)

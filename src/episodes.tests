@@ -32,3 +32,49 @@ test "an episode carries on through a short lull, or any gap in the data" {
   expect spans("9{".".repeat(60)}9") == "0-62"
   expect find(cells_of("900008"), 1m) == [Episode { start: 0, end: 6, weight: 1700 }]
 }
+
+// The rules in NOTES.md, a minute at a time.
+fn plain_episodes(cells: [Cell], minutes_per_reading: Int) -> List<Episode> {
+  sizes = cells.map(cell => if cell is :measured(amount) { some(amount.abs()) } else { none })
+  var runs = List<Episode>()
+  for minute, size in sizes {
+    if size is some(weight) and weight > 300 {
+      runs.push(Episode { start: minute, end: minute + 1, weight })
+    }
+  }
+
+  convincing = joined(runs, sizes, max(2, minutes_per_reading)).filter(run => {
+    astray = sizes[run.start..run.end].filter_map(size => size).filter(size => size > 300)
+    astray.any(size => size > 600)
+      or (astray.size >= 5 and 2 * astray.size > 3 * minutes_per_reading)
+  })
+
+  joined(convincing, sizes, 15)
+}
+
+fn joined(parts: [Episode], sizes: [Int?], most_calm: Int) -> List<Episode> {
+  [first, second, ..] = parts else return parts
+  calm = sizes[first.end..second.start].count(size => size is some(known) and known <= 300)
+  if calm > most_calm { return [first] + joined(parts[1..], sizes, most_calm) }
+  both = Episode { start: first.start, end: second.end, weight: first.weight + second.weight }
+  joined([both] + parts[2..], sizes, most_calm)
+}
+
+// Some minutes of one kind, on either side of each threshold.
+table Kind    | cell: Cell {
+  calm        | :measured(0)
+  nearly      | :measured(-300)
+  astray      | :measured(301)
+  near_spike  | :measured(-600)
+  spike       | :measured(601)
+  no_reading  | :no_reading
+  no_baseline | :no_baseline
+}
+
+type Length = Int where 1 <= it <= 17
+type Stretches = List<(Kind, Length)> where it.size <= 12
+
+test "the episodes and their weights match a plain model" (stretches: Stretches, pace: Length) {
+  cells = stretches.flat_map(((kind, length)) => List.filled(length, kind.cell))
+  expect find(cells, 1m * pace) == plain_episodes(cells, pace)
+}

@@ -52,6 +52,10 @@ pub fn Row.of(metric: Metric, setup: Setup) -> Row {
   }
 
   claim sums_up(result.status, result.cells, result.episodes)
+  claim every episode in result.episodes { episodes.is_borne_out(episode, result.cells) }
+  claim every minute in 0..result.cells.size {
+    if episodes.is_beyond(result.cells, minute, 6) { result.status is :astray(_) }
+  }
 
   shift = setup.shift
   past = History.of(metric.readings, shift, setup.incidents)
