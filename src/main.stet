@@ -10,6 +10,7 @@ import ./metrics { Collection, Metric }
 import ./page
 import ./rows { Setup }
 import ./sample
+import ./sections
 import ./sheet { Mistake }
 import ./shift { Shift }
 import ./times
@@ -67,6 +68,26 @@ fn run(command: Command) {
 }
 
 fn draw(options: Draw) {
+  // So what's claimed of `page.lay_out` holds of every page that's drawn.
+  claim before page.draw(shown, drawn_by) {
+    any page.lay_out(_, judged_by) returned found {
+      identical(shown, found) and identical(drawn_by, judged_by)
+    }
+  }
+
+  claim before page.lay_out(all, _) {
+    every metric in all { metrics.is_in_order(metric.readings) }
+  }
+
+  // Each metric that was read has one row, however many files name it.
+  claim before page.draw(shown, _) {
+    any Collection.into_metrics(_) returned all {
+      every name: Text {
+        sections.times_listed(shown, name) == Int(all.any(metric => metric.name == name))
+      }
+    }
+  }
+
   if options.out is some(out) {
     for input in options.files + options.incidents {
       if io.is_same_file(input.path(), out.path()) {

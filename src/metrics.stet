@@ -10,6 +10,12 @@ pub data Reading { at: Moment, value: Value }
 // Its readings are in order of time.
 pub data Metric { name: Text, readings: List<Reading> }
 
+pub spec fn is_in_order(readings: [Reading]) -> Bool {
+  every i in 0..readings.size {
+    every j in 0..i { readings[j].at <= readings[i].at }
+  }
+}
+
 pub type Collection { by_name: Map<Text, List<Reading>> }
 
 // How exporters write that they have no value.
@@ -51,6 +57,13 @@ fn Collection.add_columns(edit self, edit file: Sheet, local: Zone) {
 }
 
 fn Collection.add(edit self, file: Sheet, name: Str, at: Moment, cell: Str) {
+  // Even a blank cell makes its metric known, and no other is forgotten or made up.
+  claim if succeeds {
+    every known: Text {
+      @by_name.has(known) == (known == name or (old @by_name).has(known))
+    }
+  }
+
   if name.is_empty() { fail file.mistake("the metric has no name") }
   edit readings = @by_name.get_or_insert(name, [])
   if blanks.any(blank => cell.equals_no_case_ascii(blank)) { return }
@@ -63,6 +76,12 @@ fn parse_value(cell: Str) -> Value? { Value.of(try cell.to_float()) }
 
 // The metrics in order of name. A reading that overlapping files both had is kept once.
 pub fn Collection.into_metrics(take self) -> List<Metric> {
+  claim every name: Text {
+    result.count(metric => metric.name == name) == Int((old @by_name).has(name))
+  }
+
+  claim every metric in result { is_in_order(metric.readings) }
+
   var all = List<Metric>()
   for name, edit readings in @by_name {
     readings.sort_by(reading => (reading.at, F64(reading.value)))

@@ -51,6 +51,17 @@ pub fn Row.of(metric: Metric, setup: Setup) -> Row {
     }
   }
 
+  // A minute with a reading is never shown as having none.
+  claim if metrics.is_in_order(metric.readings) {
+    every minute, value in result.values {
+      every reading in metric.readings {
+        if setup.shift.time_of(minute) <= reading.at < setup.shift.time_of(minute) + 1m {
+          value is not none
+        }
+      }
+    }
+  }
+
   claim sums_up(result.status, result.cells, result.episodes)
   claim every episode in result.episodes { episodes.is_borne_out(episode, result.cells) }
   claim every minute in 0..result.cells.size {

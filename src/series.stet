@@ -32,6 +32,18 @@ pub fn value_in(readings: [Reading], interval: Interval, start: Moment) -> F64? 
     }
   }
 
+  // Nor is a reading lost.
+  claim if metrics.is_in_order(readings) {
+    every reading in readings {
+      if start <= reading.at < start + 1m { result is not none }
+    }
+  }
+
+  // Once a feed has stopped, its last reading stands only until the next was due.
+  claim if every reading in readings { reading.at < start and reading.at + interval < start + 1m } {
+    result is none
+  }
+
   end = start + 1m
   first = readings.partition_point(reading => reading.at < start)
   next = readings.get(first)?.at
