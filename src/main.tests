@@ -1,5 +1,5 @@
 // These tests run the real main on a simulated machine.
-import server/scenarios { CommandResult, check_all_or_nothing, read_file, run_command }
+import server/scenarios { CommandResult, check_all_or_nothing, read_file, run_command, write_file }
 import ./helpers { cells_of, six_am, texts }
 import ./scale { Cell }
 import ./viewer { View }
@@ -55,6 +55,48 @@ test "the page is in the zone's time" with scenarios {
   })
 }
 
+fn printed_by(command: Str) -> View { View.of(run_command(command).stdout) }
+
+test "each metric of each file is on the page once" with scenarios {
+  with_tool(() => {
+    write_file("more.csv", "time,metric,value\n2027-01-07T06:00,disk,5\n2027-01-07T06:00,fan,\n")
+    for files in ["in.csv more.csv empty.csv", "empty.csv more.csv in.csv"] {
+      expect outline("draw {files} {hour}")
+        == "fan cpu disk queue: 1 can’t be fully judged, 3 ran as usual"
+    }
+  })
+}
+
+// New York's clocks went back the day before this shift, so each earlier 09:00 was 13:00 in UTC,
+// and this one is 14:00. Either incident would move the median if it were let in.
+test "every file's incidents are left out, and all times follow the zone" with scenarios {
+  with_tool(() => {
+    var csv = "time,logins\n2026-11-02T09:00,900\n"
+    for (day, value) in [("05", 10), ("12", 900), ("19", 12), ("26", 900)] {
+      csv.add("2026-10-{day}T09:00,{value}\n2026-10-{day}T10:00,5\n")
+    }
+
+    write_file("logins.csv", csv)
+    for day in ["12", "26"] {
+      write_file("./{day}.csv", "start,end\n2026-10-{day}T09:00,2026-10-{day}T09:30\n")
+    }
+
+    period = "--from 2026-11-02T09:00 --to 2026-11-02T09:01 --zone America/New_York"
+    view = printed_by("draw logins.csv {period} --incidents 12.csv --incidents 26.csv")
+    expect ["From", "Read", "Usual"].map(title => view.caption("logins", title))
+      == ["by 09:00", "900", "11"]
+  })
+}
+
+test "it learns from eight weeks unless it's told otherwise" with scenarios {
+  with_tool(() => {
+    weeks = List.filled_by(12, back => "{six_am() - 168h * back},{back}\n")
+    write_file("age.csv", "time,age\n{weeks.join("")}")
+    expect printed_by("draw age.csv {hour}").caption("age", "Usual") == "4.5"
+    expect printed_by("draw age.csv {hour} --weeks 99").caption("age", "Usual") == "6"
+  })
+}
+
 test "the saved page is the printed one" with scenarios {
   with_tool(() => {
     expect run_command("draw in.csv {hour} -o page.svg") == CommandResult {}
@@ -74,6 +116,8 @@ test "bad input is refused, with the reason" with scenarios {
       == refused("in.csv, line 1: the first columns have to be named start and end")
     expect run_command("draw empty.csv {hour}") == refused("the files name no metrics")
     expect run_command("draw in.csv {hour} -o in.csv") == refused("--out is one of the inputs")
+    expect run_command("draw in.csv {hour} --incidents incidents.csv -o incidents.csv")
+      == refused("--out is one of the inputs")
     expect run_command("draw in.csv {hour} --zone Mars")
       == refused("--zone isn't a name such as Europe/London")
     expect run_command("draw in.csv --from dawn --to dusk")
