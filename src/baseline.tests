@@ -47,6 +47,11 @@ test "a count that's nearly always 0 still has a spread" {
   expect busier[0] == Usual { level: 0.0, spread: (30.0 / 244.0).sqrt() }
 }
 
+test "such a count's spread goes by its smallest step" {
+  usual = learned(3, (back, minute) => if minute == 0 { [0.0, 1.0, 9.0][back - 1] } else { 0.0 })
+  expect usual[59] == Usual { level: 0.0, spread: 0.25 }
+}
+
 test "the spread of bell-shaped noise is a little over its standard deviation" {
   var rng = random.new(1)
   spreads = learned(8, (_, _) => 50.0 + 2.0 * rng.normal()).filter_map(minute => minute?.spread)
@@ -81,4 +86,58 @@ test "the errors match leaving each week out in turn" (first: i8, second: i8, mo
   expect forecast_errors(values) == List.filled_by(values.size, i => {
     (values[i] - median(values[..i] + values[i + 1..])).abs()
   })
+}
+
+fn middle(values: [F64]) -> F64 {
+  rising = values.sorted_by(value => value)
+  (rising[(rising.size - 1) / 2] + rising[rising.size / 2]) / 2.0
+}
+
+// The rules in NOTES.md. `weeks` has the earlier weeks' values for each minute, from `reach`
+// minutes before the shift to as long after it.
+fn plain_usual(weeks: [List<F64>], reach: Int, minute: Int) -> Usual? {
+  own = weeks[reach + minute]
+  if own.size < 2 { return none }
+
+  var misses = List<F64>()
+  for values in weeks[minute..=minute + 2 * reach].filter(values => values.size >= 2) {
+    for i, value in values {
+      misses.push((value - middle(values[..i] + values[i + 1..])).abs())
+    }
+  }
+
+  if middle(misses) > 0.0 {
+    return Usual { level: middle(own), spread: middle(misses) * 1.4826 }
+  }
+
+  steps = weeks.flat_map(values => values.flat_map(a => values.map(b => a - b)))
+  step = steps.filter(size => size > 0.0).min_by(size => size) else 0.0
+  root_mean_square = (misses.sum(miss => miss * miss) / F64(misses.size)).sqrt()
+  Usual { level: middle(own), spread: max(root_mean_square, step / 4.0) }
+}
+
+test "levels and spreads match a plain model, whichever weeks lack a reading" (seed: u64) {
+  var rng = random.new(seed)
+  (pace, reach) = each((1, 30), (15, 45))
+  one_in = each(1, 50)  // The second is a count that's nearly always 0.
+
+  var readings = List<Reading>(), weeks = List.filled(15 + 2 * reach, List<F64>())
+  for back in reverse 1..=2 + rng.below(4) {
+    for poll in 0..weeks.size / pace {
+      // Too few are lost to change the polling interval.
+      if (poll + 3 * back) % 7 == 0 and rng.below(4) > 0 { continue }
+      value = if rng.below(one_in) == 0 { F64(rng.below(20) - 5) } else { 0.0 }
+      readings.push(reading(1m * (poll * pace - reach) - 168h * back, value))
+      for minute in 0..pace { weeks[poll * pace + minute].push(value) }
+    }
+  }
+
+  expect learn(History.of(readings, shift_of(15m), []), 8, Zone.new_utc())
+    == List.filled_by(15, minute => plain_usual(weeks, reach, minute))
+}
+
+test "a week whose clocks skipped this time doesn't hide the weeks before it" {
+  readings = ["15", "22"].map(day => Reading { at: utc("2026-03-{day}T01:30"), value: 7.0 })
+  shift = Shift.between(utc("2026-04-05T00:30"), utc("2026-04-05T00:31"))
+  expect learn(History.of(readings, shift, []), 8, london())[0]?.level == 7.0
 }
