@@ -70,3 +70,28 @@ test "the odd error that every shift has is usual, but a run or a burst of them 
   expect rare_errors(minute => if at <= minute < at + 5 { 1.0 } else { 0.0 }) is :astray(_)
   expect rare_errors(minute => if minute == at { 3.0 } else { 0.0 }) is :astray(_)
 }
+
+// An hour of a metric that's read every five minutes. It's 4 spreads up in its first `high`
+// readings, and usual after that.
+fn slow_metric(high: Int, weeks_of_data: Int = 2) -> Row {
+  var readings = List<Reading>()
+  for back in reverse 0..=weeks_of_data {
+    for i in 0..12 {
+      value = [if i < high { 11.8608 } else { 0.0 }, 1.0, -1.0][back]
+      readings.push(reading(5m * i - 168h * back, value))
+    }
+  }
+
+  setup = Setup { shift: shift_of(1h), incidents: [], weeks: 8, local: Zone.new_utc() }
+  Row.of(Metric { name: "a", readings }, setup)
+}
+
+test "a slow metric has no gaps between its readings, and one high reading isn't an episode" {
+  expect slow_metric(1).cells == cells_of("44444{"0".repeat(55)}")
+  expect slow_metric(1).status == :usual
+  expect slow_metric(2).status == :astray(Episode { start: 0, end: 10, weight: 4000 })
+}
+
+test "a new slow metric lacks a baseline, and not readings" {
+  expect slow_metric(0, weeks_of_data: 0).cells == cells_of("?".repeat(60))
+}

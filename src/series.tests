@@ -27,6 +27,8 @@ test "one lost reading leaves a gap, wherever in the minute it was due" {
 
 test "a reading that's a little late leaves no gap" {
   expect minutes([reading(59s, 1.0), reading(121s, 2.0)], 1m, 3) == "112"
+  expect minutes([reading(0m, 1.0), reading(6m, 2.0)], 4m, 7) == "1111112"
+  expect minutes([reading(0m, 1.0), reading(6m + 1s, 2.0)], 4m, 7) == "1111..2"
 }
 
 test "the interval is the recent one, despite gaps, and at most an hour" {
@@ -36,4 +38,22 @@ test "the interval is the recent one, despite gaps, and at most an hour" {
 
   slow = List.filled_by(500, i => reading(15m * (i - 500), 1.0))
   expect usual_interval(slow + List.filled_by(40, i => reading(1m * i, 1.0))) == 1m
+}
+
+// The interval of readings that are these times apart.
+fn interval_of(gaps: [Duration]) -> Interval? {
+  var readings: List<Reading> = [reading(0m, 1.0)], after = 0m
+  for gap in gaps {
+    after += gap
+    readings.push(reading(after, 1.0))
+  }
+
+  usual_interval(readings)
+}
+
+test "the interval is the median of the last 59 gaps, or the shorter of the middle two" {
+  expect interval_of([5m, 1s, 5m]) == 5m
+  expect interval_of([10m, 5m]) == 5m
+  expect interval_of(List.filled(30, 5m) + List.filled(29, 1m)) == 5m
+  expect interval_of(List.filled(90, 1m) + List.filled(30, 5m)) == 5m
 }
