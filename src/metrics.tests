@@ -41,3 +41,50 @@ test "a bad row is refused with its line" {
   expect load(["time,a\n2027-01-07T06:00,1\n{row}\n"]) fails Mistake { line: 3, .. }
   expect load(["time,metric,value\n2027-01-07T06:00,,1"]) fails Mistake { line: 2, .. }
 }
+
+test "each way of writing a blank is no reading, and never a 0" {
+  blank = each("", " ", "-", "NaN", "null", "NA", "N/A", "n/a")
+  expect load(["time,a\n2027-01-07T06:00,{blank}\n"]) == [Metric { name: "a", readings: [] }]
+}
+
+// With so few of each, entries often share a name, a time or a value.
+type Few = Int where 0 <= it <= 2
+data Entry { name: Few, minute: Few, value: Few? }
+data Export { is_wide: Bool, entries: List<Entry> }
+
+const names: [Str; 3] = ["A", "a", "b"]
+
+fn Export.csv(self) -> Text {
+  columns = Set.of(@entries.map(entry => entry.name)).keys()
+  header = if @is_wide { columns.map(name => ",{names[name]}").join("") } else { ",metric,value" }
+  var csv = "time{header}\n"
+  for entry in @entries {
+    value = entry.value.map(known => "{known}") else ""
+    wide = columns.map(name => if name == entry.name { value[..] } else { "" }).join(",")
+    cells = if @is_wide { wide } else { " {names[entry.name]},{value}" }
+    csv.add("2027-01-07T06:0{entry.minute},{cells}\n")
+  }
+
+  csv
+}
+
+test "any files give each name once, with each of its readings once" (files: List<Export>) {
+  entries = files.flat_map(file => file.entries)
+  var expected = List<Metric>()
+  for name in 0..3 {
+    if not entries.any(entry => entry.name == name) { continue }
+    var readings = List<Reading>()
+    for minute in 0..3 {
+      for value in 0..3 {
+        if entries.has(Entry { name, minute, value }) {
+          readings.push(reading(1m * minute, F64(value)))
+        }
+      }
+    }
+
+    expected.push(Metric { name: names[name], readings })
+  }
+
+  texts = files.map(file => file.csv())
+  expect load(texts.map(text => text[..])) == expected
+}
