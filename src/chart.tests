@@ -1,5 +1,5 @@
 // These tests read the drawing back, as a viewer would.
-import ./helpers { cells_of }
+import ./helpers { cells_of, gray_of }
 
 fn tags(drawing: Html, name: Str) -> List<Text> {
   drawing.text().split('<').filter(tag => tag.starts_with("{name} ")).map(tag => copy tag)
@@ -72,4 +72,13 @@ test "a minute is patterned exactly if it can't be judged" (cells: List<Cell>) {
 test "one missing minute shows even at the end of a week" {
   expect tags(draw(cells_of("{"0".repeat(10_079)}."), 720, 14), "rect")
     == ["rect x='718' width='2' height='14' fill='url(#no-reading)'/>"]
+}
+
+test "a gap's pattern has dark marks on a tint, so it can't pass for a calm minute" {
+  id = each(no_reading_fill, no_baseline_fill).trim_prefix("url(#").trim_suffix(")")
+  defined = patterns().text().replace("\"", "'")
+  pattern = (defined.cut_text("<pattern id='{id}'").1 else panic("it's defined")).cut_text("</").0
+  [tint, mark] = pattern.split('<').list()[1..] else panic("it has two shapes")
+  expect 0.7 < gray_of(attribute(tint, "fill")) < 0.85
+  expect gray_of(attribute(mark, "fill")) < 0.35
 }

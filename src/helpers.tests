@@ -43,3 +43,9 @@ pub fn texts(svg: Str, marker: Str) -> List<Text> {
     }
   })
 }
+
+// How light a color such as "#dc4a38" is in a gray print, from 0 for black to 1 for white.
+pub fn gray_of(color: Str) -> F64 {
+  parts = [1, 3, 5].map(at => F64(color[at..at + 2].parse_digits(16) else panic("that's a color")))
+  (0.299 * parts[0] + 0.587 * parts[1] + 0.114 * parts[2]) / 255.0
+}

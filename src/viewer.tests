@@ -3,6 +3,7 @@
 // doesn't know, since that might hide or move something.
 import html { Tag }
 import unicode
+import ./helpers { gray_of }
 import ./scale { Cell }
 
 // All of these are in the page's pixels, after every transform.
@@ -17,6 +18,7 @@ pub data View {
   labels: List<Label> = [],
   areas: List<Area> = [],  // in the order that they're painted
   lines: List<Frame> = [],
+  font_sizes: Map<Text, F64> = Map(),  // by the style sheet's selector
 }
 
 // Where an element's own units are on the page.
@@ -43,7 +45,10 @@ pub fn View.of(svg: Str) -> View {
       :end(name) => {
         (tag, space) = open.pop() else panic("an element is open")
         if tag.name != name { panic("elements close in order") }
-        if name == "text" and not words.is_empty() { view.labels.push(label_of(tag, words, space)) }
+        if name == "style" { view.add_style(words) }
+        if name == "text" and not words.is_empty() {
+          view.labels.push(view.label_of(tag, words, space))
+        }
       }
       :comment(_) => {}
     }
@@ -127,16 +132,29 @@ fn trace_path(path: Str, space: Space) -> List<Point> {
   points
 }
 
-// The frame is an estimate, from the sizes in style.html and the usual widths of its fonts.
-fn label_of(tag: Tag, words: Str, space: Space) -> Label {
-  class = tag.get("class") else ""
-  size = match class {
-    "title" => 24.0
-    "summary" => 14.0
-    "heading" => 13.0
-    else => 11.0
-  }
+fn View.add_style(edit self, sheet: Str) {
+  for rule in sheet.trim().lines() {
+    (selector, some(body)) = rule.trim_suffix("; }").cut_text(" \{ ") else panic("that's a rule")
+    if selector != "text" and not selector.starts_with(".") {
+      panic("the viewer knows this selector")
+    }
 
+    for declaration in body.split_text("; ") {
+      (property, some(value)) = declaration.cut_text(": ") else panic("it has a value")
+      match property {
+        "font" | "font-size" => @font_sizes[selector] = number(value.cut_text("px").0)
+        "fill" => if gray_of(value) > 0.5 { panic("words are dark enough to read") }
+        "font-family" | "font-weight" | "white-space" => {}
+        else => panic("the viewer knows this property")
+      }
+    }
+  }
+}
+
+// The frame is an estimate, from the page's font sizes and the usual widths of its fonts.
+fn View.label_of(self, tag: Tag, words: Str, space: Space) -> Label {
+  class = tag.get("class") else ""
+  size = @font_sizes.get(".{class}") else @font_sizes.get("text") else panic("words have a size")
   width = size * F64(unicode.display_width(words)) * if class == "name" { 0.61 } else { 0.5 }
   at = space.place(measure(tag, "x"), measure(tag, "y"))
   before = match tag.get("text-anchor") else "" {
