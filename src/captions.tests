@@ -31,6 +31,7 @@ test "of two departures that are off the scale, the peak is the farther" {
 
 test "numbers are short" {
   expect [0, 457, -1200].map(amount => spreads(amount)).join(" ") == "0.0 +4.6 −12.0"
+  expect [99_900, -99_900].map(amount => spreads(amount)).join(" ") == "+off scale −off scale"
   expect [0.0, 0.04123, -87.54, 999.4, 999.6, 1.2e6, 1e100].map(value => quantity(value)).join(" ")
     == "0 0.0412 -87.5 999 1k 1.2M 1e+100"
 }

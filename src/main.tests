@@ -236,6 +236,8 @@ test "a row's other captions are under their own titles" with scenarios {
   expect titles.map(title => view.caption("m4", title)) == ["", "", "", "no reading"]
   expect ["m5", "m3", "m6", "m0"].map(name => view.caption(name, "At the end"))
     == ["back to usual", "still astray", "no baseline", ""]
+  expect Set.of(view.labels.filter(label => label.class == "alert").map(label => label.words))
+    == Set.of(["still astray", "no reading", "no baseline"])
 }
 
 // These are mostly within the shades, as a generated Cell seldom is.

@@ -35,6 +35,15 @@ test "a page has its summary, and then its sections in order" {
   expect texts(svg, "'name'") == ["d", "c", "b", "a"]
 }
 
+test "the summary never counts a metric with a gap as usual" (shifts: List<[u8?; 2]>) {
+  astray = shifts.count(during => during.any(value => value is some(1..=255)))
+  usual = shifts.count(during => during.all(value => value == 0))
+  gapped = shifts.size - astray - usual
+  svg = drawn(List.filled_by(shifts.size, i => metric("m{i}", shifts[i])))
+  expect texts(svg, "'summary'")[1].cut_text(": ").1
+    == "{astray} went astray, {gapped} can’t be fully judged, {usual} ran as usual"
+}
+
 test "every metric is drawn exactly once" (shifts: List<[u8?; 2]>) {
   all = List.filled_by(shifts.size, i => metric("m{i}", shifts[i]))
   expect texts(drawn(all), "'name'").sorted() == all.map(each_one => each_one.name).sorted()
@@ -53,6 +62,10 @@ test "a name is shown whole, however long or odd it is" {
   view = View.of(drawn([metric("a", [0, 0]), metric(name, [1, none])]))
   expect view.flaws() == []
   expect view.contents() == ["1 went astray alone", name, "1 ran as usual", "a"]
+}
+
+test "a character that XML forbids doesn't spoil the page" {
+  expect texts(drawn([metric("a{Char(u8(1))}", [0, 0])]), "'name'") == ["a�"]
 }
 
 test "the key runs from the deepest blue to the deepest red" {
