@@ -57,7 +57,6 @@ pub fn find(cells: [Cell], interval: Interval) -> List<Episode> {
   var found = List<Episode>()
   all = bursts(cells, max(dip_minutes, interval / 1m))
   for i, burst in all {
-    invariant every episode in found { is_borne_out(episode, cells) }
     invariant every done in all[..i] {
       every minute in done {
         if is_beyond(cells, minute, 6) { covers(found, minute, minute + 1) }
@@ -117,25 +116,11 @@ fn bursts(cells: [Cell], longest_dip: Int) -> List<List<Size>> {
   var found = List<List<Size>>(), latest = 0
   for minute, cell in cells {
     invariant every burst in found { is_burst(burst, cells) and burst[burst.size - 1] <= latest }
-    invariant 0 <= latest <= minute
-    invariant if is_beyond(cells, minute - 1, 3) { latest == minute - 1 and found.size > 0 }
-    invariant every at in 0..minute {
-      if is_beyond(cells, at, 3) {
-        any burst in found { burst.has(at) }
-      }
-    }
 
+    // A run that has lasted until now is all in the latest burst.
     invariant every from in 0..minute {
       if is_run(cells, from, minute) {
         found.last() is some(burst) and holds_run(burst, from, minute)
-      }
-    }
-
-    invariant every from in 0..minute {
-      every to in 0..=minute {
-        if is_run(cells, from, to) {
-          any burst in found { holds_run(burst, from, to) }
-        }
       }
     }
 

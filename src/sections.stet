@@ -43,7 +43,8 @@ fn urgency(status: Status) -> (Int, Int, Int) {
   }
 }
 
-// A chain of partners leads from row `a` to row `b`, so no split that spares partners parts them.
+// A chain of partners leads from row `a` to row `b`. That's so just if every set of metrics that
+// stands apart from the rest has either both rows or neither.
 spec fn is_chained(all: [Row], a: Int, b: Int) -> Bool {
   0 <= a < all.size and 0 <= b < all.size and every names: Set<Text> {
     if stands_apart(names, all) { names.has(all[a].name) == names.has(all[b].name) }
@@ -72,9 +73,6 @@ fn find_leaders(ordered: [Row]) -> List<Size> {
 
   var linked = graph.UnionFind.new()
   for i, row in ordered {
-    invariant every k in 0..ordered.size { is_chained(ordered, k, linked.smallest_in_set(k)) }
-    invariant every a in 0..i { is_linked_to_partners(linked, ordered, a, a) }
-
     :astray(episode) = row.status else continue
     for j, earlier in ordered[..i] {
       invariant every k in 0..ordered.size { is_chained(ordered, k, linked.smallest_in_set(k)) }
@@ -213,23 +211,13 @@ pub fn arrange(all: [Row]) -> List<Section> {
       times_listed(found, name) == ordered[..i].count(done => done.name == name)
     }
 
-    invariant every section in found { is_earliest_first(section.rows) }
-    invariant every section in found {
-      every done in section.rows { fits(section.heading, done.status) }
-    }
-
-    invariant every section in found {
-      every done in section.rows {
-        any given in all { identical(done, given) }
-      }
-    }
-
     invariant every section in found {
       every done in section.rows {
         i == ordered.size or urgency(done.status) <= urgency(ordered[i].status)
       }
     }
 
+    // Partners were given one heading, and only one section has it.
     invariant has_each_group_once(found)
     invariant every section in found {
       every done in section.rows {
