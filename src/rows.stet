@@ -128,6 +128,8 @@ pub fn Status.of(cells: [Cell], found: [Episode]) -> Status {
 
 // The minute at which the trouble began.
 pub fn Status.onset(self) -> Size? {
+  claim if self is :astray(episode) { result == episode.start }
+
   match self {
     :astray(episode) => episode.start
     :incomplete(first_gap) => first_gap

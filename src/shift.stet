@@ -15,10 +15,17 @@ pub table ShiftProblem | message: Str {
 }
 
 pub fn Shift.between(start: Moment, end: Moment) -> Shift {
-  if start.round_down(1m) != start or end.round_down(1m) != end { fail ShiftProblem.not_on_minute }
+  claim if succeeds { result.start == start and result.end() == end }
+  claim if succeeds {
+    every minute in 0..=result.minutes { (result.time_of(minute) - start).seconds() == 60 * minute }
+  }
+
+  if not is_on_minute(start) or not is_on_minute(end) { fail ShiftProblem.not_on_minute }
   if end <= start { fail ShiftProblem.empty }
   Shift { start, minutes: Minute.of((end - start) / 1m) else fail ShiftProblem.too_long }
 }
+
+fn is_on_minute(at: Moment) -> Bool { at.micros() % 1m.micros() == 0 }
 
 // When a minute begins. It may be outside the shift.
 pub fn Shift.time_of(self, minute: Int) -> Moment { @start + 1m * minute }

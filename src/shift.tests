@@ -10,4 +10,8 @@ test "a shift lasts from a minute to a week" {
 test "a shift is made of whole minutes" {
   expect shift_of(90s) fails :not_on_minute
   expect Shift.between(six_am() + 1s, six_am() + 1h) fails :not_on_minute
+
+  // The earliest Moment isn't on a minute, though it rounds down to itself.
+  earliest = Moment.from_seconds(-576_460_752_304)
+  expect Shift.between(earliest, (earliest + 1h).round_down(1m)) fails :not_on_minute
 }
