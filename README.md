@@ -45,17 +45,40 @@ minute (350 MB), takes about 3 seconds and 1.4 GB.
 NOTES.md has the finer rules.
 
 ## What's proved, and what's tested
-These are proved of the rows and sections that the page is drawn from:
-- No reading from the shift, from after it or from a listed incident can change a baseline.
-- Each metric that was read from the files has exactly one row.
-- A minute has a value only if there's a reading in it or in the 90 minutes before. (That faster
-  metrics go missing as soon as a reading is overdue is only tested.) A minute with no value or no
-  baseline gets no departure, and its metric is never listed as usual.
-- The shades begin at departures of 0, 3, 6 and 9 in every row, and the bands add up to the
-  departure, as far as 12.
-- Each group's rows are in the order in which their worst episodes began.
+The proofs begin with the metrics and the incidents as they were read from your files, and end with
+the rows and sections that the page is drawn from. They cover every run that gets that far.
 
-Reading the files, finding the polling interval, working out levels, spreads and departures, finding
-episodes, choosing who shares a group and writing the SVG are only tested. The tests read shades,
-gaps and names back from the SVG, and check that the sample's planted faults are found and no
-others. Indexes and arithmetic that the compiler can't prove safe are checked at run time.
+**The baseline.** No reading from the shift, from after it or from a listed incident can change a
+baseline. Working out its levels and spreads is only tested, against a plain model.
+
+**Each metric once.** Each metric that was read has exactly one row, made from its own readings.
+
+**Missing data.** A minute has a value if there's a reading in it, and has none if there's no
+reading in it or in the 90 minutes before. A minute with no value or no baseline gets no departure,
+and its metric is never listed as usual. Finding the polling interval, by which a faster metric goes
+missing sooner, is only tested, as is which value a minute gets.
+
+**Shades.** A departure is the distance of a minute's value from that minute's level, in that
+minute's spreads, to the nearest hundredth and as far as 999. The shades begin at departures of 0,
+3, 6 and 9 in every row, and the bands add up to the departure, as far as 12. Where the spread is 0,
+any change is off the scale.
+
+**Going astray.** A metric that was ever beyond 6 spreads is listed as astray. Five or more minutes
+in a row beyond 3 spreads are always in an episode, if they outlast one and a half polling
+intervals. An episode begins in a minute that's beyond 3 spreads, and never just after another such
+minute. That lesser blips don't count, how an episode carries on through dips and lulls, and how
+much it weighs are only tested, against a plain model.
+
+**Groups and order.** Two metrics whose worst episodes were together, as NOTES.md defines that, are
+in one group, and two are in one group only if a chain of such pairs links them. Each group's rows
+are in the order in which their own worst episodes began, where the worst is the one that weighs
+most. The order of the sections, ties between rows, and that a lone metric isn't headed as a group
+are only tested.
+
+**Reading the files and writing the SVG are only tested.** The tests compare mixes of files with a
+plain model. They read the finished page by its own key, and check the shades and gaps beside each
+name, the times of the pointers and the axis, and that no name, caption or chart covers another.
+They estimate the widths of words, and use no real SVG renderer. A script checks that the sample's
+planted faults are found, and no others.
+
+Indexes and arithmetic that the compiler can't prove safe are checked at run time.
