@@ -79,6 +79,12 @@ fn draw(options: Draw) {
     every metric in all { metrics.is_in_order(metric.readings) }
   }
 
+  // Nothing is dropped or changed between reading the files and laying them out.
+  claim before page.lay_out(all, judged_by) {
+    (any Collection.into_metrics(_) returned collected { identical(all, collected) })
+      and (any read_setup(_) returned given { identical(judged_by, given) })
+  }
+
   // Each metric that was read has one row, however many files name it.
   claim before page.draw(shown, _) {
     any Collection.into_metrics(_) returned all {

@@ -63,6 +63,7 @@ pub fn Row.of(metric: Metric, setup: Setup) -> Row {
   }
 
   claim sums_up(result.status, result.cells, result.episodes)
+  claim any pace: series.Interval { result.episodes == episodes.find(result.cells, pace) }
   claim every episode in result.episodes { episodes.is_borne_out(episode, result.cells) }
   claim every minute in 0..result.cells.size {
     if episodes.is_beyond(result.cells, minute, 6) { result.status is :astray(_) }
