@@ -211,6 +211,7 @@ pub fn arrange(all: [Row]) -> List<Section> {
       times_listed(found, name) == ordered[..i].count(done => done.name == name)
     }
 
+    // Rows arrive in order, so adding one at the end of its section keeps that in order.
     invariant every section in found {
       every done in section.rows {
         i == ordered.size or urgency(done.status) <= urgency(ordered[i].status)
