@@ -95,3 +95,28 @@ test "a slow metric has no gaps between its readings, and one high reading isn't
 test "a new slow metric lacks a baseline, and not readings" {
   expect slow_metric(0, weeks_of_data: 0).cells == cells_of("?".repeat(60))
 }
+
+// Four hours of a metric whose history has a reading every `before`, with a level of 0 and a spread
+// of 2.9652.
+fn after_history_of(before: Duration, during: [Reading]) -> Row {
+  var readings = List<Reading>()
+  for (back, value) in [(2, -1.0), (1, 1.0)] {
+    for i in 0..=4h / before { readings.push(reading(before * i - 168h * back, value)) }
+  }
+
+  setup = Setup { shift: shift_of(4h), incidents: [], weeks: 8, local: Zone.new_utc() }
+  Row.of(Metric { name: "a", readings: readings + during }, setup)
+}
+
+const four_spreads = 11.8608
+
+test "an outage shows in a feed that's read every minute, though its history is hourly" {
+  minutes = List.filled_by(240, minute => minute).filter(minute => not (100 <= minute < 180))
+  row = after_history_of(1h, minutes.map(minute => reading(1m * minute, 0.0)))
+  expect row.status == :incomplete(100)
+}
+
+test "an hour of high readings is an episode, though the history is hourly" {
+  during = List.filled_by(240, i => reading(1m * i, if i < 60 { four_spreads } else { 0.0 }))
+  expect after_history_of(1h, during).status is :astray(Episode { start: 0, end: 60, .. })
+}
