@@ -141,3 +141,15 @@ test "a week whose clocks skipped this time doesn't hide the weeks before it" {
   shift = Shift.between(utc("2026-04-05T00:30"), utc("2026-04-05T00:31"))
   expect learn(History.of(readings, shift, []), 8, london())[0]?.level == 7.0
 }
+
+test "an outage in an earlier week isn't filled in because the feed has since slowed" {
+  var readings = List<Reading>()
+  for back in [2, 1] {
+    for minute in 0..10 { readings.push(reading(1m * minute - 168h * back, 1.0)) }
+  }
+
+  pace = 1m * each(2, 5, 60)
+  for back in reverse 1..=60 { readings.push(reading(-pace * back, 1.0)) }
+  usual = learn(History.of(readings, shift_of(1h), []), 8, Zone.new_utc())
+  expect usual.count(minute => minute is not none) == 10
+}

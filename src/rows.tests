@@ -120,3 +120,49 @@ test "an hour of high readings is an episode, though the history is hourly" {
   during = List.filled_by(240, i => reading(1m * i, if i < 60 { four_spreads } else { 0.0 }))
   expect after_history_of(1h, during).status is :astray(Episode { start: 0, end: 60, .. })
 }
+
+type Pace = Int where 1 <= it <= 10
+type Few = Int where 0 <= it <= 2
+type Slack = Int where 0 <= it <= 50
+
+// A feed is read every `pace + slack` minutes until `slow_polls` into the shift, and then every
+// `pace`. After six of those, it has trouble for `troubled_polls`.
+data Feed { pace: Pace, slack: Slack, slow_polls: Few, troubled_polls: Slack }
+
+fn Feed.slow_pace(self) -> Int { @pace + @slack }
+fn Feed.quickens_at(self) -> Int { @slow_polls * @slow_pace() }
+fn Feed.trouble_start(self) -> Int { @quickens_at() + 6 * @pace }
+fn Feed.trouble_end(self) -> Int { min(@trouble_start() + @troubled_polls * @pace, 240) }
+
+fn Feed.row(self, in_trouble: Value?) -> Row {
+  var during = List<Reading>(), minute = 0
+  while minute < 240 {
+    polled: Value? = if @trouble_start() <= minute < @trouble_end() { in_trouble } else { 0.0 }
+    if polled is some(value) { during.push(reading(1m * minute, value)) }
+    minute += if minute < @quickens_at() { @slow_pace() } else { @pace }
+  }
+
+  after_history_of(1m * @slow_pace(), during)
+}
+
+test "however a feed speeds up, each lost reading leaves a gap, and no other does" (feed: Feed) {
+  for minute, cell in feed.row(in_trouble: none).cells {
+    is_next_due = (minute + 1 - feed.trouble_start()) % feed.pace == 0
+    if not (feed.trouble_start() <= minute < feed.trouble_end()) {
+      expect cell == :measured(0)
+    } else if is_next_due {
+      expect cell == :no_reading
+    }
+  }
+}
+
+test "however a feed speeds up, two readings and five minutes make an episode" (feed: Feed) {
+  length = feed.trouble_end() - feed.trouble_start()
+  status = feed.row(in_trouble: four_spreads).status
+  if length >= 5 and feed.troubled_polls >= 2 {
+    expect status is :astray(episode)
+      and (episode.start, episode.end) == (feed.trouble_start(), feed.trouble_end())
+  } else {
+    expect status == :usual
+  }
+}
