@@ -26,7 +26,7 @@ Input
 Minutes
 - Nothing finer than a minute is shown. A minute's value is the mean of its readings, however few arrived.
 - A reading stands until the next is due, or until the next arrives if that's within one and a half polling intervals.
-- The polling interval is the median gap between the last 60 readings that the baseline may use, and at most an hour.
+- The polling interval is the median gap between the last 60 readings that the baseline may use, and at most an hour. Wherever the median gap among a reading and the five on each side is three quarters of that or less, it's the interval there. So a feed that speeds up is held to its new pace after about three readings, and one that slows down shows gaps.
 
 Baseline
 - The level is the median of the same minute, on the local clocks, in earlier weeks. With fewer than two such weeks there's no baseline. Of an hour that came twice, the first is used.

@@ -37,8 +37,10 @@ spec fn is_run(cells: [Cell], from: Int, to: Int) -> Bool {
   from < to and every minute in from..to { is_beyond(cells, minute, 3) }
 }
 
-// The episodes in a row's cells, in order of time.
-pub fn find(cells: [Cell], interval: Interval) -> List<Episode> {
+// The episodes in a row's cells, in order of time. `paces` has each minute's time between readings.
+pub fn find(cells: [Cell], paces: [Interval]) -> List<Episode> {
+  require paces.size == cells.size
+
   claim every episode in result { is_borne_out(episode, cells) }
 
   // No spike is missed, and nor is a departure that lasts.
@@ -48,14 +50,14 @@ pub fn find(cells: [Cell], interval: Interval) -> List<Episode> {
 
   claim every from in 0..cells.size {
     every to in from + 5..=cells.size {
-      if is_run(cells, from, to) and 1m * (to - from) > interval * 3 / 2 {
+      if is_run(cells, from, to) and 1m * (to - from) > paces[from] * 3 / 2 {
         covers(result, from, to)
       }
     }
   }
 
   var found = List<Episode>()
-  all = bursts(cells, max(dip_minutes, interval / 1m))
+  all = bursts(cells, paces)
   for i, burst in all {
     invariant every done in all[..i] {
       every minute in done {
@@ -64,13 +66,15 @@ pub fn find(cells: [Cell], interval: Interval) -> List<Episode> {
     }
 
     invariant every done in all[..i] {
-      if done.size >= 5 and 1m * done.size > interval * 3 / 2 {
-        covers(found, done[0], done[done.size - 1] + 1)
+      every minute in done {
+        if done.size >= 5 and 1m * done.size > paces[minute] * 3 / 2 {
+          covers(found, done[0], done[done.size - 1] + 1)
+        }
       }
     }
 
     sizes = burst.map(minute => size_of(cells[minute]))
-    if not is_convincing(sizes, interval) { continue }
+    if not has_lasted(burst, paces) and sizes.all(size => size <= spike_beyond) { continue }
 
     var episode = Episode { start: burst[0], end: burst[burst.size - 1] + 1, weight: sizes.sum() }
     if found.last() is some(last) and calm_minutes(cells[last.end..episode.start]) <= lull_minutes {
@@ -91,12 +95,12 @@ spec fn is_burst(minutes: [Size], cells: [Cell]) -> Bool {
 }
 
 spec fn holds_run(burst: [Size], from: Int, to: Int) -> Bool {
-  0 < to - from <= burst.size and burst[0] <= from and to - 1 <= burst[burst.size - 1]
+  0 < to - from <= burst.size and burst.has(from) and to - 1 <= burst[burst.size - 1]
 }
 
-// The minutes that are astray, split wherever more than `longest_dip` calm ones come between.
-fn bursts(cells: [Cell], longest_dip: Int) -> List<List<Size>> {
-  require longest_dip >= 0
+// The minutes that are astray, split wherever the calm ones between them are more than a dip.
+fn bursts(cells: [Cell], paces: [Interval]) -> List<List<Size>> {
+  require paces.size == cells.size
 
   claim every burst in result { is_burst(burst, cells) }
   claim every at in 0..cells.size {
@@ -125,6 +129,7 @@ fn bursts(cells: [Cell], longest_dip: Int) -> List<List<Size>> {
     }
 
     if not is_astray(cell) { continue }
+    longest_dip = max(dip_minutes, paces[latest] / 1m)
     if found.is_empty() or calm_minutes(cells[latest..minute]) > longest_dip { found.push([]) }
     found[found.size - 1].push(minute)
     latest = minute
@@ -134,9 +139,8 @@ fn bursts(cells: [Cell], longest_dip: Int) -> List<List<Size>> {
 }
 
 // One reading of a slow metric can fill many minutes, so lasting also means outlasting that.
-fn is_convincing(sizes: [Int], interval: Interval) -> Bool {
-  lasted = sizes.size >= fewest_minutes and 1m * sizes.size > interval * 3 / 2
-  lasted or sizes.any(size => size > spike_beyond)
+fn has_lasted(burst: [Size], paces: [Interval]) -> Bool {
+  burst.size >= fewest_minutes and burst.any(minute => 1m * burst.size > paces[minute] * 3 / 2)
 }
 
 // A minute with no data isn't calm, since it's no sign that the metric has recovered.

@@ -1,7 +1,11 @@
 import ./helpers { cells_of }
 
+fn at_one_pace(cells: [Cell], pace: Interval) -> List<Episode> {
+  find(cells, List.filled(cells.size, pace))
+}
+
 fn spans(sketch: Str, interval: Interval = 1m) -> Text {
-  find(cells_of(sketch), interval).map(episode => "{episode.start}-{episode.end}").join(" ")
+  at_one_pace(cells_of(sketch), interval).map(episode => "{episode.start}-{episode.end}").join(" ")
 }
 
 test "a departure has to pass 3 spreads for five minutes, either way" {
@@ -24,13 +28,19 @@ test "flapping counts" {
   expect spans("444440000044444", 5m) == "0-15"
 }
 
+test "a dip is judged by the pace at that time" {
+  cells = cells_of("4000044444")
+  expect find(cells, List.filled_by(10, minute => if minute < 5 { 5m } else { 1m }))[0].start == 0
+  expect find(cells, List.filled_by(10, minute => if minute < 9 { 1m } else { 5m }))[0].start == 5
+}
+
 test "a blip before an episode doesn't make it start sooner" { expect spans("400044444") == "4-9" }
 
 test "an episode carries on through a short lull, or any gap in the data" {
   expect spans("9{"0".repeat(15)}9") == "0-17"
   expect spans("9{"0".repeat(16)}9") == "0-1 17-18"
   expect spans("9{".".repeat(60)}9") == "0-62"
-  expect find(cells_of("900008"), 1m) == [Episode { start: 0, end: 6, weight: 1700 }]
+  expect at_one_pace(cells_of("900008"), 1m) == [Episode { start: 0, end: 6, weight: 1700 }]
 }
 
 // The rules in NOTES.md, a minute at a time.
@@ -76,5 +86,5 @@ type Stretches = List<(Kind, Length)> where it.size <= 12
 
 test "the episodes and their weights match a plain model" (stretches: Stretches, pace: Length) {
   cells = stretches.flat_map(((kind, length)) => List.filled(length, kind.cell))
-  expect find(cells, 1m * pace) == plain_episodes(cells, pace)
+  expect at_one_pace(cells, 1m * pace) == plain_episodes(cells, pace)
 }

@@ -63,7 +63,10 @@ pub fn Row.of(metric: Metric, setup: Setup) -> Row {
   }
 
   claim sums_up(result.status, result.cells, result.episodes)
-  claim any pace: series.Interval { result.episodes == episodes.find(result.cells, pace) }
+  claim any paces: List<series.Interval> {
+    paces.size == result.cells.size and result.episodes == episodes.find(result.cells, paces)
+  }
+
   claim every episode in result.episodes { episodes.is_borne_out(episode, result.cells) }
   claim every minute in 0..result.cells.size {
     if episodes.is_beyond(result.cells, minute, 6) { result.status is :astray(_) }
@@ -73,8 +76,8 @@ pub fn Row.of(metric: Metric, setup: Setup) -> Row {
   past = History.of(metric.readings, shift, setup.incidents)
   usual = baseline.learn(past, setup.weeks, setup.local)
 
-  // History sets the pace, so that a feed that slows down during the shift shows gaps. Without
-  // any, there's no baseline either, and the pace only decides which kind of gap is shown.
+  // History sets the interval, so that a feed that slows down during the shift shows gaps. Without
+  // any, there's no baseline either, and the interval only decides which kind of gap is shown.
   interval =
     series.usual_interval(past.readings) else series.usual_interval(metric.readings) else 0s
   values = List.filled_by(shift.minutes, minute => {
@@ -82,7 +85,11 @@ pub fn Row.of(metric: Metric, setup: Setup) -> Row {
   })
 
   cells = List.filled_by(shift.minutes, minute => Cell.of(values[minute], usual[minute]))
-  found = episodes.find(cells, interval)
+  paces = List.filled_by(shift.minutes, minute => {
+    series.pace_in(metric.readings, interval, shift.time_of(minute))
+  })
+
+  found = episodes.find(cells, paces)
   status = Status.of(cells, found)
   Row { name: metric.name, values, usual, cells, episodes: found, status }
 }

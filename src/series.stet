@@ -22,6 +22,23 @@ pub fn usual_interval(readings: [Reading]) -> Interval? {
   gaps[(gaps.size - 1) / 2]
 }
 
+// A change of pace is seen in this many readings on each side, which one retry can't sway.
+const nearby_readings = 5
+
+// The time between readings around the minute that begins at `start`. A feed that speeds up is held
+// to its new pace, but one that slows down is still held to the usual `interval`, and shows gaps.
+pub fn pace_in(readings: [Reading], interval: Interval, start: Moment) -> Interval {
+  claim result <= interval
+
+  latest = readings.partition_point(reading => reading.at < start + 1m) - 1
+  first = max(latest - nearby_readings, 0)
+  end = min(latest + nearby_readings + 1, readings.size)
+  nearby = usual_interval(readings[first..end]) else return interval
+
+  // Jitter is no change of pace. It's one if a lost reading would pass for a late one.
+  if nearby * 2 <= interval * 3 / 2 { nearby } else { interval }
+}
+
 // The value in the minute that begins at `start`: the mean of that minute's readings, or else the
 // latest reading, if it still stands. The readings have to be in order of time.
 pub fn value_in(readings: [Reading], interval: Interval, start: Moment) -> F64? {
@@ -53,10 +70,11 @@ pub fn value_in(readings: [Reading], interval: Interval, start: Moment) -> F64? 
   }
 
   latest = try readings.get(first - 1)
-  is_next_due = end - latest.at > interval
+  pace = pace_in(readings, interval, start)
+  is_next_due = end - latest.at > pace
 
   // Pollers jitter, and a reading that came a little late wasn't lost.
-  came_soon_after = next is some(at) and at - latest.at <= interval * 3 / 2
+  came_soon_after = next is some(at) and at - latest.at <= pace * 3 / 2
   if is_next_due and not came_soon_after { none } else { latest.value }
 }
 

@@ -31,6 +31,14 @@ test "a reading that's a little late leaves no gap" {
   expect minutes([reading(0m, 1.0), reading(6m + 1s, 2.0)], 4m, 7) == "1111..2"
 }
 
+test "neither jitter nor a retry changes the pace" {
+  jittered = List.filled_by(4, i => reading(299s * (i - 3), 1.0))
+  expect minutes(jittered, 5m, 6) == "11111."
+
+  retried = [-15m, -10m, -5m, -4m, 0m].map(after => reading(after, 1.0))
+  expect minutes(retried, 5m, 6) == "11111."
+}
+
 test "the interval is the recent one, despite gaps, and at most an hour" {
   expect usual_interval([0m, 5m, 10m, 90m, 95m].map(after => reading(after, 1.0))) == 5m
   expect usual_interval([reading(0m, 1.0), reading(168h, 1.0)]) == 1h
