@@ -166,3 +166,16 @@ test "however a feed speeds up, two readings and five minutes make an episode" (
     expect status == :usual
   }
 }
+
+test "the odd error is usual, whichever of a minute's three readings has it" {
+  var readings = List<Reading>()
+  for back in reverse 0..=4 {
+    erred_at = [600, 30, 31, 200, 400][back]
+    for i in 0..720 {
+      readings.push(reading(20s * i - 168h * back, if i == erred_at { 1.0 } else { 0.0 }))
+    }
+  }
+
+  setup = Setup { shift: shift_of(4h), incidents: [], weeks: 8, local: Zone.new_utc() }
+  expect Row.of(Metric { name: "errors", readings }, setup).status == :usual
+}
