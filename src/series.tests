@@ -14,6 +14,35 @@ test "the readings in a minute are averaged" {
   expect value_in([0s, 1s, 2s].map(after => reading(after, 0.1)), 1s, six_am()) == 0.1
 }
 
+// The value of a minute whose readings were written as these numbers of 10 to the `exponent`.
+fn mean_of(amounts: [Int], exponent: Int) -> F64 {
+  readings =
+    List.filled_by(amounts.size, i => { reading(1s * i, F64.from_decimal(amounts[i], exponent)) })
+
+  value_in(readings, 1s, six_am()) else panic("the minute has readings")
+}
+
+type Amounts = List<i8> where 1 <= it.size <= 6
+
+test "a minute's value depends only on its readings' true mean" (drawn: Amounts) {
+  exponent = each(-9, -1, 0, 9)
+  amounts = drawn.map(amount => Int(amount))
+  (total, count) = (amounts.sum(), amounts.size)
+  value = mean_of(amounts, exponent)
+  expect (value - F64.from_decimal(total, exponent) / F64(count)).abs() <= 1e-11 * value.abs()
+
+  lumped = List.filled_by(count, i => if i == 0 { total } else { 0 })
+  level = List.filled_by(count, i => (total + i).floor_div(count))
+  for alike in [amounts.reversed(), amounts + amounts, lumped, level] {
+    expect mean_of(alike, exponent) == value
+  }
+}
+
+test "equal readings keep all their figures" (value: metrics.Value) {
+  readings = List.filled_by(each(1, 3), i => reading(1s * i, value))
+  expect value_in(readings, 1s, six_am()) == value
+}
+
 test "a reading stands until the next one is due" {
   expect minutes([reading(-1m, 1.0), reading(2m, 2.0), reading(8m, 3.0)], 3m, 13) == "11222...333.."
   expect minutes([reading(2m, 1.0)], 1m, 4) == "..1."
