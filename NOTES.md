@@ -24,7 +24,7 @@ Input
 - A shift starts and ends on whole minutes, and doesn't include its end. An incident includes both its ends.
 
 Minutes
-- Nothing finer than a minute is shown. A minute's value is the mean of its readings, however few arrived.
+- Nothing finer than a minute is shown. A minute's value is the mean of its readings, however few arrived. If they differ, it's rounded to 12 figures.
 - A reading stands until the next is due, or until the next arrives if that's within one and a half polling intervals.
 - The polling interval is the median gap between the last 60 readings that the baseline may use, and at most an hour. Wherever the median gap among a reading and the five on each side is three quarters of that or less, it's the interval there. So a feed that speeds up is held to its new pace after about three readings, and one that slows down shows gaps.
 

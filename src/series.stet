@@ -1,4 +1,6 @@
 // A metric's value in each minute, whether it's measured every second or every hour.
+import math
+import printf
 import ./metrics { Reading }
 
 // The time from one reading to the next. If it had no limit, one old reading of a sparse metric
@@ -78,9 +80,18 @@ pub fn value_in(readings: [Reading], interval: Interval, start: Moment) -> F64? 
   if is_next_due and not came_soon_after { none } else { latest.value }
 }
 
-// This adds up differences, so that equal readings have exactly their own value as their mean.
-// Otherwise rounding would look like a departure in a metric that never varies.
+// A mean is rounded to this many figures. Those after them depend on how the readings added up,
+// and would pass for a departure or a spread in a metric that seldom varies.
+const mean_figures = 12
+
 fn mean(readings: [Reading]) -> F64 {
   first: F64 = readings[0].value
-  first + readings.sum(reading => reading.value - first) / F64(readings.size)
+  if readings.all(reading => reading.value == first) { return first }
+
+  values = readings.map(reading => F64(reading.value))
+  total = math.exact_sum(values)
+  cancels_out = total.abs() * 10.0.powi(mean_figures) < values.sum(value => value.abs())
+  if cancels_out { return 0.0 }
+  printf.format_double(total / F64(values.size), 'g', mean_figures).to_float()
+    else panic("a number was printed")
 }
