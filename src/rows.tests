@@ -1,3 +1,4 @@
+import random
 import ./helpers { cells_of, reading, shift_of, six_am }
 import ./metrics { Reading, Value }
 
@@ -178,4 +179,17 @@ test "the odd error is usual, whichever of a minute's three readings has it" {
 
   setup = Setup { shift: shift_of(4h), incidents: [], weeks: 8, local: Zone.new_utc() }
   expect Row.of(Metric { name: "errors", readings }, setup).status == :usual
+}
+
+test "a job that runs every week isn't astray for varying as much as it always has" {
+  var rng = random.new(1), readings = List<Reading>()
+  for back in reverse 0..=8 {
+    for minute in -30..90 {
+      load = if 20 <= minute < 35 { 10.0 } else { 1.0 }
+      readings.push(reading(1m * minute - 168h * back, load * (20.0 + rng.normal())))
+    }
+  }
+
+  setup = Setup { shift: shift_of(1h), incidents: [], weeks: 8, local: Zone.new_utc() }
+  expect Row.of(Metric { name: "batch", readings }, setup).status == :usual
 }
