@@ -153,3 +153,33 @@ test "an outage in an earlier week isn't filled in because the feed has since sl
   usual = learn(History.of(readings, shift_of(1h), []), 8, Zone.new_utc())
   expect usual.count(minute => minute is not none) == 10
 }
+
+type WeekCount = Int where 2 <= it <= 8
+type InHour = Int where 1 <= it <= 59
+
+// A few weeks can't tell a smaller rise in one minute's noise from chance.
+type Load = Int where 6 <= it <= 1000
+
+// Each week, a metric's level and its noise are `load` times as large for a while.
+data Spell { weeks: WeekCount, load: Load, start: InHour, minutes: InHour, is_negative: Bool }
+
+fn Spell.spreads(self, is_busy: fn(Int) -> Bool) -> List<F64> {
+  usual = learned(@weeks, (back, minute) => {
+    idle = 100 + (back + minute).floor_mod(@weeks)
+    F64(idle * (if is_busy(minute) { @load } else { 1 }) * (if @is_negative { -1 } else { 1 }))
+  })
+
+  usual.filter_map(minute => minute?.spread)
+}
+
+test "a busy spell has a spread of its own, however short, and keeps it to itself" (spell: Spell) {
+  (quiet, busy) = (spell.spreads(_ => false)[0], spell.spreads(_ => true)[0])
+  end = spell.start + spell.minutes
+  for minute, spread in spell.spreads(at => spell.start <= at < end) {
+    if spell.start <= minute < end {
+      expect busy / 1.5 <= spread <= busy
+    } else {
+      expect quiet <= spread <= 2.0 * quiet
+    }
+  }
+}
