@@ -32,6 +32,7 @@ Baseline
 - The level is the median of the same minute, on the local clocks, in earlier weeks. With fewer than two such weeks there's no baseline. Of an hour that came twice, the first is used.
 - The spread is 1.4826 times the median distance of a week from the other weeks' median, over 30 minutes or three polling intervals on each side, whichever is longer.
 - Where that is 0, as for a count that's nearly always 0, it's those distances' root mean square, and at least a quarter of the smallest difference between two weeks over the shift's hours.
+- A busy spell has a spread of its own. If a level in those minutes is over 3 spreads from this one's, the median distance is also taken over the 1, 3 and 9 polls that are nearest in level, where a poll is at least a minute. The widest that gives over 4, 2.5 or 1.5 times the spread, in that order, replaces it.
 - If the weeks never differed at all, any change is "off scale", as is a departure of 999 spreads or more.
 
 Order

@@ -21,6 +21,9 @@ const deviations_per_median = 1.4826
 // That's astray if it lasts, and is too little to count as a spike.
 const spreads_per_step = 4.0
 
+// What the earlier weeks say of one minute. With too few of them it has no level, and no errors.
+data Evidence { level: F64?, errors: List<F64> }
+
 // What's usual in each minute of the shift, or none where too few weeks have a value.
 pub fn learn(history: History, weeks: Weeks, local: Zone) -> List<Usual?> {
   claim result.size == history.shift.minutes
@@ -32,10 +35,10 @@ pub fn learn(history: History, weeks: Weeks, local: Zone) -> List<Usual?> {
     earlier_values(history, interval, shift.time_of(i - margin), weeks, local)
   })
 
-  errors = earlier.map(values => forecast_errors(values))
+  evidence = earlier.map(values => Evidence.of(values))
   step = earlier.filter_map(values => smallest_step(values)).min_by(size => size)
   List.filled_by(shift.minutes, minute => {
-    usual_of(earlier[minute + margin], errors[minute..=minute + 2 * margin], step)
+    usual_amid(evidence[minute..=minute + 2 * margin], interval, step)
   })
 }
 
@@ -61,10 +64,16 @@ fn earlier_values(
   values
 }
 
+fn Evidence.of(values: [F64]) -> Evidence {
+  if values.size < fewest_weeks { return Evidence { level: none, errors: [] } }
+  Evidence { level: median(values), errors: forecast_errors(values) }
+}
+
 // How far each week is from the median of the others. The shift is judged by a level that it had
 // no part in, and measuring the weeks against their own median would understate the spread.
 fn forecast_errors(values: [F64]) -> List<F64> {
-  if values.size < fewest_weeks { return [] }
+  require values.size >= fewest_weeks
+
   rising = values.sorted_by(value => value)
   (low, high) = ((rising.size - 2) / 2, (rising.size - 1) / 2)
   List.filled_by(rising.size, left_out => {
@@ -82,9 +91,46 @@ fn smallest_step(values: [F64]) -> F64? {
   List.filled_by(rising.size - 1, i => rising[i + 1] - rising[i]).min_by(size => size)
 }
 
-fn usual_of(values: [F64], nearby_errors: [List<F64>], step: F64?) -> Usual? {
-  if values.size < fewest_weeks { return none }
-  Usual { level: median(values), spread: spread_of(nearby_errors.flat_map(errors => errors), step) }
+// Minutes whose levels are this many spreads apart may differ in their noise too.
+const unlike_beyond = 3.0
+
+// A number of readings, and how many times wider their spread has to be for that not to be chance.
+const spells = [(1, 4.0), (3, 2.5), (9, 1.5)]
+
+// What's usual in the middle one of these minutes.
+fn usual_amid(nearby: [Evidence], interval: series.Interval, step: F64?) -> Usual? {
+  level = try nearby[nearby.size / 2].level
+  pooled = spread_of(nearby.flat_map(minute => minute.errors), step)
+  is_uneven = nearby.any(minute => {
+    minute.level is some(other) and (other - level).abs() > unlike_beyond * pooled
+  })
+
+  if not is_uneven { return Usual { level, spread: pooled } }
+
+  // The quiet minutes around a busy spell outvote it, and would make its usual noise a departure.
+  // So the minutes that are most like this one get a say of their own.
+  ranked = most_alike_first(nearby, level)
+  var spread = pooled
+  for (readings, times_wider) in spells {
+    alike = ranked.first_items(readings * max(interval / 1m, 1))
+    own = median(alike.flat_map(at => nearby[at].errors)) * deviations_per_median
+    if own > times_wider * pooled { spread = max(spread, own) }
+  }
+
+  Usual { level, spread }
+}
+
+// The positions of the minutes that have a level, by how near that is to `level`, and then by how
+// near they are to the middle.
+fn most_alike_first(nearby: [Evidence], level: F64) -> List<Int> {
+  var ranks = List<(F64, Int, Int)>()
+  for at, minute in nearby {
+    other = minute.level else continue
+    ranks.push(((other - level).abs(), (at - nearby.size / 2).abs(), at))
+  }
+
+  ranks.sort_by(rank => rank)
+  ranks.map(((_, _, at)) => at)
 }
 
 fn spread_of(errors: [F64], step: F64?) -> F64 {

@@ -95,45 +95,66 @@ fn middle(values: [F64]) -> F64 {
 
 // The rules in NOTES.md. `weeks` has the earlier weeks' values for each minute, from `reach`
 // minutes before the shift to as long after it.
-fn plain_usual(weeks: [List<F64>], reach: Int, minute: Int) -> Usual? {
-  own = weeks[reach + minute]
-  if own.size < 2 { return none }
+fn plain_usual(weeks: [List<F64>], pace: Int, reach: Int, minute: Int) -> Usual? {
+  own = reach + minute
+  if weeks[own].size < 2 { return none }
 
+  level = middle(weeks[own])
+  nearby = List.filled_by(2 * reach + 1, i => minute + i).filter(at => weeks[at].size >= 2)
+  pooled = plain_spread(weeks, plain_misses(weeks, nearby))
+  var spread = pooled
+  if nearby.any(at => (middle(weeks[at]) - level).abs() > 3.0 * pooled) {
+    alike = nearby.sorted_by(at => ((middle(weeks[at]) - level).abs(), (at - own).abs()))
+    for (count, limit) in [(pace, 4.0), (3 * pace, 2.5), (9 * pace, 1.5)] {
+      wider = middle(plain_misses(weeks, alike.first_items(count))) * 1.4826
+      if wider > limit * pooled and wider > spread { spread = wider }
+    }
+  }
+
+  Usual { level, spread }
+}
+
+fn plain_misses(weeks: [List<F64>], minutes: [Int]) -> List<F64> {
   var misses = List<F64>()
-  for values in weeks[minute..=minute + 2 * reach].filter(values => values.size >= 2) {
+  for minute in minutes {
+    values = weeks[minute]
     for i, value in values {
       misses.push((value - middle(values[..i] + values[i + 1..])).abs())
     }
   }
 
-  if middle(misses) > 0.0 {
-    return Usual { level: middle(own), spread: middle(misses) * 1.4826 }
-  }
+  misses
+}
+
+fn plain_spread(weeks: [List<F64>], misses: [F64]) -> F64 {
+  if middle(misses) > 0.0 { return middle(misses) * 1.4826 }
 
   steps = weeks.flat_map(values => values.flat_map(a => values.map(b => a - b)))
   step = steps.filter(size => size > 0.0).min_by(size => size) else 0.0
   root_mean_square = (misses.sum(miss => miss * miss) / F64(misses.size)).sqrt()
-  Usual { level: middle(own), spread: max(root_mean_square, step / 4.0) }
+  max(root_mean_square, step / 4.0)
 }
 
 test "levels and spreads match a plain model, whichever weeks lack a reading" (seed: u64) {
   var rng = random.new(seed)
   (pace, reach) = each((1, 30), (15, 45))
-  one_in = each(1, 50)  // The second is a count that's nearly always 0.
+  one_in = each(1, 50)   // The second is a count that's nearly always 0.
+  load = each(1.0, 4.0)  // The second has a busy spell as the shift begins.
 
   var readings = List<Reading>(), weeks = List.filled(15 + 2 * reach, List<F64>())
   for back in reverse 1..=2 + rng.below(4) {
     for poll in 0..weeks.size / pace {
       // Too few are lost to change the polling interval.
       if (poll + 3 * back) % 7 == 0 and rng.below(4) > 0 { continue }
-      value = if rng.below(one_in) == 0 { F64(rng.below(20) - 5) } else { 0.0 }
+      idle = if rng.below(one_in) == 0 { F64(rng.below(20) - 5) } else { 0.0 }
+      value = if 0 <= poll * pace - reach < 6 { (idle + 30.0) * load - 30.0 } else { idle }
       readings.push(reading(1m * (poll * pace - reach) - 168h * back, value))
       for minute in 0..pace { weeks[poll * pace + minute].push(value) }
     }
   }
 
   expect learn(History.of(readings, shift_of(15m), []), 8, Zone.new_utc())
-    == List.filled_by(15, minute => plain_usual(weeks, reach, minute))
+    == List.filled_by(15, minute => plain_usual(weeks, pace, reach, minute))
 }
 
 test "a week whose clocks skipped this time doesn't hide the weeks before it" {
@@ -177,9 +198,14 @@ test "a busy spell has a spread of its own, however short, and keeps it to itsel
   end = spell.start + spell.minutes
   for minute, spread in spell.spreads(at => spell.start <= at < end) {
     if spell.start <= minute < end {
-      expect busy / 1.5 <= spread <= busy
+      expect spread <= busy <= 1.5 * spread
     } else {
       expect quiet <= spread <= 2.0 * quiet
     }
   }
+}
+
+test "even one busy minute in each of two weeks has a spread of its own" {
+  usual = learned(2, (back, minute) => F64(100 + back) * if minute == 1 { 5.0 } else { 1.0 })
+  expect usual[..3].filter_map(minute => minute?.spread) == [1.4826, 5.0 * 1.4826, 1.4826]
 }

@@ -181,15 +181,24 @@ test "the odd error is usual, whichever of a minute's three readings has it" {
   expect Row.of(Metric { name: "errors", readings }, setup).status == :usual
 }
 
-test "a job that runs every week isn't astray for varying as much as it always has" {
+// A noisy metric with a weekly job at ten times its idle load, or at `load_now` in the shift.
+fn weekly_job(load_now: F64) -> Status {
   var rng = random.new(1), readings = List<Reading>()
   for back in reverse 0..=8 {
     for minute in -30..90 {
-      load = if 20 <= minute < 35 { 10.0 } else { 1.0 }
+      load = if not (20 <= minute < 35) { 1.0 } else if back == 0 { load_now } else { 10.0 }
       readings.push(reading(1m * minute - 168h * back, load * (20.0 + rng.normal())))
     }
   }
 
   setup = Setup { shift: shift_of(1h), incidents: [], weeks: 8, local: Zone.new_utc() }
-  expect Row.of(Metric { name: "batch", readings }, setup).status == :usual
+  Row.of(Metric { name: "batch", readings }, setup).status
+}
+
+test "a job that runs every week isn't astray for varying as much as it always has" {
+  expect weekly_job(10.0) == :usual
+}
+
+test "a job that doesn't run, or is a third heavier, is astray" {
+  expect weekly_job(each(1.0, 13.3)) is :astray(Episode { start: 20, end: 35, .. })
 }
