@@ -88,3 +88,11 @@ test "any files give each name once, with each of its readings once" (files: Lis
   texts = files.map(file => file.csv())
   expect load(texts.map(text => text[..])) == expected
 }
+
+test "one name is one metric, whatever space is around it and however its accents are encoded" {
+  other = each("café\u{a0}", "\u{3000}café", "cafe\u{301}")
+  later = each("time,{other}\n2027-01-07T06:01,2", "time,metric,value\n2027-01-07T06:01,{other},2")
+  expect load(["time,café\n2027-01-07T06:00,1", later])
+    == [Metric { name: "café", readings: [reading(0m, 1.0), reading(1m, 2.0)] }]
+  expect load(["time,café,{other}"]) fails Mistake { line: 1, .. }
+}
