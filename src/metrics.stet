@@ -1,4 +1,5 @@
 // The measurements, gathered by name from one or more CSV files.
+import unicode
 import zone { Zone }
 import ./sheet { Mistake, Sheet }
 
@@ -33,7 +34,9 @@ pub fn Collection.add_file(edit self, text: Str, local: Zone) {
   if not file.header.any(name => name.equals_no_case_ascii("metric")) {
     @add_columns(edit file, local)
   } else if file.header.size == 3 and file.begins_with(["time", "metric", "value"]) {
-    while file.next() { @add(file, file.cell(1), file.time(0, local), file.cell(2)) }
+    while file.next() {
+      @add(file, name_of(file.cell(1)), file.time(0, local), file.cell(2))
+    }
   } else {
     fail Mistake {
       line: 1,
@@ -43,16 +46,17 @@ pub fn Collection.add_file(edit self, text: Str, local: Zone) {
 }
 
 fn Collection.add_columns(edit self, edit file: Sheet, local: Zone) {
-  if Set.of(file.header).size != file.header.size or file.header.has("") {
+  names = file.header.map(written => name_of(written))
+  if Set.of(names).size != names.size or names.has("") {
     fail Mistake { line: 1, message: "each column needs a name of its own" }
   }
 
   // A column is a metric even if the file has no rows.
-  for name in file.header[1..] { _ = @by_name.get_or_insert(name, []) }
+  for name in names[1..] { _ = @by_name.get_or_insert(name, []) }
 
   while file.next() {
     at = file.time(0, local)
-    for column in 1..file.header.size { @add(file, file.header[column], at, file.cell(column)) }
+    for column in 1..names.size { @add(file, names[column], at, file.cell(column)) }
   }
 }
 
@@ -71,6 +75,9 @@ fn Collection.add(edit self, file: Sheet, name: Str, at: Moment, cell: Str) {
     else fail file.mistake("{name} is \"{cell}\", which isn't a number from -1e100 to 1e100")
   readings.push(Reading { at, value })
 }
+
+// Exporters differ in the space that they leave around a name, and in how they encode its accents.
+fn name_of(written: Str) -> Text { unicode.nfc(unicode.trim(written)) }
 
 fn parse_value(cell: Str) -> Value? { Value.of(try cell.to_float()) }
 
