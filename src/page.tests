@@ -68,6 +68,11 @@ test "a character that XML forbids doesn't spoil the page" {
   expect texts(drawn([metric("a{Char(u8(1))}", [0, 0])]), "'name'") == ["a�"]
 }
 
+test "two names that differ only in a control character are told apart" {
+  shown = texts(drawn([metric("a\u{1}", [0, 0]), metric("a\u{2}", [0, 0])]), "'name'")
+  expect shown[0] != shown[1]
+}
+
 test "the key runs from the deepest blue to the deepest red" {
   expect texts(key().text(), "y='31'").join("|")
     == "0–3|3–6|6–9|over 9|0–3|3–6|6–9|over 9|no reading|no baseline"
