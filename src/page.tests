@@ -73,6 +73,24 @@ test "two names that differ only in a control character are told apart" {
   expect shown[0] != shown[1]
 }
 
+// A renderer shows each of these as nothing, as a plain space, or as a box.
+const unseen: Str = "\u{0}\u{1}\t\n\r\u{7f}\u{a0}\u{ad}\u{200b}\u{202e}\u{3164}\u{feff}\u{ffff}"
+
+test "wherever a name has a character that can't be seen, the page shows which" (drawn_char: Char) {
+  (before, after) = each(("", "ab"), ("a", "b"), ("ab", ""))
+  odd = "{unseen}{drawn_char}".char_list().map(extra => "{before}{extra}{after}")
+
+  // Nor can a name pass for another by being spelled as that one is shown.
+  names = Set.of(odd + names_shown(odd) + ["ab"]).keys()
+  shown = names_shown(names)
+  expect Set.of(shown).size == names.size
+  for hidden in unseen.chars { expect not shown.join("").contains("{hidden}") }
+}
+
+fn names_shown(names: [Text]) -> List<Text> {
+  View.of(drawn(names.map(name => metric(name, [0, 0])))).contents()[1..]
+}
+
 test "the key runs from the deepest blue to the deepest red" {
   expect texts(key().text(), "y='31'").join("|")
     == "0–3|3–6|6–9|over 9|0–3|3–6|6–9|over 9|no reading|no baseline"
