@@ -18,7 +18,7 @@
 Input
 - An empty cell, `-`, `NaN`, `null`, `NA` or `N/A` is no reading. Anything else that isn't a number from -1e100 to 1e100 stops the run, with its file and line.
 - Names are trimmed of any kind of space. Their case matters, but how their accents are encoded doesn't. One name in several files is one metric, and a reading that's repeated exactly counts once.
-- A name is shown whole, except that a control character which SVG can't hold is shown as U+FFFD.
+- A name is shown whole. A character that can't be seen, other than a plain space, is spelled out, as in ‹U+200B›, and so is ‹ itself. Letters of different alphabets may still look alike.
 - Files that name no metric are refused, as is an `--out` that is one of the inputs.
 - A date with no time is refused. So is a time with no offset that the zone's clocks skipped or showed twice.
 - A shift starts and ends on whole minutes, and doesn't include its end. An incident includes both its ends.

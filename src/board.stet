@@ -30,7 +30,7 @@ pub fn Board.new(found: [Section], setup: Setup) -> Board {
   var names_width = 270
   for section in found {
     for row in section.rows {
-      names_width = max(names_width, 7 * unicode.display_width(row.name) + 20)
+      names_width = max(names_width, 7 * unicode.display_width(captions.name(row.name)) + 20)
     }
   }
 
@@ -100,7 +100,8 @@ fn title_of(section: Section) -> Text {
 }
 
 fn Board.draw_row(self, row: Row) -> Html {
-  var drawing: Html = "<text class='name' x='{10 - @names_width}' y='11'>{row.name}</text>"
+  name = captions.name(row.name)
+  var drawing: Html = "<text class='name' x='{10 - @names_width}' y='11'>{name}</text>"
   drawing.add("<path d='M{10 - @names_width} {row_pitch - 2}.5H{right_edge}' stroke='#dcdfe4'/>")
   drawing.add(chart.draw(row.cells, chart_width, chart_height))
 

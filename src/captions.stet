@@ -1,8 +1,24 @@
 // The words and numbers beside a row's chart.
 import printf
+import unicode
 import ./episodes
 import ./rows { Row }
 import ./scale { Cell, Departure }
+
+// A metric's name, with each character that can't be seen spelled out, so that two names which
+// differ in one don't look alike. So is the bracket that begins such a spelling.
+pub fn name(given: Str) -> Text {
+  var shown = ""
+  for char in given.chars {
+    if unicode.is_printable(char) and not unicode.is_default_ignorable(char) and char != '‹' {
+      shown.push_char(char)
+    } else {
+      shown.add("‹U+{Int(char).hex(4).upper_ascii()}›")
+    }
+  }
+
+  shown
+}
 
 // How a metric stands as the next shift takes it over.
 pub table Ending | words: Str      | needs_attention: Bool {

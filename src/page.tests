@@ -65,7 +65,11 @@ test "a name is shown whole, however long or odd it is" {
 }
 
 test "a character that XML forbids doesn't spoil the page" {
-  expect texts(drawn([metric("a{Char(u8(1))}", [0, 0])]), "'name'") == ["a�"]
+  expect texts(drawn([metric("a{Char(u8(1))}", [0, 0])]), "'name'") == ["a‹U+0001›"]
+}
+
+test "a name that's spelled out has room beside its chart" {
+  expect View.of(drawn([metric("a{"\t".repeat(70)}b", [0, 0])])).flaws() == []
 }
 
 test "two names that differ only in a control character are told apart" {
