@@ -26,7 +26,8 @@ give a steadier baseline. Either layout will do, with rows in any order:
     2027-01-07T06:00,24.1,7                      2027-01-07T06:00,cards.latency_ms,24.1
     2027-01-07T06:01,23.8,                       2027-01-07T06:00,san.queue_depth,7
 
-List the periods that it mustn't learn from in another. One with no end is still going on.
+List the periods that it mustn't learn from in another. One with no end is still going on. An
+incident that isn't listed can make its repeat look usual.
 
     start,end,note
     2026-12-31T08:05,2026-12-31T10:25,slow storage
@@ -49,7 +50,8 @@ The proofs begin with the metrics and the incidents as they were read from your 
 the rows and sections that the page is drawn from. They cover every run that gets that far.
 
 **The baseline.** No reading from the shift, from after it or from a listed incident can change a
-baseline. Working out its levels and spreads is only tested, against a plain model.
+baseline. Which minutes have one, and its levels and spreads, are only tested, against a plain
+model.
 
 **Each metric once.** Each metric that was read has exactly one row, made from its own readings.
 
@@ -65,9 +67,10 @@ any change is off the scale.
 
 **Going astray.** A metric that was ever beyond 6 spreads is listed as astray. Five or more minutes
 in a row beyond 3 spreads are always in an episode, if they outlast one and a half polling
-intervals. An episode begins in a minute that's beyond 3 spreads, and never just after another such
-minute. That lesser blips don't count, how an episode carries on through dips and lulls, and how
-much it weighs are only tested, against a plain model.
+intervals, though finding the interval at that minute is only tested. An episode begins in a minute
+that's beyond 3 spreads, and never just after another such minute. That lesser blips don't count,
+how an episode carries on through dips and lulls, and how much it weighs are only tested, against a
+plain model.
 
 **Groups and order.** Two metrics whose worst episodes were together, as NOTES.md defines that, are
 in one group, and two are in one group only if a chain of such pairs links them. Each group's rows

@@ -1,5 +1,6 @@
 // Learns a metric's usual level and spread for each minute of a shift, from the same time in
-// earlier weeks. It uses medians, so that an incident that nobody listed does little harm.
+// earlier weeks. It uses medians, so that an incident that nobody listed does little harm. That
+// takes four weeks or more, and a metric that varies in most minutes.
 import sorted
 import zone { Zone }
 import ./history { History }
