@@ -263,3 +263,83 @@ test "any departures and gaps can be read back from the page by its key" (plan: 
     expect view.cells("m{i}", cells.size) == as_far_as_shown(cells)
   }
 }
+
+// A metric that's read every `pace` minutes from the minute `from` up to `to`, counted from six on
+// Thursday, and at the same times in four earlier weeks. `value` takes the weeks back and the
+// minute.
+fn feed(name: Str, from: Int, to: Int, value: fn(Int, Int) -> F64?, pace: Int = 1) -> Text {
+  var lines = ""
+  for back in 0..=4 {
+    for poll in 0..(to - from) / pace {
+      minute = from + poll * pace
+      read = value(back, minute) else continue
+      lines.add("{six_am() + 1m * minute - 168h * back},{name},{read}\n")
+    }
+  }
+
+  lines
+}
+
+// The page that's saved for those feeds, and a shift from the minute `from` up to `to`.
+fn page_of(feeds: [Text], from: Int, to: Int, options: Str = "", incidents: Str = "") -> View {
+  var svg = ""
+  (csv, listed) = ("time,metric,value\n{feeds.join("")}", "start,end\n{incidents}")
+  scenarios.run(main, autostart: false, files: [("r.csv", csv), ("i.csv", listed)], () => {
+    period = "--from {six_am() + 1m * from} --to {six_am() + 1m * to}"
+    expect run_command("draw r.csv {period} --incidents i.csv -o page.svg {options}")
+      == CommandResult {}
+    svg = read_file("page.svg") else panic("it was saved")
+  })
+
+  view = View.of(svg)
+  expect view.flaws() == []
+  view
+}
+
+test "one unlisted spike doesn't hide three hours of errors" with scenarios {
+  errors = feed("errors", 0, 240, pace: 5, value: (back, minute) => match (back, minute) {
+    (3, 10) => 5000.0
+    (0, 60..=239) => 3000.0
+    else => 0.0
+  })
+
+  view = page_of([errors], 0, 240)
+  expect view.contents() == ["1 went astray alone", "errors"]
+  expect view.caption("errors", "From") == "07:00"
+}
+
+test "neither an unlisted incident nor a weekly job hides a fault" with scenarios {
+  again = feed("again", 0, 120, (back, minute) => match (back, minute) {
+    (3, 30..=89) => 5000.0
+    (0, 60..=79) => 1500.0
+    else => 0.0
+  })
+
+  job = feed("job", 0, 120, (back, minute) => match (back, minute) {
+    (_, 0..=9) => F64([560, 509 + minute, 539, 589 + minute, 659][back])
+    (0, 100..=114) => 60.0
+    else => 0.0
+  })
+
+  view = page_of([again, job], 0, 120)
+  expect view.contents() == ["2 went astray separately", "again", "job"]
+  expect ["again", "job"].map(name => view.caption(name, "From")) == ["07:00", "07:40"]
+}
+
+// A rate that had two blips in each earlier week, and is 1.3 for this long from 06:50.
+fn rate_with_blips(name: Str, minutes: Int) -> Text {
+  feed(name, 0, 120, (back, minute) => {
+    if back == 0 {
+      return if 50 <= minute < 50 + minutes { 1.3 } else { 0.0 }
+    }
+
+    if minute == 10 + 5 * back { return 0.3 }
+    if minute == 70 + 5 * back { [1.2, 1.3, 1.4, 1.5][back - 1] } else { 0.0 }
+  })
+}
+
+test "a blip like every week's is usual, unless it lasts" with scenarios {
+  view = page_of([rate_with_blips("blip", 1), rate_with_blips("lasting", 10)], 0, 120)
+  expect view.contents() == ["1 went astray alone", "lasting", "1 ran as usual", "blip"]
+  expect view.caption("lasting", "From") == "06:50"
+}
