@@ -209,3 +209,61 @@ test "even one busy minute in each of two weeks has a spread of its own" {
   usual = learned(2, (back, minute) => F64(100 + back) * if minute == 1 { 5.0 } else { 1.0 })
   expect usual[..3].filter_map(minute => minute?.spread) == [1.4826, 5.0 * 1.4826, 1.4826]
 }
+
+type Drift = Int where 0 <= it <= 3
+
+// One week of a metric that's otherwise always the same. It has a blip, or none if that's 0, and a
+// job that drifts in time, and is larger by some `extra` in one of its minutes.
+data QuietWeek { blip: i8, late: Drift, longer: Drift, extra: Drift }
+type QuietWeeks = List<QuietWeek> where 2 <= it.size <= 8
+
+test "a steady metric's spread is a quarter of most weeks' blip, whatever job it has" (
+  weeks: QuietWeeks,
+  rest: i8,
+  job_minutes: InHour,
+) {
+  var readings = List<Reading>()
+  for i, week in weeks {
+    for minute in 0..180 {
+      into_job = minute - 35 - week.late
+      change = if minute == 2 * i {
+        Int(week.blip)
+      } else if 0 <= into_job < 3 + job_minutes + week.longer {
+        5000 + if into_job == 4 + i { 300 * week.extra } else { 0 }
+      } else {
+        0
+      }
+
+      readings.push(reading(1m * minute - 168h * (weeks.size - i), F64(rest + change)))
+    }
+  }
+
+  sizes = weeks.map(week => Int(week.blip).abs())
+  blip = sizes.filter(size => 2 * sizes.count(other => other >= size) > sizes.size).max()
+  usual = learn(History.of(readings, shift_of(3h), []), 8, Zone.new_utc())
+  expect usual[179]?.spread == blip.map(size => F64(size) / 4.0)
+}
+
+type FourOrMore = Int where 4 <= it <= 8
+
+test "with four or more weeks, an incident in one doesn't widen a spread that blips have set" (
+  weeks: FourOrMore,
+  start: InHour,
+  minutes: InHour,
+  size: Load,
+) {
+  // Each week has a blip every half hour, and the oldest lacks the reading at the incident's start.
+  var readings = List<Reading>()
+  for back in reverse 1..=weeks {
+    for minute in -30..90 {
+      if back == weeks and minute == start { continue }
+      is_incident = back == 1 and start <= minute < start + minutes
+      count = if is_incident { size } else { Int(minute.floor_mod(30) == 3 * back) }
+      readings.push(reading(1m * minute - 168h * back, F64(count)))
+    }
+  }
+
+  for usual in learn(History.of(readings, shift_of(1h), []), 8, Zone.new_utc()) {
+    expect usual?.spread == 0.25
+  }
+}

@@ -202,3 +202,36 @@ test "a job that runs every week isn't astray for varying as much as it always h
 test "a job that doesn't run, or is a third heavier, is astray" {
   expect weekly_job(each(1.0, 13.3)) is :astray(Episode { start: 20, end: 35, .. })
 }
+
+type EnoughWeeks = Int where 4 <= it <= 9
+type InTwoHours = Int where 0 <= it < 120
+type Count = Int where 1 <= it <= 1_000_000
+
+// A count is `size` for more than `minutes`, from `start`.
+data Trouble { start: InTwoHours, minutes: InTwoHours, size: Count }
+
+fn Trouble.count_in(self, minute: Int) -> Value {
+  if @start <= minute <= @start + @minutes { F64(@size) } else { 0.0 }
+}
+
+test "one bad spell in one of four or more weeks hides no fault in a count that's otherwise 0" (
+  weeks: EnoughWeeks,
+  which: u8,
+  spell: Trouble,
+  fault: Trouble,
+) {
+  // In the second, the export begins a whole number of weeks before the shift.
+  oldest = each(-60, 0)
+  var readings = List<Reading>()
+  for back in reverse 1..=weeks {
+    for minute in (if back == weeks { oldest } else { -60 })..180 {
+      count = if back == 1 + Int(which) % weeks { spell.count_in(minute + 40) } else { 0.0 }
+      readings.push(reading(1m * minute - 168h * back, count))
+    }
+  }
+
+  for minute in 0..120 { readings.push(reading(1m * minute, fault.count_in(minute))) }
+  setup = Setup { shift: shift_of(2h), incidents: [], weeks, local: Zone.new_utc() }
+  expect Row.of(Metric { name: "errors", readings }, setup).status is :astray(episode)
+    and (episode.start, episode.end) == (fault.start, min(fault.start + fault.minutes + 1, 120))
+}
