@@ -1,7 +1,7 @@
 # Notes
 
 ## Open questions
-- **What's the spread of a metric that's nearly always the same?** Here it's at least a quarter of its smallest earlier step, so that a count's odd error is usual. But if its only earlier step was an unlisted incident of 5,000 errors, then three hours at 3,000 are usual too, until that incident is listed. And a rate whose rare blips differ a little in size is astray at each. Going by the blip that most weeks have would mend both, but would list as astray a lone error in a count that most weeks leave at 0.
+- **How is a blip told from a weekly job?** The ticket doesn't say. Here a blip leaves the metric's commonest value, and a job is whatever most weeks do at the same minute. So a metric that keeps two exact levels has blips only at the commoner one, a job that runs at another time each week is a blip, and a job that always ran on time is astray if it's a minute late.
 - **What is "together"?** The spec doesn't say. Here it's a matter of timing alone: two metrics were astray at the same time, and either began within 15 minutes of each other or shared two thirds of their time astray. Two unrelated faults that begin together share a group, and two one-minute spikes that follow each other don't. A few minutes' grace would join those.
 - **Where does a metric go if it went astray twice?** It can appear only once, so it's grouped and ordered by its worst episode. Going by its first would let a small early blip take the cause of a large incident out of that incident's group. The price is that a metric is headed "alone" if its only partner had a worse episode at another time.
 - **Who moved first in an incident that began before the shift?** Only the shift is judged, so all who were already astray tie at its first minute, marked "by 06:00", and the worst is first even if it moved last. The previous shift's page has their order. Looking back before the shift would order them here, by times that the chart doesn't show.
@@ -17,6 +17,7 @@
 3. Missing data never looks normal. A minute with no reading, or with nothing to compare it with, is marked, and its metric is never listed as usual.
 4. A shade means the same number of usual spreads in every row.
 5. Metrics whose worst episodes were together are in one group, with the earliest mover first.
+6. With four or more complete weeks, one bad spell in one of them never hides a lasting fault in a count that's otherwise always 0.
 
 ## Other rules
 Input
@@ -35,9 +36,11 @@ Minutes
 Baseline
 - The level is the median of the same minute, on the local clocks, in earlier weeks. With fewer than two such weeks there's no baseline. Of an hour that came twice, the first is used.
 - The spread is 1.4826 times the median distance of a week from the other weeks' median, over 30 minutes or three polling intervals on each side, whichever is longer.
-- Where that is 0, as for a count that's nearly always 0, it's those distances' root mean square, and at least a quarter of the smallest difference between two weeks over the shift's hours.
+- Where that is 0, as for a count that's nearly always 0, it's those distances' root mean square, and at least a quarter of the largest blip that more than half of the weeks reached during the shift's hours. The root mean square leaves out any week that strayed from the levels over twice as far as more than half of the weeks did.
+- A blip is a spell in which a week left the value that's commonest in those hours, and its size is how far it went. A spell that includes a minute in which most weeks were away is a weekly job, and no blip. A week with no readings in those hours isn't counted.
+- If a minute has four or more weeks, and at most one week left its level in the minutes around it, its spread is just that quarter of a blip.
 - A busy spell has a spread of its own. If a level in those minutes is over 3 spreads from this one's, the median distance is also taken over the 1, 3 and 9 polls that are nearest in level, where a poll is at least a minute. The widest that gives over 4, 2.5 or 1.5 times the spread, in that order, replaces it.
-- If the weeks never differed at all, any change is "off scale", as is a departure of 999 spreads or more.
+- Where the spread is 0, any change is "off scale", as is a departure of 999 spreads or more.
 
 Order
 - The five minutes beyond 3 spreads have to outlast one and a half polling intervals, as one reading does only if the next is very late. They may have dips of up to two minutes or one polling interval between them.

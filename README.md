@@ -41,6 +41,8 @@ minute (350 MB), takes about 3 seconds and 1.4 GB.
 - Gray stripes mean no reading. Yellow dots mean no baseline to compare the reading with.
 - A metric went astray if it was beyond 3 spreads for five minutes, or beyond 6 at any time. Those
   come first, then those with gaps, and then the rest.
+- A metric that's nearly always the same is judged by the blip that most weeks have in those hours.
+  Such a blip is usual unless it lasts. Where most weeks have none, even a lone error is astray.
 - Beside each chart are when its trouble began, its peak, and how it stands at the end of the shift.
 
 NOTES.md has the finer rules.
@@ -51,7 +53,8 @@ the rows and sections that the page is drawn from. They cover every run that get
 
 **The baseline.** No reading from the shift, from after it or from a listed incident can change a
 baseline. Which minutes have one, and its levels and spreads, are only tested, against a plain
-model.
+model. That one bad week in four or more can't hide a fault in a count that's otherwise 0 is only
+tested too, on drawn cases.
 
 **Each metric once.** Each metric that was read has exactly one row, made from its own readings.
 

@@ -1,13 +1,14 @@
 // Learns a metric's usual level and spread for each minute of a shift, from the same time in
-// earlier weeks. It uses medians, so that an incident that nobody listed does little harm. That
-// takes four weeks or more, and a metric that varies in most minutes.
+// earlier weeks. It goes by what most weeks did, so that an incident that nobody listed does little
+// harm. That takes four weeks or more.
 import sorted
 import zone { Zone }
+import ./blips
 import ./history { History }
 import ./series
 import ./times
 
-// The spread is 0 for a metric that has never varied at this time of week.
+// The spread is 0 for a metric that doesn't vary at this time in most weeks.
 pub data Usual { level: F64, spread: F64 }
 
 // One week alone can't show how much weeks differ.
@@ -18,12 +19,15 @@ pub type Weeks = Int where it >= fewest_weeks, "has to be at least 2"
 // Turns a median error into the standard deviation of a bell curve.
 const deviations_per_median = 1.4826
 
-// A metric that seldom changes is at most this many spreads off when it makes its smallest step.
-// That's astray if it lasts, and is too little to count as a spike.
-const spreads_per_step = 4.0
+// With this many weeks, the others always outvote one that had an incident.
+const weeks_to_outvote = 4
 
-// What the earlier weeks say of one minute. With too few of them it has no level, and no errors.
-data Evidence { level: F64?, errors: List<F64> }
+// A metric that seldom changes is at most this many spreads off when it has its usual blip. That's
+// astray if it lasts, and is too little to count as a spike.
+const spreads_per_blip = 4.0
+
+// What the earlier weeks say of one minute. With too few of them it has no level, and nothing else.
+data Evidence { level: F64?, by_week: List<F64?>, errors: List<F64> }
 
 // What's usual in each minute of the shift, or none where too few weeks have a value.
 pub fn learn(history: History, weeks: Weeks, local: Zone) -> List<Usual?> {
@@ -32,14 +36,11 @@ pub fn learn(history: History, weeks: Weeks, local: Zone) -> List<Usual?> {
   shift = history.shift
   interval = series.usual_interval(history.readings) else return List.filled(shift.minutes, none)
   margin = margin_for(interval)
-  earlier = List.filled_by(shift.minutes + 2 * margin, i => {
-    earlier_values(history, interval, shift.time_of(i - margin), weeks, local)
-  })
-
-  evidence = earlier.map(values => Evidence.of(values))
-  step = earlier.filter_map(values => smallest_step(values)).min_by(size => size)
+  evidence =
+    earlier_values(history, interval, margin, weeks, local).map(values => Evidence.of(values))
+  blip = blips.usual_size(evidence[margin..margin + shift.minutes].map(minute => minute.by_week))
   List.filled_by(shift.minutes, minute => {
-    usual_amid(evidence[minute..=minute + 2 * margin], interval, step)
+    usual_amid(evidence[minute..=minute + 2 * margin], interval, blip)
   })
 }
 
@@ -47,27 +48,37 @@ pub fn learn(history: History, weeks: Weeks, local: Zone) -> List<Usual?> {
 // The level doesn't, or a short job that runs every night would look like a departure.
 fn margin_for(interval: series.Interval) -> Size { max(30, 3 * (interval / 1m)) }
 
-// The metric's value at the same time of week as `at`, in each earlier week that has one.
+// For each minute of the shift and its margins, the metric's value at that time of week in each
+// earlier week that has any.
 fn earlier_values(
   history: History,
   interval: series.Interval,
-  at: Moment,
+  margin: Size,
   weeks: Weeks,
   local: Zone,
-) -> List<F64> {
-  oldest = history.readings.first() else return []
-  var values = List<F64>()
-  for back in 1..=min(weeks, (at - oldest.at) / 168h + 1) {
-    then = times.weeks_before(at, back, local) else continue
-    if series.value_in(history.readings, interval, then) is some(value) { values.push(value) }
+) -> List<List<F64?>> {
+  require history.readings.size > 0
+
+  shift = history.shift
+  minutes = shift.minutes + 2 * margin
+  span = shift.time_of(shift.minutes + margin) - history.readings[0].at
+  var by_week = List<List<F64?>>()
+  for back in 1..=min(weeks, span / 168h + 1) {
+    values = List.filled_by(minutes, i => {
+      then = try times.weeks_before(shift.time_of(i - margin), back, local)
+      series.value_in(history.readings, interval, then)
+    })
+
+    if values.any(value => value is not none) { by_week.push(values) }
   }
 
-  values
+  List.filled_by(minutes, i => by_week.map(week => week[i]))
 }
 
-fn Evidence.of(values: [F64]) -> Evidence {
-  if values.size < fewest_weeks { return Evidence { level: none, errors: [] } }
-  Evidence { level: median(values), errors: forecast_errors(values) }
+fn Evidence.of(by_week: [F64?]) -> Evidence {
+  values = by_week.filter_map(value => value)
+  if values.size < fewest_weeks { return Evidence { level: none, by_week: [], errors: [] } }
+  Evidence { level: median(values), by_week, errors: forecast_errors(values) }
 }
 
 // How far each week is from the median of the others. The shift is judged by a level that it had
@@ -84,14 +95,6 @@ fn forecast_errors(values: [F64]) -> List<F64> {
   })
 }
 
-// The least by which two weeks differ, or none if they're all the same.
-fn smallest_step(values: [F64]) -> F64? {
-  var rising = values.sorted_by(value => value)
-  rising.dedup()
-  if rising.is_empty() { return none }
-  List.filled_by(rising.size - 1, i => rising[i + 1] - rising[i]).min_by(size => size)
-}
-
 // Minutes whose levels are this many spreads apart may differ in their noise too.
 const unlike_beyond = 3.0
 
@@ -99,9 +102,20 @@ const unlike_beyond = 3.0
 const spells = [(1, 4.0), (3, 2.5), (9, 1.5)]
 
 // What's usual in the middle one of these minutes.
-fn usual_amid(nearby: [Evidence], interval: series.Interval, step: F64?) -> Usual? {
-  level = try nearby[nearby.size / 2].level
-  pooled = spread_of(nearby.flat_map(minute => minute.errors), step)
+fn usual_amid(nearby: [Evidence], interval: series.Interval, blip: F64) -> Usual? {
+  middle = nearby[nearby.size / 2]
+  level = try middle.level
+  weeks = List.filled_by(middle.by_week.size, week => week)
+  least = blip / spreads_per_blip
+
+  // What only one week did sets nothing, even if the minutes nearby have too few to outvote it.
+  if middle.errors.size >= weeks_to_outvote and weeks_away_from(level, nearby, weeks) <= 1 {
+    return Usual { level, spread: least }
+  }
+
+  // A count that's nearly always 0 has no median error, but its occasional 1 is usual.
+  typical = median(nearby.flat_map(minute => minute.errors)) * deviations_per_median
+  pooled = if typical > 0.0 { typical } else { max(spread_without_incidents(nearby, weeks), least) }
   is_uneven = nearby.any(minute => {
     minute.level is some(other) and (other - level).abs() > unlike_beyond * pooled
   })
@@ -134,13 +148,39 @@ fn most_alike_first(nearby: [Evidence], level: F64) -> List<Int> {
   ranks.map(((_, _, at)) => at)
 }
 
-fn spread_of(errors: [F64], step: F64?) -> F64 {
-  typical = median(errors)
-  if typical > 0.0 { return typical * deviations_per_median }
+// How many of the weeks had any other value in these minutes.
+fn weeks_away_from(level: F64, nearby: [Evidence], weeks: [Int]) -> Int {
+  weeks.count(week => nearby.any(minute => minute.value(week) is some(value) and value != level))
+}
 
-  // A count that's nearly always 0 has no median error, but its occasional 1 is usual.
-  root_mean_square = (errors.sum(error => error * error) / F64(errors.size)).sqrt()
-  if step is some(size) { max(root_mean_square, size / spreads_per_step) } else { root_mean_square }
+fn Evidence.value(self, week: Int) -> F64? { try @by_week.get(week) }
+
+// A week had an incident if it strayed over this many times as far as most weeks did.
+const wild_beyond = 2.0
+
+// The root mean square of the errors in these minutes, as if the weeks with an incident were
+// missing.
+fn spread_without_incidents(nearby: [Evidence], weeks: [Int]) -> F64 {
+  strayed = weeks.map(week => {
+    root_mean_square(nearby.filter_map(minute => (try minute.value(week)) - (try minute.level)))
+  })
+
+  limit = wild_beyond * blips.reached_by_most(strayed.filter_map(distance => distance))
+  if limit == 0.0 { return 0.0 }
+
+  tame = weeks.filter(week => strayed[week] is some(distance) and distance <= limit)
+  errors = if tame.size == weeks.size {
+    nearby.flat_map(minute => minute.errors)
+  } else {
+    nearby.flat_map(minute => Evidence.of(tame.map(week => minute.value(week))).errors)
+  }
+
+  root_mean_square(errors) else 0.0
+}
+
+fn root_mean_square(values: [F64]) -> F64? {
+  if values.is_empty() { return none }
+  (values.sum(value => value * value) / F64(values.size)).sqrt()
 }
 
 fn median(values: [F64]) -> F64 {

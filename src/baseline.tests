@@ -39,17 +39,37 @@ test "one wild week moves neither the level nor the spread far" {
   expect usual[0] == Usual { level: 103.0, spread: 1.5 * 1.4826 }
 }
 
-test "a count that's nearly always 0 still has a spread" {
-  usual = learned(4, (back, minute) => if back == 1 and minute == 0 { 1.0 } else { 0.0 })
-  expect usual[each(0, 59)] == Usual { level: 0.0, spread: 0.25 }
-
-  busier = learned(4, (back, minute) => if back == 1 and 0 <= minute < 30 { 1.0 } else { 0.0 })
-  expect busier[0] == Usual { level: 0.0, spread: (30.0 / 244.0).sqrt() }
+test "a count that's nearly always 0 has a spread if most weeks had an error" {
+  with_errors = each(0..=4)
+  usual =
+    learned(4, (back, minute) => if back <= with_errors and minute == back { 1.0 } else { 0.0 })
+  expect usual[each(0, 59)]
+    == Usual { level: 0.0, spread: if with_errors > 2 { 0.25 } else { 0.0 } }
 }
 
-test "such a count's spread goes by its smallest step" {
-  usual = learned(3, (back, minute) => if minute == 0 { [0.0, 1.0, 9.0][back - 1] } else { 0.0 })
-  expect usual[59] == Usual { level: 0.0, spread: 0.25 }
+test "where such a count's errors are frequent, its spread is their root mean square" {
+  usual =
+    learned(4, (back, minute) => if minute / 10 == back - 1 and minute >= 0 { 1.0 } else { 0.0 })
+  expect usual[20] == Usual { level: 0.0, spread: (40.0 / 244.0).sqrt() }
+}
+
+test "such a count's spread goes by the blip that most weeks reached in the shift's hours" {
+  usual = learned(3, (back, minute) => {
+    if minute == back { [1.0, 2.0, 9.0][back - 1] } else if minute == -back { 50.0 } else { 0.0 }
+  })
+
+  expect usual[59] == Usual { level: 0.0, spread: 0.5 }
+}
+
+test "a week that has no readings doesn't count as one without blips" {
+  var readings = List<Reading>()
+  for back in [8, 3, 1] {
+    for minute in 0..60 {
+      readings.push(reading(1m * minute - 168h * back, if minute == back { 1.0 } else { 0.0 }))
+    }
+  }
+
+  expect learn(History.of(readings, shift_of(1h), []), 8, Zone.new_utc())[59]?.spread == 0.25
 }
 
 test "the spread of bell-shaped noise is a little over its standard deviation" {
@@ -93,18 +113,29 @@ fn middle(values: [F64]) -> F64 {
   (rising[(rising.size - 1) / 2] + rising[rising.size / 2]) / 2.0
 }
 
+// The earlier weeks' values in one minute, by how many weeks back they are.
+type ByWeek = Map<Int, F64>
+
 // The rules in NOTES.md. `weeks` has the earlier weeks' values for each minute, from `reach`
 // minutes before the shift to as long after it.
-fn plain_usual(weeks: [List<F64>], pace: Int, reach: Int, minute: Int) -> Usual? {
+fn plain_usual(weeks: [ByWeek], pace: Int, reach: Int, minute: Int) -> Usual? {
   own = reach + minute
   if weeks[own].size < 2 { return none }
 
-  level = middle(weeks[own])
+  level = level_of(weeks[own])
+  least = plain_blip(weeks[reach..weeks.size - reach].filter(values => values.size >= 2)) / 4.0
   nearby = List.filled_by(2 * reach + 1, i => minute + i).filter(at => weeks[at].size >= 2)
-  pooled = plain_spread(weeks, plain_misses(weeks, nearby))
+  away = nearby.flat_map(at => weeks[at].keys().filter(back => weeks[at].get(back) != level))
+  if weeks[own].size >= 4 and Set.of(away).size <= 1 { return Usual { level, spread: least } }
+
+  var pooled = middle(plain_misses(weeks, nearby)) * 1.4826
+  if pooled == 0.0 {
+    pooled = max(least, plain_steady_spread(nearby.map(at => weeks[at])))
+  }
+
   var spread = pooled
-  if nearby.any(at => (middle(weeks[at]) - level).abs() > 3.0 * pooled) {
-    alike = nearby.sorted_by(at => ((middle(weeks[at]) - level).abs(), (at - own).abs()))
+  if nearby.any(at => (level_of(weeks[at]) - level).abs() > 3.0 * pooled) {
+    alike = nearby.sorted_by(at => ((level_of(weeks[at]) - level).abs(), (at - own).abs()))
     for (count, limit) in [(pace, 4.0), (3 * pace, 2.5), (9 * pace, 1.5)] {
       wider = middle(plain_misses(weeks, alike.first_items(count))) * 1.4826
       if wider > limit * pooled and wider > spread { spread = wider }
@@ -114,34 +145,74 @@ fn plain_usual(weeks: [List<F64>], pace: Int, reach: Int, minute: Int) -> Usual?
   Usual { level, spread }
 }
 
-fn plain_misses(weeks: [List<F64>], minutes: [Int]) -> List<F64> {
-  var misses = List<F64>()
-  for minute in minutes {
-    values = weeks[minute]
-    for i, value in values {
-      misses.push((value - middle(values[..i] + values[i + 1..])).abs())
+fn level_of(values: ByWeek) -> F64 { middle(values.values()) }
+
+fn plain_misses(weeks: [ByWeek], minutes: [Int]) -> List<F64> {
+  minutes.flat_map(minute => misses_among(weeks[minute].values()))
+}
+
+fn misses_among(values: [F64]) -> List<F64> {
+  if values.size < 2 { return [] }
+  List.filled_by(values.size, i => (values[i] - middle(values[..i] + values[i + 1..])).abs())
+}
+
+fn most_reach(sizes: [F64]) -> F64 {
+  sizes.filter(size => 2 * sizes.count(other => other >= size) > sizes.size).max() else 0.0
+}
+
+fn plain_blip(minutes: [ByWeek]) -> F64 {
+  all = minutes.flat_map(values => values.values())
+  rest = all.min_by(value => (-all.count(other => other == value), value)) else return 0.0
+  var largest = Map<Int, F64>()
+  for back in Set.of(minutes.flat_map(values => values.keys())) {
+    var best = 0.0, height = 0.0, is_job = false
+    for values in minutes {
+      value = values.get(back) else continue
+      if value == rest {
+        if not is_job { best = max(best, height) }
+        height = 0.0
+        is_job = false
+      } else {
+        height = max(height, (value - rest).abs())
+        is_job = is_job or 2 * values.count((_, other) => other != rest) > values.size
+      }
+    }
+
+    largest[back] = if is_job { best } else { max(best, height) }
+  }
+
+  most_reach(largest.values())
+}
+
+fn plain_steady_spread(minutes: [ByWeek]) -> F64 {
+  var distances = Map<Int, List<F64>>()
+  for values in minutes {
+    for back, value in values {
+      distances.get_or_insert(back, []).push(value - level_of(values))
     }
   }
 
-  misses
+  typical = most_reach(distances.map((_, own) => quadratic_mean(own)))
+  tame = distances.filter_map((back, own) => {
+    if quadratic_mean(own) <= 2.0 * typical { some(back) } else { none }
+  })
+
+  quadratic_mean(
+    minutes.flat_map(values => misses_among(tame.filter_map(back => values.get(back))))
+  )
 }
 
-fn plain_spread(weeks: [List<F64>], misses: [F64]) -> F64 {
-  if middle(misses) > 0.0 { return middle(misses) * 1.4826 }
-
-  steps = weeks.flat_map(values => values.flat_map(a => values.map(b => a - b)))
-  step = steps.filter(size => size > 0.0).min_by(size => size) else 0.0
-  root_mean_square = (misses.sum(miss => miss * miss) / F64(misses.size)).sqrt()
-  max(root_mean_square, step / 4.0)
+fn quadratic_mean(sizes: [F64]) -> F64 {
+  if sizes.is_empty() { 0.0 } else { (sizes.sum(size => size * size) / F64(sizes.size)).sqrt() }
 }
 
 test "levels and spreads match a plain model, whichever weeks lack a reading" (seed: u64) {
   var rng = random.new(seed)
   (pace, reach) = each((1, 30), (15, 45))
-  one_in = each(1, 50)   // The second is a count that's nearly always 0.
-  load = each(1.0, 4.0)  // The second has a busy spell as the shift begins.
+  one_in = each(1, 8, 50)  // The last two are counts that are nearly always 0.
+  load = each(1.0, 4.0)    // The second has a busy spell as the shift begins.
 
-  var readings = List<Reading>(), weeks = List.filled(15 + 2 * reach, List<F64>())
+  var readings = List<Reading>(), weeks = List.filled(15 + 2 * reach, Map<Int, F64>())
   for back in reverse 1..=2 + rng.below(4) {
     for poll in 0..weeks.size / pace {
       // Too few are lost to change the polling interval.
@@ -149,7 +220,7 @@ test "levels and spreads match a plain model, whichever weeks lack a reading" (s
       idle = if rng.below(one_in) == 0 { F64(rng.below(20) - 5) } else { 0.0 }
       value = if 0 <= poll * pace - reach < 6 { (idle + 30.0) * load - 30.0 } else { idle }
       readings.push(reading(1m * (poll * pace - reach) - 168h * back, value))
-      for minute in 0..pace { weeks[poll * pace + minute].push(value) }
+      for minute in 0..pace { weeks[poll * pace + minute][back] = value }
     }
   }
 
@@ -238,10 +309,9 @@ test "a steady metric's spread is a quarter of most weeks' blip, whatever job it
     }
   }
 
-  sizes = weeks.map(week => Int(week.blip).abs())
-  blip = sizes.filter(size => 2 * sizes.count(other => other >= size) > sizes.size).max()
+  blip = most_reach(weeks.map(week => F64(week.blip).abs()))
   usual = learn(History.of(readings, shift_of(3h), []), 8, Zone.new_utc())
-  expect usual[179]?.spread == blip.map(size => F64(size) / 4.0)
+  expect usual[179]?.spread == blip / 4.0
 }
 
 type FourOrMore = Int where 4 <= it <= 8
@@ -263,7 +333,8 @@ test "with four or more weeks, an incident in one doesn't widen a spread that bl
     }
   }
 
-  for usual in learn(History.of(readings, shift_of(1h), []), 8, Zone.new_utc()) {
-    expect usual?.spread == 0.25
+  for minute, usual in learn(History.of(readings, shift_of(1h), []), 8, Zone.new_utc()) {
+    has_three_weeks = weeks == 4 and minute == start
+    if not has_three_weeks { expect usual?.spread == 0.25 }
   }
 }

@@ -3,7 +3,7 @@ import ./baseline { Usual }
 
 pub const one_spread = 100
 
-// Larger departures count as this, as does any change in a metric that has never varied.
+// Larger departures count as this, as does any change in a metric whose spread is 0.
 pub const off_the_scale = 999 * one_spread
 
 // How far a value is above its usual level, in hundredths of its usual spread.
@@ -79,7 +79,7 @@ pub proof fn shades_measure_values(value: F64, usual: Usual, amount: Departure, 
   claim if distance <= begins * usual.spread { band.fill(amount) == 0 }
 }
 
-// A metric that has never varied can't change and still look calm.
+// A metric whose spread is 0 can't change and still look calm.
 pub proof fn any_change_is_off_scale(value: F64, level: F64) {
   require value != level
 
