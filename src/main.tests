@@ -343,3 +343,29 @@ test "a blip like every week's is usual, unless it lasts" with scenarios {
   expect view.contents() == ["1 went astray alone", "lasting", "1 ran as usual", "blip"]
   expect view.caption("lasting", "From") == "06:50"
 }
+
+// A metric that was about 50 in earlier weeks, and is `peak` from the minute `start` up to `end`.
+fn fault(back: Int, minute: Int, start: Int, end: Int, peak: F64) -> F64 {
+  if back > 0 { F64(48 + back) } else if start <= minute < end { peak } else { 50.0 }
+}
+
+test "a cause that moved before the shift is above its effect, even in an incident" with scenarios {
+  cause = feed("cause", -60, 60, (back, minute) => fault(back, minute, -40, 30, 70.0))
+  effect = feed("effect", -60, 60, (back, minute) => fault(back, minute, -10, 30, 95.0))
+  view = page_of([cause, effect], 0, 60, incidents: each("", "2027-01-07T05:15,\n"))
+  expect view.contents() == ["2 went astray together", "| cause", "| effect"]
+  expect ["cause", "effect"].map(name => view.caption(name, "From")) == ["05:20", "05:50"]
+  expect ["cause", "effect"].all(name => view.pointer(name) == 0.0)
+}
+
+test "trouble is followed back to the day before, as far as 12 hours or a gap" with scenarios {
+  // The shift is from midnight to two, and the feeds begin at half past nine on Wednesday.
+  older = feed("old", -1230, -240, (back, minute) => fault(back, minute, -1200, -300, 70.0), 15)
+  late = feed("late", -1230, -240, pace: 15, value: (back, minute) => {
+    if back == 0 and minute < -390 { none } else { fault(back, minute, -390, -300, 95.0) }
+  })
+
+  view = page_of([older, late], -360, -240)
+  expect view.contents() == ["2 went astray together", "| old", "| late"]
+  expect ["old", "late"].map(name => view.caption(name, "From")) == ["by Wed 12:00", "by Wed 23:30"]
+}
