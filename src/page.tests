@@ -1,6 +1,8 @@
 import zone { Zone }
 import ./episodes { Episode }
-import ./helpers { cells_of, reading, shift_of, texts }
+import ./helpers { cells_of, reading, shift_of, six_am, texts }
+import ./incidents { Incident }
+import ./metrics { Reading }
 import ./viewer { View }
 
 fn drawn(all: [Metric]) -> Text {
@@ -150,5 +152,58 @@ test "in a shift of any length, each time is within a pixel of where the chart h
       (share * F64(minutes) - F64(minute)).abs() < minutes_per_pixel
         and clock_after(minute, minutes) == time
     }
+  }
+}
+
+type Lead = Int where -10 <= it <= 780
+type Lull = Int where 0 <= it <= 15
+type Height = Int where 7 <= it <= 99
+
+// A metric is `spreads` above usual from `lead` minutes before the shift until 06:20. In the 12
+// hours before the shift, a `lull` follows its first such minute, and then it may be silent.
+data Mover { lead: Lead, spreads: Height, lull: Lull, is_silent: Bool }
+type Movers = List<Mover> where 2 <= it.size <= 3
+
+// Its level changes by the minute. It did the same a week ago, and the two weeks before are usual.
+fn Mover.readings(self) -> List<Reading> {
+  first = -min(@lead, 720)
+  var readings = List<Reading>()
+  for back in reverse 0..=3 {
+    for minute in -790..40 {
+      is_interrupted = first < minute < 0
+      if back == 0 and @is_silent and is_interrupted and minute > first + @lull { continue }
+      is_calm = minute < -@lead or minute >= 20 or (is_interrupted and minute <= first + @lull)
+      departure = if is_calm { 0.0 } else { F64(@spreads) * 2.9652 }
+      change = [departure, departure, 1.0, -1.0][back]
+      readings.push(reading(1m * minute - 168h * back, F64(1000 + 7 * minute) + change))
+    }
+  }
+
+  readings
+}
+
+// When it moved, or the time 12 hours before the shift if it was sooner.
+fn Mover.shown_from(self) -> Text {
+  minute = 6 * 60 - min(@lead, 720)
+  time = "{(minute.floor_mod(1440) / 60).zero_pad(2)}:{minute.floor_mod(60).zero_pad(2)}"
+  "{if @lead >= 720 { "by " } else { "" }}{if minute < 0 { "Wed " } else { "" }}{time}"
+}
+
+test "a group's earliest mover is first, whenever in the last 12 hours it moved" (movers: Movers) {
+  last_week = Incident { start: six_am() - 192h, end: six_am() - 144h }
+  setup = Setup { shift: shift_of(40m), incidents: [last_week], weeks: 8, local: Zone.new_utc() }
+  all = List.filled_by(movers.size, i => Metric { name: "{i}", readings: movers[i].readings() })
+  view = View.of(draw(lay_out(all, setup), setup))
+  expect view.flaws() == []
+
+  // Of two that moved at once, the worse is first.
+  order = List
+    .filled_by(movers.size, i => i)
+    .sorted_by(i => { (-min(movers[i].lead, 720), -movers[i].spreads) })
+
+  expect view.contents() == ["{movers.size} went astray together"] + order.map(i => "| {i}")
+  for i, mover in movers {
+    expect view.caption("{i}", "From") == mover.shown_from()
+    expect view.pointer("{i}") == F64(max(-mover.lead, 0)) / 40.0
   }
 }
