@@ -4,7 +4,7 @@
 - **How is a blip told from a weekly job?** The ticket doesn't say. Here a blip leaves the metric's commonest value, and a job is whatever most weeks do at the same minute. So a metric that keeps two exact levels has blips only at the commoner one, a job that runs at another time each week is a blip, and a job that always ran on time is astray if it's a minute late.
 - **What is "together"?** The spec doesn't say. Here it's a matter of timing alone: two metrics were astray at the same time, and either began within 15 minutes of each other or shared two thirds of their time astray. Two unrelated faults that begin together share a group, and two one-minute spikes that follow each other don't. A few minutes' grace would join those.
 - **Where does a metric go if it went astray twice?** It can appear only once, so it's grouped and ordered by its worst episode. Going by its first would let a small early blip take the cause of a large incident out of that incident's group. The price is that a metric is headed "alone" if its only partner had a worse episode at another time.
-- **Who moved first in an incident that began before the shift?** Only the shift is judged, so all who were already astray tie at its first minute, marked "by 06:00", and the worst is first even if it moved last. The previous shift's page has their order. Looking back before the shift would order them here, by times that the chart doesn't show.
+- **Whose blips and polling interval judge the minutes before the shift?** The ticket says "their own time of week". Here those 12 hours are judged as a shift of their own, by the blips that most weeks have in them and the interval as they began. So a lone error just before the handover can date a fault, even if such errors are usual in the shift's hours.
 - **When did trouble begin if there's a long gap in it?** Here a gap is no sign of recovery. So one minute beyond 3 spreads, five silent hours and then a fault make one episode from that minute, which can take it out of that fault's group. It could begin after the gap instead.
 - **May a slower feed count as complete?** Here it doesn't. If polling slows for the night, the minutes between readings are striped. If the earlier weeks are rolled up to five minutes and the last hour isn't, four minutes in five have no baseline, and a spike in them isn't shown. Letting slow readings stand would fill both, but could hide lost readings.
 - **Should a short quiet spell in a busy hour have a narrower spread?** Here it has the hour's, which can hide a small change in it. Its own few readings would show that, with more false alarms.
@@ -12,11 +12,11 @@
 - **How long can a shift be?** Here, up to a week, since a longer one would meet its own time of week. But past 12 hours a minute is less than a pixel, so a brief spike looks paler than its shade, and in a week it's barely seen. A gap is at least two pixels wide, and can cover the minute after it. A longer shift could have a wider page instead.
 
 ## Rules that must always hold
-1. Nothing that was measured during the shift, after it or in a listed incident affects what counts as usual.
+1. Nothing that was measured during the shift, after it or in a listed incident affects what counts as usual, in the shift or in the minutes before it.
 2. Every metric in my files is on the page exactly once, even if it has no readings.
 3. Missing data never looks normal. A minute with no reading, or with nothing to compare it with, is marked, and its metric is never listed as usual.
 4. A shade means the same number of usual spreads in every row.
-5. Metrics whose worst episodes were together are in one group, with the earliest mover first.
+5. Metrics whose worst episodes were together are in one group, with the earliest mover first, even if it moved up to 12 hours before the shift.
 6. With four or more complete weeks, one bad spell in one of them never hides a lasting fault in a count that's otherwise always 0.
 
 ## Other rules
@@ -45,8 +45,9 @@ Baseline
 Order
 - The five minutes beyond 3 spreads have to outlast one and a half polling intervals, as one reading does only if the next is very late. They may have dips of up to two minutes or one polling interval between them.
 - An episode carries on through a lull of up to 15 minutes, and through any gap in the data. The worst episode is the one whose departures add up to the most.
+- A worst episode that carries on from before the shift, by those same rules, is followed back for up to 12 hours, even into a listed incident. That beginning is its From, with the weekday if it's on an earlier day, and orders rows and groups. Charts, peaks, who's astray, which episode is worst and who shares a group go by the shift alone.
 - Groups chain: if A went astray with B, and B with C, all three share a group. Groups and lone metrics are in the order in which they began.
 - Of two metrics that began in the same minute, the worse is first. Other ties go by name. Metrics with gaps are ordered by their first gap.
-- "by 06:00" means that the minute before wasn't seen, so the trouble may have begun sooner.
+- "by 06:00" means that the minute before wasn't seen, so the trouble may have begun sooner. That's so at the 12-hour limit too, and for a gap at the start of the shift, since gaps aren't followed back.
 - Read and Usual have three figures, so 99.96 and 99.99 are both shown as 100.
 - "still astray" means beyond 3 spreads in any of the last five minutes. "just moved" means beyond 3 in the last minute, with no episode yet.

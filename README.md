@@ -19,8 +19,9 @@ and `--weeks` is how many earlier weeks to learn from (8 by default). It exits w
 option or a mistake in a file, and with 1 if a file can't be read or written.
 
 ## Your own data
-Give it one or more CSV files that cover the shift and at least two weeks before it. Four or more
-give a steadier baseline. Either layout will do, with rows in any order:
+Give it one or more CSV files that cover the shift, the 12 hours before it, and those times in at
+least two earlier weeks. Four or more give a steadier baseline. Either layout will do, with rows in
+any order:
 
     time,cards.latency_ms,san.queue_depth        time,metric,value
     2027-01-07T06:00,24.1,7                      2027-01-07T06:00,cards.latency_ms,24.1
@@ -44,6 +45,8 @@ minute (350 MB), takes about 3 seconds and 1.4 GB.
 - A metric that's nearly always the same is judged by the blip that most weeks have in those hours.
   Such a blip is usual unless it lasts. Where most weeks have none, even a lone error is astray.
 - Beside each chart are when its trouble began, its peak, and how it stands at the end of the shift.
+  Trouble that carries on from before the shift is followed back for up to 12 hours, and its pointer
+  is at the chart's left edge.
 
 NOTES.md has the finer rules.
 
@@ -52,9 +55,9 @@ The proofs begin with the metrics and the incidents as they were read from your 
 the rows and sections that the page is drawn from. They cover every run that gets that far.
 
 **The baseline.** No reading from the shift, from after it or from a listed incident can change a
-baseline. Which minutes have one, and its levels and spreads, are only tested, against a plain
-model. That one bad week in four or more can't hide a fault in a count that's otherwise 0 is only
-tested too, on drawn cases.
+baseline, whether the shift's or that of the 12 hours before it. Which minutes have one, and its
+levels and spreads, are only tested, against a plain model. That one bad week in four or more can't
+hide a fault in a count that's otherwise 0 is only tested too, on drawn cases.
 
 **Each metric once.** Each metric that was read has exactly one row, made from its own readings.
 
@@ -77,9 +80,11 @@ plain model.
 
 **Groups and order.** Two metrics whose worst episodes were together, as NOTES.md defines that, are
 in one group, and two are in one group only if a chain of such pairs links them. Each group's rows
-are in the order in which their own worst episodes began, where the worst is the one that weighs
-most. The order of the sections, ties between rows, and that a lone metric isn't headed as a group
-are only tested.
+are in the order in which their own worst episodes began. The worst is the one that weighs most in
+the shift, and it began where the episode that takes it in begins, once the 12 hours before count
+too. That's never in the middle of a run of minutes beyond 3 spreads. The departures and polling
+intervals in those hours, the order of the sections, ties between rows, and that a lone metric isn't
+headed as a group are only tested.
 
 **Reading the files and writing the SVG are only tested.** The tests compare mixes of files with a
 plain model. They read the finished page by its own key, and check the shades and gaps beside each

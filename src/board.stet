@@ -53,8 +53,11 @@ fn ticks_of(setup: Setup) -> List<Tick> {
 }
 
 fn clock(setup: Setup, minute: Int) -> Text {
-  pattern = if setup.shift.minutes > 24 * 60 { "%a %H:%M" } else { "%H:%M" }
-  setup.local.format(pattern, setup.shift.time_of(minute))
+  shift = setup.shift
+  local = setup.local
+  at = shift.time_of(minute)
+  is_earlier_day = local.to_local(at).date < local.to_local(shift.start).date
+  local.format(if is_earlier_day or shift.minutes > 24 * 60 { "%a %H:%M" } else { "%H:%M" }, at)
 }
 
 pub fn height_of(section: Section) -> Int { heading_height + row_pitch * section.rows.size }
@@ -105,14 +108,14 @@ fn Board.draw_row(self, row: Row) -> Html {
   drawing.add("<path d='M{10 - @names_width} {row_pitch - 2}.5H{right_edge}' stroke='#dcdfe4'/>")
   drawing.add(chart.draw(row.cells, chart_width, chart_height))
 
-  if row.status is :astray(episode) {
-    x = episode.start * chart_width / row.cells.size
-    drawing.add("<path d='M{x} 7l-6 -4v8z' fill='#1d232b' stroke='#fff' stroke-width='0.6'/>")
-  }
+  if row.onset is some(onset) {
+    if row.status is :astray(_) {
+      x = max(onset.minute, 0) * chart_width / row.cells.size
+      drawing.add("<path d='M{x} 7l-6 -4v8z' fill='#1d232b' stroke='#fff' stroke-width='0.6'/>")
+    }
 
-  if row.status.onset() is some(onset) {
-    qualifier = if captions.was_onset_seen(row.cells, onset) { "" } else { "by " }
-    drawing.add(figure(onset_x, "{qualifier}{clock(@setup, onset)}"))
+    qualifier = if onset.was_seen { "" } else { "by " }
+    drawing.add(figure(onset_x, "{qualifier}{clock(@setup, onset.minute)}"))
   }
 
   if captions.peak(row) is some(peak) {

@@ -1,6 +1,7 @@
 import ./baseline { Usual }
 import ./episodes { Episode }
 import ./helpers { london, shift_of, texts, utc }
+import ./rows { Onset }
 import ./scale { Cell }
 import ./shift { Shift }
 
@@ -23,6 +24,7 @@ fn lone_section(name: Str, values: [F64?]) -> Section {
     cells,
     episodes: [episode],
     status: :astray(episode),
+    onset: Onset { minute: 1, was_seen: values[0] is not none },
   }
 
   Section { heading: :alone, rows: [row] }
@@ -49,4 +51,10 @@ test "the axis shows round local times" {
   expect axis(Shift.between(utc("2026-10-24T21:00"), utc("2026-10-25T04:00")))
     == "22:00 23:00 00:00 01:00 01:00 02:00 03:00 04:00"
   expect axis(shift_of(168h)).starts_with("Fri 00:00 Sat 00:00")
+}
+
+test "a time has its weekday if it's on an earlier day on the local clocks" {
+  // The shift begins at 00:30 on Thursday in London, when it's still Wednesday in UTC.
+  setup = setup_for(Shift.between(utc("2027-06-30T23:30"), utc("2027-07-01T07:30")))
+  expect [-31, -30, 60].map(minute => clock(setup, minute)) == ["Wed 23:59", "00:00", "01:30"]
 }

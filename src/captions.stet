@@ -65,11 +65,6 @@ pub fn peak(row: Row) -> Peak? {
   judged.max_by(found => (found.amount.abs(), (found.value - found.level).abs()))
 }
 
-// Whether the minute before was seen. If it wasn't, the trouble may have begun sooner.
-pub fn was_onset_seen(cells: [Cell], onset: Size) -> Bool {
-  cells.get(onset - 1) is some(:measured(_))
-}
-
 pub fn spreads(amount: Departure) -> Text {
   sign = if amount < 0 { "−" } else if amount > 0 { "+" } else { "" }
   if amount.abs() == scale.off_the_scale { return "{sign}off scale" }

@@ -10,10 +10,6 @@ test "a row says how it stands at the end" {
   expect ending(cells_of("000040"), false) == :calm
 }
 
-test "an onset isn't known at the start of the shift or after a gap" {
-  expect [0, 2, 4].map(onset => was_onset_seen(cells_of("909.9"), onset)) == [false, true, false]
-}
-
 test "of two departures that are off the scale, the peak is the farther" {
   usual = Usual { level: 10.0, spread: 0.0 }
   values: List<F64?> = [11.0, none, 2.0, 10.0]
@@ -24,6 +20,7 @@ test "of two departures that are off the scale, the peak is the farther" {
     cells: values.map(value => Cell.of(value, usual)),
     episodes: [],
     status: :incomplete(1),
+    onset: none,
   }
 
   expect peak(row) == Peak { amount: -scale.off_the_scale, value: 2.0, level: 10.0 }

@@ -7,7 +7,7 @@ pub spec fn is_excluded(at: Moment, shift: Shift, listed: [Incident]) -> Bool {
   at >= shift.start or any incident in listed { incident.start <= at <= (incident.end else at) }
 }
 
-// Only `History.of` makes one, so code that is given only a History can't see an excluded reading.
+// Each comes from `History.of`, so code that is given only a History can't see an excluded reading.
 pub type History { pub readonly shift: Shift, pub readonly readings: List<Reading> }
 
 pub fn History.of(readings: [Reading], shift: Shift, listed: [Incident]) -> History {
@@ -27,3 +27,6 @@ pub fn History.of(readings: [Reading], shift: Shift, listed: [Incident]) -> Hist
     }),
   }
 }
+
+// What the hours before the shift may learn from.
+pub fn History.lead_in(self) -> History { History.of(@readings, @shift.lead_in(), []) }

@@ -3,6 +3,7 @@ import ./episodes { Episode }
 import ./helpers { cells_of, reading, shift_of, six_am, texts }
 import ./incidents { Incident }
 import ./metrics { Reading }
+import ./rows { Onset }
 import ./viewer { View }
 
 fn drawn(all: [Metric]) -> Text {
@@ -120,6 +121,7 @@ fn view_of_fault(minutes: Int, gap: Size) -> View {
     cells,
     episodes: [episode],
     status: :astray(episode),
+    onset: Onset { minute: gap + 1, was_seen: false },
   }
 
   setup = Setup { shift: shift_of(1m * minutes), incidents: [], weeks: 8, local: Zone.new_utc() }

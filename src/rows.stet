@@ -17,6 +17,10 @@ pub type Status =
   | incomplete(Size)  // its first minute that can't be judged
   | usual
 
+// When a row's trouble began, in minutes since the start of the shift, which is negative if it was
+// sooner. If the minute before wasn't seen, the trouble may have begun sooner still.
+pub data Onset { minute: Int, was_seen: Bool }
+
 // Its values, what's usual and its cells each have an item for every minute of the shift.
 pub data Row {
   name: Text,
@@ -25,6 +29,7 @@ pub data Row {
   cells: List<Cell>,
   episodes: List<Episode>,
   status: Status,
+  onset: Onset?,
 }
 
 pub fn Row.of(metric: Metric, setup: Setup) -> Row {
@@ -72,30 +77,86 @@ pub fn Row.of(metric: Metric, setup: Setup) -> Row {
     if episodes.is_beyond(result.cells, minute, 6) { result.status is :astray(_) }
   }
 
-  shift = setup.shift
-  past = History.of(metric.readings, shift, setup.incidents)
+  claim if result.status is :astray(worst) {
+    spec before = judge(metric, past_of(metric, setup).lead_in(), setup).cells
+    before.size == 720
+      and result.onset is some(began)
+      and leads_up_to(began, worst, before, result.cells)
+  }
+
+  past = past_of(metric, setup)
+  during = judge(metric, past, setup)
+  found = episodes.find(during.cells, during.paces)
+  status = Status.of(during.cells, found)
+  onset: Onset? = match status {
+    :astray(worst) => follow_back(worst, judge(metric, past.lead_in(), setup), during)
+    :incomplete(first_gap) => Onset { minute: first_gap, was_seen: first_gap > 0 }
+    :usual => none
+  }
+
+  Judgment { values, usual, cells, .. } = take during
+  Row { name: metric.name, values, usual, cells, episodes: found, status, onset }
+}
+
+fn past_of(metric: Metric, setup: Setup) -> History {
+  History.of(metric.readings, setup.shift, setup.incidents)
+}
+
+// Each list has an item for every minute of the period that was judged.
+data Judgment {
+  values: List<F64?>,
+  usual: List<Usual?>,
+  cells: List<Cell>,
+  paces: List<series.Interval>,
+}
+
+// Compares a metric with its past, over the period that the past leads up to.
+fn judge(metric: Metric, past: History, setup: Setup) -> Judgment {
+  period = past.shift
   usual = baseline.learn(past, setup.weeks, setup.local)
 
   // History sets the interval, so that a feed that slows down during the shift shows gaps. Without
   // any, there's no baseline either, and the interval only decides which kind of gap is shown.
   interval =
     series.usual_interval(past.readings) else series.usual_interval(metric.readings) else 0s
-  values = List.filled_by(shift.minutes, minute => {
-    series.value_in(metric.readings, interval, shift.time_of(minute))
+  values = List.filled_by(period.minutes, minute => {
+    series.value_in(metric.readings, interval, period.time_of(minute))
   })
 
-  cells = List.filled_by(shift.minutes, minute => Cell.of(values[minute], usual[minute]))
-  paces = List.filled_by(shift.minutes, minute => {
-    series.pace_in(metric.readings, interval, shift.time_of(minute))
+  cells = List.filled_by(period.minutes, minute => Cell.of(values[minute], usual[minute]))
+  paces = List.filled_by(period.minutes, minute => {
+    series.pace_in(metric.readings, interval, period.time_of(minute))
   })
 
-  found = episodes.find(cells, paces)
-  status = Status.of(cells, found)
-  Row { name: metric.name, values, usual, cells, episodes: found, status }
+  Judgment { values, usual, cells, paces }
+}
+
+// Over the hours before the shift and the shift together, an episode begins at the onset and takes
+// in the start of the `worst`.
+spec fn leads_up_to(onset: Onset, worst: Episode, before: [Cell], during: [Cell]) -> Bool {
+  (cells, at) = (before + during, before.size + onset.minute)
+  onset.was_seen == (cells.get(at - 1) is some(:measured(_))) and any paces: List<series.Interval> {
+    paces.size == cells.size and any whole in episodes.find(cells, paces) {
+      whole.start == at
+        and at <= before.size + worst.start < whole.end
+        and episodes.is_borne_out(whole, cells)
+    }
+  }
+}
+
+// Where one of the shift's episodes begins if the minutes before the shift count too.
+fn follow_back(worst: Episode, before: Judgment, during: Judgment) -> Onset {
+  claim leads_up_to(result, worst, before.cells, during.cells)
+
+  (cells, lead) = (before.cells + during.cells, before.cells.size)
+  found = episodes.find(cells, before.paces + during.paces)
+  whole = found.first_where(episode => episode.start <= lead + worst.start < episode.end)
+    else panic("earlier minutes can only lengthen an episode")
+  Onset { minute: whole.start - lead, was_seen: cells.get(whole.start - 1) is some(:measured(_)) }
 }
 
 // Adding, removing or changing readings in the shift, after it or in an incident changes nothing
-// about what's usual.
+// about what's usual, in the shift or in the hours before it.
 pub proof fn baseline_ignores_excluded_readings(a: Metric, b: Metric, setup: Setup) {
   require identical(
     a.readings.filter(reading => not history.is_excluded(reading.at, setup.shift, setup.incidents)),
@@ -104,6 +165,12 @@ pub proof fn baseline_ignores_excluded_readings(a: Metric, b: Metric, setup: Set
 
   claim if Row.of(a, setup) returns first {
     if Row.of(b, setup) returns second { identical(first.usual, second.usual) }
+  }
+
+  claim if judge(a, past_of(a, setup).lead_in(), setup) returns first {
+    if judge(b, past_of(b, setup).lead_in(), setup) returns second {
+      identical(first.usual, second.usual)
+    }
   }
 }
 
@@ -132,15 +199,4 @@ pub fn Status.of(cells: [Cell], found: [Episode]) -> Status {
 
   first_gap = cells.find_where(cell => cell is not :measured(_)) else return :usual
   :incomplete(first_gap)
-}
-
-// The minute at which the trouble began.
-pub fn Status.onset(self) -> Size? {
-  claim if self is :astray(episode) { result == episode.start }
-
-  match self {
-    :astray(episode) => episode.start
-    :incomplete(first_gap) => first_gap
-    :usual => none
-  }
 }

@@ -47,7 +47,61 @@ test "a metric whose history is all incidents isn't usual" {
 test "the worst episode counts, or the earlier of two that tie" {
   found =
     [(0, 5), (20, 9), (40, 9)].map(((start, weight)) => Episode { start, end: start + 1, weight })
-  expect Status.of([], found).onset() == 20
+  expect Status.of([], found) is :astray(Episode { start: 20, .. })
+}
+
+fn judgment_of(cells: [Cell], pace: series.Interval) -> Judgment {
+  Judgment { values: [], usual: [], cells, paces: List.filled(cells.size, pace) }
+}
+
+// The From of a shift's worst episode, in minutes, given sketches of it and of the time before it.
+fn followed_back(before: Str, during: Str) -> Text {
+  shift = judgment_of(cells_of(during), 1m)
+  :astray(worst) =
+    Status.of(shift.cells, episodes.find(shift.cells, shift.paces)) else panic("it went astray")
+  onset = follow_back(worst, judgment_of(cells_of(before), 1m), shift)
+  "{if onset.was_seen { "" } else { "by " }}{onset.minute}"
+}
+
+test "an episode is followed back through a dip, a lull or a gap, and no farther" {
+  expect followed_back("0400", "44444") == "-3"
+  expect followed_back("04000", "44444") == "0"
+  expect followed_back("09{"0".repeat(10)}", "000009") == "-11"
+  expect followed_back("09{"0".repeat(10)}", "0000009") == "6"
+  expect followed_back("09{".?".repeat(50)}", "..9") == "-101"
+}
+
+test "a burst that the handover cuts in two still leads into an episode" {
+  expect followed_back("0444", "44000009") == "-3"
+}
+
+test "only the worst episode is followed back" {
+  expect followed_back("099", "7{"0".repeat(16)}9") == "17"
+}
+
+test "an onset isn't known after a gap, or as far back as it's followed" {
+  expect ["99", ".9", "?9", "09", "0.", "00"].map(before => followed_back(before, "9"))
+    == ["by -2", "by -1", "by -1", "-1", "by 0", "0"]
+  expect ["09", ".9"].map(during => followed_back("00", during)) == ["1", "by 1"]
+}
+
+type Sketch = List<(u8, Pace)> where it.size <= 10
+
+fn cells_in(sketch: Sketch) -> List<Cell> {
+  sketch.flat_map(((kind, length)) => List.filled(length, cells_of("0049.?")[kind % 6]))
+}
+
+test "any episode begins before the shift, or just where it did" (
+  before: Sketch,
+  during: Sketch,
+  pace: Pace,
+) {
+  (lead_in, shift) =
+    (judgment_of(cells_in(before), 1m * pace), judgment_of(cells_in(during), 1m * pace))
+  for i, episode in episodes.find(shift.cells, shift.paces) {
+    began = follow_back(episode, lead_in, shift).minute
+    expect began == episode.start or (i == 0 and began < 0)
+  }
 }
 
 // An error count that's 1 for a minute in each of four earlier shifts, and `now(minute)` in this

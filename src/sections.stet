@@ -35,11 +35,12 @@ fn are_together(a: Episode, b: Episode) -> Bool {
 }
 
 // Of two that began in the same minute, the worse goes first.
-fn urgency(status: Status) -> (Int, Int, Int) {
-  match status {
-    :astray(episode) => (0, episode.start, -episode.weight)
-    :incomplete(first_gap) => (1, first_gap, 0)
-    :usual => (2, 0, 0)
+fn urgency(row: Row) -> (Int, Int, Int) {
+  began = row.onset?.minute else 0
+  match row.status {
+    :astray(episode) => (0, began, -episode.weight)
+    :incomplete(_) => (1, began, 0)
+    :usual => (2, began, 0)
   }
 }
 
@@ -132,7 +133,7 @@ spec fn fits(heading: Heading, status: Status) -> Bool {
   }
 }
 
-spec fn onset_of(row: Row) -> Int { row.status.onset() else 0 }
+spec fn onset_of(row: Row) -> Int { row.onset?.minute else 0 }
 
 pub spec fn is_earliest_first(listed: [Row]) -> Bool {
   every i in 1..listed.size { onset_of(listed[i - 1]) <= onset_of(listed[i]) }
@@ -199,7 +200,7 @@ pub fn arrange(all: [Row]) -> List<Section> {
   claim keeps_partners_together(result)
   claim keeps_strangers_apart(result, all)
 
-  ordered = all.sorted_by(row => urgency(row.status))
+  ordered = all.sorted_by(row => urgency(row))
   prove every names: Set<Text> {
     if stands_apart(names, all) { stands_apart(names, ordered) }
   }
@@ -213,9 +214,7 @@ pub fn arrange(all: [Row]) -> List<Section> {
 
     // Rows arrive in order, so adding one at the end of its section keeps that in order.
     invariant every section in found {
-      every done in section.rows {
-        i == ordered.size or urgency(done.status) <= urgency(ordered[i].status)
-      }
+      every done in section.rows { i == ordered.size or urgency(done) <= urgency(ordered[i]) }
     }
 
     // Partners were given one heading, and only one section has it.

@@ -1,9 +1,18 @@
-fn row(name: Str, status: Status) -> Row {
-  Row { name, values: [], usual: [], cells: [], episodes: [], status }
+import ./rows { Onset }
+
+// Its trouble began `sooner` minutes before its status says.
+fn row(name: Str, status: Status, sooner: Int = 0) -> Row {
+  onset: Onset? = match status {
+    :astray(episode) => Onset { minute: episode.start - sooner, was_seen: true }
+    :incomplete(first_gap) => Onset { minute: first_gap, was_seen: true }
+    :usual => none
+  }
+
+  Row { name, values: [], usual: [], cells: [], episodes: [], status, onset }
 }
 
-fn astray(name: Str, start: Size, end: Size, weight: Size = 1) -> Row {
-  row(name, :astray(Episode { start, end, weight }))
+fn astray(name: Str, start: Size, end: Size, weight: Size = 1, sooner: Int = 0) -> Row {
+  row(name, :astray(Episode { start, end, weight }), sooner)
 }
 
 fn outline(all: [Row]) -> Text {
@@ -52,6 +61,18 @@ test "of two that begin at once, the worse is first" {
   expect outline([astray("a", 0, 9), astray("b", 0, 9, 2), astray("c", 0, 9)]) == "together bac"
 }
 
+test "a beginning before the shift orders rows and groups, but doesn't decide who shares one" {
+  all = [
+    astray("a", 0, 9, sooner: 5),
+    astray("b", 0, 9, sooner: 300),
+    astray("c", 10, 200),
+    astray("d", 12, 200, sooner: 400),
+    astray("e", 250, 260, sooner: 550),
+  ]
+
+  expect outline(all) == "together dc, together ba, alone e"
+}
+
 fn is_linked(a: Row, b: Row) -> Bool {
   a.status is :astray(first) and b.status is :astray(second) and are_together(first, second)
 }
@@ -62,7 +83,7 @@ test "linked rows share a group, and groups are in order" (spans: List<(u8, u8)>
   })
 
   found = arrange(all)
-  expect found.filter_map(section => section.rows[0].status.onset()).is_sorted()
+  expect found.filter_map(section => section.rows[0].onset?.minute).is_sorted()
   for section in found {
     for member in section.rows {
       partners = all.filter(other => other.name != member.name and is_linked(member, other))

@@ -31,3 +31,6 @@ fn is_on_minute(at: Moment) -> Bool { at.micros() % 1m.micros() == 0 }
 pub fn Shift.time_of(self, minute: Int) -> Moment { @start + 1m * minute }
 
 pub fn Shift.end(self) -> Moment { @time_of(@minutes) }
+
+// The 12 hours before the shift, which is as far as its trouble is followed back.
+pub fn Shift.lead_in(self) -> Shift { Shift { start: @start - 12h, minutes: 12 * 60 } }
