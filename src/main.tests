@@ -369,3 +369,26 @@ test "trouble is followed back to the day before, as far as 12 hours or a gap" w
   expect view.contents() == ["2 went astray together", "| old", "| late"]
   expect ["old", "late"].map(name => view.caption(name, "From")) == ["by Wed 12:00", "by Wed 23:30"]
 }
+
+test "Read and Usual have enough figures to differ" with scenarios {
+  uptime = feed("uptime", 0, 30, (back, minute) => {
+    if back == 0 and 10 <= minute < 20 {
+      99.96
+    } else {
+      [99.99, 99.988, 99.989, 99.991, 99.992][back]
+    }
+  })
+
+  bytes = feed("bytes", 0, 30, (back, minute) => {
+    1_204_000.0
+      + if back == 0 and 10 <= minute < 20 {
+        -3000.0
+      } else {
+        [0.0, -200.0, -100.0, 100.0, 200.0][back]
+      }
+  })
+
+  view = page_of([uptime, bytes], 0, 30)
+  expect ["Read", "Usual"].map(title => view.caption("uptime", title)) == ["99.96", "99.99"]
+  expect ["Read", "Usual"].map(title => view.caption("bytes", title)) == ["1.201M", "1.204M"]
+}
