@@ -1,3 +1,4 @@
+import printf
 import zone { Zone }
 import ./episodes { Episode }
 import ./helpers { cells_of, reading, shift_of, six_am, texts }
@@ -208,4 +209,43 @@ test "a group's earliest mover is first, whenever in the last 12 hours it moved"
     expect view.caption("{i}", "From") == mover.shown_from()
     expect view.pointer("{i}") == F64(max(-mover.lead, 0)) / 40.0
   }
+}
+
+// The page for a metric that has always been at `level`, and is at `value` in the shift.
+fn view_of_change(value: F64, level: F64) -> View {
+  readings = [reading(-336h, level), reading(-168h, level), reading(0m, value)]
+  View.of(drawn([Metric { name: "a", readings }, metric("b", [0, 1])]))
+}
+
+// What a caption such as 1.204M stands for.
+fn number_in(caption: Str) -> F64 {
+  spelled = caption.replace("k", "e3").replace("M", "e6").replace("G", "e9").replace("T", "e12")
+  spelled.to_float() else panic("that's a number")
+}
+
+fn rounded(value: F64, figures: Int) -> F64 {
+  number_in(printf.format_double(value, 'e', figures - 1))
+}
+
+type Digits = Int where 0 <= it <= 99_999_999
+type Place = Int where 0 <= it <= 7
+type Exponent = Int where -14 <= it <= 8
+
+test "Read and Usual have the fewest figures that tell them apart, and room for those" (
+  digits: Digits,
+  change: i8,
+  place: Place,
+  exponent: Exponent,
+) {
+  // A last digit of 1 keeps these from lying halfway, where either rounding would be right.
+  (sign, power) = each((1, exponent), (-1, exponent), (-1, -300), (-1, 88))
+  value = F64.from_decimal(sign * (10 * (digits + change * 10.pow(place)) + 1), power)
+  level = F64.from_decimal(sign * (10 * digits + 1), power)
+  figures =
+    [3, 4, 5, 6, 7].first_where(count => rounded(value, count) != rounded(level, count)) else 3
+
+  view = view_of_change(value, level)
+  expect view.flaws() == []
+  expect number_in(view.caption("a", "Read")) == rounded(value, figures)
+  expect number_in(view.caption("a", "Usual")) == rounded(level, figures)
 }
