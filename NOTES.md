@@ -49,5 +49,5 @@ Order
 - Groups chain: if A went astray with B, and B with C, all three share a group. Groups and lone metrics are in the order in which they began.
 - Of two metrics that began in the same minute, the worse is first. Other ties go by name. Metrics with gaps are ordered by their first gap.
 - "by 06:00" means that the minute before wasn't seen, so the trouble may have begun sooner. That's so at the 12-hour limit too, and for a gap at the start of the shift, since gaps aren't followed back.
-- Read and Usual have three figures, so 99.96 and 99.99 are both shown as 100.
+- Read and Usual both have the fewest figures, from three to seven, at which they differ, or three if none do. Zeros at the end of a fraction are left off, and the columns widen to fit.
 - "still astray" means beyond 3 spreads in any of the last five minutes. "just moved" means beyond 3 in the last minute, with no episode yet.

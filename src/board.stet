@@ -16,25 +16,35 @@ const heading_height = 34
 // The columns after the chart. Those that hold numbers are placed by their right edge.
 const onset_x = chart_width + 78
 const peak_x = onset_x + 64
-const value_x = peak_x + 58
-const level_x = value_x + 58
-const ending_x = level_x + 18
-pub const right_edge = ending_x + 68
 
 data Tick { x: Int, label: Text }
 
-pub type Board { setup: read Setup, ticks: List<Tick>, pub readonly names_width: Int }
+pub type Board {
+  setup: read Setup,
+  ticks: List<Tick>,
+  pub readonly names_width: Int,
+  quantity_width: Int,  // of the columns Read and Usual
+}
+
+fn Board.value_x(self) -> Int { peak_x + @quantity_width }
+fn Board.level_x(self) -> Int { @value_x() + @quantity_width }
+fn Board.ending_x(self) -> Int { @level_x() + 18 }
+pub fn Board.right_edge(self) -> Int { @ending_x() + 68 }
 
 pub fn Board.new(found: [Section], setup: Setup) -> Board {
   // Names are never shortened, since two of them might then look alike.
-  var names_width = 270
+  var names_width = 270, quantity_width = 58
   for section in found {
     for row in section.rows {
       names_width = max(names_width, 7 * unicode.display_width(captions.name(row.name)) + 20)
+      if captions.peak(row) is some(peak) {
+        (value, level) = peak.read_and_usual()
+        quantity_width = max(quantity_width, 7 * max(value.size, level.size) + 2)
+      }
     }
   }
 
-  Board { setup, ticks: ticks_of(setup), names_width }
+  Board { setup, ticks: ticks_of(setup), names_width, quantity_width }
 }
 
 // About a dozen round times on the local clocks, or fewer.
@@ -66,9 +76,10 @@ pub fn Board.draw(self, section: Section) -> Html {
   rows_height = row_pitch * section.rows.size - row_gap
   var drawing: Html = """
     <text class='heading' x='{-@names_width}' y='-7'>{title_of(section)}</text>
-    <text class='quiet' x='{ending_x}' y='-7'>At the end</text>
+    <text class='quiet' x='{@ending_x()}' y='-7'>At the end</text>
     """
-  for (x, words) in [(onset_x, "From"), (peak_x, "Peak"), (value_x, "Read"), (level_x, "Usual")] {
+  titles = [(onset_x, "From"), (peak_x, "Peak"), (@value_x(), "Read"), (@level_x(), "Usual")]
+  for (x, words) in titles {
     drawing.add("<text class='quiet' x='{x}' y='-7' text-anchor='end'>{words}</text>")
   }
 
@@ -105,7 +116,7 @@ fn title_of(section: Section) -> Text {
 fn Board.draw_row(self, row: Row) -> Html {
   name = captions.name(row.name)
   var drawing: Html = "<text class='name' x='{10 - @names_width}' y='11'>{name}</text>"
-  drawing.add("<path d='M{10 - @names_width} {row_pitch - 2}.5H{right_edge}' stroke='#dcdfe4'/>")
+  drawing.add("<path d='M{10 - @names_width} {row_pitch - 2}.5H{@right_edge()}' stroke='#dcdfe4'/>")
   drawing.add(chart.draw(row.cells, chart_width, chart_height))
 
   if row.onset is some(onset) {
@@ -121,13 +132,14 @@ fn Board.draw_row(self, row: Row) -> Html {
   if captions.peak(row) is some(peak) {
     style = if row.status is :astray(_) { "plain" } else { "quiet" }
     drawing.add(figure(peak_x, captions.spreads(peak.amount), style))
-    drawing.add(figure(value_x, captions.quantity(peak.value), style))
-    drawing.add(figure(level_x, captions.quantity(peak.level), "quiet"))
+    (value, level) = peak.read_and_usual()
+    drawing.add(figure(@value_x(), value, style))
+    drawing.add(figure(@level_x(), level, "quiet"))
   }
 
   ending = captions.ending(row.cells, row.status is :astray(_))
   tone = if ending.needs_attention { "alert" } else { "quiet" }
-  drawing.add("<text class='{tone}' x='{ending_x}' y='11'>{ending.words}</text>")
+  drawing.add("<text class='{tone}' x='{@ending_x()}' y='11'>{ending.words}</text>")
   drawing
 }
 

@@ -72,13 +72,31 @@ pub fn spreads(amount: Departure) -> Text {
   "{sign}{size.to_fixed(1)}"
 }
 
-// A value to three figures, as in 0.0412, 87.5 or 1.2M.
-pub fn quantity(value: F64) -> Text {
-  for (unit, suffix) in [(1e12, "T"), (1e9, "G"), (1e6, "M"), (1e3, "k")] {
-    if 0.9995 <= value.abs() / unit < 999.5 { return "{three_figures(value / unit)}{suffix}" }
+const fewest_figures = 3
+const most_figures = 7
+
+// The value and the level, with the fewest figures that tell them apart, if any do.
+pub fn Peak.read_and_usual(self) -> (Text, Text) {
+  for figures in fewest_figures..=most_figures {
+    (value, level) = (quantity(@value, figures), quantity(@level, figures))
+    if value != level { return (value, level) }
   }
 
-  three_figures(value)
+  (quantity(@value, fewest_figures), quantity(@level, fewest_figures))
 }
 
-fn three_figures(value: F64) -> Text { printf.format_double(value, 'g', 3) }
+// A value to this many figures. With three, it's as in 0.0412, 87.5 or 1.2M.
+fn quantity(value: F64, figures: Int) -> Text {
+  rounded = to_figures(value, figures).to_float() else panic("a number was printed")
+  for (unit, suffix) in [(1e12, "T"), (1e9, "G"), (1e6, "M"), (1e3, "k")] {
+    if unit <= rounded.abs() < 1000.0 * unit {
+      // One that only rounds up to the unit is shown as 1 of it.
+      amount = if value.abs() < unit { rounded } else { value }
+      return "{to_figures(amount / unit, figures)}{suffix}"
+    }
+  }
+
+  to_figures(value, figures)
+}
+
+fn to_figures(value: F64, figures: Int) -> Text { printf.format_double(value, 'g', figures) }

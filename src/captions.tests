@@ -29,6 +29,22 @@ test "of two departures that are off the scale, the peak is the farther" {
 test "numbers are short" {
   expect [0, 457, -1200].map(amount => spreads(amount)).join(" ") == "0.0 +4.6 −12.0"
   expect [99_900, -99_900].map(amount => spreads(amount)).join(" ") == "+off scale −off scale"
-  expect [0.0, 0.04123, -87.54, 999.4, 999.6, 1.2e6, 1e100].map(value => quantity(value)).join(" ")
+  expect [0.0, 0.04123, -87.54, 999.4, 999.6, 1.2e6, 1e100]
+      .map(value => quantity(value, 3))
+      .join(" ")
     == "0 0.0412 -87.5 999 1k 1.2M 1e+100"
+}
+
+fn shown(value: F64, level: F64) -> (Text, Text) {
+  Peak { amount: 0, value, level }.read_and_usual()
+}
+
+test "values that are alike to seven figures get three" {
+  expect shown(1.2345671, 1.2345674) == ("1.23", "1.23")
+  expect shown(1.234567, 1.234568) == ("1.234567", "1.234568")
+}
+
+test "a value takes a unit only if it rounds up to that with the figures that it's given" {
+  expect shown(999.6, 1000.2) == ("999.6", "1k")
+  expect shown(-999_995.0, -999_994.0) == ("-1M", "-999.99k")
 }

@@ -48,14 +48,14 @@ pub fn lay_out(all: [Metric], setup: Setup) -> List<Section> {
 // The text of an SVG file.
 pub fn draw(found: [Section], setup: Setup) -> Text {
   layout = Board.new(found, setup)
-  var body = header(found, setup, -layout.names_width), y = header_height
+  var body = header(found, setup, -layout.names_width, layout.right_edge()), y = header_height
   for section in found {
     body.add("\n<g transform='translate(0 {y})'>{layout.draw(section)}</g>")
     y += board.height_of(section)
   }
 
   left = margin + layout.names_width
-  (width, height) = (left + board.right_edge + margin, y + margin)
+  (width, height) = (left + layout.right_edge() + margin, y + margin)
   image: Html = """
     <svg xmlns='http://www.w3.org/2000/svg' width='{width}' height='{height}' viewBox='0 0 {width} {height}'>
     {style}{chart.patterns()}
@@ -67,7 +67,7 @@ pub fn draw(found: [Section], setup: Setup) -> Text {
   image.xml()
 }
 
-fn header(found: [Section], setup: Setup, left: Int) -> Html {
+fn header(found: [Section], setup: Setup, left: Int, right: Int) -> Html {
   start = setup.local.format("%a %-d %b %Y, %H:%M %Z", setup.shift.start)
   end = setup.local.format("%a %-d %b, %H:%M %Z", setup.shift.end())
   listed = setup.incidents.size.with_noun("listed incident", "listed incidents")
@@ -76,8 +76,8 @@ fn header(found: [Section], setup: Setup, left: Int) -> Html {
     <text class='summary' x='{left}' y='72'>{start} to {end}</text>
     <text class='summary' x='{left}' y='92'>{summary(found)}</text>
     <text class='quiet' x='{left}' y='114'>Usual is this time of week in up to {setup.weeks} earlier weeks, with {listed} left out.</text>
-    <g transform='translate({board.right_edge - key_width} 56)'>{key()}</g>
-    <path d='M{left} {header_height}H{board.right_edge}' stroke='#1d232b'/>
+    <g transform='translate({right - key_width} 56)'>{key()}</g>
+    <path d='M{left} {header_height}H{right}' stroke='#1d232b'/>
     """
 }
 
