@@ -2,14 +2,7 @@
 
 ## Open questions
 - **How is a blip told from a weekly job?** The ticket doesn't say. Here a blip leaves the metric's commonest value, and a job is whatever most weeks do at the same minute. So a metric that keeps two exact levels has blips only at the commoner one, a job that runs at another time each week is a blip, and a job that always ran on time is astray if it's a minute late.
-- **What is "together"?** The spec doesn't say. Here it's a matter of timing alone: two metrics were astray at the same time, and either began within 15 minutes of each other or shared two thirds of their time astray. Two unrelated faults that begin together share a group, and two one-minute spikes that follow each other don't. A few minutes' grace would join those.
-- **Where does a metric go if it went astray twice?** It can appear only once, so it's grouped and ordered by its worst episode. Going by its first would let a small early blip take the cause of a large incident out of that incident's group. The price is that a metric is headed "alone" if its only partner had a worse episode at another time.
 - **Whose blips and polling interval judge the minutes before the shift?** The ticket says "their own time of week". Here those 12 hours are judged as a shift of their own, by the blips that most weeks have in them and the interval as they began. So a lone error just before the handover can date a fault, even if such errors are usual in the shift's hours.
-- **When did trouble begin if there's a long gap in it?** Here a gap is no sign of recovery. So one minute beyond 3 spreads, five silent hours and then a fault make one episode from that minute, which can take it out of that fault's group. It could begin after the gap instead.
-- **May a slower feed count as complete?** Here it doesn't. If polling slows for the night, the minutes between readings are striped. If the earlier weeks are rolled up to five minutes and the last hour isn't, four minutes in five have no baseline, and a spike in them isn't shown. Letting slow readings stand would fill both, but could hide lost readings.
-- **Should a short quiet spell in a busy hour have a narrower spread?** Here it has the hour's, which can hide a small change in it. Its own few readings would show that, with more false alarms.
-- **Is falling silent "going astray"?** Here it isn't. Such a metric is listed in a section of its own, above the usual ones.
-- **How long can a shift be?** Here, up to a week, since a longer one would meet its own time of week. But past 12 hours a minute is less than a pixel, so a brief spike looks paler than its shade, and in a week it's barely seen. A gap is at least two pixels wide, and can cover the minute after it. A longer shift could have a wider page instead.
 
 ## Rules that must always hold
 1. Nothing that was measured during the shift, after it or in a listed incident affects what counts as usual, in the shift or in the minutes before it.
@@ -27,11 +20,13 @@ Input
 - Files that name no metric are refused, as is an `--out` that is one of the inputs.
 - A date with no time is refused. So is a time with no offset that the zone's clocks skipped or showed twice.
 - A shift starts and ends on whole minutes, and doesn't include its end. An incident includes both its ends.
+- A shift is at most a week long, since a longer one would meet its own time of week. A gap is at least two pixels wide, so in a long shift it can cover the minute after it.
 
 Minutes
 - Nothing finer than a minute is shown. A minute's value is the mean of its readings, however few arrived. If they differ, it's rounded to 12 figures.
 - A reading stands until the next is due, or until the next arrives if that's within one and a half polling intervals.
 - The polling interval is the median gap between the last 60 readings that the baseline may use, and at most an hour. Wherever the median gap among a reading and the five on each side is three quarters of that or less, it's the interval there. So a feed that speeds up is held to its new pace after about three readings, and one that slows down shows gaps.
+- A slower feed never counts as complete. If polling slows for the night, the minutes between readings are striped. If earlier weeks are rolled up to five minutes and the last hour isn't, four minutes in five have no baseline, and a spike in them isn't shown.
 
 Baseline
 - The level is the median of the same minute, on the local clocks, in earlier weeks. With fewer than two such weeks there's no baseline. Of an hour that came twice, the first is used.
@@ -40,12 +35,16 @@ Baseline
 - A blip is a spell in which a week left the value that's commonest in those hours, and its size is how far it went. A spell that includes a minute in which most weeks were away is a weekly job, and no blip. A week with no readings in those hours isn't counted.
 - If a minute has four or more weeks, and at most one week left its level in the minutes around it, its spread is just that quarter of a blip.
 - A busy spell has a spread of its own. If a level in those minutes is over 3 spreads from this one's, the median distance is also taken over the 1, 3 and 9 polls that are nearest in level, where a poll is at least a minute. The widest that gives over 4, 2.5 or 1.5 times the spread, in that order, replaces it.
+- A short quiet spell in a busy hour has the hour's spread, which can hide a small change in it.
 - Where the spread is 0, any change is "off scale", as is a departure of 999 spreads or more.
 
 Order
 - The five minutes beyond 3 spreads have to outlast one and a half polling intervals, as one reading does only if the next is very late. They may have dips of up to two minutes or one polling interval between them.
-- An episode carries on through a lull of up to 15 minutes, and through any gap in the data. The worst episode is the one whose departures add up to the most.
+- An episode carries on through a lull of up to 15 minutes, and through any gap in the data, since a gap is no sign of recovery. So a blip before a long gap dates the fault that follows it.
+- Falling silent isn't going astray. Such a metric is in a section of its own, above the usual ones.
+- A metric is grouped and ordered by its worst episode, the one whose departures add up to the most. So it's "alone" if its only partner had a worse episode at another time.
 - A worst episode that carries on from before the shift, by those same rules, is followed back for up to 12 hours, even into a listed incident. That beginning is its From, with the weekday if it's on an earlier day, and orders rows and groups. Charts, peaks, who's astray, which episode is worst and who shares a group go by the shift alone.
+- "Together" is a matter of timing alone: two metrics were astray at the same time, and either began within 15 minutes of each other or shared two thirds of their time astray. So unrelated faults that begin together share a group, and one-minute spikes that follow each other don't.
 - Groups chain: if A went astray with B, and B with C, all three share a group. Groups and lone metrics are in the order in which they began.
 - Of two metrics that began in the same minute, the worse is first. Other ties go by name. Metrics with gaps are ordered by their first gap.
 - "by 06:00" means that the minute before wasn't seen, so the trouble may have begun sooner. That's so at the 12-hour limit too, and for a gap at the start of the shift, since gaps aren't followed back.

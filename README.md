@@ -27,6 +27,9 @@ any order:
     2027-01-07T06:00,24.1,7                      2027-01-07T06:00,cards.latency_ms,24.1
     2027-01-07T06:01,23.8,                       2027-01-07T06:00,san.queue_depth,7
 
+Export all weeks at one pace. If earlier weeks are rolled up and recent data isn't, the minutes
+between their readings have no baseline.
+
 List the periods that it mustn't learn from in another. One with no end is still going on. An
 incident that isn't listed can make its repeat look usual.
 
@@ -39,6 +42,8 @@ minute (350 MB), takes about 3 seconds and 1.4 GB.
 ## Reading the page
 - Red rises from a row's floor when the metric is above usual, and blue hangs from its ceiling when
   it's below. Each 3 spreads fill the row once more in a deeper shade: 0–3, 3–6, 6–9 and over 9.
+- In a shift of over 12 hours a minute is less than a pixel, so a brief spike looks paler than its
+  shade.
 - Gray stripes mean no reading. Yellow dots mean no baseline to compare the reading with.
 - A metric went astray if it was beyond 3 spreads for five minutes, or beyond 6 at any time. Those
   come first, then those with gaps, and then the rest.

@@ -392,3 +392,15 @@ test "Read and Usual have enough figures to differ" with scenarios {
   expect ["Read", "Usual"].map(title => view.caption("uptime", title)) == ["99.96", "99.99"]
   expect ["Read", "Usual"].map(title => view.caption("bytes", title)) == ["1.201M", "1.204M"]
 }
+
+test "a busy spell whose weeks differ a lot keeps its wide spread" with scenarios {
+  busy = feed("busy", 0, 70, (back, minute) => {
+    if 30 <= minute < 40 {
+      [90.0, 50.0, 60.0, 70.0, 80.0][back]
+    } else {
+      [50.0, 49.0, 50.0, 51.0, 52.0][back]
+    }
+  })
+
+  expect page_of([busy], 0, 70).contents() == ["1 ran as usual", "busy"]
+}
