@@ -37,7 +37,7 @@ incident that isn't listed can make its repeat look usual.
     2026-12-31T08:05,2026-12-31T10:25,slow storage
 
 Times are ISO 8601, and one with no offset is in `--zone`. A year of a hundred metrics, read every
-minute (350 MB), takes about 3 seconds and 1.4 GB.
+minute (350 MB), takes 3 to 5 seconds and 1.4 GB.
 
 ## Reading the page
 - Red rises from a row's floor when the metric is above usual, and blue hangs from its ceiling when
