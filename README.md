@@ -87,9 +87,10 @@ plain model.
 in one group, and two are in one group only if a chain of such pairs links them. Each group's rows
 are in the order in which their own worst episodes began. The worst is the one that weighs most in
 the shift, and it began where the episode that takes it in begins, once the 12 hours before count
-too. That's never in the middle of a run of minutes beyond 3 spreads. The departures and polling
-intervals in those hours, the order of the sections, ties between rows, and that a lone metric isn't
-headed as a group are only tested.
+too. That's never in the middle of a run of minutes beyond 3 spreads, except at the 12-hour limit.
+That there is such an episode is checked on every call. The departures and polling intervals in
+those hours, the order of the sections, ties between rows, and that a lone metric isn't headed as a
+group are only tested.
 
 **Reading the files and writing the SVG are only tested.** The tests compare mixes of files with a
 plain model. They read the finished page by its own key, and check the shades and gaps beside each
