@@ -1,8 +1,9 @@
 # Notes
 
 ## Open questions
-- **How is a blip told from a weekly job?** The ticket doesn't say. Here a blip leaves the metric's commonest value, and a job is whatever most weeks do at the same minute. So a metric that keeps two exact levels has blips only at the commoner one, a job that runs at another time each week is a blip, and a job that always ran on time is astray if it's a minute late.
-- **Whose blips and polling interval judge the minutes before the shift?** The ticket says "their own time of week". Here those 12 hours are judged as a shift of their own, by the blips that most weeks have in them and the interval as they began. So a lone error just before the handover can date a fault, even if such errors are usual in the shift's hours.
+- **Can a spike that's too short for `minutes` be an astray row's Peak?** Here it can. The ticket's case 6 has such minutes count for "just moved", so `minutes` only decides what makes an episode.
+- **Is a minute within its limits calm if it has no baseline?** Here it's still a gap, as case 4's "by 06:30" suggests. So all of a new metric's minutes past a limit are one episode, however far apart they are.
+- **Should a watch list's names be enough for a page?** Here readings that name no metric are still refused, since that's likelier a failed export than a shift in which everything fell silent.
 
 ## Rules that must always hold
 1. Nothing that was measured during the shift, after it or in a listed incident affects what counts as usual, in the shift or in the minutes before it.
@@ -11,6 +12,9 @@
 4. A shade means the same number of usual spreads in every row.
 5. Metrics whose worst episodes were together are in one group, with the earliest mover first, even if it moved up to 12 hours before the shift.
 6. With four or more complete weeks, one bad spell in one of them never hides a lasting fault in a count that's otherwise always 0.
+7. A metric with a minute of the shift past a limit is always listed as astray.
+8. A metric that's astray without the watch list is never listed as usual with it.
+9. The watch list never changes a baseline, a shade or the mark of a gap.
 
 ## Other rules
 Input
@@ -33,20 +37,33 @@ Baseline
 - The spread is 1.4826 times the median distance of a week from the other weeks' median, over 30 minutes or three polling intervals on each side, whichever is longer.
 - Where that is 0, as for a count that's nearly always 0, it's those distances' root mean square, and at least a quarter of the largest blip that more than half of the weeks reached during the shift's hours. The root mean square leaves out any week that strayed from the levels over twice as far as more than half of the weeks did.
 - A blip is a spell in which a week left the value that's commonest in those hours, and its size is how far it went. A spell that includes a minute in which most weeks were away is a weekly job, and no blip. A week with no readings in those hours isn't counted.
+- So a metric that keeps two exact levels has blips only at the commoner one, a job that runs at another time each week is a blip, and a job that always ran on time is astray if it's a minute late.
 - If a minute has four or more weeks, and at most one week left its level in the minutes around it, its spread is just that quarter of a blip.
 - A busy spell has a spread of its own. If a level in those minutes is over 3 spreads from this one's, the median distance is also taken over the 1, 3 and 9 polls that are nearest in level, where a poll is at least a minute. The widest that gives over 4, 2.5 or 1.5 times the spread, in that order, replaces it.
 - A short quiet spell in a busy hour has the hour's spread, which can hide a small change in it.
 - Where the spread is 0, any change is "off scale", as is a departure of 999 spreads or more.
 
 Order
-- The five minutes beyond 3 spreads have to outlast one and a half polling intervals, as one reading does only if the next is very late. They may have dips of up to two minutes or one polling interval between them.
+- The five minutes beyond 3 spreads, or the watch list's `minutes`, have to outlast one and a half polling intervals, as one reading does only if the next is very late. They may have dips of up to two minutes or one polling interval between them.
 - An episode carries on through a lull of up to 15 minutes, and through any gap in the data, since a gap is no sign of recovery. So a blip before a long gap dates the fault that follows it.
 - Falling silent isn't going astray. Such a metric is in a section of its own, above the usual ones.
 - A metric is grouped and ordered by its worst episode, the one whose departures add up to the most. So it's "alone" if its only partner had a worse episode at another time.
 - A worst episode that carries on from before the shift, by those same rules, is followed back for up to 12 hours, even into a listed incident. That beginning is its From, with the weekday if it's on an earlier day, and orders rows and groups. Charts, peaks, who's astray, which episode is worst and who shares a group go by the shift alone.
+- Those 12 hours are judged as a shift of their own, by the blips that most weeks have in them and the polling interval as they began. So a lone error just before the handover can date a fault, even if such errors are usual in the shift's hours.
 - "Together" is a matter of timing alone: two metrics were astray at the same time, and either began within 15 minutes of each other or shared two thirds of their time astray. So unrelated faults that begin together share a group, and one-minute spikes that follow each other don't.
 - Groups chain: if A went astray with B, and B with C, all three share a group. Groups and lone metrics are in the order in which they began.
 - Of two metrics that began in the same minute, the worse is first. Other ties go by name. Metrics with gaps are ordered by their first gap.
 - "by 06:00" means that the minute before wasn't seen, so the trouble may have begun sooner. That's so at the 12-hour limit too, and for a gap at the start of the shift, since gaps aren't followed back.
 - Read and Usual both have the fewest figures, from three to seven, at which they differ, or three if none do. Zeros at the end of a fraction are left off, and the columns widen to fit.
-- "still astray" means beyond 3 spreads in any of the last five minutes. "just moved" means beyond 3 in the last minute, with no episode yet.
+- "still astray" means that any of the last five minutes counts, whatever `minutes` is. "just moved" means that the last minute counts, with no episode yet. "over limit" and "under limit" come before any other ending.
+
+Watch list
+- A minute counts if it's past a limit, or if it's beyond 3 spreads and neither `side` nor `margin` makes it calm. Episodes, groups and following back go by those minutes.
+- A limit is compared with a minute's value, and not with each reading. A minute past one weighs its departure, on either side, or 6 spreads if that's more. As with a spike, its episode takes in the minutes that count around it, however few they are.
+- Distances that differ only by the rounding of binary fractions are equal, so 0.4 is within a margin of 0.3 from 0.1.
+- An astray row's Peak, Read and Usual come from the minutes that count. If it broke a limit, they're from the earliest minute that's furthest past one, in the metric's units, with only Read if that has no baseline. Any other row's come from all its minutes.
+- A metric that would be astray but for the list is excused, unless it has a gap. Then it can't be fully judged.
+- Names and patterns are trimmed and compared as the readings' names are. Only `*` is special. Columns, sides and `none` may be in upper or lower case, and a number has to be finite.
+- A pattern also matches the rows that the list's plain names add. Each line whose pattern matches nothing gets a warning.
+- `low` may equal `high`. If a metric is left with `low` above `high`, the later of the two lines that set them is named.
+- The key explains the black line whenever the list has a line. A list with only a header changes nothing.
