@@ -137,7 +137,7 @@ fn Board.draw_row(self, row: Row) -> Html {
     drawing.add(figure(@level_x(), level, "quiet"))
   }
 
-  ending = captions.ending(row.cells, row.status is :astray(_))
+  ending = captions.ending(row.cells, row.verdicts, row.status is :astray(_))
   tone = if ending.needs_attention { "alert" } else { "quiet" }
   drawing.add("<text class='{tone}' x='{@ending_x()}' y='11'>{ending.words}</text>")
   drawing

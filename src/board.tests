@@ -1,6 +1,6 @@
 import ./baseline { Usual }
 import ./episodes { Episode }
-import ./helpers { london, shift_of, texts, utc }
+import ./helpers { london, shift_of, texts, unwatched, utc }
 import ./rows { Onset }
 import ./scale { Cell }
 import ./shift { Shift }
@@ -22,6 +22,7 @@ fn lone_section(name: Str, values: [F64?]) -> Section {
     values,
     usual: [usual, usual],
     cells,
+    verdicts: unwatched(cells),
     episodes: [episode],
     status: :astray(episode),
     onset: Onset { minute: 1, was_seen: values[0] is not none },

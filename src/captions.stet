@@ -1,9 +1,9 @@
 // The words and numbers beside a row's chart.
 import printf
 import unicode
-import ./episodes
 import ./rows { Row }
 import ./scale { Cell, Departure }
+import ./watches { Verdict }
 
 // A metric's name, with each character that can't be seen spelled out, so that two names which
 // differ in one don't look alike. So is the bracket that begins such a spelling.
@@ -33,20 +33,18 @@ pub table Ending | words: Str      | needs_attention: Bool {
 // A metric that's flapping may happen to be calm in the very last minute.
 const closing_minutes = 5
 
-pub fn ending(cells: [Cell], went_astray: Bool) -> Ending {
-  require cells.size > 0
+pub fn ending(cells: [Cell], verdicts: [Verdict], went_astray: Bool) -> Ending {
+  require cells.size > 0, verdicts.size == cells.size
 
-  claim if not result.needs_attention {
-    cells.last() is some(:measured(amount)) and amount.abs() <= 300
-  }
+  claim if not result.needs_attention { verdicts.last() is some(:calm) }
 
-  last = cells[cells.size - 1]
-  was_just_astray = cells.last_items(closing_minutes).any(cell => episodes.is_astray(cell))
+  last = verdicts[verdicts.size - 1]
+  was_just_astray = verdicts.last_items(closing_minutes).any(verdict => verdict.counts())
   match last {
-    :no_reading => :no_reading
-    :no_baseline => :no_baseline
-    :measured(_) if went_astray => if was_just_astray { :still_astray } else { :recovered }
-    :measured(_) => if episodes.is_astray(last) { :just_moved } else { :calm }
+    :unknown => if cells[cells.size - 1] is :no_reading { :no_reading } else { :no_baseline }
+    :departed(_) => if went_astray { :still_astray } else { :just_moved }
+    :calm if went_astray => if was_just_astray { :still_astray } else { :recovered }
+    :calm => :calm
   }
 }
 

@@ -1,23 +1,29 @@
 import ./baseline { Usual }
-import ./helpers { cells_of }
+import ./helpers { cells_of, unwatched }
+
+fn ending_of(sketch: Str, went_astray: Bool) -> Ending {
+  ending(cells_of(sketch), unwatched(cells_of(sketch)), went_astray)
+}
 
 test "a row says how it stands at the end" {
-  expect ending(cells_of("990000"), true) == :still_astray
-  expect ending(cells_of("900000"), true) == :recovered
-  expect ending(cells_of("99999."), each(true, false)) == :no_reading
-  expect ending(cells_of("00000?"), false) == :no_baseline
-  expect ending(cells_of("000044"), false) == :just_moved
-  expect ending(cells_of("000040"), false) == :calm
+  expect ending_of("990000", true) == :still_astray
+  expect ending_of("900000", true) == :recovered
+  expect ending_of("99999.", each(true, false)) == :no_reading
+  expect ending_of("00000?", false) == :no_baseline
+  expect ending_of("000044", false) == :just_moved
+  expect ending_of("000040", false) == :calm
 }
 
 test "of two departures that are off the scale, the peak is the farther" {
   usual = Usual { level: 10.0, spread: 0.0 }
   values: List<F64?> = [11.0, none, 2.0, 10.0]
+  cells = values.map(value => Cell.of(value, usual))
   row = Row {
     name: "a",
     values,
     usual: [usual, usual, usual, usual],
-    cells: values.map(value => Cell.of(value, usual)),
+    cells,
+    verdicts: unwatched(cells),
     episodes: [],
     status: :incomplete(1),
     onset: none,

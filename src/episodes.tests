@@ -1,7 +1,8 @@
-import ./helpers { cells_of }
+import ./helpers { cells_of, unwatched }
+import ./scale { Cell }
 
 fn at_one_pace(cells: [Cell], pace: Interval) -> List<Episode> {
-  find(cells, List.filled(cells.size, pace))
+  find(unwatched(cells), List.filled(cells.size, pace))
 }
 
 fn spans(sketch: Str, interval: Interval = 1m) -> Text {
@@ -29,9 +30,11 @@ test "flapping counts" {
 }
 
 test "a dip is judged by the pace at that time" {
-  cells = cells_of("4000044444")
-  expect find(cells, List.filled_by(10, minute => if minute < 5 { 5m } else { 1m }))[0].start == 0
-  expect find(cells, List.filled_by(10, minute => if minute < 9 { 1m } else { 5m }))[0].start == 5
+  verdicts = unwatched(cells_of("4000044444"))
+  expect find(verdicts, List.filled_by(10, minute => if minute < 5 { 5m } else { 1m }))[0].start
+    == 0
+  expect find(verdicts, List.filled_by(10, minute => if minute < 9 { 1m } else { 5m }))[0].start
+    == 5
 }
 
 test "a blip before an episode doesn't make it start sooner" { expect spans("400044444") == "4-9" }

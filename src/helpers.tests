@@ -5,6 +5,7 @@ import zone { Zone }
 import ./metrics { Reading, Value }
 import ./scale { Cell }
 import ./shift { Shift }
+import ./watches { Verdict }
 
 // Reads a time such as "2027-01-07T06:00".
 pub fn utc(text: Str) -> Moment { time.parse("{text}:00Z") else panic("that's a time") }
@@ -31,6 +32,9 @@ fn cell_of(mark: u8) -> Cell {
     else => :measured(100 * Int(mark - '0'))
   }
 }
+
+// The verdicts on these cells if there's no watch list.
+pub fn unwatched(cells: [Cell]) -> List<Verdict> { cells.map(cell => Verdict.of(cell)) }
 
 // The contents of each text element whose tag contains `marker`.
 pub fn texts(svg: Str, marker: Str) -> List<Text> {

@@ -1,7 +1,7 @@
 import printf
 import zone { Zone }
 import ./episodes { Episode }
-import ./helpers { cells_of, reading, shift_of, six_am, texts }
+import ./helpers { cells_of, reading, shift_of, six_am, texts, unwatched }
 import ./incidents { Incident }
 import ./metrics { Reading }
 import ./rows { Onset }
@@ -120,6 +120,7 @@ fn view_of_fault(minutes: Int, gap: Size) -> View {
     values: List.filled(minutes, none),
     usual: List.filled(minutes, none),
     cells,
+    verdicts: unwatched(cells),
     episodes: [episode],
     status: :astray(episode),
     onset: Onset { minute: gap + 1, was_seen: false },

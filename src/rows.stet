@@ -8,6 +8,7 @@ import ./metrics { Metric }
 import ./scale { Cell }
 import ./series
 import ./shift { Shift }
+import ./watches { Verdict }
 
 // What every row is judged by.
 pub data Setup { shift: Shift, incidents: List<Incident>, weeks: Weeks, local: Zone }
@@ -21,12 +22,14 @@ pub type Status =
 // sooner. If the minute before wasn't seen, the trouble may have begun sooner still.
 pub data Onset { minute: Int, was_seen: Bool }
 
-// Its values, what's usual and its cells each have an item for every minute of the shift.
+// Its values, what's usual, its cells and its verdicts each have an item for every minute of the
+// shift.
 pub data Row {
   name: Text,
   values: List<F64?>,
   usual: List<Usual?>,
   cells: List<Cell>,
+  verdicts: List<Verdict>,
   episodes: List<Episode>,
   status: Status,
   onset: Onset?,
@@ -67,26 +70,29 @@ pub fn Row.of(metric: Metric, setup: Setup) -> Row {
     }
   }
 
+  claim result.verdicts.size == result.cells.size
+  claim every minute, verdict in result.verdicts { verdict == Verdict.of(result.cells[minute]) }
+
   claim sums_up(result.status, result.cells, result.episodes)
   claim any paces: List<series.Interval> {
-    paces.size == result.cells.size and result.episodes == episodes.find(result.cells, paces)
+    paces.size == result.cells.size and result.episodes == episodes.find(result.verdicts, paces)
   }
 
-  claim every episode in result.episodes { episodes.is_borne_out(episode, result.cells) }
-  claim every minute in 0..result.cells.size {
-    if episodes.is_beyond(result.cells, minute, 6) { result.status is :astray(_) }
+  claim every episode in result.episodes { episodes.is_borne_out(episode, result.verdicts) }
+  claim every cell in result.cells {
+    if cell is :measured(amount) and amount.abs() > 600 { result.status is :astray(_) }
   }
 
   claim if result.status is :astray(worst) {
-    spec before = judge(metric, past_of(metric, setup).lead_in(), setup).cells
+    spec before = judge(metric, past_of(metric, setup).lead_in(), setup).verdicts
     before.size == 720
       and result.onset is some(began)
-      and leads_up_to(began, worst, before, result.cells)
+      and leads_up_to(began, worst, before, result.verdicts)
   }
 
   past = past_of(metric, setup)
   during = judge(metric, past, setup)
-  found = episodes.find(during.cells, during.paces)
+  found = episodes.find(during.verdicts, during.paces)
   status = Status.of(during.cells, found)
   onset: Onset? = match status {
     :astray(worst) => follow_back(worst, judge(metric, past.lead_in(), setup), during)
@@ -94,8 +100,8 @@ pub fn Row.of(metric: Metric, setup: Setup) -> Row {
     :usual => none
   }
 
-  Judgment { values, usual, cells, .. } = take during
-  Row { name: metric.name, values, usual, cells, episodes: found, status, onset }
+  Judgment { values, usual, cells, verdicts, .. } = take during
+  Row { name: metric.name, values, usual, cells, verdicts, episodes: found, status, onset }
 }
 
 fn past_of(metric: Metric, setup: Setup) -> History {
@@ -107,6 +113,7 @@ data Judgment {
   values: List<F64?>,
   usual: List<Usual?>,
   cells: List<Cell>,
+  verdicts: List<Verdict>,
   paces: List<series.Interval>,
 }
 
@@ -124,35 +131,36 @@ fn judge(metric: Metric, past: History, setup: Setup) -> Judgment {
   })
 
   cells = List.filled_by(period.minutes, minute => Cell.of(values[minute], usual[minute]))
+  verdicts = cells.map(cell => Verdict.of(cell))
   paces = List.filled_by(period.minutes, minute => {
     series.pace_in(metric.readings, interval, period.time_of(minute))
   })
 
-  Judgment { values, usual, cells, paces }
+  Judgment { values, usual, cells, verdicts, paces }
 }
 
 // Over the hours before the shift and the shift together, an episode begins at the onset and takes
 // in the start of the `worst`.
-spec fn leads_up_to(onset: Onset, worst: Episode, before: [Cell], during: [Cell]) -> Bool {
-  (cells, at) = (before + during, before.size + onset.minute)
-  onset.was_seen == (cells.get(at - 1) is some(:measured(_))) and any paces: List<series.Interval> {
-    paces.size == cells.size and any whole in episodes.find(cells, paces) {
+spec fn leads_up_to(onset: Onset, worst: Episode, before: [Verdict], during: [Verdict]) -> Bool {
+  (verdicts, at) = (before + during, before.size + onset.minute)
+  onset.was_seen == (verdicts.get(at - 1) is some(:calm)) and any paces: List<series.Interval> {
+    paces.size == verdicts.size and any whole in episodes.find(verdicts, paces) {
       whole.start == at
         and at <= before.size + worst.start < whole.end
-        and episodes.is_borne_out(whole, cells)
+        and episodes.is_borne_out(whole, verdicts)
     }
   }
 }
 
 // Where one of the shift's episodes begins if the minutes before the shift count too.
 fn follow_back(worst: Episode, before: Judgment, during: Judgment) -> Onset {
-  claim leads_up_to(result, worst, before.cells, during.cells)
+  claim leads_up_to(result, worst, before.verdicts, during.verdicts)
 
-  (cells, lead) = (before.cells + during.cells, before.cells.size)
-  found = episodes.find(cells, before.paces + during.paces)
+  (verdicts, lead) = (before.verdicts + during.verdicts, before.verdicts.size)
+  found = episodes.find(verdicts, before.paces + during.paces)
   whole = found.first_where(episode => episode.start <= lead + worst.start < episode.end)
     else panic("earlier minutes can only lengthen an episode")
-  Onset { minute: whole.start - lead, was_seen: cells.get(whole.start - 1) is some(:measured(_)) }
+  Onset { minute: whole.start - lead, was_seen: verdicts.get(whole.start - 1) is some(:calm) }
 }
 
 // Adding, removing or changing readings in the shift, after it or in an incident changes nothing

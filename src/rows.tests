@@ -1,5 +1,5 @@
 import random
-import ./helpers { cells_of, reading, shift_of, six_am }
+import ./helpers { cells_of, reading, shift_of, six_am, unwatched }
 import ./metrics { Reading, Value }
 
 // Three weeks of a metric that's read every minute and is 10, or `last_week` a week ago.
@@ -51,14 +51,20 @@ test "the worst episode counts, or the earlier of two that tie" {
 }
 
 fn judgment_of(cells: [Cell], pace: series.Interval) -> Judgment {
-  Judgment { values: [], usual: [], cells, paces: List.filled(cells.size, pace) }
+  Judgment {
+    values: [],
+    usual: [],
+    cells,
+    verdicts: unwatched(cells),
+    paces: List.filled(cells.size, pace),
+  }
 }
 
 // The From of a shift's worst episode, in minutes, given sketches of it and of the time before it.
 fn followed_back(before: Str, during: Str) -> Text {
   shift = judgment_of(cells_of(during), 1m)
   :astray(worst) =
-    Status.of(shift.cells, episodes.find(shift.cells, shift.paces)) else panic("it went astray")
+    Status.of(shift.cells, episodes.find(shift.verdicts, shift.paces)) else panic("it went astray")
   onset = follow_back(worst, judgment_of(cells_of(before), 1m), shift)
   "{if onset.was_seen { "" } else { "by " }}{onset.minute}"
 }
@@ -98,7 +104,7 @@ test "any episode begins before the shift, or just where it did" (
 ) {
   (lead_in, shift) =
     (judgment_of(cells_in(before), 1m * pace), judgment_of(cells_in(during), 1m * pace))
-  for i, episode in episodes.find(shift.cells, shift.paces) {
+  for i, episode in episodes.find(shift.verdicts, shift.paces) {
     began = follow_back(episode, lead_in, shift).minute
     expect began == episode.start or (i == 0 and began < 0)
   }

@@ -8,7 +8,7 @@ fn row(name: Str, status: Status, sooner: Int = 0) -> Row {
     :usual => none
   }
 
-  Row { name, values: [], usual: [], cells: [], episodes: [], status, onset }
+  Row { name, values: [], usual: [], cells: [], verdicts: [], episodes: [], status, onset }
 }
 
 fn astray(name: Str, start: Size, end: Size, weight: Size = 1, sooner: Int = 0) -> Row {
