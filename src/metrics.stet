@@ -77,7 +77,7 @@ fn Collection.add(edit self, file: Sheet, name: Str, at: Moment, cell: Str) {
 }
 
 // Exporters differ in the space that they leave around a name, and in how they encode its accents.
-fn name_of(written: Str) -> Text { unicode.nfc(unicode.trim(written)) }
+pub fn name_of(written: Str) -> Text { unicode.nfc(unicode.trim(written)) }
 
 fn parse_value(cell: Str) -> Value? { Value.of(try cell.to_float()) }
 

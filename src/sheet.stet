@@ -29,8 +29,10 @@ pub fn Sheet.begins_with(self, names: [Str]) -> Bool {
     and every i in 0..names.size { @header[i].equals_no_case_ascii(names[i]) }
 }
 
+pub fn Sheet.line(self) -> Int { @rows.line }
+
 // A mistake in the current row.
-pub fn Sheet.mistake(self, message: Str) -> Mistake { Mistake { line: @rows.line, message } }
+pub fn Sheet.mistake(self, message: Str) -> Mistake { Mistake { line: @line(), message } }
 
 fn malformed(e: csv.ParseError) -> Mistake {
   Mistake { line: e.line, message: "{e.kind.message()}" }

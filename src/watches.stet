@@ -1,5 +1,19 @@
-// Whether a minute counts toward an episode. What the chart shows of it is its Cell.
+// What matters for one metric, and so which of its minutes count toward an episode. None of this
+// changes what its chart shows.
 import ./scale { Cell }
+
+pub type Sides = above | below | both
+pub type Margin = F64 where it >= 0.0
+pub type Minutes = Int where 2 <= it <= 120
+
+// A metric that the watch list doesn't mention has the defaults.
+pub data Watch {
+  side: Sides = :both,
+  margin: Margin? = none,
+  minutes: Minutes? = none,
+  low: F64? = none,
+  high: F64? = none,
+}
 
 // These are where the second and third shades begin.
 const astray_beyond = scale.band_height
