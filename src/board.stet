@@ -109,6 +109,7 @@ fn title_of(section: Section) -> Text {
     :alone if count == 1 => "1 went astray alone"
     :alone => "{count} went astray separately"
     :incomplete => "{count} can’t be fully judged"
+    :excused => "{count} excused by the watch list"
     :usual => "{count} ran as usual"
   }
 }

@@ -1,7 +1,7 @@
 // Finds when a metric was astray. A hundred metrics cross any threshold now and then by chance, so
 // a departure has to last, or be large.
 import ./series { Interval }
-import ./watches { Verdict, spike_beyond }
+import ./watches { Minutes, Verdict, spike_beyond }
 
 const fewest_minutes = 5
 
@@ -17,8 +17,8 @@ spec fn counts(verdicts: [Verdict], at: Int) -> Bool {
 }
 
 // That minute makes an episode by itself.
-spec fn is_enough(verdicts: [Verdict], at: Int) -> Bool {
-  0 <= at < verdicts.size and verdicts[at] is :departed(size) and size > 600
+spec fn is_enough(verdicts: [Verdict], at: Int, lasting: Minutes?) -> Bool {
+  0 <= at < verdicts.size and verdicts[at] is :departed(size) and size > 600 and lasting is none
 }
 
 // It begins in a minute that counts, after one that doesn't, and its last minute counts too.
@@ -38,19 +38,19 @@ spec fn is_run(verdicts: [Verdict], from: Int, to: Int) -> Bool {
 }
 
 // The episodes in a row's minutes, in order of time. `paces` has each minute's time between
-// readings.
-pub fn find(verdicts: [Verdict], paces: [Interval]) -> List<Episode> {
+// readings. If `lasting` is given, a departure has to last that long, however large it is.
+pub fn find(verdicts: [Verdict], paces: [Interval], lasting: Minutes? = none) -> List<Episode> {
   require paces.size == verdicts.size
 
   claim every episode in result { is_borne_out(episode, verdicts) }
 
   // No spike is missed, and nor is a departure that lasts.
   claim every minute in 0..verdicts.size {
-    if is_enough(verdicts, minute) { covers(result, minute, minute + 1) }
+    if is_enough(verdicts, minute, lasting) { covers(result, minute, minute + 1) }
   }
 
   claim every from in 0..verdicts.size {
-    every to in from + 5..=verdicts.size {
+    every to in from + (lasting else 5)..=verdicts.size {
       if is_run(verdicts, from, to) and 1m * (to - from) > paces[from] * 3 / 2 {
         covers(result, from, to)
       }
@@ -62,21 +62,20 @@ pub fn find(verdicts: [Verdict], paces: [Interval]) -> List<Episode> {
   for i, burst in all {
     invariant every done in all[..i] {
       every minute in done {
-        if is_enough(verdicts, minute) { covers(found, minute, minute + 1) }
+        if is_enough(verdicts, minute, lasting) { covers(found, minute, minute + 1) }
       }
     }
 
     invariant every done in all[..i] {
       every minute in done {
-        if done.size >= 5 and 1m * done.size > paces[minute] * 3 / 2 {
+        if done.size >= (lasting else 5) and 1m * done.size > paces[minute] * 3 / 2 {
           covers(found, done[0], done[done.size - 1] + 1)
         }
       }
     }
 
-    if not has_lasted(burst, paces) and not burst.any(minute => is_spike(verdicts[minute])) {
-      continue
-    }
+    has_spike = burst.any(minute => is_spike(verdicts[minute], lasting))
+    if not has_spike and not has_lasted(burst, paces, lasting else fewest_minutes) { continue }
 
     weight = burst.sum(minute => verdicts[minute].weight())
     var episode = Episode { start: burst[0], end: burst[burst.size - 1] + 1, weight }
@@ -145,11 +144,13 @@ fn bursts(verdicts: [Verdict], paces: [Interval]) -> List<List<Size>> {
 }
 
 // One reading of a slow metric can fill many minutes, so lasting also means outlasting that.
-fn has_lasted(burst: [Size], paces: [Interval]) -> Bool {
-  burst.size >= fewest_minutes and burst.any(minute => 1m * burst.size > paces[minute] * 3 / 2)
+fn has_lasted(burst: [Size], paces: [Interval], minutes: Minutes) -> Bool {
+  burst.size >= minutes and burst.any(minute => 1m * burst.size > paces[minute] * 3 / 2)
 }
 
-fn is_spike(verdict: Verdict) -> Bool { verdict.weight() > spike_beyond }
+fn is_spike(verdict: Verdict, lasting: Minutes?) -> Bool {
+  lasting is none and verdict.weight() > spike_beyond
+}
 
 // A minute with no data isn't calm, since it's no sign that the metric has recovered.
 fn calm_minutes(verdicts: [Verdict]) -> Int { verdicts.count(verdict => verdict is :calm) }

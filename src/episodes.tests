@@ -1,12 +1,14 @@
 import ./helpers { cells_of, unwatched }
 import ./scale { Cell }
 
-fn at_one_pace(cells: [Cell], pace: Interval) -> List<Episode> {
-  find(unwatched(cells), List.filled(cells.size, pace))
+fn at_one_pace(cells: [Cell], pace: Interval, lasting: Minutes? = none) -> List<Episode> {
+  find(unwatched(cells), List.filled(cells.size, pace), lasting)
 }
 
-fn spans(sketch: Str, interval: Interval = 1m) -> Text {
-  at_one_pace(cells_of(sketch), interval).map(episode => "{episode.start}-{episode.end}").join(" ")
+fn spans(sketch: Str, interval: Interval = 1m, lasting: Minutes? = none) -> Text {
+  at_one_pace(cells_of(sketch), interval, lasting)
+    .map(episode => "{episode.start}-{episode.end}")
+    .join(" ")
 }
 
 test "a departure has to pass 3 spreads for five minutes, either way" {
@@ -22,6 +24,14 @@ test "a spike beyond 6 spreads counts at once" {
 test "a slow metric needs more than one reading" {
   expect spans("0444440", 5m) == ""
   expect spans("044444444440", 5m) == "1-11"
+}
+
+test "the watch list's minutes replace the five, and then a spike has to last too" {
+  expect spans("0440", lasting: 2) == "1-3"
+  expect spans("090", lasting: 2) == ""
+  expect spans("099990", lasting: 5) == ""
+  expect spans("0999990", 5m, lasting: 2) == ""
+  expect [119, 120].map(length => spans("9".repeat(length), lasting: 120)) == ["", "0-120"]
 }
 
 test "flapping counts" {
@@ -47,7 +57,7 @@ test "an episode carries on through a short lull, or any gap in the data" {
 }
 
 // The rules in NOTES.md, a minute at a time.
-fn plain_episodes(cells: [Cell], minutes_per_reading: Int) -> List<Episode> {
+fn plain_episodes(cells: [Cell], minutes_per_reading: Int, lasting: Int?) -> List<Episode> {
   sizes = cells.map(cell => if cell is :measured(amount) { some(amount.abs()) } else { none })
   var runs = List<Episode>()
   for minute, size in sizes {
@@ -58,8 +68,8 @@ fn plain_episodes(cells: [Cell], minutes_per_reading: Int) -> List<Episode> {
 
   convincing = joined(runs, sizes, max(2, minutes_per_reading)).filter(run => {
     astray = sizes[run.start..run.end].filter_map(size => size).filter(size => size > 300)
-    astray.any(size => size > 600)
-      or (astray.size >= 5 and 2 * astray.size > 3 * minutes_per_reading)
+    (lasting is none and astray.any(size => size > 600))
+      or (astray.size >= (lasting else 5) and 2 * astray.size > 3 * minutes_per_reading)
   })
 
   joined(convincing, sizes, 15)
@@ -87,7 +97,12 @@ table Kind    | cell: Cell {
 type Length = Int where 1 <= it <= 17
 type Stretches = List<(Kind, Length)> where it.size <= 12
 
-test "the episodes and their weights match a plain model" (stretches: Stretches, pace: Length) {
+test "the episodes and their weights match a plain model" (
+  stretches: Stretches,
+  pace: Length,
+  least: Length,
+) {
   cells = stretches.flat_map(((kind, length)) => List.filled(length, kind.cell))
-  expect at_one_pace(cells, 1m * pace) == plain_episodes(cells, pace)
+  expect at_one_pace(cells, 1m * pace) == plain_episodes(cells, pace, none)
+  expect at_one_pace(cells, 1m * pace, least + 1) == plain_episodes(cells, pace, least + 1)
 }

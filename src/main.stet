@@ -14,6 +14,7 @@ import ./sections
 import ./sheet { Mistake }
 import ./shift { Shift }
 import ./times
+import ./watch_list { WatchList }
 
 // Draws a shift's metrics as horizon charts of their departures from the usual weekly pattern.
 type Command =
@@ -27,6 +28,7 @@ data Draw {
   from: Text,  // when the shift starts, as in 2027-01-07T06:00
   to: Text,  // when it ends
   incidents: List<cli.File>,  // CSV, with the columns start,end: periods not to learn from
+  watch: cli.File?,  // CSV, with the column metric and any of side,margin,minutes,low,high,note
   zone: Text = "UTC",  // whose clocks the week follows, as in Europe/London
   weeks: Weeks = 8,  // how many earlier weeks to learn from
   out: cli.File?,  // save the page here instead of printing it
@@ -95,7 +97,9 @@ fn draw(options: Draw) {
   }
 
   if options.out is some(out) {
-    for input in options.files + options.incidents {
+    var inputs = options.files + options.incidents
+    if options.watch is some(file) { inputs.push(file) }
+    for input in inputs {
       if io.is_same_file(input.path(), out.path()) {
         fail Refusal { message: "--out is one of the inputs" }
       }
@@ -103,7 +107,9 @@ fn draw(options: Draw) {
   }
 
   setup = read_setup(options)
-  svg = page.draw(page.lay_out(read_metrics(options.files, setup.local), setup), setup)
+  all = read_metrics(options.files, setup)
+  if options.watch is some(file) { check_watch_list(file, setup.watch_list, all) }
+  svg = page.draw(page.lay_out(all, setup), setup)
   io.save_or_print(options.out?.path(), add => add(svg))
 }
 
@@ -119,25 +125,48 @@ fn read_setup(options: Draw) -> Setup {
     listed.append(incidents.parse(text, local) catch e { fail refusal_of(file, e) })
   }
 
-  Setup { shift: period, incidents: listed, weeks: options.weeks, local }
+  var watched = WatchList {}
+  if options.watch is some(file) {
+    text = io.read_text(file.path())
+    watched = watch_list.parse(text) catch e { fail refusal_of(file, e) }
+  }
+
+  Setup { shift: period, incidents: listed, weeks: options.weeks, local, watch_list: watched }
 }
 
 fn read_time(option: Str, text: Str, local: Zone) -> Moment {
   times.parse(text, local) catch e { fail Refusal { message: "{option} {e.message}" } }
 }
 
-fn read_metrics(files: [cli.File], local: Zone) -> List<Metric> {
+fn read_metrics(files: [cli.File], setup: Setup) -> List<Metric> {
   var collection = Collection.new()
   for file in files {
     text = io.read_text(file.path())
-    collection.add_file(text, local) catch e { fail refusal_of(file, e) }
+    collection.add_file(text, setup.local) catch e { fail refusal_of(file, e) }
   }
 
-  all = collection.into_metrics()
-
   // An empty page would say that nothing went astray.
-  if all.is_empty() { fail Refusal { message: "the files name no metrics" } }
-  all
+  if collection.is_empty() { fail Refusal { message: "the files name no metrics" } }
+
+  for entry in setup.watch_list.entries {
+    if not entry.is_pattern() { collection.add_name(entry.name) }
+  }
+
+  collection.into_metrics()
+}
+
+// Reports what can only be seen to be wrong with the list once the metrics are known.
+fn check_watch_list(file: cli.File, list: WatchList, all: [Metric]) {
+  for metric in all {
+    list.check_limits(metric.name) catch e { fail refusal_of(file, e) }
+  }
+
+  for entry in list.entries {
+    if entry.is_pattern() and not all.any(metric => entry.matches(metric.name)) {
+      warning = "{file.text()}, line {entry.line}: {entry.name} matches no metric"
+      Log.line("horizon: warning: {system.unquoted_line(warning)}")
+    }
+  }
 }
 
 fn refusal_of(file: cli.File, mistake: Mistake) -> Refusal {

@@ -281,10 +281,12 @@ fn feed(name: Str, from: Int, to: Int, value: fn(Int, Int) -> F64?, pace: Int = 
 }
 
 // The page that's saved for those feeds, and a shift from the minute `from` up to `to`.
-fn page_of(feeds: [Text], from: Int, to: Int, options: Str = "", incidents: Str = "") -> View {
+fn page_of(feeds: [Text], from: Int, to: Int, watch: Str = "", incidents: Str = "") -> View {
   var svg = ""
   (csv, listed) = ("time,metric,value\n{feeds.join("")}", "start,end\n{incidents}")
+  options = if watch.is_empty() { "" } else { "--watch w.csv" }
   scenarios.run(main, autostart: false, files: [("r.csv", csv), ("i.csv", listed)], () => {
+    write_file("w.csv", watch)
     period = "--from {six_am() + 1m * from} --to {six_am() + 1m * to}"
     expect run_command("draw r.csv {period} --incidents i.csv -o page.svg {options}")
       == CommandResult {}
@@ -403,4 +405,98 @@ test "a busy spell whose weeks differ a lot keeps its wide spread" with scenario
   })
 
   expect page_of([busy], 0, 70).contents() == ["1 ran as usual", "busy"]
+}
+
+// A metric that was about 50 in earlier weeks, with a spread of 3.7, from the minute `from` until
+// seven. It's 50 now, but for each spell's value from its start up to its end.
+fn about_50(name: Str, spells: [(Int, Int, F64?)], from: Int = 0) -> Text {
+  feed(name, from, 60, (back, minute) => {
+    spell = spells.first_where(((start, end, _)) => back == 0 and start <= minute < end)
+      else return [50.0, 48.0, 49.0, 51.0, 52.0][back]
+    spell.2
+  })
+}
+
+fn captions_of(view: View, name: Str) -> Text {
+  ["From", "Peak", "Read", "Usual", "At the end"].map(title => view.caption(name, title)).join("|")
+}
+
+test "a spike that's shorter than its minutes is excused" with scenarios {
+  feeds = [
+    about_50("web.ms", [(10, 14, 90.0)]),
+    about_50("atm.ms", [(20, 25, 70.0)]),
+    about_50("db.ms", [(40, 41, 90.0)]),
+    about_50("cpu", []),
+  ]
+
+  view = page_of(feeds, 0, 60, watch: "metric,minutes,note\n*.ms,5,jumpy\ndb.ms,none,any spike\n")
+  expect view.contents() == [
+    "2 went astray separately",
+    "atm.ms",
+    "db.ms",
+    "1 excused by the watch list",
+    "web.ms",
+    "1 ran as usual",
+    "cpu",
+  ]
+
+  expect ["atm.ms", "db.ms"].map(name => view.caption(name, "From")) == ["06:20", "06:40"]
+  expect captions_of(view, "web.ms") == "|+10.8|90|50|"
+  expect view.pointer("web.ms") is none
+  expect view.labels.filter(label => label.class == "summary")[1].words
+    == "4 metrics: 2 went astray, 0 can’t be fully judged, 1 excused by the watch list, 1 ran as usual"
+}
+
+test "a metric with a gap isn't excused, and one that is may have just moved" with scenarios {
+  holed = about_50("holed", [(10, 11, 90.0), (30, 35, none)])
+  view =
+    page_of([holed, about_50("late", [(55, 60, 90.0)])], 0, 60, watch: "metric,minutes\n*,10\n")
+  expect view.contents()
+    == ["1 can’t be fully judged", "holed", "1 excused by the watch list", "late"]
+  expect view.caption("holed", "From") == "06:30"
+  expect view.caption("late", "At the end") == "just moved"
+}
+
+test "a spike that's too short doesn't date the episode after the handover" with scenarios {
+  jumpy = about_50("jumpy", [(-10, -9, 90.0), (0, 30, 70.0)], from: -60)
+  expect page_of([jumpy], 0, 60).caption("jumpy", "From") == "05:50"
+  expect page_of([jumpy], 0, 60, watch: "metric,minutes\n*,2\n").caption("jumpy", "From") == "06:00"
+}
+
+test "a plain name always has one row, and a pattern that matches none is warned of"
+    with scenarios {
+  with_tool(() => {
+    write_file("w.csv", "metric\ngo*\ngone\ntypo.*\ngone\ncpu\n")
+    command = "draw in.csv {hour} --watch w.csv"
+    expect outline(command) == "disk gone cpu queue: 2 can’t be fully judged, 2 ran as usual"
+    ran = run_command(command)
+    expect ran.exit_code == 0
+    expect ran.stderr == "horizon: warning: w.csv, line 4: typo.* matches no metric\n"
+  })
+}
+
+test "a watch list with only a header changes nothing" with scenarios {
+  with_tool(() => {
+    write_file("w.csv", "metric,high\n")
+    expect run_command("draw in.csv {hour} --watch w.csv") == run_command("draw in.csv {hour}")
+  })
+}
+
+test "a bad watch list is refused, with its file and line" with scenarios {
+  with_tool(() => {
+    command = "draw in.csv {hour} --watch w.csv"
+    write_file("w.csv", "metric,hihg\ndisk,90\n")
+    expect run_command(command) == refused(
+      "w.csv, line 1: the column \"hihg\" isn't side, margin, minutes, low, high or note"
+    )
+    write_file("w.csv", "metric,side\ndisk,up\n")
+    expect run_command(command)
+      == refused("w.csv, line 2: side is \"up\", but has to be above, below, both or none")
+    write_file("w.csv", "metric,low,high\n*,10,\ndisk,,5\n")
+    expect run_command(command) == refused("w.csv, line 3: disk is left with low 10 above high 5")
+    expect run_command("{command} -o w.csv") == refused("--out is one of the inputs")
+    expect run_command("draw empty.csv {hour} --watch w.csv")
+      == refused("the files name no metrics")
+    expect run_command("draw in.csv {hour} --watch x").exit_code == 1
+  })
 }

@@ -24,6 +24,11 @@ const blanks: [Str; 6] = ["", "-", "nan", "null", "na", "n/a"]
 
 pub fn Collection.new() -> Collection { Collection { by_name: Map() } }
 
+pub fn Collection.is_empty(self) -> Bool { @by_name.is_empty() }
+
+// Makes a metric known, even if it has no readings.
+pub fn Collection.add_name(edit self, name: Str) { _ = @by_name.get_or_insert(name, []) }
+
 // Adds a file whose columns are either `time,metric,value`, or `time` and one for each metric.
 pub fn Collection.add_file(edit self, text: Str, local: Zone) {
   var file = Sheet.open(text)
@@ -52,7 +57,7 @@ fn Collection.add_columns(edit self, edit file: Sheet, local: Zone) {
   }
 
   // A column is a metric even if the file has no rows.
-  for name in names[1..] { _ = @by_name.get_or_insert(name, []) }
+  for name in names[1..] { @add_name(name) }
 
   while file.next() {
     at = file.time(0, local)

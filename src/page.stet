@@ -18,7 +18,8 @@ spec fn belongs_under(heading: Heading, row: Row) -> Bool {
   match heading {
     :together(_) | :alone => row.status is :astray(shown) and rows.is_worst(shown, row.episodes)
     :incomplete => row.episodes.size == 0 and has_gap
-    :usual => row.episodes.size == 0 and not has_gap
+    :excused => row.episodes.size == 0 and not has_gap and row.status is :excused
+    :usual => row.episodes.size == 0 and not has_gap and row.status is :usual
   }
 }
 
@@ -71,39 +72,44 @@ fn header(found: [Section], setup: Setup, left: Int, right: Int) -> Html {
   start = setup.local.format("%a %-d %b %Y, %H:%M %Z", setup.shift.start)
   end = setup.local.format("%a %-d %b, %H:%M %Z", setup.shift.end())
   listed = setup.incidents.size.with_noun("listed incident", "listed incidents")
+
+  // A summary that counts the excused is long enough to reach under the key.
+  key_y = if setup.watch_list.is_empty() { 56 } else { 42 }
   """
     <text class='title' x='{left}' y='48'>Shift handover</text>
     <text class='summary' x='{left}' y='72'>{start} to {end}</text>
     <text class='summary' x='{left}' y='92'>{summary(found)}</text>
     <text class='quiet' x='{left}' y='114'>Usual is this time of week in up to {setup.weeks} earlier weeks, with {listed} left out.</text>
-    <g transform='translate({right - key_width} 56)'>{key()}</g>
+    <g transform='translate({right - key_width} {key_y})'>{key(notes_y: 114 - key_y)}</g>
     <path d='M{left} {header_height}H{right}' stroke='#1d232b'/>
     """
 }
 
 fn summary(found: [Section]) -> Text {
-  var astray = 0, incomplete = 0, usual = 0
+  var astray = 0, incomplete = 0, excused = 0, usual = 0
   for section in found {
     match section.heading {
       :together(_) | :alone => astray += section.rows.size
       :incomplete => incomplete += section.rows.size
+      :excused => excused += section.rows.size
       :usual => usual += section.rows.size
     }
   }
 
-  total = (astray + incomplete + usual).with_noun("metric", "metrics")
-  "{total}: {astray} went astray, {incomplete} can’t be fully judged, {usual} ran as usual"
+  total = (astray + incomplete + excused + usual).with_noun("metric", "metrics")
+  if_any = if excused > 0 { " {excused} excused by the watch list," } else { "" }
+  "{total}: {astray} went astray, {incomplete} can’t be fully judged,{if_any} {usual} ran as usual"
 }
 
 const key_width = 690
 const swatch_width = 56
 
-fn key() -> Html {
+fn key(notes_y: Int) -> Html {
   middle = Band.all.size * swatch_width
   var drawing: Html = """
     <text x='{middle - 8}' y='-8' text-anchor='end'>← usual spreads below the usual level</text>
     <text x='{middle + 8}' y='-8'>usual spreads above it →</text>
-    <text class='quiet' y='58'>A pointer and From mark where a metric’s worst episode began. Peak is its largest departure; Read and Usual are the values then.</text>
+    <text class='quiet' y='{notes_y}'>A pointer and From mark where a metric’s worst episode began. Peak is its largest departure; Read and Usual are the values then.</text>
     """
   for side in Side.all {
     for i, band in Band.all {

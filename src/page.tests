@@ -6,9 +6,17 @@ import ./incidents { Incident }
 import ./metrics { Reading }
 import ./rows { Onset }
 import ./viewer { View }
+import ./watch_list
 
-fn drawn(all: [Metric]) -> Text {
-  setup = Setup { shift: shift_of(2m), incidents: [], weeks: 8, local: Zone.new_utc() }
+fn drawn(all: [Metric], watch: Str = "metric") -> Text {
+  setup = Setup {
+    shift: shift_of(2m),
+    incidents: [],
+    weeks: 8,
+    local: Zone.new_utc(),
+    watch_list: watch_list.parse(watch),
+  }
+
   draw(lay_out(all, setup), setup)
 }
 
@@ -100,10 +108,10 @@ fn names_shown(names: [Text]) -> List<Text> {
 }
 
 test "the key runs from the deepest blue to the deepest red" {
-  expect texts(key().text(), "y='31'").join("|")
+  expect texts(key(58).text(), "y='31'").join("|")
     == "0–3|3–6|6–9|over 9|0–3|3–6|6–9|over 9|no reading|no baseline"
-  expect key().text().contains("<rect x='0' width='56' height='16' fill='#0d3a75'/>")
-  expect key().text().contains("<rect x='392' width='56' height='16' fill='#8c0f25'/>")
+  expect key(58).text().contains("<rect x='0' width='56' height='16' fill='#0d3a75'/>")
+  expect key(58).text().contains("<rect x='392' width='56' height='16' fill='#8c0f25'/>")
 }
 
 test "the page defines the patterns that gaps are filled with" {
@@ -249,4 +257,15 @@ test "Read and Usual have the fewest figures that tell them apart, and room for 
   expect view.flaws() == []
   expect number_in(view.caption("a", "Read")) == rounded(value, figures)
   expect number_in(view.caption("a", "Usual")) == rounded(level, figures)
+}
+
+test "the summary of many metrics has room to count the excused" {
+  all = List.filled_by(120, i => metric("{i % 4}.{i}", [
+    u8(i % 2),
+    if i % 4 == 0 { none } else { 0 },
+  ]))
+  svg = drawn(all, watch: "metric,margin\n1.*,1")
+  expect texts(svg, "'summary'")[1]
+    == "120 metrics: 30 went astray, 30 can’t be fully judged, 30 excused by the watch list, 30 ran as usual"
+  expect View.of(svg).flaws() == []
 }

@@ -8,14 +8,22 @@ import ./metrics { Metric }
 import ./scale { Cell }
 import ./series
 import ./shift { Shift }
-import ./watches { Verdict }
+import ./watch_list { WatchList }
+import ./watches { Minutes, Verdict, Watch }
 
 // What every row is judged by.
-pub data Setup { shift: Shift, incidents: List<Incident>, weeks: Weeks, local: Zone }
+pub data Setup {
+  shift: Shift,
+  incidents: List<Incident>,
+  weeks: Weeks,
+  local: Zone,
+  watch_list: WatchList = WatchList {},
+}
 
 pub type Status =
   | astray(Episode)   // its worst episode
   | incomplete(Size)  // its first minute that can't be judged
+  | excused           // it would be astray but for the watch list
   | usual
 
 // When a row's trouble began, in minutes since the start of the shift, which is negative if it was
@@ -26,6 +34,7 @@ pub data Onset { minute: Int, was_seen: Bool }
 // shift.
 pub data Row {
   name: Text,
+  watch: Watch = Watch {},
   values: List<F64?>,
   usual: List<Usual?>,
   cells: List<Cell>,
@@ -71,37 +80,46 @@ pub fn Row.of(metric: Metric, setup: Setup) -> Row {
   }
 
   claim result.verdicts.size == result.cells.size
-  claim every minute, verdict in result.verdicts { verdict == Verdict.of(result.cells[minute]) }
+  claim identical(result.watch, setup.watch_list.watch_for(metric.name))
+  claim every minute, verdict in result.verdicts {
+    verdict == result.watch.verdict(result.values[minute], result.usual[minute])
+  }
 
   claim sums_up(result.status, result.cells, result.episodes)
   claim any paces: List<series.Interval> {
-    paces.size == result.cells.size and result.episodes == episodes.find(result.verdicts, paces)
+    paces.size == result.cells.size
+      and result.episodes == episodes.find(result.verdicts, paces, result.watch.minutes)
   }
 
   claim every episode in result.episodes { episodes.is_borne_out(episode, result.verdicts) }
-  claim every cell in result.cells {
-    if cell is :measured(amount) and amount.abs() > 600 { result.status is :astray(_) }
+  claim if result.watch is Watch { side: :both, margin: none, minutes: none, .. } {
+    every cell in result.cells {
+      if cell is :measured(amount) and amount.abs() > 600 { result.status is :astray(_) }
+    }
   }
 
   claim if result.status is :astray(worst) {
-    spec before = judge(metric, past_of(metric, setup).lead_in(), setup).verdicts
+    spec before = judge(metric, past_of(metric, setup).lead_in(), setup, result.watch).verdicts
     before.size == 720
       and result.onset is some(began)
-      and leads_up_to(began, worst, before, result.verdicts)
+      and leads_up_to(began, worst, before, result.verdicts, result.watch.minutes)
   }
 
   past = past_of(metric, setup)
-  during = judge(metric, past, setup)
-  found = episodes.find(during.verdicts, during.paces)
-  status = Status.of(during.cells, found)
+  watch = setup.watch_list.watch_for(metric.name)
+  during = judge(metric, past, setup, watch)
+  found = episodes.find(during.verdicts, during.paces, watch.minutes)
+  unwatched = episodes.find(during.cells.map(cell => Verdict.of(cell)), during.paces)
+  status = Status.of(during.cells, found, unwatched)
   onset: Onset? = match status {
-    :astray(worst) => follow_back(worst, judge(metric, past.lead_in(), setup), during)
+    :astray(worst) =>
+      follow_back(worst, judge(metric, past.lead_in(), setup, watch), during, watch.minutes)
     :incomplete(first_gap) => Onset { minute: first_gap, was_seen: first_gap > 0 }
-    :usual => none
+    :excused | :usual => none
   }
 
   Judgment { values, usual, cells, verdicts, .. } = take during
-  Row { name: metric.name, values, usual, cells, verdicts, episodes: found, status, onset }
+  Row { name: metric.name, watch, values, usual, cells, verdicts, episodes: found, status, onset }
 }
 
 fn past_of(metric: Metric, setup: Setup) -> History {
@@ -118,7 +136,7 @@ data Judgment {
 }
 
 // Compares a metric with its past, over the period that the past leads up to.
-fn judge(metric: Metric, past: History, setup: Setup) -> Judgment {
+fn judge(metric: Metric, past: History, setup: Setup, watch: Watch) -> Judgment {
   period = past.shift
   usual = baseline.learn(past, setup.weeks, setup.local)
 
@@ -131,7 +149,7 @@ fn judge(metric: Metric, past: History, setup: Setup) -> Judgment {
   })
 
   cells = List.filled_by(period.minutes, minute => Cell.of(values[minute], usual[minute]))
-  verdicts = cells.map(cell => Verdict.of(cell))
+  verdicts = List.filled_by(period.minutes, minute => watch.verdict(values[minute], usual[minute]))
   paces = List.filled_by(period.minutes, minute => {
     series.pace_in(metric.readings, interval, period.time_of(minute))
   })
@@ -141,10 +159,16 @@ fn judge(metric: Metric, past: History, setup: Setup) -> Judgment {
 
 // Over the hours before the shift and the shift together, an episode begins at the onset and takes
 // in the start of the `worst`.
-spec fn leads_up_to(onset: Onset, worst: Episode, before: [Verdict], during: [Verdict]) -> Bool {
+spec fn leads_up_to(
+  onset: Onset,
+  worst: Episode,
+  before: [Verdict],
+  during: [Verdict],
+  lasting: Minutes?,
+) -> Bool {
   (verdicts, at) = (before + during, before.size + onset.minute)
   onset.was_seen == (verdicts.get(at - 1) is some(:calm)) and any paces: List<series.Interval> {
-    paces.size == verdicts.size and any whole in episodes.find(verdicts, paces) {
+    paces.size == verdicts.size and any whole in episodes.find(verdicts, paces, lasting) {
       whole.start == at
         and at <= before.size + worst.start < whole.end
         and episodes.is_borne_out(whole, verdicts)
@@ -153,11 +177,11 @@ spec fn leads_up_to(onset: Onset, worst: Episode, before: [Verdict], during: [Ve
 }
 
 // Where one of the shift's episodes begins if the minutes before the shift count too.
-fn follow_back(worst: Episode, before: Judgment, during: Judgment) -> Onset {
-  claim leads_up_to(result, worst, before.verdicts, during.verdicts)
+fn follow_back(worst: Episode, before: Judgment, during: Judgment, lasting: Minutes?) -> Onset {
+  claim leads_up_to(result, worst, before.verdicts, during.verdicts, lasting)
 
   (verdicts, lead) = (before.verdicts + during.verdicts, before.verdicts.size)
-  found = episodes.find(verdicts, before.paces + during.paces)
+  found = episodes.find(verdicts, before.paces + during.paces, lasting)
   whole = found.first_where(episode => episode.start <= lead + worst.start < episode.end)
     else panic("earlier minutes can only lengthen an episode")
   Onset { minute: whole.start - lead, was_seen: verdicts.get(whole.start - 1) is some(:calm) }
@@ -165,7 +189,7 @@ fn follow_back(worst: Episode, before: Judgment, during: Judgment) -> Onset {
 
 // Adding, removing or changing readings in the shift, after it or in an incident changes nothing
 // about what's usual, in the shift or in the hours before it.
-pub proof fn baseline_ignores_excluded_readings(a: Metric, b: Metric, setup: Setup) {
+pub proof fn baseline_ignores_excluded_readings(a: Metric, b: Metric, setup: Setup, watch: Watch) {
   require identical(
     a.readings.filter(reading => not history.is_excluded(reading.at, setup.shift, setup.incidents)),
     b.readings.filter(reading => not history.is_excluded(reading.at, setup.shift, setup.incidents)),
@@ -175,8 +199,8 @@ pub proof fn baseline_ignores_excluded_readings(a: Metric, b: Metric, setup: Set
     if Row.of(b, setup) returns second { identical(first.usual, second.usual) }
   }
 
-  claim if judge(a, past_of(a, setup).lead_in(), setup) returns first {
-    if judge(b, past_of(b, setup).lead_in(), setup) returns second {
+  claim if judge(a, past_of(a, setup).lead_in(), setup, watch) returns first {
+    if judge(b, past_of(b, setup).lead_in(), setup, watch) returns second {
       identical(first.usual, second.usual)
     }
   }
@@ -194,17 +218,19 @@ pub spec fn sums_up(status: Status, cells: [Cell], found: [Episode]) -> Bool {
     :astray(chosen) => is_worst(chosen, found)
     :incomplete(first_gap) =>
       found.size == 0 and cells.find_where(cell => cell is not :measured(_)) == first_gap
-    :usual => found.size == 0 and every cell in cells { cell is :measured(_) }
+    :excused | :usual => found.size == 0 and every cell in cells { cell is :measured(_) }
   }
 }
 
-pub fn Status.of(cells: [Cell], found: [Episode]) -> Status {
+// `unwatched` has the episodes that there would be with no watch list.
+pub fn Status.of(cells: [Cell], found: [Episode], unwatched: [Episode]) -> Status {
   claim sums_up(result, cells, found)
 
   if found.max_by(episode => (episode.weight, -episode.start)) is some(worst) {
     return :astray(worst)
   }
 
-  first_gap = cells.find_where(cell => cell is not :measured(_)) else return :usual
+  first_gap = cells.find_where(cell => cell is not :measured(_))
+    else return if unwatched.is_empty() { :usual } else { :excused }
   :incomplete(first_gap)
 }

@@ -47,7 +47,7 @@ test "a metric whose history is all incidents isn't usual" {
 test "the worst episode counts, or the earlier of two that tie" {
   found =
     [(0, 5), (20, 9), (40, 9)].map(((start, weight)) => Episode { start, end: start + 1, weight })
-  expect Status.of([], found) is :astray(Episode { start: 20, .. })
+  expect Status.of([], found, found) is :astray(Episode { start: 20, .. })
 }
 
 fn judgment_of(cells: [Cell], pace: series.Interval) -> Judgment {
@@ -63,9 +63,9 @@ fn judgment_of(cells: [Cell], pace: series.Interval) -> Judgment {
 // The From of a shift's worst episode, in minutes, given sketches of it and of the time before it.
 fn followed_back(before: Str, during: Str) -> Text {
   shift = judgment_of(cells_of(during), 1m)
-  :astray(worst) =
-    Status.of(shift.cells, episodes.find(shift.verdicts, shift.paces)) else panic("it went astray")
-  onset = follow_back(worst, judgment_of(cells_of(before), 1m), shift)
+  :astray(worst) = Status.of(shift.cells, episodes.find(shift.verdicts, shift.paces), [])
+    else panic("it went astray")
+  onset = follow_back(worst, judgment_of(cells_of(before), 1m), shift, none)
   "{if onset.was_seen { "" } else { "by " }}{onset.minute}"
 }
 
@@ -101,11 +101,12 @@ test "any episode begins before the shift, or just where it did" (
   before: Sketch,
   during: Sketch,
   pace: Pace,
+  lasting: Minutes?,
 ) {
   (lead_in, shift) =
     (judgment_of(cells_in(before), 1m * pace), judgment_of(cells_in(during), 1m * pace))
-  for i, episode in episodes.find(shift.verdicts, shift.paces) {
-    began = follow_back(episode, lead_in, shift).minute
+  for i, episode in episodes.find(shift.verdicts, shift.paces, lasting) {
+    began = follow_back(episode, lead_in, shift, lasting).minute
     expect began == episode.start or (i == 0 and began < 0)
   }
 }

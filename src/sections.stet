@@ -1,5 +1,5 @@
 // Puts the rows in order: those that went astray, in groups, by which went first; then those with
-// gaps; and then the rest.
+// gaps; then those that the watch list excuses; and then the rest.
 import graph
 import ./episodes { Episode }
 import ./rows { Row, Status }
@@ -11,6 +11,7 @@ pub type Heading =
   | together(Size)  // a number that tells the groups apart
   | alone
   | incomplete
+  | excused
   | usual
 
 pub data Section { heading: Heading, rows: List<Row> }
@@ -40,7 +41,8 @@ fn urgency(row: Row) -> (Int, Int, Int) {
   match row.status {
     :astray(episode) => (0, began, -episode.weight)
     :incomplete(_) => (1, began, 0)
-    :usual => (2, began, 0)
+    :excused => (2, began, 0)
+    :usual => (3, began, 0)
   }
 }
 
@@ -121,6 +123,7 @@ fn heading_for(status: Status, leader: Size, leaders: [Size]) -> Heading {
     :astray(_) if leaders.count(other => other == leader) > 1 => :together(leader)
     :astray(_) => :alone
     :incomplete(_) => :incomplete
+    :excused => :excused
     :usual => :usual
   }
 }
@@ -129,6 +132,7 @@ spec fn fits(heading: Heading, status: Status) -> Bool {
   match heading {
     :together(_) | :alone => status is :astray(_)
     :incomplete => status is :incomplete(_)
+    :excused => status is :excused
     :usual => status is :usual
   }
 }

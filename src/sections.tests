@@ -5,7 +5,7 @@ fn row(name: Str, status: Status, sooner: Int = 0) -> Row {
   onset: Onset? = match status {
     :astray(episode) => Onset { minute: episode.start - sooner, was_seen: true }
     :incomplete(first_gap) => Onset { minute: first_gap, was_seen: true }
-    :usual => none
+    :excused | :usual => none
   }
 
   Row { name, values: [], usual: [], cells: [], verdicts: [], episodes: [], status, onset }
@@ -38,9 +38,11 @@ test "the page is ordered by what went wrong first" {
     astray("h", 25, 60),
     astray("i", 20, 30),
     row("j", :usual),
+    row("k", :excused),
+    row("l", :excused),
   ]
 
-  expect outline(all) == "together ih, alone gf, together ed, incomplete cb, usual aj"
+  expect outline(all) == "together ih, alone gf, together ed, incomplete cb, excused kl, usual aj"
 }
 
 test "a cascade is one group, even if its ends never overlap" {

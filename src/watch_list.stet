@@ -80,9 +80,11 @@ fn parse_number(cell: Str) -> F64? {
   if number.is_finite() { number } else { none }
 }
 
-fn Entry.is_pattern(self) -> Bool { @name.has('*') }
+pub fn WatchList.is_empty(self) -> Bool { @entries.is_empty() }
 
-fn Entry.matches(self, metric: Str) -> Bool {
+pub fn Entry.is_pattern(self) -> Bool { @name.has('*') }
+
+pub fn Entry.matches(self, metric: Str) -> Bool {
   if not @is_pattern() { return @name == metric }
 
   // Only a star is special here.
@@ -91,7 +93,7 @@ fn Entry.matches(self, metric: Str) -> Bool {
 
 // Each setting comes from the last matching line that fills it in.
 pub fn WatchList.watch_for(self, metric: Str) -> Watch {
-  claim if @entries.is_empty() { identical(result, Watch {}) }
+  claim if @is_empty() { identical(result, Watch {}) }
 
   var watch = Watch {}
   for entry in @entries {

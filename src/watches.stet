@@ -1,5 +1,6 @@
 // What matters for one metric, and so which of its minutes count toward an episode. None of this
 // changes what its chart shows.
+import ./baseline { Usual }
 import ./scale { Cell }
 
 pub type Sides = above | below | both
@@ -40,4 +41,29 @@ pub fn Verdict.weight(self) -> Size {
     :departed(size) => size
     :unknown | :calm => 0
   }
+}
+
+pub fn Watch.verdict(self, value: F64?, usual: Usual?) -> Verdict {
+  read = value else return :unknown
+  if usual is some(expected) and @overlooks(read, expected.level) { return :calm }
+  Verdict.of(Cell.of(value, usual))
+}
+
+fn Watch.overlooks(self, value: F64, level: F64) -> Bool {
+  is_on_other_side = match @side {
+    :above => value < level
+    :below => value > level
+    :both => false
+  }
+
+  is_on_other_side or (@margin is some(margin) and distance(value, level).least <= margin)
+}
+
+// Decimals are rounded as they're read, so 0.4 - 0.1 comes out as more than 0.3. The distance
+// between two numbers as they were written is within these bounds.
+data Distance { least: F64, most: F64 }
+
+fn distance(a: F64, b: F64) -> Distance {
+  rounding = 2.0 * F64.epsilon() * (a.abs() + b.abs())
+  Distance { least: (a - b).abs() - rounding, most: (a - b).abs() + rounding }
 }
