@@ -22,6 +22,8 @@ pub fn name(given: Str) -> Text {
 
 // How a metric stands as the next shift takes it over.
 pub table Ending | words: Str      | needs_attention: Bool {
+  over_limit     | "over limit"    | true
+  under_limit    | "under limit"   | true
   still_astray   | "still astray"  | true
   just_moved     | "just moved"    | true
   no_reading     | "no reading"    | true
@@ -42,6 +44,8 @@ pub fn ending(cells: [Cell], verdicts: [Verdict], went_astray: Bool) -> Ending {
   was_just_astray = verdicts.last_items(closing_minutes).any(verdict => verdict.counts())
   match last {
     :unknown => if cells[cells.size - 1] is :no_reading { :no_reading } else { :no_baseline }
+    :past(:high, _) => :over_limit
+    :past(:low, _) => :under_limit
     :departed(_) => if went_astray { :still_astray } else { :just_moved }
     :calm if went_astray => if was_just_astray { :still_astray } else { :recovered }
     :calm => :calm

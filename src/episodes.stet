@@ -1,5 +1,5 @@
 // Finds when a metric was astray. A hundred metrics cross any threshold now and then by chance, so
-// a departure has to last, or be large.
+// a departure has to last, be large or pass a limit.
 import ./series { Interval }
 import ./watches { Minutes, Verdict, spike_beyond }
 
@@ -13,12 +13,16 @@ const lull_minutes = 15
 pub data Episode { start: Size, end: Size, weight: Size } where start < end
 
 spec fn counts(verdicts: [Verdict], at: Int) -> Bool {
-  0 <= at < verdicts.size and verdicts[at] is :departed(_)
+  0 <= at < verdicts.size and verdicts[at] is :departed(_) | :past(_, _)
 }
 
 // That minute makes an episode by itself.
 spec fn is_enough(verdicts: [Verdict], at: Int, lasting: Minutes?) -> Bool {
-  0 <= at < verdicts.size and verdicts[at] is :departed(size) and size > 600 and lasting is none
+  0 <= at < verdicts.size and match verdicts[at] {
+    :past(_, _) => true
+    :departed(size) => size > 600 and lasting is none
+    :unknown | :calm => false
+  }
 }
 
 // It begins in a minute that counts, after one that doesn't, and its last minute counts too.
@@ -74,8 +78,8 @@ pub fn find(verdicts: [Verdict], paces: [Interval], lasting: Minutes? = none) ->
       }
     }
 
-    has_spike = burst.any(minute => is_spike(verdicts[minute], lasting))
-    if not has_spike and not has_lasted(burst, paces, lasting else fewest_minutes) { continue }
+    is_urgent = burst.any(minute => counts_at_once(verdicts[minute], lasting))
+    if not is_urgent and not has_lasted(burst, paces, lasting else fewest_minutes) { continue }
 
     weight = burst.sum(minute => verdicts[minute].weight())
     var episode = Episode { start: burst[0], end: burst[burst.size - 1] + 1, weight }
@@ -148,8 +152,8 @@ fn has_lasted(burst: [Size], paces: [Interval], minutes: Minutes) -> Bool {
   burst.size >= minutes and burst.any(minute => 1m * burst.size > paces[minute] * 3 / 2)
 }
 
-fn is_spike(verdict: Verdict, lasting: Minutes?) -> Bool {
-  lasting is none and verdict.weight() > spike_beyond
+fn counts_at_once(verdict: Verdict, lasting: Minutes?) -> Bool {
+  verdict is :past(_, _) or (lasting is none and verdict.weight() > spike_beyond)
 }
 
 // A minute with no data isn't calm, since it's no sign that the metric has recovered.

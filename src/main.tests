@@ -463,6 +463,53 @@ test "a spike that's too short doesn't date the episode after the handover" with
   expect page_of([jumpy], 0, 60, watch: "metric,minutes\n*,2\n").caption("jumpy", "From") == "06:00"
 }
 
+// It's at its limit from 06:10 and past it from 06:20, though never 3 spreads from its level.
+fn filling_disk() -> View {
+  disk = about_50("disk", [(10, 20, 55.0), (20, 40, 56.0), (40, 60, 58.0)])
+  watch = "metric,high,side,margin,minutes\ndisk,55,,,\ndisk*,,below,20,120\n"
+  page_of([disk, about_50("db", [(25, 45, 90.0)])], 0, 60, watch)
+}
+
+test "a limit makes an episode, whatever the other settings" with scenarios {
+  view = filling_disk()
+  expect view.contents() == ["2 went astray together", "| disk", "| db"]
+  expect captions_of(view, "disk") == "06:20|+2.2|58|50|over limit"
+  expect view.caption("db", "From") == "06:25"
+  expect view.labels.any(label => label.class == "alert" and label.words == "over limit")
+}
+
+test "a limit needs no baseline" with scenarios {
+  new = feed("new", 0, 60, (back, minute) => if back > 0 {
+    none
+  } else if minute < 30 {
+    20.0
+  } else {
+    5.0
+  })
+
+  view = page_of([new], 0, 60, watch: "metric,low\nnew,10\ngone,\n")
+  expect view.contents() == ["1 went astray alone", "new", "1 can’t be fully judged", "gone"]
+  expect captions_of(view, "new") == "by 06:30||||under limit"
+  expect captions_of(view, "gone") == "by 06:00||||no reading"
+  expect view.cells("new", 60) == cells_of("?".repeat(60))
+  expect view.labels.any(label => label.class == "alert" and label.words == "under limit")
+}
+
+test "trouble is followed back through the minutes that count" with scenarios {
+  disk = about_50("disk", [(-40, 30, 56.0)], from: -60)
+  db = about_50("db", [(-50, -10, 10.0), (-10, 30, 90.0)], from: -60)
+  view = page_of([disk, db], 0, 60, watch: "metric,high,side\ndisk,55,\ndb,,above\n")
+  expect view.contents() == ["2 went astray together", "| disk", "| db"]
+  expect ["disk", "db"].map(name => view.caption(name, "From")) == ["05:20", "05:50"]
+}
+
+test "one minute past a limit is enough, if it's in the shift" with scenarios {
+  feeds = [about_50("early", [(-9, 0, 56.0)], from: -60), about_50("late", [(55, 56, 56.0)])]
+  view = page_of(feeds, 0, 60, watch: "metric,high,minutes\n*,55,120\n")
+  expect view.contents() == ["1 went astray alone", "late", "1 ran as usual", "early"]
+  expect captions_of(view, "late") == "06:55|+1.6|56|50|still astray"
+}
+
 test "a plain name always has one row, and a pattern that matches none is warned of"
     with scenarios {
   with_tool(() => {

@@ -98,6 +98,13 @@ pub fn Row.of(metric: Metric, setup: Setup) -> Row {
     }
   }
 
+  // Whatever the other settings are, and even with no baseline, a broken limit isn't missed.
+  claim every value in result.values {
+    if value is some(read) and watches.is_past_limit(read, result.watch) {
+      result.status is :astray(_)
+    }
+  }
+
   claim if result.status is :astray(worst) {
     spec before = judge(metric, past_of(metric, setup).lead_in(), setup, result.watch).verdicts
     before.size == 720

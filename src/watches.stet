@@ -20,8 +20,10 @@ pub data Watch {
 const astray_beyond = scale.band_height
 pub const spike_beyond = 2 * scale.band_height
 
+pub type Limit = low | high
+
 // A minute that counts has a weight, in hundredths of a spread.
-pub type Verdict = unknown | calm | departed(Size)
+pub type Verdict = unknown | calm | departed(Size) | past(Limit, Size)
 
 pub fn Verdict.of(cell: Cell) -> Verdict {
   claim match cell {
@@ -34,19 +36,38 @@ pub fn Verdict.of(cell: Cell) -> Verdict {
   if amount.abs() > astray_beyond { :departed(amount.abs()) } else { :calm }
 }
 
-pub fn Verdict.counts(self) -> Bool { self is :departed(_) }
+pub fn Verdict.counts(self) -> Bool { self is :departed(_) | :past(_, _) }
 
 pub fn Verdict.weight(self) -> Size {
   match self {
-    :departed(size) => size
+    :departed(size) | :past(_, size) => size
     :unknown | :calm => 0
   }
 }
 
 pub fn Watch.verdict(self, value: F64?, usual: Usual?) -> Verdict {
   read = value else return :unknown
-  if usual is some(expected) and @overlooks(read, expected.level) { return :calm }
-  Verdict.of(Cell.of(value, usual))
+  plain = Verdict.of(Cell.of(value, usual))
+  if @breach(read) is some(breach) {
+    return :past(breach.limit, max(plain.weight(), spike_beyond))
+  }
+
+  if usual is some(expected) and @overlooks(read, expected.level) { :calm } else { plain }
+}
+
+pub spec fn is_past_limit(value: F64, watch: Watch) -> Bool {
+  (watch.low is some(low) and value < low) or (watch.high is some(high) and value > high)
+}
+
+pub data Breach { limit: Limit, by: Distance }
+
+pub fn Watch.breach(self, value: F64) -> Breach? {
+  if @high is some(high) and value > high {
+    return Breach { limit: :high, by: distance(value, high) }
+  }
+
+  if @low is some(low) and value < low { return Breach { limit: :low, by: distance(value, low) } }
+  none
 }
 
 fn Watch.overlooks(self, value: F64, level: F64) -> Bool {
@@ -61,7 +82,7 @@ fn Watch.overlooks(self, value: F64, level: F64) -> Bool {
 
 // Decimals are rounded as they're read, so 0.4 - 0.1 comes out as more than 0.3. The distance
 // between two numbers as they were written is within these bounds.
-data Distance { least: F64, most: F64 }
+pub data Distance { least: F64, most: F64 }
 
 fn distance(a: F64, b: F64) -> Distance {
   rounding = 2.0 * F64.epsilon() * (a.abs() + b.abs())

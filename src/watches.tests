@@ -22,6 +22,14 @@ test "no setting makes a gap calm" {
   expect watch.verdict(50.0, none) == :unknown
 }
 
+test "a minute that's strictly past a limit weighs at least 6 spreads, whatever else is set" {
+  watch = Watch { side: each(Sides.all), margin: 1e9, low: 49.0, high: 51.0 }
+  expect verdicts(watch, [30.0, 48.0, 49.0, 51.0, 60.0, 70.0])
+    == [:past(:low, 1000), :past(:low, 600), :calm, :calm, :past(:high, 600), :past(:high, 1000)]
+  expect watch.verdict(1e9, none) == :past(:high, 600)
+  expect watch.verdict(50.0, none) == :unknown
+}
+
 type Digits = Int where -999_999_999_999 <= it <= 999_999_999_999
 type Exponent = Int where -15 <= it <= 15
 
