@@ -132,10 +132,10 @@ fn Board.draw_row(self, row: Row) -> Html {
 
   if captions.peak(row) is some(peak) {
     style = if row.status is :astray(_) { "plain" } else { "quiet" }
-    drawing.add(figure(peak_x, captions.spreads(peak.amount), style))
+    if peak.amount is some(amount) { drawing.add(figure(peak_x, captions.spreads(amount), style)) }
     (value, level) = peak.read_and_usual()
     drawing.add(figure(@value_x(), value, style))
-    drawing.add(figure(@level_x(), level, "quiet"))
+    if peak.level is not none { drawing.add(figure(@level_x(), level, "quiet")) }
   }
 
   ending = captions.ending(row.cells, row.verdicts, row.status is :astray(_))

@@ -52,19 +52,36 @@ pub fn ending(cells: [Cell], verdicts: [Verdict], went_astray: Bool) -> Ending {
   }
 }
 
-pub data Peak { amount: Departure, value: F64, level: F64 }
+// A minute with no baseline has only its value.
+pub data Peak { value: F64, amount: Departure? = none, level: F64? = none }
 
-// The row's largest departure in the shift, or none if no minute could be judged.
+// The minute that a row's figures are from, or none if no minute could be judged.
 pub fn peak(row: Row) -> Peak? {
-  var judged = List<Peak>()
+  minute = try (furthest_past_limit(row) else largest_departure(row))
+  value = row.values[minute] else panic("that minute was judged by its value")
+  :measured(amount) = row.cells[minute] else return Peak { value }
+  Peak { value, amount, level: row.usual[minute]?.level }
+}
+
+// The earliest of the minutes that are furthest past a limit.
+fn furthest_past_limit(row: Row) -> Size? {
+  breaches = row.values.map(value => row.watch.breach(try value))
+  furthest = try breaches.filter_map(breach => breach).max_by(breach => breach.by.least)
+  breaches.find_where(found => found is some(breach) and breach.by.most >= furthest.by.least)
+}
+
+// In a row that went astray, it's one of the minutes that count.
+fn largest_departure(row: Row) -> Size? {
+  var judged = List<(Size, Int, F64)>()
   for minute, cell in row.cells {
+    if row.status is :astray(_) and not row.verdicts[minute].counts() { continue }
     if (cell, row.values[minute], row.usual[minute])
         is (:measured(amount), some(value), some(usual)) {
-      judged.push(Peak { amount, value, level: usual.level })
+      judged.push((minute, amount.abs(), (value - usual.level).abs()))
     }
   }
 
-  judged.max_by(found => (found.amount.abs(), (found.value - found.level).abs()))
+  judged.max_by(((_, in_spreads, in_units)) => (in_spreads, in_units))?.0
 }
 
 pub fn spreads(amount: Departure) -> Text {
@@ -79,12 +96,13 @@ const most_figures = 7
 
 // The value and the level, with the fewest figures that tell them apart, if any do.
 pub fn Peak.read_and_usual(self) -> (Text, Text) {
+  usual = @level else return (quantity(@value, fewest_figures), "")
   for figures in fewest_figures..=most_figures {
-    (value, level) = (quantity(@value, figures), quantity(@level, figures))
+    (value, level) = (quantity(@value, figures), quantity(usual, figures))
     if value != level { return (value, level) }
   }
 
-  (quantity(@value, fewest_figures), quantity(@level, fewest_figures))
+  (quantity(@value, fewest_figures), quantity(usual, fewest_figures))
 }
 
 // A value to this many figures. With three, it's as in 0.0412, 87.5 or 1.2M.

@@ -1,5 +1,7 @@
 import ./baseline { Usual }
+import ./episodes { Episode }
 import ./helpers { cells_of, unwatched }
+import ./watches { Watch }
 
 fn ending_of(sketch: Str, went_astray: Bool) -> Ending {
   ending(cells_of(sketch), unwatched(cells_of(sketch)), went_astray)
@@ -30,6 +32,34 @@ test "of two departures that are off the scale, the peak is the farther" {
   }
 
   expect peak(row) == Peak { amount: -scale.off_the_scale, value: 2.0, level: 10.0 }
+}
+
+fn peak_of(watch: Watch, values: [F64], usual: [Usual?]) -> Peak? {
+  peak(Row {
+    name: "a",
+    watch,
+    values: values.map(value => some(value)),
+    usual,
+    cells: List.filled_by(values.size, i => Cell.of(values[i], usual[i])),
+    verdicts: List.filled_by(values.size, i => watch.verdict(values[i], usual[i])),
+    episodes: [],
+    status: :astray(Episode { start: 0, end: values.size, weight: 600 }),
+    onset: none,
+  })
+}
+
+test "if a limit was broken, the peak is the earliest minute that's furthest past one" {
+  watch = Watch { low: 10.0, high: 55.0 }
+  (tight, wide) = (Usual { level: 50.0, spread: 1.0 }, Usual { level: 48.0, spread: 10.0 })
+  expect peak_of(watch, [20.0, 8.0, 58.0, 58.0], [tight, tight, wide, tight])
+    == Peak { value: 58.0, amount: 100, level: 48.0 }
+  expect peak_of(watch, [58.0, 6.0], [tight, none]) == Peak { value: 6.0 }
+}
+
+test "two minutes tie if they're as far past the two limits, as those are written" {
+  (first, second) = each((0.0, 0.4), (0.4, 0.0))
+  expect peak_of(Watch { low: 0.1, high: 0.3 }, [first, second], [none, none])
+    == Peak { value: first }
 }
 
 test "numbers are short" {

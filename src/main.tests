@@ -447,6 +447,38 @@ test "a spike that's shorter than its minutes is excused" with scenarios {
     == "4 metrics: 2 went astray, 0 can’t be fully judged, 1 excused by the watch list, 1 ran as usual"
 }
 
+test "a calm minute is no part of an episode, of its peak or of how it ends" with scenarios {
+  storm = feed("storm", 0, 60, (back, minute) => match (back, minute) {
+    (0, 45..=49) => 2.0
+    (0, 50) => 3.0
+    else => 0.0
+  })
+
+  feeds = [
+    about_50("latency", [(5, 15, 10.0), (20, 30, 70.0), (58, 60, 10.0)]),
+    about_50("faster", [(10, 40, 10.0)]),
+    feed("errors", 0, 60, (back, minute) => if back == 0 and 10 <= minute < 20 {
+      2.0
+    } else {
+      0.0
+    }),
+    storm,
+  ]
+
+  view = page_of(feeds, 0, 60, watch: "metric,margin,side\n*,,above\nerrors,2,\nstorm,2,\n")
+  expect view.contents() == [
+    "2 went astray separately",
+    "latency",
+    "storm",
+    "2 excused by the watch list",
+    "errors",
+    "faster",
+  ]
+  expect captions_of(view, "latency") == "06:20|+5.4|70|50|back to usual"
+  expect captions_of(view, "faster") == "|−10.8|10|50|"
+  expect view.caption("storm", "From") == "06:50"
+}
+
 test "a metric with a gap isn't excused, and one that is may have just moved" with scenarios {
   holed = about_50("holed", [(10, 11, 90.0), (30, 35, none)])
   view =
@@ -489,7 +521,7 @@ test "a limit needs no baseline" with scenarios {
 
   view = page_of([new], 0, 60, watch: "metric,low\nnew,10\ngone,\n")
   expect view.contents() == ["1 went astray alone", "new", "1 can’t be fully judged", "gone"]
-  expect captions_of(view, "new") == "by 06:30||||under limit"
+  expect captions_of(view, "new") == "by 06:30||5||under limit"
   expect captions_of(view, "gone") == "by 06:00||||no reading"
   expect view.cells("new", 60) == cells_of("?".repeat(60))
   expect view.labels.any(label => label.class == "alert" and label.words == "under limit")
