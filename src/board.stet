@@ -119,6 +119,7 @@ fn Board.draw_row(self, row: Row) -> Html {
   var drawing: Html = "<text class='name' x='{10 - @names_width}' y='11'>{name}</text>"
   drawing.add("<path d='M{10 - @names_width} {row_pitch - 2}.5H{@right_edge()}' stroke='#dcdfe4'/>")
   drawing.add(chart.draw(row.cells, chart_width, chart_height))
+  drawing.add("{chart.limit_lines(row.verdicts, chart_width, chart_height)}")
 
   if row.onset is some(onset) {
     if row.status is :astray(_) {

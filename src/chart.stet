@@ -2,6 +2,7 @@
 // stretched to the size that the page gives it.
 import markup
 import ./scale { Band, Cell, band_height }
+import ./watches { Verdict }
 
 // A departure upward rises from the row's floor, and one downward hangs from its ceiling, so the
 // two differ in a gray print too.
@@ -69,15 +70,20 @@ fn outline(fills: [Int], side: Side) -> Text {
   "{path}V{edge}Z"
 }
 
-// In a long shift a minute is far less than a pixel, and a gap still has to show.
-const narrowest_gap = 2
+// In a long shift a minute is far less than a pixel, and a mark still has to show.
+const narrowest_mark = 2
+
+// The left edge and the width, in pixels, of a mark from the minute `from` up to `to`.
+fn extent(from: Int, to: Int, minutes: Int, width: Int) -> (Int, Int) {
+  x = min(from * width / minutes, width - narrowest_mark)
+  (x, max((to * width).ceil_div(minutes) - x, narrowest_mark))
+}
 
 fn gaps(cells: [Cell], width: Int, height: Int) -> List<Html> {
   var marks = List<Html>(), minute = 0
   for run in cells.chunks_by(cell => cell) {
-    x = min(minute * width / cells.size, width - narrowest_gap)
+    (x, span) = extent(minute, minute + run.size, cells.size, width)
     minute += run.size
-    span = max((minute * width).ceil_div(cells.size) - x, narrowest_gap)
     fill = match run[0] {
       :no_reading => no_reading_fill
       :no_baseline => no_baseline_fill
@@ -88,4 +94,20 @@ fn gaps(cells: [Cell], width: Int, height: Int) -> List<Html> {
   }
 
   marks
+}
+
+// These go under the chart, so that they hide no shade or gap.
+pub fn limit_lines(verdicts: [Verdict], width: Int, height: Int) -> List<Html> {
+  var lines = List<Html>(), minute = 0
+  for run in verdicts.chunks_by(verdict => verdict is :past(_, _)) {
+    (x, span) = extent(minute, minute + run.size, verdicts.size, width)
+    minute += run.size
+    if run[0] is :past(_, _) { lines.push(limit_line(x, height, span)) }
+  }
+
+  lines
+}
+
+pub fn limit_line(x: Int, y: Int, width: Int) -> Html {
+  "<rect x='{x}' y='{y}' width='{width}' height='2' fill='#000'/>"
 }

@@ -74,6 +74,12 @@ test "one missing minute shows even at the end of a week" {
     == ["rect x='718' width='2' height='14' fill='url(#no-reading)'/>"]
 }
 
+test "one minute past a limit shows in black, even at the end of a week" {
+  verdicts = List.filled(10_079, Verdict.calm) + [Verdict.past(:high, 600)]
+  expect limit_lines(verdicts, 720, 13).map(line => line.text())
+    == ["<rect x='718' y='13' width='2' height='2' fill='#000'/>"]
+}
+
 test "a gap's pattern has dark marks on a tint, so it can't pass for a calm minute" {
   id = each(no_reading_fill, no_baseline_fill).trim_prefix("url(#").trim_suffix(")")
   defined = patterns().text().replace("\"", "'")

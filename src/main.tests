@@ -495,15 +495,12 @@ test "a spike that's too short doesn't date the episode after the handover" with
   expect page_of([jumpy], 0, 60, watch: "metric,minutes\n*,2\n").caption("jumpy", "From") == "06:00"
 }
 
-// It's at its limit from 06:10 and past it from 06:20, though never 3 spreads from its level.
-fn filling_disk() -> View {
+test "a limit makes an episode, whatever the other settings" with scenarios {
   disk = about_50("disk", [(10, 20, 55.0), (20, 40, 56.0), (40, 60, 58.0)])
   watch = "metric,high,side,margin,minutes\ndisk,55,,,\ndisk*,,below,20,120\n"
-  page_of([disk, about_50("db", [(25, 45, 90.0)])], 0, 60, watch)
-}
-
-test "a limit makes an episode, whatever the other settings" with scenarios {
-  view = filling_disk()
+  view = page_of([disk, about_50("db", [(25, 45, 90.0)])], 0, 60, watch)
+  expect view.lined("disk", 60) == List.filled_by(40, i => 20 + i)
+  expect view.lined("db", 60) == []
   expect view.contents() == ["2 went astray together", "| disk", "| db"]
   expect captions_of(view, "disk") == "06:20|+2.2|58|50|over limit"
   expect view.caption("db", "From") == "06:25"
@@ -523,6 +520,7 @@ test "a limit needs no baseline" with scenarios {
   expect view.contents() == ["1 went astray alone", "new", "1 can’t be fully judged", "gone"]
   expect captions_of(view, "new") == "by 06:30||5||under limit"
   expect captions_of(view, "gone") == "by 06:00||||no reading"
+  expect view.lined("new", 60) == List.filled_by(30, i => 30 + i)
   expect view.cells("new", 60) == cells_of("?".repeat(60))
   expect view.labels.any(label => label.class == "alert" and label.words == "under limit")
 }

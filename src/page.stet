@@ -10,7 +10,11 @@ import ./sections { Heading, Section }
 const style: Html = embed "style.html"
 
 const margin = 28
-const header_height = 128
+
+// A watch list adds a line to the key.
+fn header_height(setup: Setup) -> Int {
+  if setup.watch_list.is_empty() { 128 } else { 142 }
+}
 
 // What a reader takes a heading to say about each row under it.
 spec fn belongs_under(heading: Heading, row: Row) -> Bool {
@@ -49,7 +53,8 @@ pub fn lay_out(all: [Metric], setup: Setup) -> List<Section> {
 // The text of an SVG file.
 pub fn draw(found: [Section], setup: Setup) -> Text {
   layout = Board.new(found, setup)
-  var body = header(found, setup, -layout.names_width, layout.right_edge()), y = header_height
+  var body = header(found, setup, -layout.names_width, layout.right_edge())
+  var y = header_height(setup)
   for section in found {
     body.add("\n<g transform='translate(0 {y})'>{layout.draw(section)}</g>")
     y += board.height_of(section)
@@ -72,16 +77,17 @@ fn header(found: [Section], setup: Setup, left: Int, right: Int) -> Html {
   start = setup.local.format("%a %-d %b %Y, %H:%M %Z", setup.shift.start)
   end = setup.local.format("%a %-d %b, %H:%M %Z", setup.shift.end())
   listed = setup.incidents.size.with_noun("listed incident", "listed incidents")
+  is_watched = not setup.watch_list.is_empty()
 
   // A summary that counts the excused is long enough to reach under the key.
-  key_y = if setup.watch_list.is_empty() { 56 } else { 42 }
+  key_y = if is_watched { 42 } else { 56 }
   """
     <text class='title' x='{left}' y='48'>Shift handover</text>
     <text class='summary' x='{left}' y='72'>{start} to {end}</text>
     <text class='summary' x='{left}' y='92'>{summary(found)}</text>
     <text class='quiet' x='{left}' y='114'>Usual is this time of week in up to {setup.weeks} earlier weeks, with {listed} left out.</text>
-    <g transform='translate({right - key_width} {key_y})'>{key(notes_y: 114 - key_y)}</g>
-    <path d='M{left} {header_height}H{right}' stroke='#1d232b'/>
+    <g transform='translate({right - key_width} {key_y})'>{key(is_watched, notes_y: 114 - key_y)}</g>
+    <path d='M{left} {header_height(setup)}H{right}' stroke='#1d232b'/>
     """
 }
 
@@ -104,7 +110,7 @@ fn summary(found: [Section]) -> Text {
 const key_width = 690
 const swatch_width = 56
 
-fn key(notes_y: Int) -> Html {
+fn key(is_watched: Bool, notes_y: Int) -> Html {
   middle = Band.all.size * swatch_width
   var drawing: Html = """
     <text x='{middle - 8}' y='-8' text-anchor='end'>← usual spreads below the usual level</text>
@@ -118,8 +124,17 @@ fn key(notes_y: Int) -> Html {
     }
   }
 
-  drawing.add(swatch(key_width - 3 * swatch_width, chart.no_reading_fill, "no reading"))
-  drawing.add(swatch(key_width - swatch_width, chart.no_baseline_fill, "no baseline"))
+  (last, pitch) = (key_width - swatch_width, if is_watched { 80 } else { 2 * swatch_width })
+  drawing.add(swatch(last - pitch, chart.no_reading_fill, "no reading"))
+  drawing.add(swatch(last, chart.no_baseline_fill, "no baseline"))
+  if is_watched {
+    x = last - 2 * pitch
+    drawing.add("""
+      {chart.limit_line(x, 14, swatch_width)}{swatch_label(x, "past a limit")}
+      <text class='quiet' y='{notes_y + 14}'>A black line underlines minutes past a limit. An astray row’s Peak is the furthest past one, or its largest departure that counts.</text>
+      """)
+  }
+
   drawing
 }
 
@@ -132,6 +147,10 @@ fn range_of(band: Band) -> Text {
 fn swatch(x: Int, fill: Literal, label: Str) -> Html {
   """
     <rect x='{x}' width='{swatch_width}' height='16' fill='{fill}'/>
-    <text x='{x + swatch_width / 2}' y='31' text-anchor='middle'>{label}</text>
+    {swatch_label(x, label)}
     """
+}
+
+fn swatch_label(x: Int, label: Str) -> Html {
+  "<text x='{x + swatch_width / 2}' y='31' text-anchor='middle'>{label}</text>"
 }

@@ -225,6 +225,18 @@ pub fn View.cells(self, name: Str, minutes: Size) -> List<Cell> {
   })
 }
 
+// The minutes that have the key's mark for a limit just under them in a metric's chart.
+pub fn View.lined(self, name: Str, minutes: Size) -> List<Int> {
+  (chart, meaning) = (@chart(name), @label("", "past a limit").frame)
+  above = Frame { ..meaning, top: meaning.top - meaning.height(), bottom: meaning.top }
+  fill = only(@areas[1..].filter(area => area.frame.overlaps(above))).fill
+  lines = @areas.filter(area => area.fill == fill and area.frame.top == chart.bottom)
+  List.filled_by(minutes, minute => minute).filter(minute => {
+    x = chart.left + chart.width() * (F64(minute) + 0.5) / F64(minutes)
+    lines.any(line => line.cut_at(x) is not none)
+  })
+}
+
 pub fn Frame.overlaps(self, other: Frame) -> Bool {
   @left < other.right and other.left < @right and @top < other.bottom and other.top < @bottom
 }
