@@ -11,7 +11,8 @@ This builds the command, and draws a shift at a made-up bank with a hundred metr
     mkdir -p tmp
     out/horizon sample readings > tmp/readings.csv
     out/horizon sample incidents > tmp/incidents.csv
-    out/horizon draw tmp/readings.csv --incidents tmp/incidents.csv \
+    out/horizon sample watch > tmp/watch.csv
+    out/horizon draw tmp/readings.csv --incidents tmp/incidents.csv --watch tmp/watch.csv \
       --from 2027-01-07T06:00 --to 2027-01-07T14:00 --zone Europe/London -o tmp/handover.svg
 
 Without `-o` it prints the page. `--zone` names the clocks that the week follows (UTC by default),
@@ -39,14 +40,38 @@ incident that isn't listed can make its repeat look usual.
 Times are ISO 8601, and one with no offset is in `--zone`. A year of a hundred metrics, read every
 minute (350 MB), takes 3 to 5 seconds and 1.4 GB.
 
+## Saying what matters
+`--watch` is optional. It takes a CSV whose first column is `metric`, with any of the others below,
+in any order:
+
+    metric,side,margin,minutes,low,high,note
+    *.latency_ms,above,,10,,,latencies are jumpy and faster is fine
+    cards.latency_ms,,,none,,,but any spike matters here
+    fraud.latency_ms,,,,,35,any slower and card payments time out
+
+| Column | What it says |
+|-|-|
+| `metric` | A name, in which `*` matches any run of characters, even none. |
+| `side` | `above`, `below` or `both`. Departures on the other side are calm. |
+| `margin` | 0 or more, in the metric's units. A minute at most that far from its level is calm. |
+| `minutes` | How long a departure has to last, from 2 to 120, even if it passes 6 spreads. |
+| `low`, `high` | One minute strictly past a limit is astray, whatever else is set, even with no baseline. |
+| `note` | Anything. It's ignored. |
+
+A metric takes each setting from the last matching line that fills it in, so put general lines
+first. `none` unsets a setting. A plain name that the readings lack gets a row with no readings, and
+a pattern that matches nothing gets a warning.
+
 ## Reading the page
 - Red rises from a row's floor when the metric is above usual, and blue hangs from its ceiling when
   it's below. Each 3 spreads fill the row once more in a deeper shade: 0–3, 3–6, 6–9 and over 9.
 - In a shift of over 12 hours a minute is less than a pixel, so a brief spike looks paler than its
   shade.
 - Gray stripes mean no reading. Yellow dots mean no baseline to compare the reading with.
-- A metric went astray if it was beyond 3 spreads for five minutes, or beyond 6 at any time. Those
-  come first, then those with gaps, and then the rest.
+- A metric went astray if it was beyond 3 spreads for five minutes, or beyond 6 at any time, unless
+  the watch list says otherwise. Those come first, then those with gaps, then those that would be
+  astray but for the list, which are "excused", and then the rest.
+- A black line under a chart marks the minutes past a limit. The list never changes the chart itself.
 - A metric that's nearly always the same is judged by the blip that most weeks have in those hours.
   Such a blip is usual unless it lasts. Where most weeks have none, even a lone error is astray.
 - Beside each chart are when its trouble began, its peak, and how it stands at the end of the shift.

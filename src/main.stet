@@ -18,10 +18,11 @@ import ./watch_list { WatchList }
 
 // Draws a shift's metrics as horizon charts of their departures from the usual weekly pattern.
 type Command =
-  | draw(Draw)                // make the SVG page for a shift
-  | sample(file: SampleFile)  // print a made-up bank's CSV, where FILE is readings or incidents
+  | draw(Draw)  // make the SVG page for a shift
+  // print a made-up bank's CSV, where FILE is readings, incidents or watch
+  | sample(file: SampleFile)
 
-type SampleFile = readings | incidents
+type SampleFile = readings | incidents | watch
 
 data Draw {
   files: Files,  // CSV, with the columns time,metric,value, or time and one for each metric
@@ -66,6 +67,7 @@ fn run(command: Command) {
     :draw(options) => draw(options)
     :sample(:readings) => io.write_stdout(sample.readings())
     :sample(:incidents) => io.write_stdout(sample.incidents())
+    :sample(:watch) => io.write_stdout(sample.watch)
   }
 }
 

@@ -60,6 +60,18 @@ pub fn incidents() -> Text {
   "start,end,note\n{stamp(incident_start)},{stamp(incident_end)},slow storage\n"
 }
 
+pub const watch: Str = """
+  metric,side,margin,minutes,low,high,note
+  *.latency_ms,above,,10,,,latencies are jumpy and faster is fine
+  cards.latency_ms,,,none,,,but any spike matters here
+  *.errors_per_min,above,2,,,,a couple more errors are no matter
+  *.cpu_percent,above,,,,95,an idle processor is no fault
+  fx.requests_per_s,below,,,,,bursts come with the markets
+  *.requests_per_s,,,,10,,every system always has some traffic
+  fraud.latency_ms,,,,,35,any slower and card payments time out
+
+  """
+
 data Source { name: Text, measure: Measure, size: F64, wobble: F64 = 0.0 }
 
 pub fn readings() -> Text {

@@ -41,11 +41,26 @@ sms.requests_per_s
 END
 texts 'heading|name' page.svg | sed '/ran as usual/q' | diff expected -
 
+# The watch list excuses two of those, and the leak ends over its limit.
+"$PROGRAM" sample watch > watch.csv
+draw_shift readings.csv --watch watch.csv -o watched.svg 2> warnings
+[ ! -s warnings ]
+cat > expected <<'END'
+2 excused by the watch list
+core-db.cpu_percent
+fx.requests_per_s
+81 ran as usual
+END
+texts 'heading|name' watched.svg | grep -A 3 excused | diff expected -
+texts alert watched.svg | grep -qx 'over limit'
+
 # Each metric appears once, here and in the longest shift that's allowed.
 head -n 1 readings.csv | cut -d , -f 2- | tr , '\n' | sort > names
 [ "$(wc -l < names)" -eq 100 ]
 texts name page.svg | sort | diff names -
 draw readings.csv --from 2026-12-31T14:00 --to 2027-01-07T14:00 > week.svg
+texts name week.svg | sort | diff names -
+draw readings.csv --from 2026-12-31T14:00 --to 2027-01-07T14:00 --watch watch.csv > week.svg
 texts name week.svg | sort | diff names -
 
 # Nonsense during the listed incident doesn't change a byte of the page.
