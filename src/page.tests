@@ -7,6 +7,7 @@ import ./metrics { Reading }
 import ./rows { Onset }
 import ./viewer { View }
 import ./watch_list
+import ./watches { Sides }
 
 fn drawn(all: [Metric], watch: Str = "metric") -> Text {
   setup = Setup {
@@ -268,4 +269,97 @@ test "the summary of many metrics has room to count the excused" {
   expect texts(svg, "'summary'")[1]
     == "120 metrics: 30 went astray, 30 can’t be fully judged, 30 excused by the watch list, 30 ran as usual"
   expect View.of(svg).flaws() == []
+}
+
+type Amount = Int where -25 <= it <= 25
+type Leeway = Int where 0 <= it <= 25
+type Lasting = Int where 2 <= it <= 6
+type Position = Int where 0 <= it < 8
+
+// A metric whose level is 0 and whose spread is 2.9652, with its settings.
+data Watched {
+  values: [Amount; 8],
+  unread: Position?,
+  unlearned: Position?,
+  side: Sides,
+  margin: Leeway?,
+  minutes: Lasting?,
+  low: Leeway?,  // how far below 0
+  high: Leeway?,
+}
+
+fn written(setting: Int?) -> Text {
+  if setting is some(number) { "{number}" } else { "" }
+}
+
+fn Watched.line(self) -> Text {
+  low = @low.map(depth => -depth)
+  "a,{@side},{written(@margin)},{written(@minutes)},{written(low)},{written(@high)}"
+}
+
+fn Watched.view(self, line: Str) -> View {
+  var readings = List<Reading>()
+  for back in reverse 0..=2 {
+    for minute, value in @values {
+      if (back == 0 and minute == @unread) or (back == 1 and minute == @unlearned) { continue }
+      readings.push(reading(1m * minute - 168h * back, [F64(value), 1.0, -1.0][back]))
+    }
+  }
+
+  list = watch_list.parse("metric,side,margin,minutes,low,high\n{line}")
+  setup = Setup {
+    shift: shift_of(8m),
+    incidents: [],
+    weeks: 8,
+    local: Zone.new_utc(),
+    watch_list: list,
+  }
+
+  View.of(draw(lay_out([Metric { name: "a", readings }], setup), setup))
+}
+
+// The rules in NOTES.md, with a letter for each minute: L is past a limit, S is beyond 6 spreads, D
+// is beyond 3, a dot is calm and a question mark is a gap.
+fn Watched.sketch(self) -> Text {
+  letters = List.filled_by(8, minute => {
+    value = @values[minute]
+    if minute == @unread { return "?" }
+    if value > (@high else 99) or -value > (@low else 99) { return "L" }
+    if minute == @unlearned { return "?" }
+    if @side == (if value < 0 { Sides.above } else { Sides.below }) { return "." }
+    if value.abs() <= max(@margin else 0, 8) { "." } else if value.abs() < 18 { "D" } else { "S" }
+  })
+
+  letters.join("")
+}
+
+fn Watched.is_astray(self) -> Bool {
+  known = @sketch().replace("?", "")
+  known.has('L')
+    or (known.has('S') and @minutes is none)
+    or known.split_text("...").any(burst => burst.replace(".", "").size >= (@minutes else 5))
+}
+
+test "any settings put a metric where a plain model does, and leave its chart alone" (
+  given: Watched,
+) {
+  // A drawn limit or gap is so common that it would hide the other settings.
+  watched = each(given, Watched { ..given, low: none, high: none, unread: none, unlearned: none })
+  (before, after) = (watched.view(""), watched.view(watched.line()))
+  expect after.flaws() == []
+  expect after.cells("a", 8) == before.cells("a", 8)
+
+  sketch = watched.sketch()
+  expect after.lined("a", 8)
+    == List.filled_by(8, minute => minute).filter(minute => sketch[minute] == 'L')
+  expect after.contents()[0]
+    == if watched.is_astray() {
+      "1 went astray alone"
+    } else if sketch.has('?') {
+      "1 can’t be fully judged"
+    } else if before.contents()[0] == "1 went astray alone" {
+      "1 excused by the watch list"
+    } else {
+      "1 ran as usual"
+    }
 }
