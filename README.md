@@ -81,8 +81,9 @@ a pattern that matches nothing gets a warning.
 NOTES.md has the finer rules.
 
 ## What's proved, and what's tested
-The proofs begin with the metrics and the incidents as they were read from your files, and end with
-the rows and sections that the page is drawn from. They cover every run that gets that far.
+The proofs begin with the metrics, the incidents and the watch list as they were read from your
+files, and end with the rows and sections that the page is drawn from. They cover every run that
+gets that far.
 
 **The baseline.** No reading from the shift, from after it or from a listed incident can change a
 baseline, whether the shift's or that of the 12 hours before it. Which minutes have one, and its
@@ -101,26 +102,33 @@ minute's spreads, to the nearest hundredth and as far as 999. The shades begin a
 3, 6 and 9 in every row, and the bands add up to the departure, as far as 12. Where the spread is 0,
 any change is off the scale.
 
-**Going astray.** A metric that was ever beyond 6 spreads is listed as astray. Five or more minutes
-in a row beyond 3 spreads are always in an episode, if they outlast one and a half polling
-intervals, though finding the interval at that minute is only tested. An episode begins in a minute
-that's beyond 3 spreads, and never just after another such minute. That lesser blips don't count,
-how an episode carries on through dips and lulls, and how much it weighs are only tested, against a
-plain model.
+**The watch list.** A metric with a minute of the shift past a limit is listed as astray, and that
+minute weighs at least 6 spreads. A metric that's astray without the list is never listed as usual
+with it, and no other is excused. The list changes none of the shift's baselines, departures or
+gaps. A minute counts if it's past a limit. Any other counts only if it's beyond 3 spreads on a side
+that's watched, and then it does unless there's a margin. How far a margin reaches, which settings a
+metric takes from the list, and which minute gives a row's Peak are only tested.
+
+**Going astray.** A metric with no `side`, `margin` or `minutes` that was ever beyond 6 spreads is
+listed as astray. Five or more minutes in a row that count, or as many as `minutes` says, are always
+in an episode, if they outlast one and a half polling intervals, though finding the interval at that
+minute is only tested. An episode begins in a minute that counts, and never just after another such
+minute. That lesser blips make no episode, how one carries on through dips and lulls, and how much
+it weighs are only tested, against a plain model.
 
 **Groups and order.** Two metrics whose worst episodes were together, as NOTES.md defines that, are
 in one group, and two are in one group only if a chain of such pairs links them. Each group's rows
 are in the order in which their own worst episodes began. The worst is the one that weighs most in
 the shift, and it began where the episode that takes it in begins, once the 12 hours before count
-too. That's never in the middle of a run of minutes beyond 3 spreads, except at the 12-hour limit.
+too. That's never in the middle of a run of minutes that count, except at the 12-hour limit.
 That there is such an episode is checked on every call. The departures and polling intervals in
 those hours, the order of the sections, ties between rows, and that a lone metric isn't headed as a
 group are only tested.
 
 **Reading the files and writing the SVG are only tested.** The tests compare mixes of files with a
-plain model. They read the finished page by its own key, and check the shades and gaps beside each
-name, the times of the pointers and the axis, and that no name, caption or chart covers another.
-They estimate the widths of words, and use no real SVG renderer. A script checks that the sample's
-planted faults are found, and no others.
+plain model. They read the finished page by its own key, and check the shades, gaps and black lines
+beside each name, the times of the pointers and the axis, and that no name, caption or chart covers
+another. They estimate the widths of words, and use no real SVG renderer. A script checks that the
+sample's planted faults are found, and no others.
 
 Indexes and arithmetic that the compiler can't prove safe are checked at run time.

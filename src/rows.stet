@@ -213,6 +213,29 @@ pub proof fn baseline_ignores_excluded_readings(a: Metric, b: Metric, setup: Set
   }
 }
 
+spec fn without_watch_list(setup: Setup) -> Setup { Setup { ..setup, watch_list: WatchList {} } }
+
+// A chart's shades and gaps are drawn from its cells alone.
+pub proof fn watch_list_changes_no_chart(metric: Metric, setup: Setup) {
+  claim if Row.of(metric, setup) returns watched {
+    if Row.of(metric, without_watch_list(setup)) returns plain {
+      identical(watched.usual, plain.usual) and watched.cells == plain.cells
+    }
+  }
+}
+
+pub proof fn watch_list_hides_nothing(metric: Metric, setup: Setup) {
+  claim if Row.of(metric, setup) returns watched {
+    if Row.of(metric, without_watch_list(setup)) returns plain {
+      if plain.status is :astray(_) {
+        watched.status is not :usual
+      } else {
+        watched.status is not :excused
+      }
+    }
+  }
+}
+
 // It's the heaviest of the episodes, or the earliest of those that tie.
 pub spec fn is_worst(chosen: Episode, found: [Episode]) -> Bool {
   found.has(chosen) and every other in found {

@@ -46,6 +46,23 @@ pub fn Verdict.weight(self) -> Size {
 }
 
 pub fn Watch.verdict(self, value: F64?, usual: Usual?) -> Verdict {
+  spec is_past = value is some(number) and is_past_limit(number, self)
+  claim (result is :past(_, _)) == is_past
+  claim if result is :past(_, weight) { weight >= 600 }
+
+  // No setting makes a gap calm, and only a limit makes a minute count that otherwise wouldn't.
+  claim if result is :calm { value is not none and usual is not none }
+  claim is_past or result is :calm or result == Verdict.of(Cell.of(value, usual))
+
+  // The other side is calm, and only a margin can hide a departure on the side that's watched.
+  claim if not is_past and (value, usual) is (some(number), some(Usual { level, .. })) {
+    if (@side is :above and number < level) or (@side is :below and number > level) {
+      result is :calm
+    } else {
+      @margin is not none or result == Verdict.of(Cell.of(value, usual))
+    }
+  }
+
   read = value else return :unknown
   plain = Verdict.of(Cell.of(value, usual))
   if @breach(read) is some(breach) {
