@@ -41,8 +41,8 @@ Times are ISO 8601, and one with no offset is in `--zone`. A year of a hundred m
 minute (350 MB), takes 3 to 5 seconds and 1.4 GB.
 
 ## Saying what matters
-`--watch` is optional. It takes a CSV whose first column is `metric`, with any of the others below,
-in any order:
+`--watch` is optional. It takes one CSV, and if it's repeated, only the last is read. The first
+column is `metric`, and any of the others below may follow, in any order:
 
     metric,side,margin,minutes,low,high,note
     *.latency_ms,above,,10,,,latencies are jumpy and faster is fine

@@ -9,7 +9,7 @@ const fewest_minutes = 5
 const dip_minutes = 2
 const lull_minutes = 15
 
-// It runs from the minute `start` up to `end`. Its weight is the sum of its departures' sizes.
+// It runs from the minute `start` up to `end`. Its weight is the sum of its minutes' weights.
 pub data Episode { start: Size, end: Size, weight: Size } where start < end
 
 spec fn counts(verdicts: [Verdict], at: Int) -> Bool {
