@@ -1,9 +1,8 @@
 # Notes
 
 ## Open questions
-- **Can a spike that's too short for `minutes` be an astray row's Peak?** Here it can. The ticket's case 6 has such minutes count for "just moved", so `minutes` only decides what makes an episode.
-- **Is a minute within its limits calm if it has no baseline?** Here it's still a gap, as case 4's "by 06:30" suggests. So all of a new metric's minutes past a limit are one episode, however far apart they are.
-- **Should a watch list's names be enough for a page?** Here readings that name no metric are still refused, since that's likelier a failed export than a shift in which everything fell silent.
+- **If a holiday's latest Sunday is in the shift, should an older one take its place?** Here none does. Rule 1 leaves it out, and it's still one of the `--weeks`, as a week in a listed incident is. So in a shift of over a day, such a minute has no baseline with `--weeks 2`, and needs `--weeks 5` to have rule 6's four complete weeks.
+- **Should a holiday change the spread of the minutes next to it?** Here it can, since the ticket keeps only their level, and a spread draws on the minutes on each side. That's so even if the shift ends as the holiday begins, when the header doesn't name it.
 
 ## Rules that must always hold
 1. Nothing that was measured during the shift, after it or in a listed incident affects what counts as usual, in the shift or in the minutes before it.
@@ -15,13 +14,15 @@
 7. A metric with a minute of the shift past a limit is always listed as astray.
 8. A metric that's astray without the watch list is never listed as usual with it.
 9. The watch list never changes a baseline, a shade or the mark of a gap.
+10. A holiday minute's usual level comes from Sundays alone.
+11. Any other minute keeps the usual level that it has without `--holiday`.
 
 ## Other rules
 Input
 - An empty cell, `-`, `NaN`, `null`, `NA` or `N/A` is no reading. Anything else that isn't a number from -1e100 to 1e100 stops the run, with its file and line.
 - Names are trimmed of any kind of space. Their case matters, but how their accents are encoded doesn't. One name in several files is one metric, and a reading that's repeated exactly counts once.
 - A name is shown whole. A character that can't be seen, other than a plain space, is spelled out, as in ‹U+200B›, and so is ‹ itself. Letters of different alphabets may still look alike.
-- Files that name no metric are refused, as is an `--out` that is one of the inputs.
+- Readings that name no metric are refused, even if the watch list names some. So is an `--out` that is one of the inputs.
 - A date with no time is refused. So is a time with no offset that the zone's clocks skipped or showed twice.
 - A shift starts and ends on whole minutes, and doesn't include its end. An incident includes both its ends.
 - A shift is at most a week long, since a longer one would meet its own time of week. A gap is at least two pixels wide, so in a long shift it can cover the minute after it.
@@ -43,6 +44,13 @@ Baseline
 - A short quiet spell in a busy hour has the hour's spread, which can hide a small change in it.
 - Where the spread is 0, any change is "off scale", as is a departure of 999 spreads or more.
 
+Holidays
+- A holiday runs from midnight to midnight on the zone's clocks. Its minutes' earlier weeks are the `--weeks` Sundays before it, at the same clock time, in the shift and in the 12 hours before it.
+- A Sunday's minutes have the values that they always do, so a reading from late on Saturday may still stand in the first of them.
+- Where a spread or a blip takes in both a holiday and another day, the holiday's latest Sunday is one week with that day's latest week, and so on back.
+- A past holiday's readings count for their own weekday, and never for a Sunday.
+- The header names each holiday that has a minute in the shift or in the 12 hours before it, once and in date order. One that's a Sunday changes nothing and isn't named.
+
 Order
 - The five minutes beyond 3 spreads, or the watch list's `minutes`, have to outlast one and a half polling intervals, as one reading does only if the next is very late. They may have dips of up to two minutes or one polling interval between them.
 - An episode carries on through a lull of up to 15 minutes, and through any gap in the data, since a gap is no sign of recovery. So a blip before a long gap dates the fault that follows it.
@@ -59,9 +67,10 @@ Order
 
 Watch list
 - A minute counts if it's past a limit, or if it's beyond 3 spreads and neither `side` nor `margin` makes it calm. Episodes, groups and following back go by those minutes.
+- A minute within its limits that has no baseline is a gap, and isn't calm. So all of a new metric's minutes past a limit are one episode, however far apart they are.
 - A limit is compared with a minute's value, and not with each reading. A minute past one weighs its departure, on either side, or 6 spreads if that's more. As with a spike, its episode takes in the minutes that count around it, however few they are.
 - Distances that differ only by the rounding of binary fractions are equal, so 0.4 is within a margin of 0.3 from 0.1.
-- An astray row's Peak, Read and Usual come from the minutes that count. If it broke a limit, they're from the earliest minute that's furthest past one, in the metric's units, with only Read if that has no baseline. Any other row's come from all its minutes.
+- An astray row's Peak, Read and Usual come from the minutes that count, even those of a spike that's too short for `minutes`. If it broke a limit, they're from the earliest minute that's furthest past one, in the metric's units, with only Read if that has no baseline. Any other row's come from all its minutes.
 - A metric that would be astray but for the list is excused, unless it has a gap. Then it can't be fully judged.
 - Names and patterns are trimmed and compared as the readings' names are. Only `*` is special. Columns, sides and `none` may be in upper or lower case, and a number has to be finite.
 - A pattern also matches the rows that the list's plain names add. Each line whose pattern matches nothing gets a warning.
