@@ -6,7 +6,7 @@ import zone { Zone }
 import ./blips
 import ./history { History }
 import ./series
-import ./times
+import ./times { Holidays }
 
 // The spread is 0 for a metric that doesn't vary at this time in most weeks.
 pub data Usual { level: F64, spread: F64 }
@@ -30,14 +30,19 @@ const spreads_per_blip = 4.0
 data Evidence { level: F64?, by_week: List<F64?>, errors: List<F64> }
 
 // What's usual in each minute of the shift, or none where too few weeks have a value.
-pub fn learn(history: History, weeks: Weeks, local: Zone) -> List<Usual?> {
+pub fn learn(
+  history: History,
+  weeks: Weeks,
+  local: Zone,
+  holidays: Holidays = Set(),
+) -> List<Usual?> {
   claim result.size == history.shift.minutes
 
   shift = history.shift
   interval = series.usual_interval(history.readings) else return List.filled(shift.minutes, none)
   margin = margin_for(interval)
-  evidence =
-    earlier_values(history, interval, margin, weeks, local).map(values => Evidence.of(values))
+  evidence = earlier_values(history, interval, margin, weeks, local, holidays)
+    .map(values => Evidence.of(values))
   blip = blips.usual_size(evidence[margin..margin + shift.minutes].map(minute => minute.by_week))
   List.filled_by(shift.minutes, minute => {
     usual_amid(evidence[minute..=minute + 2 * margin], interval, blip)
@@ -56,6 +61,7 @@ fn earlier_values(
   margin: Size,
   weeks: Weeks,
   local: Zone,
+  holidays: Holidays,
 ) -> List<List<F64?>> {
   require history.readings.size > 0
 
@@ -65,7 +71,7 @@ fn earlier_values(
   var by_week = List<List<F64?>>()
   for back in 1..=min(weeks, span / 168h + 1) {
     values = List.filled_by(minutes, i => {
-      then = try times.weeks_before(shift.time_of(i - margin), back, local)
+      then = try times.weeks_before(shift.time_of(i - margin), back, local, holidays)
       series.value_in(history.readings, interval, then)
     })
 

@@ -10,6 +10,8 @@ import ./watches { Verdict }
 // Reads a time such as "2027-01-07T06:00".
 pub fn utc(text: Str) -> Moment { time.parse("{text}:00Z") else panic("that's a time") }
 
+pub fn date_of(text: Str) -> time.Date { time.Date.parse(text) else panic("that's a date") }
+
 pub fn london() -> Zone { tzdata.load("Europe/London") else panic("that's a zone") }
 
 // The start of the shift that most tests use, on a Thursday.

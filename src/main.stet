@@ -2,6 +2,7 @@
 import cli
 import io
 import system
+import time { Date }
 import tzdata
 import zone { Zone }
 import ./baseline { Weeks }
@@ -32,6 +33,7 @@ data Draw {
   watch: cli.File?,  // CSV, with the column metric and any of side,margin,minutes,low,high,note
   zone: Text = "UTC",  // whose clocks the week follows, as in Europe/London
   weeks: Weeks = 8,  // how many earlier weeks to learn from
+  holidays: List<Date>,  // a date to judge as a Sunday, as in 2026-12-28
   out: cli.File?,  // save the page here instead of printing it
 }
 
@@ -44,6 +46,7 @@ Draw is cli.Cli {
   from as "--from TIME",
   to as "--to TIME",
   zone as "--zone NAME",
+  holidays as "--holiday DATE",
   out as "-o --out"
 }
 
@@ -133,7 +136,14 @@ fn read_setup(options: Draw) -> Setup {
     watched = watch_list.parse(text) catch e { fail refusal_of(file, e) }
   }
 
-  Setup { shift: period, incidents: listed, weeks: options.weeks, local, watch_list: watched }
+  Setup {
+    shift: period,
+    incidents: listed,
+    weeks: options.weeks,
+    local,
+    holidays: Set.of(options.holidays),
+    watch_list: watched,
+  }
 }
 
 fn read_time(option: Str, text: Str, local: Zone) -> Moment {

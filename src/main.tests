@@ -1,6 +1,6 @@
 // These tests run the real main on a simulated machine.
 import server/scenarios { CommandResult, check_all_or_nothing, read_file, run_command, write_file }
-import ./helpers { cells_of, six_am, texts }
+import ./helpers { cells_of, six_am, texts, utc }
 import ./scale { Cell }
 import ./viewer { View }
 
@@ -575,5 +575,135 @@ test "a bad watch list is refused, with its file and line" with scenarios {
     expect run_command("draw empty.csv {hour} --watch w.csv")
       == refused("the files name no metrics")
     expect run_command("draw in.csv {hour} --watch x").exit_code == 1
+  })
+}
+
+// A metric that's read every minute from `start`, and has each value for so many minutes in turn.
+fn spells_from(start: Moment, name: Str, spells: [(Int, Int)]) -> Text {
+  values = spells.flat_map(((minutes, value)) => List.filled(minutes, value))
+  List.filled_by(values.size, i => "{start + 1m * i},{name},{values[i]}\n").join("")
+}
+
+// Four weeks in which a metric was about `level` for an hour, with a spread of 3.7.
+fn weeks_up_to(latest: Str, name: Str, level: Int) -> Text {
+  weeks = List.filled_by(4, back => {
+    spells_from(utc(latest) - 168h * back, name, [(60, level + [-2, -1, 1, 2][back])])
+  })
+
+  weeks.join("")
+}
+
+// A metric that's about 500 on Mondays and 50 on Sundays, and has these spells on Monday 28
+// December.
+fn traffic(name: Str, spells: [(Int, Int)]) -> Text {
+  weeks_up_to("2026-12-21T06:00", name, 500)
+    + weeks_up_to("2026-12-27T06:00", name, 50)
+    + spells_from(utc("2026-12-28T06:00"), name, spells)
+}
+
+fn quiet_monday() -> List<Text> {
+  [traffic("atm", [(60, 50)]), traffic("cards", [(20, 50), (10, 90), (30, 50)])]
+}
+
+const monday: Str = "--from 2026-12-28T06:00 --to 2026-12-28T07:00"
+
+fn page_with(options: Str, feeds: [Text], watch: Str = "") -> View {
+  var svg = ""
+  csv = "time,metric,value\n{feeds.join("")}"
+  scenarios.run(main, autostart: false, files: [("r.csv", csv), ("w.csv", watch)], () => {
+    expect run_command("draw r.csv {options} -o page.svg") == CommandResult {}
+    svg = read_file("page.svg") else panic("it was saved")
+  })
+
+  view = View.of(svg)
+  expect view.flaws() == []
+  view
+}
+
+test "a quiet holiday is usual, and its one fault stands alone" with scenarios {
+  expect page_with(monday, quiet_monday()).contents()[0] == "2 went astray together"
+  view = page_with("{monday} --holiday 2026-12-28", quiet_monday())
+  expect view.contents() == ["1 went astray alone", "cards", "1 ran as usual", "atm"]
+  expect captions_of(view, "cards") == "06:20|+10.8|90|50|back to usual"
+}
+
+test "a holiday that's past, still to come or a Sunday changes nothing" with scenarios {
+  others = "--holiday 2027-01-01 --holiday 2026-12-27 --holiday 2026-12-21"
+  expect page_with("{monday} {others}", quiet_monday()) == page_with(monday, quiet_monday())
+}
+
+test "a holiday begins at midnight in the zone, even in the middle of a shift" with scenarios {
+  feeds = [("atm", 50), ("batch", 90)].map(((name, after_midnight)) => {
+    weeks_up_to("2026-12-18T04:30", name, 90)
+      + weeks_up_to("2026-12-20T05:00", name, 50)
+      + spells_from(utc("2026-12-25T04:30"), name, [(30, 90), (30, after_midnight)])
+  })
+
+  period = "--from 2026-12-24T23:30 --to 2026-12-25T00:30 --zone America/New_York"
+  view = page_with("{period} --holiday 2026-12-25", feeds)
+  expect view.contents() == ["1 went astray alone", "batch", "1 ran as usual", "atm"]
+  expect captions_of(view, "batch") == "00:00|+10.8|90|50|still astray"
+}
+
+test "a holiday learns from as many Sundays as --weeks, by their own clocks" with scenarios {
+  sundays = [("07T06", 900), ("14T06", 900), ("21T06", 51), ("28T05", 49)]
+  feeds = sundays.map(((at, value)) => spells_from(utc("2027-03-{at}:00"), "cards", [(60, value)]))
+  mondays = weeks_up_to("2027-03-22T06:00", "cards", 500)
+  now = spells_from(utc("2027-03-29T05:00"), "cards", [(40, 50), (20, 80)])
+  period = "--from 2027-03-29T06:00 --to 2027-03-29T07:00 --zone Europe/London"
+  view = page_with("{period} --weeks 2 --holiday 2027-03-29", feeds + [mondays, now])
+  expect view.contents() == ["1 went astray alone", "cards"]
+  expect captions_of(view, "cards") == "06:40|+10.1|80|50|still astray"
+}
+
+test "trouble is followed back into a holiday by what's usual on Sundays" with scenarios {
+  feeds = [
+    weeks_up_to("2026-12-21T23:00", "db", 90),
+    weeks_up_to("2026-12-22T00:00", "db", 50),
+    weeks_up_to("2026-12-27T23:00", "db", 50),
+    spells_from(utc("2026-12-28T23:00"), "db", [(40, 50), (40, 90), (40, 50)]),
+  ]
+
+  holidays = "--holiday 2026-12-28 --holiday 2026-12-25 --holiday 2026-12-28"
+  view = page_with("--from 2026-12-29T00:00 --to 2026-12-29T01:00 {holidays}", feeds)
+  expect view.contents() == ["1 went astray alone", "db"]
+  expect view.caption("db", "From") == "Mon 23:40"
+}
+
+test "on a holiday the watch list goes by Sundays, and Mondays give no baseline" with scenarios {
+  feeds = [
+    traffic("atm", [(20, 50), (10, 70), (30, 50)]),
+    traffic("disk", [(30, 50), (30, 58)]),
+    weeks_up_to("2026-12-21T06:00", "branch", 500),
+    spells_from(utc("2026-12-28T06:00"), "branch", [(60, 500)]),
+  ]
+
+  watch = "metric,margin,high\natm,25,\ndisk,,55\ngone,,\n"
+  view = page_with("{monday} --watch w.csv --holiday 2026-12-28", feeds, watch)
+  expect view.contents() == [
+    "1 went astray alone",
+    "disk",
+    "2 can’t be fully judged",
+    "branch",
+    "gone",
+    "1 excused by the watch list",
+    "atm",
+  ]
+
+  expect captions_of(view, "disk") == "06:30|+2.2|58|50|over limit"
+  expect ["branch", "gone"].map(name => view.caption(name, "At the end"))
+    == ["no baseline", "no reading"]
+}
+
+test "a holiday that isn't a real date in that form is refused" with scenarios {
+  with_tool(() => {
+    for bad in [
+      "2027-02-30", "2026-12-25T06:00", "20261225", "2026-1-5", "2026-W52-5", "+026-12-25",
+      "2026-12-25,2026-12-28", "",
+    ] {
+      ran = run_command("draw in.csv {hour} --holiday 2026-12-28 --holiday={bad}")
+      expect (ran.exit_code, ran.stdout) == (2, "")
+      expect ran.stderr.lines()[0].contains("--holiday")
+    }
   })
 }

@@ -8,6 +8,7 @@ import ./metrics { Metric }
 import ./scale { Cell }
 import ./series
 import ./shift { Shift }
+import ./times { Holidays }
 import ./watch_list { WatchList }
 import ./watches { Minutes, Verdict, Watch }
 
@@ -17,6 +18,7 @@ pub data Setup {
   incidents: List<Incident>,
   weeks: Weeks,
   local: Zone,
+  holidays: Holidays = Set(),
   watch_list: WatchList = WatchList {},
 }
 
@@ -145,7 +147,7 @@ data Judgment {
 // Compares a metric with its past, over the period that the past leads up to.
 fn judge(metric: Metric, past: History, setup: Setup, watch: Watch) -> Judgment {
   period = past.shift
-  usual = baseline.learn(past, setup.weeks, setup.local)
+  usual = baseline.learn(past, setup.weeks, setup.local, setup.holidays)
 
   // History sets the interval, so that a feed that slows down during the shift shows gaps. Without
   // any, there's no baseline either, and the interval only decides which kind of gap is shown.

@@ -1,5 +1,6 @@
 // Times as the operations center writes them, and what "the same time of week" means there.
-import zone { Zone }
+import time { Date }
+import zone { LocalTime, Zone }
 
 pub table TimeProblem | message: Str {
   malformed           | "isn't a time such as 2027-01-07T06:00"
@@ -19,11 +20,22 @@ pub fn parse(text: Str, local: Zone) -> Moment {
   }
 }
 
-// When the local clocks showed the same weekday and time, some weeks before `at`. A bank's day
-// follows those clocks, so this isn't always a multiple of 168 hours. It's none if they skipped it.
-pub fn weeks_before(at: Moment, weeks: Int, local: Zone) -> Moment? {
-  match local.to_moment(try local.to_local(at).plus(-168h * weeks)) {
+// The dates on the local clocks that are judged as Sundays.
+pub type Holidays = Set<Date>
+
+// When the local clocks showed the same time of week, some weeks before `at`. A bank's day follows
+// those clocks, so this isn't always a multiple of 24 hours. It's none if they skipped it.
+pub fn weeks_before(at: Moment, weeks: Int, local: Zone, holidays: Holidays = Set()) -> Moment? {
+  wall = local.to_local(at)
+  match local.to_moment(LocalTime { ..wall, date: try earlier_date(wall.date, weeks, holidays) }) {
     :unique(earlier) | :ambiguous(earlier, _) => earlier
     :skipped(_, _) => none
   }
+}
+
+// The day that stands for `date`, some weeks before it. A holiday's first week back is the Sunday
+// before it, which is as many days back as its weekday's number.
+fn earlier_date(date: Date, weeks: Int, holidays: Holidays) -> Date? {
+  first_step = if holidays.has(date) { date.weekday() } else { 7 }
+  date.plus_days(-first_step - 7 * (weeks - 1))
 }
