@@ -625,6 +625,7 @@ test "a quiet holiday is usual, and its one fault stands alone" with scenarios {
   view = page_with("{monday} --holiday 2026-12-28", quiet_monday())
   expect view.contents() == ["1 went astray alone", "cards", "1 ran as usual", "atm"]
   expect captions_of(view, "cards") == "06:20|+10.8|90|50|back to usual"
+  expect view.holidays() == ["Mon 28 Dec"]
 }
 
 test "a holiday that's past, still to come or a Sunday changes nothing" with scenarios {
@@ -643,6 +644,7 @@ test "a holiday begins at midnight in the zone, even in the middle of a shift" w
   view = page_with("{period} --holiday 2026-12-25", feeds)
   expect view.contents() == ["1 went astray alone", "batch", "1 ran as usual", "atm"]
   expect captions_of(view, "batch") == "00:00|+10.8|90|50|still astray"
+  expect view.holidays() == ["Fri 25 Dec"]
 }
 
 test "a holiday learns from as many Sundays as --weeks, by their own clocks" with scenarios {
@@ -668,6 +670,7 @@ test "trouble is followed back into a holiday by what's usual on Sundays" with s
   view = page_with("--from 2026-12-29T00:00 --to 2026-12-29T01:00 {holidays}", feeds)
   expect view.contents() == ["1 went astray alone", "db"]
   expect view.caption("db", "From") == "Mon 23:40"
+  expect view.holidays() == ["Mon 28 Dec"]
 }
 
 test "on a holiday the watch list goes by Sundays, and Mondays give no baseline" with scenarios {

@@ -1,19 +1,22 @@
 // The whole page: its title, its key and its sections.
 import markup
+import time { Date }
+import zone
 import ./board { Board }
 import ./chart { Side }
 import ./metrics { Metric }
 import ./rows { Row, Setup }
 import ./scale { Band }
 import ./sections { Heading, Section }
+import ./times
 
 const style: Html = embed "style.html"
 
 const margin = 28
 
-// A watch list adds a line to the key.
+// A watch list adds a line to the key, and holidays add one beside it.
 fn header_height(setup: Setup) -> Int {
-  if setup.watch_list.is_empty() { 128 } else { 142 }
+  if setup.watch_list.is_empty() and holidays_met(setup).is_empty() { 128 } else { 142 }
 }
 
 // What a reader takes a heading to say about each row under it.
@@ -85,10 +88,29 @@ fn header(found: [Section], setup: Setup, left: Int, right: Int) -> Html {
     <text class='title' x='{left}' y='48'>Shift handover</text>
     <text class='summary' x='{left}' y='72'>{start} to {end}</text>
     <text class='summary' x='{left}' y='92'>{summary(found)}</text>
-    <text class='quiet' x='{left}' y='114'>Usual is this time of week in up to {setup.weeks} earlier weeks, with {listed} left out.</text>
+    <text class='quiet' x='{left}' y='114'>Usual is this time of week in up to {setup.weeks} earlier weeks, with {listed} left out.</text>{holiday_line(setup, left)}
     <g transform='translate({right - key_width} {key_y})'>{key(is_watched, notes_y: 114 - key_y)}</g>
     <path d='M{left} {header_height(setup)}H{right}' stroke='#1d232b'/>
     """
+}
+
+fn holiday_line(setup: Setup, left: Int) -> Html {
+  names = holidays_met(setup).map(date => zone.format("%a %-d %b", date.start_of_day()))
+  if names.is_empty() { return "" }
+  "\n<text class='plain' x='{left}' y='128'>Judged as a Sunday: {names.join(", ")}</text>"
+}
+
+// The holidays in the shift and the hours before it, in order, apart from Sundays.
+fn holidays_met(setup: Setup) -> List<Date> {
+  var met = Set<Date>()
+  for period in [setup.shift.lead_in(), setup.shift] {
+    for minute in 0..period.minutes {
+      date = setup.local.to_local(period.time_of(minute)).date
+      if setup.holidays.has(date) and date.weekday() != times.sunday { met.add(date) }
+    }
+  }
+
+  met.keys().sorted()
 }
 
 fn summary(found: [Section]) -> Text {

@@ -1,10 +1,12 @@
 import printf
+import tzdata
 import zone { Zone }
 import ./episodes { Episode }
-import ./helpers { cells_of, reading, shift_of, six_am, texts, unwatched }
+import ./helpers { cells_of, date_of, reading, shift_of, six_am, texts, unwatched }
 import ./incidents { Incident }
 import ./metrics { Reading }
 import ./rows { Onset }
+import ./shift { Shift }
 import ./viewer { View }
 import ./watch_list
 import ./watches { Sides }
@@ -362,4 +364,40 @@ test "any settings put a metric where a plain model does, and leave its chart al
     } else {
       "1 ran as usual"
     }
+}
+
+// The holidays that are named for a shift in Tokyo. All of these days are in December 2026.
+fn named(from: Str, to: Str, days: [Int], watch: Str = "metric") -> List<Text> {
+  local = tzdata.load("Asia/Tokyo") else panic("that's a zone")
+  setup = Setup {
+    shift: Shift.between(times.parse("2026-12-{from}", local), times.parse("2026-12-{to}", local)),
+    incidents: [],
+    weeks: 8,
+    local,
+    holidays: Set.of(days.map(day => date_of("2026-12-{day.zero_pad(2)}"))),
+    watch_list: watch_list.parse(watch),
+  }
+
+  view = View.of(draw(lay_out([Metric { name: "a", readings: [] }], setup), setup))
+  expect view.flaws() == []
+  view.holidays()
+}
+
+test "the header names holidays in date order, each once, and no Sunday" {
+  expect named("25T06:00", "29T06:00", [28, 27, 31, 25, 28, 1]) == ["Fri 25 Dec, Mon 28 Dec"]
+  expect named("27T06:00", "27T14:00", [27]) == []
+}
+
+test "a holiday is named if it has even a minute of the shift or of the 12 hours before" {
+  expect named("06T22:00", "07T00:00", [7]) == []
+  expect named("06T22:00", "07T00:01", [7]) == ["Mon 7 Dec"]
+  expect named("08T11:59", "08T14:00", [7]) == ["Mon 7 Dec"]
+  expect named("08T12:00", "08T14:00", [7]) == []
+}
+
+test "the most holidays that a shift can meet have room beside the key" {
+  every_day = List.filled_by(31, i => i + 1)
+  expect named("22T06:00", "29T06:00", every_day, watch: each("metric", "metric\na")) == [
+    "Mon 21 Dec, Tue 22 Dec, Wed 23 Dec, Thu 24 Dec, Fri 25 Dec, Sat 26 Dec, Mon 28 Dec, Tue 29 Dec",
+  ]
 }

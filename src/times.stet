@@ -20,6 +20,9 @@ pub fn parse(text: Str, local: Zone) -> Moment {
   }
 }
 
+// Weekdays are numbered from 1 for Monday.
+pub const sunday = 7
+
 // The dates on the local clocks that are judged as Sundays.
 pub type Holidays = Set<Date>
 

@@ -313,6 +313,13 @@ pub fn View.contents(self) -> List<Text> {
   })
 }
 
+// The dates in each line that names holidays.
+pub fn View.holidays(self) -> List<Text> {
+  @labels.filter_map(
+    label => label.words.strip_prefix("Judged as a Sunday: ").map(rest => copy rest)
+  )
+}
+
 // How far across a chart something is, from 0 to 1.
 fn Frame.share_at(self, x: F64) -> F64 { (x - @left) / @width() }
 
