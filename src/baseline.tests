@@ -1,5 +1,7 @@
 import random
-import ./helpers { london, reading, shift_of, utc }
+import time
+import ./helpers { date_of, london, reading, shift_of, utc }
+import ./incidents { Incident }
 import ./metrics { Reading }
 import ./shift { Shift }
 
@@ -337,4 +339,56 @@ test "with four or more weeks, an incident in one doesn't widen a spread that bl
     has_three_weeks = weeks == 4 and minute == start
     if not has_three_weeks { expect usual?.spread == 0.25 }
   }
+}
+
+type DayOfWeek = Int where 0 <= it < 7
+
+test "around any midnight, with a holiday on either side, the baseline matches the plain model" (
+  seed: u64,
+  eve: DayOfWeek,
+) {
+  // Days are counted from a Sunday, and minutes from the midnight in the middle of the shift.
+  sunday = utc("2026-11-01T00:00")
+  today = 43 + eve
+  days_off = [today - 7, each(today - 1, today + 1), each(today, today - 2)]
+  one_in = each(1, 30)
+
+  var rng = random.new(seed), readings = List<Reading>(), values = Map<(Int, Int), F64>()
+  for day in 0..=today {
+    for minute in -35..35 {
+      if rng.below(10) == 0 { continue }
+      value = if rng.below(one_in) == 0 { F64(rng.below(20)) } else { 0.0 }
+      readings.push(Reading { at: sunday + 24h * day + 1m * minute, value })
+      values[(day - Int(minute < 0), minute)] = value
+    }
+  }
+
+  count: Weeks = 2 + rng.below(7)
+  var weeks = List.filled(70, Map<Int, F64>())
+  for minute in -35..35 {
+    day = today - Int(minute < 0)
+    weekday = if days_off.has(day) { 0 } else { day % 7 }
+    alike = List.filled_by(day + 1, i => day - 1 - i).filter(other => other.floor_mod(7) == weekday)
+    for back, earlier in alike.first_items(count) {
+      if values.get((earlier, minute)) is some(value) { weeks[minute + 35][back] = value }
+    }
+  }
+
+  shift = Shift { start: sunday + 24h * today - 5m, minutes: 10 }
+  holidays = Set.of(days_off.map(day => time.date(sunday + 24h * day)))
+  expect learn(History.of(readings, shift, []), count, Zone.new_utc(), holidays)
+    == List.filled_by(10, minute => plain_usual(weeks, 1, 30, minute))
+}
+
+test "a holiday's Sunday is left out if it's in the shift or an incident, and isn't replaced" {
+  readings = [6, 13, 20, 27].map(day => {
+    Reading { at: utc("2026-12-{day.zero_pad(2)}T09:00"), value: F64(day) }
+  })
+
+  incident = Incident { start: utc("2026-12-27T09:00"), end: none }
+  (start, listed) = each(("27", List<Incident>()), ("28", List.filled(1, incident)))
+  shift = Shift.between(utc("2026-12-{start}T09:00"), utc("2026-12-28T09:01"))
+  (past, holidays) = (History.of(readings, shift, listed), Set.of([date_of("2026-12-28")]))
+  expect learn(past, 3, london(), holidays)[shift.minutes - 1]?.level == 16.5
+  expect learn(past, 2, london(), holidays)[shift.minutes - 1] is none
 }
