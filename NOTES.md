@@ -47,7 +47,7 @@ Baseline
 Holidays
 - A holiday runs from midnight to midnight on the zone's clocks. Its minutes' earlier weeks are the `--weeks` Sundays before it, at the same clock time, in the shift and in the 12 hours before it.
 - A Sunday's minutes have the values that they always do, so a reading from late on Saturday may still stand in the first of them.
-- Where a spread or a blip takes in both a holiday and another day, the holiday's latest Sunday is one week with that day's latest week, and so on back.
+- Where a spread or a blip takes in both a holiday and another day, the holiday's latest Sunday is one week with that day's latest week, and so on back. But whether at most one week left the level is asked on each side of that midnight by itself, since one bad Sunday could count as two weeks.
 - A past holiday's readings count for their own weekday, and never for a Sunday.
 - The header names each holiday that has a minute in the shift or in the 12 hours before it, once and in date order. One that's a Sunday changes nothing and isn't named.
 

@@ -2,6 +2,7 @@
 // earlier weeks. It goes by what most weeks did, so that an incident that nobody listed does little
 // harm. That takes four weeks or more.
 import sorted
+import time { Date }
 import zone { Zone }
 import ./blips
 import ./history { History }
@@ -26,8 +27,8 @@ const weeks_to_outvote = 4
 // astray if it lasts, and is too little to count as a spike.
 const spreads_per_blip = 4.0
 
-// What the earlier weeks say of one minute. With too few of them it has no level, and nothing else.
-data Evidence { level: F64?, by_week: List<F64?>, errors: List<F64> }
+// What the earlier weeks say of one minute. With too few of them it has no level, values or errors.
+data Evidence { level: F64?, by_week: List<F64?>, errors: List<F64>, holiday: Date? = none }
 
 // What's usual in each minute of the shift, or none where too few weeks have a value.
 pub fn learn(
@@ -41,8 +42,12 @@ pub fn learn(
   shift = history.shift
   interval = series.usual_interval(history.readings) else return List.filled(shift.minutes, none)
   margin = margin_for(interval)
-  evidence = earlier_values(history, interval, margin, weeks, local, holidays)
+  var evidence = earlier_values(history, interval, margin, weeks, local, holidays)
     .map(values => Evidence.of(values))
+  for i, edit minute in evidence {
+    minute.holiday = times.holiday_at(shift.time_of(i - margin), local, holidays)
+  }
+
   blip = blips.usual_size(evidence[margin..margin + shift.minutes].map(minute => minute.by_week))
   List.filled_by(shift.minutes, minute => {
     usual_amid(evidence[minute..=minute + 2 * margin], interval, blip)
@@ -115,7 +120,7 @@ fn usual_amid(nearby: [Evidence], interval: series.Interval, blip: F64) -> Usual
   least = blip / spreads_per_blip
 
   // What only one week did sets nothing, even if the minutes nearby have too few to outvote it.
-  if middle.errors.size >= weeks_to_outvote and weeks_away_from(level, nearby, weeks) <= 1 {
+  if middle.errors.size >= weeks_to_outvote and is_one_away_at_most(level, nearby, weeks) {
     return Usual { level, spread: least }
   }
 
@@ -152,6 +157,12 @@ fn most_alike_first(nearby: [Evidence], level: F64) -> List<Int> {
 
   ranks.sort_by(rank => rank)
   ranks.map(((_, _, at)) => at)
+}
+
+// A holiday's weeks are counted apart from those of the days beside it. A Sunday that's one week
+// back for a Sunday is two for a holiday on the Monday, and one bad spell would pass for two.
+fn is_one_away_at_most(level: F64, nearby: [Evidence], weeks: [Int]) -> Bool {
+  nearby.chunks_by(minute => minute.holiday).all(day => weeks_away_from(level, day, weeks) <= 1)
 }
 
 // How many of the weeks had any other value in these minutes.

@@ -119,16 +119,22 @@ fn middle(values: [F64]) -> F64 {
 type ByWeek = Map<Int, F64>
 
 // The rules in NOTES.md. `weeks` has the earlier weeks' values for each minute, from `reach`
-// minutes before the shift to as long after it.
-fn plain_usual(weeks: [ByWeek], pace: Int, reach: Int, minute: Int) -> Usual? {
+// minutes before the shift to as long after it. A holiday may begin or end at its position
+// `midnight`.
+fn plain_usual(weeks: [ByWeek], pace: Int, reach: Int, minute: Int, midnight: Int = 0) -> Usual? {
   own = reach + minute
   if weeks[own].size < 2 { return none }
 
   level = level_of(weeks[own])
   least = plain_blip(weeks[reach..weeks.size - reach].filter(values => values.size >= 2)) / 4.0
   nearby = List.filled_by(2 * reach + 1, i => minute + i).filter(at => weeks[at].size >= 2)
-  away = nearby.flat_map(at => weeks[at].keys().filter(back => weeks[at].get(back) != level))
-  if weeks[own].size >= 4 and Set.of(away).size <= 1 { return Usual { level, spread: least } }
+  away = [nearby.filter(at => at < midnight), nearby.filter(at => at >= midnight)].map(side => {
+    Set.of(side.flat_map(at => weeks[at].keys().filter(back => weeks[at].get(back) != level))).size
+  })
+
+  if weeks[own].size >= 4 and away[0] <= 1 and away[1] <= 1 {
+    return Usual { level, spread: least }
+  }
 
   var pooled = middle(plain_misses(weeks, nearby)) * 1.4826
   if pooled == 0.0 {
@@ -376,8 +382,9 @@ test "around any midnight, with a holiday on either side, the baseline matches t
 
   shift = Shift { start: sunday + 24h * today - 5m, minutes: 10 }
   holidays = Set.of(days_off.map(day => time.date(sunday + 24h * day)))
+  midnight = if [today - 1, today].any(day => days_off.has(day) and day % 7 != 0) { 35 } else { 0 }
   expect learn(History.of(readings, shift, []), count, Zone.new_utc(), holidays)
-    == List.filled_by(10, minute => plain_usual(weeks, 1, 30, minute))
+    == List.filled_by(10, minute => plain_usual(weeks, 1, 30, minute, midnight))
 }
 
 test "a holiday's Sunday is left out if it's in the shift or an incident, and isn't replaced" {

@@ -105,8 +105,8 @@ fn holidays_met(setup: Setup) -> List<Date> {
   var met = Set<Date>()
   for period in [setup.shift.lead_in(), setup.shift] {
     for minute in 0..period.minutes {
-      date = setup.local.to_local(period.time_of(minute)).date
-      if setup.holidays.has(date) and date.weekday() != times.sunday { met.add(date) }
+      date = times.holiday_at(period.time_of(minute), setup.local, setup.holidays) else continue
+      met.add(date)
     }
   }
 

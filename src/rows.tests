@@ -1,5 +1,6 @@
 import random
-import ./helpers { cells_of, reading, shift_of, six_am, unwatched }
+import time
+import ./helpers { cells_of, reading, shift_of, six_am, unwatched, utc }
 import ./metrics { Reading, Value }
 
 // Three weeks of a metric that's read every minute and is 10, or `last_week` a week ago.
@@ -295,4 +296,51 @@ test "one bad spell in one of four or more weeks hides no fault in a count that'
   setup = Setup { shift: shift_of(2h), incidents: [], weeks, local: Zone.new_utc() }
   expect Row.of(Metric { name: "errors", readings }, setup).status is :astray(episode)
     and (episode.start, episode.end) == (fault.start, min(fault.start + fault.minutes + 1, 120))
+}
+
+// A count has exactly four weeks of history. It's 0, but for one bad spell and a five-minute fault.
+// All these times are counted from the start of the holiday.
+fn finds_fault(
+  holiday: Moment,
+  shift: (Duration, Duration),
+  spell: (Duration, Duration),
+  fault: Duration,
+) -> Bool {
+  readings = List.filled_by((4 * 168h + shift.1 - shift.0) / 1m, i => {
+    after = shift.0 - 4 * 168h + 1m * i
+    count = if spell.0 <= after < spell.1 { 5000 } else { Int(fault <= after < fault + 5m) }
+    Reading { at: holiday + after, value: F64(count) }
+  })
+
+  setup = Setup {
+    shift: Shift.between(holiday + shift.0, holiday + shift.1),
+    incidents: [],
+    weeks: 4,
+    local: Zone.new_utc(),
+    holidays: Set.of([time.date(holiday)]),
+  }
+
+  Row.of(Metric { name: "errors", readings }, setup).status is :astray(_)
+}
+
+test "one bad Sunday hides no fault, though a Sunday and the holiday after it both learn from it" {
+  monday = utc("2026-12-28T00:00")
+  bad_sunday = (-192h, -168h)
+  expect finds_fault(monday, shift: (0h, 8h), spell: bad_sunday, fault: 0m)
+  expect finds_fault(monday, shift: (-24h, 0h), spell: bad_sunday, fault: -5m)
+}
+
+type HourOfWeek = Int where 0 <= it < 168
+
+test "one bad spell in one of four weeks hides no fault as any holiday begins or ends" (
+  day: u8,
+  which: u8,
+  from: HourOfWeek,
+  to: HourOfWeek,
+) {
+  holiday = utc("2026-12-21T00:00") + 24h * (day % 7)
+  start = each(-10m, 0m, 24h - 10m, 24h)
+  week = each(start, -24h * (day % 7)) - 168h * (1 + which % 4)
+  spell = (week + 1h * min(from, to), week + 1h * (max(from, to) + 1))
+  expect finds_fault(holiday, shift: (start, start + 1h), spell, fault: start)
 }

@@ -21,10 +21,16 @@ pub fn parse(text: Str, local: Zone) -> Moment {
 }
 
 // Weekdays are numbered from 1 for Monday.
-pub const sunday = 7
+const sunday = 7
 
 // The dates on the local clocks that are judged as Sundays.
 pub type Holidays = Set<Date>
+
+// The holiday that `at` is in, unless that's a Sunday anyway.
+pub fn holiday_at(at: Moment, local: Zone, holidays: Holidays) -> Date? {
+  date = local.to_local(at).date
+  if holidays.has(date) and date.weekday() != sunday { date } else { none }
+}
 
 // When the local clocks showed the same time of week, some weeks before `at`. A bank's day follows
 // those clocks, so this isn't always a multiple of 24 hours. It's none if they skipped it.
