@@ -7,6 +7,7 @@ import zone { Zone }
 import ./blips
 import ./history { History }
 import ./series
+import ./shift { Minute }
 import ./times { Holidays }
 
 // The spread is 0 for a metric that doesn't vary at this time in most weeks.
@@ -38,6 +39,9 @@ pub fn learn(
   holidays: Holidays = Set(),
 ) -> List<Usual?> {
   claim result.size == history.shift.minutes
+  claim every minute, usual in result {
+    identical(usual?.level, level_in(minute, history, weeks, local, holidays))
+  }
 
   shift = history.shift
   interval = series.usual_interval(history.readings) else return List.filled(shift.minutes, none)
@@ -52,6 +56,78 @@ pub fn learn(
   List.filled_by(shift.minutes, minute => {
     usual_amid(evidence[minute..=minute + 2 * margin], interval, blip)
   })
+}
+
+// A minute's level goes by its own earlier weeks, whatever the minutes around it learn from.
+pub spec fn level_in(
+  minute: Int,
+  history: History,
+  weeks: Weeks,
+  local: Zone,
+  holidays: Holidays,
+) -> F64? {
+  interval = try series.usual_interval(history.readings)
+  count = weeks_in_reach(history, margin_for(interval), weeks)
+  values = values_back(count, minute, history, local, holidays)
+  if values.size < fewest_weeks { none } else { median(values) }
+}
+
+// The values that a minute finds in this many earlier weeks, latest first.
+spec fn values_back(
+  count: Int,
+  minute: Int,
+  history: History,
+  local: Zone,
+  holidays: Holidays,
+) -> List<F64> {
+  claim result.size <= max(count, 0)
+
+  if count <= 0 { return [] }
+  later = values_back(count - 1, minute, history, local, holidays)
+  interval = series.usual_interval(history.readings) else return later
+  then = times.weeks_before(history.shift.time_of(minute), count, local, holidays) else return later
+  value = series.value_in(history.readings, interval, then) else return later
+  later + [value]
+}
+
+// A minute that's in no holiday has the level that it would have if there were none.
+pub proof fn holidays_keep_other_levels(
+  minute: Minute,
+  history: History,
+  weeks: Weeks,
+  local: Zone,
+  holidays: Holidays,
+) {
+  require not holidays.has(local.to_local(history.shift.time_of(minute)).date)
+
+  claim identical(
+    level_in(minute, history, weeks, local, holidays),
+    level_in(minute, history, weeks, local, Set()),
+  )
+
+  if series.usual_interval(history.readings) is some(interval) {
+    count = weeks_in_reach(history, margin_for(interval), weeks)
+    holidays_keep_other_values(count, minute, history, local, holidays)
+  }
+}
+
+proof fn holidays_keep_other_values(
+  count: Int,
+  minute: Minute,
+  history: History,
+  local: Zone,
+  holidays: Holidays,
+) {
+  require not holidays.has(local.to_local(history.shift.time_of(minute)).date)
+
+  claim identical(
+    values_back(count, minute, history, local, holidays),
+    values_back(count, minute, history, local, Set()),
+  )
+
+  if count > 0 {
+    holidays_keep_other_values(count - 1, minute, history, local, holidays)
+  }
 }
 
 // A few weeks are too few to give a steady spread, so it draws on this many minutes on each side.
@@ -69,12 +145,27 @@ fn earlier_values(
   holidays: Holidays,
 ) -> List<List<F64?>> {
   require history.readings.size > 0
+  proved require series.usual_interval(history.readings) == interval
+
+  claim every i, values in result {
+    identical(
+      values.filter_map(value => value),
+      values_back(weeks_in_reach(history, margin, weeks), i - margin, history, local, holidays),
+    )
+  }
 
   shift = history.shift
   minutes = shift.minutes + 2 * margin
-  span = shift.time_of(shift.minutes + margin) - history.readings[0].at
   var by_week = List<List<F64?>>()
-  for back in 1..=min(weeks, span / 168h + 1) {
+  for back in 1..weeks_in_reach(history, margin, weeks) + 1 {
+    invariant every week in by_week { week.size == minutes }
+    invariant every i in 0..minutes {
+      identical(
+        by_week.map(week => week[i]).filter_map(value => value),
+        values_back(back - 1, i - margin, history, local, holidays),
+      )
+    }
+
     values = List.filled_by(minutes, i => {
       then = try times.weeks_before(shift.time_of(i - margin), back, local, holidays)
       series.value_in(history.readings, interval, then)
@@ -83,7 +174,15 @@ fn earlier_values(
     if values.any(value => value is not none) { by_week.push(values) }
   }
 
-  List.filled_by(minutes, i => by_week.map(week => week[i]))
+  by_minute = List.filled_by(minutes, i => by_week.map(week => week[i]))
+  prove every i, values in by_minute { identical(values, by_week.map(week => week[i])) }
+  by_minute
+}
+
+// How many of the weeks the readings may go back to.
+fn weeks_in_reach(history: History, margin: Size, weeks: Weeks) -> Int {
+  span = history.shift.time_of(history.shift.minutes + margin) - history.readings[0].at
+  min(weeks, span / 168h + 1)
 }
 
 fn Evidence.of(by_week: [F64?]) -> Evidence {

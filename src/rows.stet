@@ -215,6 +215,24 @@ pub proof fn baseline_ignores_excluded_readings(a: Metric, b: Metric, setup: Set
   }
 }
 
+// So what's claimed of `level_in` holds in the shift and in the hours before it.
+pub proof fn levels_go_by_holidays(metric: Metric, setup: Setup, watch: Watch) {
+  spec past = past_of(metric, setup)
+  claim if Row.of(metric, setup) returns row { has_levels_of(row.usual, past, setup) }
+  claim if judge(metric, past.lead_in(), setup, watch) returns before {
+    has_levels_of(before.usual, past.lead_in(), setup)
+  }
+}
+
+spec fn has_levels_of(learned: [Usual?], past: History, setup: Setup) -> Bool {
+  every minute, usual in learned {
+    identical(
+      usual?.level,
+      baseline.level_in(minute, past, setup.weeks, setup.local, setup.holidays),
+    )
+  }
+}
+
 spec fn without_watch_list(setup: Setup) -> Setup { Setup { ..setup, watch_list: WatchList {} } }
 
 // A chart's shades and gaps are drawn from its cells alone.

@@ -32,9 +32,25 @@ pub fn holiday_at(at: Moment, local: Zone, holidays: Holidays) -> Date? {
   if holidays.has(date) and date.weekday() != sunday { date } else { none }
 }
 
+// Counting back from `date`, `earlier` is that many Sundays before a holiday, or that many of its
+// own weekday before any other day.
+spec fn stands_for(earlier: Date, date: Date, weeks: Int, holidays: Holidays) -> Bool {
+  earlier.weekday() == (if holidays.has(date) { sunday } else { date.weekday() })
+    and 7 * (weeks - 1) < time.days_between(earlier, date) <= 7 * weeks
+}
+
 // When the local clocks showed the same time of week, some weeks before `at`. A bank's day follows
 // those clocks, so this isn't always a multiple of 24 hours. It's none if they skipped it.
 pub fn weeks_before(at: Moment, weeks: Int, local: Zone, holidays: Holidays = Set()) -> Moment? {
+  // The zone's own claims leave out the years at each end of the calendar.
+  claim if result is some(then) {
+    spec now = local.to_local(at)
+    spec shown = local.to_local(then)
+    if 1 < shown.date.year < 9998 {
+      shown.time == now.time and stands_for(shown.date, now.date, weeks, holidays)
+    }
+  }
+
   wall = local.to_local(at)
   match local.to_moment(LocalTime { ..wall, date: try earlier_date(wall.date, weeks, holidays) }) {
     :unique(earlier) | :ambiguous(earlier, _) => earlier
@@ -45,6 +61,8 @@ pub fn weeks_before(at: Moment, weeks: Int, local: Zone, holidays: Holidays = Se
 // The day that stands for `date`, some weeks before it. A holiday's first week back is the Sunday
 // before it, which is as many days back as its weekday's number.
 fn earlier_date(date: Date, weeks: Int, holidays: Holidays) -> Date? {
+  claim if result is some(earlier) { stands_for(earlier, date, weeks, holidays) }
+
   first_step = if holidays.has(date) { date.weekday() } else { 7 }
   date.plus_days(-first_step - 7 * (weeks - 1))
 }
