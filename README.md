@@ -40,6 +40,17 @@ incident that isn't listed can make its repeat look usual.
 Times are ISO 8601, and one with no offset is in `--zone`. A year of a hundred metrics, read every
 minute (350 MB), takes 3 to 5 seconds and 1.4 GB.
 
+## Holidays
+`--holiday 2026-12-28` judges that date as a Sunday, from midnight to midnight on the `--zone`
+clocks. Each of its minutes learns what's usual from the same clock time on the `--weeks` Sundays
+before it, so your files have to cover those. A Sunday's readings that are in the shift or a listed
+incident are still left out, and no older Sunday takes their place.
+
+Repeat the option for each date. You can always pass the whole year's, since the header names only
+those in the shift or the 12 hours before it, as in "Judged as a Sunday: Fri 25 Dec, Mon 28 Dec". A
+holiday that's a Sunday changes nothing and isn't named. A past holiday's readings still count for
+their own weekday, unless you list it as an incident.
+
 ## Saying what matters
 `--watch` is optional. It takes one CSV, and if it's repeated, only the last is read. The first
 column is `metric`, and any of the others below may follow, in any order:
@@ -86,9 +97,16 @@ files, and end with the rows and sections that the page is drawn from. They cove
 gets that far.
 
 **The baseline.** No reading from the shift, from after it or from a listed incident can change a
-baseline, whether the shift's or that of the 12 hours before it. Which minutes have one, and its
-levels and spreads, are only tested, against a plain model. That one bad week in four or more can't
-hide a fault in a count that's otherwise 0 is only tested too, on drawn cases.
+baseline, whether the shift's or that of the 12 hours before it. A minute's level is worked out from
+just its own values in earlier weeks, and it has none if there are fewer than two. How many weeks
+are looked at, taking their median, and the spreads are only tested, against a plain model. That one
+bad week in four or more can't hide a fault in a count that's otherwise 0 is only tested too, on
+drawn cases.
+
+**Holidays.** In the shift and the 12 hours before it, a holiday minute's level comes only from the
+same clock time on the latest Sundays before it, for Sundays in the years 2 to 9997. Any other
+minute has the level that it would have with no holidays. Reading `--holiday`, and which dates the
+header names, are only tested.
 
 **Each metric once.** Each metric that was read has exactly one row, made from its own readings.
 

@@ -63,6 +63,13 @@ texts name week.svg | sort | diff names -
 draw readings.csv --from 2026-12-31T14:00 --to 2027-01-07T14:00 --watch watch.csv > week.svg
 texts name week.svg | sort | diff names -
 
+# A year's holidays change nothing if the shift meets none, and the longest shift names its own.
+holidays=$(printf -- '--holiday %s ' 2027-03-26 2027-01-04 2027-01-01 2026-12-28 2026-12-25)
+draw_shift readings.csv $holidays | cmp page.svg -
+draw readings.csv --from 2026-12-31T14:00 --to 2027-01-07T14:00 $holidays > week.svg
+texts name week.svg | sort | diff names -
+texts plain week.svg | grep -qx 'Judged as a Sunday: Fri 1 Jan, Mon 4 Jan'
+
 # Nonsense during the listed incident doesn't change a byte of the page.
 awk -F , -v OFS=, '
   $1 >= "2026-12-31T08:05Z" && $1 <= "2026-12-31T10:25Z" { for (i = 2; i <= NF; i++) $i = -1e6 }
