@@ -96,57 +96,64 @@ The proofs begin with the metrics, the incidents and the watch list as they were
 files, and end with the rows and sections that the page is drawn from. They cover every run that
 gets that far.
 
+The rules below share two limits. Finding a metric's polling interval is only tested, and so is
+which value a minute gets: the mean of its readings, or else an earlier reading that still stands.
+
 **The baseline.** No reading from the shift, from after it or from a listed incident can change a
 baseline, whether the shift's or that of the 12 hours before it. A minute's level is worked out from
 just its own values in earlier weeks, and it has none if there are fewer than two. How many weeks
-are looked at, taking their median, and the spreads are only tested, against a plain model. That one
-bad week in four or more can't hide a fault in a count that's otherwise 0 is only tested too, on
-drawn cases.
+are looked at, taking their median, and the spreads are only tested, against a plain model.
 
-**Holidays.** In the shift and the 12 hours before it, a holiday minute's level comes only from the
-same clock time on the latest Sundays before it, for Sundays in the years 2 to 9997. Any other
-minute has the level that it would have with no holidays. Reading `--holiday`, and which dates the
+One bad week in four or more shouldn't hide a fault in a count that's otherwise 0. That's only
+tested, and REVIEWS.md has cases where it fails.
+
+**Holidays.** A holiday minute's level comes only from the values at the same clock time on the
+latest Sundays before it. Just after midnight, such a value can be a reading from late on Saturday.
+Any other minute has the level that it would have with no holidays, though its spread can change.
+Both rules hold in the shift and in the 12 hours before it. Reading `--holiday`, and which dates the
 header names, are only tested.
 
 **Each metric once.** Each metric that was read has exactly one row, made from its own readings.
 
 **Missing data.** A minute has a value if there's a reading in it, and has none if there's no
-reading in it or in the 90 minutes before. A minute with no value or no baseline gets no departure,
-and its metric is never listed as usual. Finding the polling interval, by which a faster metric goes
-missing sooner, is only tested, as is which value a minute gets.
+reading in it or in the 90 minutes before. That a shorter silence shows as a gap is only tested. A
+minute with no value or no baseline gets no departure, and its metric is never listed as usual.
 
 **Shades.** A departure is the distance of a minute's value from that minute's level, in that
 minute's spreads, to the nearest hundredth and as far as 999. The shades begin at departures of 0,
 3, 6 and 9 in every row, and the bands add up to the departure, as far as 12. Where the spread is 0,
 any change is off the scale.
 
-**The watch list.** A metric with a minute of the shift past a limit is listed as astray, and that
-minute weighs at least 6 spreads. A metric that's astray without the list is never listed as usual
-with it, and no other is excused. The list changes none of the shift's baselines, departures or
-gaps. A minute counts if it's past a limit. Any other counts only if it's beyond 3 spreads on a side
-that's watched, and then it does unless there's a margin. How far a margin reaches, which settings a
-metric takes from the list, and which minute gives a row's Peak are only tested.
+**The watch list.** A metric with a minute of the shift past a limit is listed as astray. A metric
+that's astray without the list is never listed as usual with it, and only such a metric can be
+excused. The list changes none of the shift's baselines, departures or gaps. Which settings a metric
+takes from the list is only tested.
 
-**Going astray.** A metric with no `side`, `margin` or `minutes` that was ever beyond 6 spreads is
-listed as astray. Five or more minutes in a row that count, or as many as `minutes` says, are always
-in an episode, if they outlast one and a half polling intervals, though finding the interval at that
-minute is only tested. An episode begins in a minute that counts, and never just after another such
-minute. That lesser blips make no episode, how one carries on through dips and lulls, and how much
-it weighs are only tested, against a plain model.
+**Which minutes count.** A minute past a limit always counts toward going astray, and weighs at
+least 6 spreads. Any other minute has to be beyond 3 spreads, on a side that's watched, and then
+only a margin can stop it from counting. How far a margin reaches is only tested.
 
-**Groups and order.** Two metrics whose worst episodes were together, as NOTES.md defines that, are
-in one group, and two are in one group only if a chain of such pairs links them. Each group's rows
-are in the order in which their own worst episodes began. The worst is the one that weighs most in
-the shift, and it began where the episode that takes it in begins, once the 12 hours before count
-too. That's never in the middle of a run of minutes that count, except at the 12-hour limit.
-That there is such an episode is checked on every call. The departures and polling intervals in
-those hours, the order of the sections, ties between rows, and that a lone metric isn't headed as a
-group are only tested.
+**Going astray.** The metrics listed as astray are those with an *episode*, a spell of minutes that
+count. One minute beyond 6 spreads is enough, for a metric with no `side`, `margin` or `minutes`. So
+are five in a row that count, or as many as `minutes` says, if they outlast one and a half polling
+intervals. That lesser blips make no episode, how one carries on through dips and lulls, and how
+much it weighs are only tested, against a plain model.
 
-**Reading the files and writing the SVG are only tested.** The tests compare mixes of files with a
-plain model. They read the finished page by its own key, and check the shades, gaps and black lines
-beside each name, the times of the pointers and the axis, and that no name, caption or chart covers
-another. They estimate the widths of words, and use no real SVG renderer. A script checks that the
-sample's planted faults are found, and no others.
+**Groups and order.** A metric's worst episode is the one that weighs most in the shift. Two metrics
+whose worst episodes were together, as NOTES.md defines that, are in one group, and two are in one
+group only if a chain of such pairs links them. Each group's rows are in the order in which those
+episodes began. The order of the sections, ties between rows, and that a lone metric isn't headed as
+a group are only tested.
+
+**When trouble began.** A worst episode is followed back for up to 12 hours before the shift. It
+begins in a minute that counts, and never in the middle of a run of them, except at that limit. The
+departures in those 12 hours are only tested. That following back never loses the episode is checked
+on every call.
+
+**Reading the files and writing the SVG are only tested,** as is which minute gives a row's Peak.
+The tests compare mixes of files with a plain model. They read the finished page by its own key, and
+check the shades, gaps and black lines beside each name, the times of the pointers and the axis, and
+that no name, caption or chart covers another. They estimate the widths of words, and use no real
+SVG renderer. A script checks that the sample's planted faults are found, and no others.
 
 Indexes and arithmetic that the compiler can't prove safe are checked at run time.
