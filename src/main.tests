@@ -265,11 +265,17 @@ test "any departures and gaps can be read back from the page by its key" (plan: 
 }
 
 // A metric that's read every `pace` minutes from the minute `from` up to `to`, counted from six on
-// Thursday, and at the same times in four earlier weeks. `value` takes the weeks back and the
-// minute.
-fn feed(name: Str, from: Int, to: Int, value: fn(Int, Int) -> F64?, pace: Int = 1) -> Text {
+// Thursday, and at the same times in earlier weeks. `value` takes the weeks back and the minute.
+fn feed(
+  name: Str,
+  from: Int,
+  to: Int,
+  value: fn(Int, Int) -> F64?,
+  pace: Int = 1,
+  weeks: Int = 4,
+) -> Text {
   var lines = ""
-  for back in 0..=4 {
+  for back in 0..=weeks {
     for poll in 0..(to - from) / pace {
       minute = from + poll * pace
       read = value(back, minute) else continue
@@ -709,4 +715,21 @@ test "a holiday that isn't a real date in that form is refused" with scenarios {
       expect ran.stderr.lines()[0].contains("--holiday")
     }
   })
+}
+
+test "an outage is astray though half of the weeks ran higher, and neither level is"
+    with scenarios {
+  feeds = ["grew", "payday", "high", "low"].map(name => {
+    feed(name, 90, 450, pace: 5, weeks: 8, value: (back, minute) => match (name, back, minute) {
+      ("grew", 0, 180..=359) | ("payday", 0, 185..=359) => 0.0
+      ("grew" | "high", _, _) => if back <= 4 { 650.0 } else { 500.0 }
+      else => F64(495 + 150 * (back % 2) + (8 * minute + 5 * back) % 11)
+    })
+  })
+
+  view = page_of(feeds, 120, 420)
+  expect view.contents()
+    == ["2 went astray together", "| grew", "| payday", "2 ran as usual", "high", "low"]
+  expect captions_of(view, "grew") == "09:00|−5.2|0|575|back to usual"
+  expect view.caption("payday", "From") == "09:05"
 }
