@@ -344,3 +344,36 @@ test "one bad spell in one of four weeks hides no fault as any holiday begins or
   spell = (week + 1h * min(from, to), week + 1h * (max(from, to) + 1))
   expect finds_fault(holiday, shift: (start, start + 1h), spell, fault: start)
 }
+
+type SixOrMore = Int where 6 <= it <= 13
+type Rise = Int where 125 <= it <= 160
+type Noise = Int where 0 <= it <= 25
+
+test "whichever half of six or more weeks ran higher, an outage is astray, and neither level is" (
+  weeks: SixOrMore,
+  rise: Rise,
+  noise: Noise,
+  seed: u64,
+) {
+  // In the second, one of the higher weeks had an incident that nobody listed.
+  var rng = random.new(seed), levels = List.filled_by(weeks, i => 500 + rise * (i % 2))
+  levels[1] = each(500 + rise, 9000)
+  rng.shuffle(edit levels)
+
+  var readings = List<Reading>()
+  for i, level in levels {
+    for minute in -30..90 {
+      value = level - noise + rng.below(2 * noise + 1)
+      readings.push(reading(1m * minute - 168h * (weeks - i), F64(value)))
+    }
+  }
+
+  for minute in 0..60 {
+    readings.push(reading(1m * minute, F64([500, 0, 500 + rise][minute / 20])))
+  }
+
+  setup = Setup { shift: shift_of(1h), incidents: [], weeks, local: Zone.new_utc() }
+  expect Row.of(Metric { name: "traffic", readings }, setup).verdicts
+      .map(verdict => verdict.counts())
+    == List.filled_by(60, minute => 20 <= minute < 40)
+}
