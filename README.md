@@ -85,6 +85,11 @@ a pattern that matches nothing gets a warning.
 - A black line under a chart marks the minutes past a limit. The list never changes the chart itself.
 - A metric that's nearly always the same is judged by the blip that most weeks have in those hours.
   Such a blip is usual unless it lasts. Where most weeks have none, even a lone error is astray.
+- If half of six or more weeks ran higher, through growth or a fortnightly payday, both levels are
+  usual, since no week but the farthest counts as farther off than the second-farthest is from their
+  median. An outage is astray if the higher level is up to about 55% above the lower, or 45% with an
+  odd number of weeks. Noise of 5% brings that down to about 30%. Beyond that, or with fewer weeks,
+  an outage can run as usual, so give such a metric a `low` limit.
 - Beside each chart are when its trouble began, its peak, and how it stands at the end of the shift.
   Trouble that carries on from before the shift is followed back for up to 12 hours, and its pointer
   is at the chart's left edge.

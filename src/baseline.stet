@@ -188,15 +188,34 @@ fn weeks_in_reach(history: History, margin: Size, weeks: Weeks) -> Int {
 fn Evidence.of(by_week: [F64?]) -> Evidence {
   values = by_week.filter_map(value => value)
   if values.size < fewest_weeks { return Evidence { level: none, by_week: [], errors: [] } }
-  Evidence { level: median(values), by_week, errors: forecast_errors(values) }
+  level = median(values)
+  Evidence { level, by_week, errors: errors_among(values, level) }
+}
+
+// With this many weeks, two halves that differ have two ordinary levels, and it isn't chance.
+const weeks_for_two_levels = 6
+
+// Leaving out a week of one such half swings the median to the other, so every week seems to miss
+// by twice its distance from the level. So no error is pushed past the second-farthest week's
+// distance. The farthest may have had an incident.
+fn errors_among(values: [F64], level: F64) -> List<F64> {
+  require values.size >= fewest_weeks
+
+  rising = values.sorted_by(value => value)
+  var errors = forecast_errors(rising)
+  if rising.size < weeks_for_two_levels { return errors }
+
+  distances = rising.map(value => (value - level).abs())
+  second_farthest = distances.sorted_by(distance => distance)[distances.size - 2]
+  for i, edit error in errors { error = min(error, max(distances[i], second_farthest)) }
+  errors
 }
 
 // How far each week is from the median of the others. The shift is judged by a level that it had
 // no part in, and measuring the weeks against their own median would understate the spread.
-fn forecast_errors(values: [F64]) -> List<F64> {
-  require values.size >= fewest_weeks
+fn forecast_errors(rising: [F64]) -> List<F64> {
+  require rising.size >= fewest_weeks
 
-  rising = values.sorted_by(value => value)
   (low, high) = ((rising.size - 2) / 2, (rising.size - 1) / 2)
   List.filled_by(rising.size, left_out => {
     below = rising[if low < left_out { low } else { low + 1 }]

@@ -161,7 +161,12 @@ fn plain_misses(weeks: [ByWeek], minutes: [Int]) -> List<F64> {
 
 fn misses_among(values: [F64]) -> List<F64> {
   if values.size < 2 { return [] }
-  List.filled_by(values.size, i => (values[i] - middle(values[..i] + values[i + 1..])).abs())
+  distances = values.map(value => (value - middle(values)).abs())
+  List.filled_by(values.size, i => {
+    miss = (values[i] - middle(values[..i] + values[i + 1..])).abs()
+    if values.size < 6 { return miss }
+    min(miss, max(distances[i], distances.sorted_by(distance => -distance)[1]))
+  })
 }
 
 fn most_reach(sizes: [F64]) -> F64 {
