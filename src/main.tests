@@ -733,3 +733,30 @@ test "an outage is astray though half of the weeks ran higher, and neither level
   expect captions_of(view, "grew") == "09:00|−5.2|0|575|back to usual"
   expect view.caption("payday", "From") == "09:05"
 }
+
+test "a second export, with its times cut to the minute, changes nothing" with scenarios {
+  cut = feed("ms", 60, 300, pace: 5, value: (back, minute) => match (back, minute) {
+    (0, 180..=224) => 5000.0
+    else => 100.0
+  })
+
+  (exact, watch) = (cut.replace(":00.000Z", ":07Z"), "metric,minutes\nms,10\n")
+  view = page_of([exact, cut], 120, 240, watch)
+  expect view.contents() == ["1 went astray alone", "ms"]
+  expect view.caption("ms", "From") == "09:00"
+  expect view.cells("ms", 120).all(cell => cell is :measured(_))
+  for alone in [exact, cut] { expect page_of([alone], 120, 240, watch) == view }
+}
+
+test "sixty readings to a timestamp have a baseline" with scenarios {
+  feeds = List.filled_by(60, second => {
+    feed(
+      "ms",
+      0,
+      4,
+      (back, minute) => F64(second + if back == 0 and minute >= 2 { 5000 } else { 20 }),
+    )
+  })
+
+  expect captions_of(page_of(feeds, 0, 4), "ms") == "06:02|+off scale|5.03k|49.5|still astray"
+}
