@@ -377,3 +377,52 @@ test "whichever half of six or more weeks ran higher, an outage is astray, and n
       .map(verdict => verdict.counts())
     == List.filled_by(60, minute => 20 <= minute < 40)
 }
+
+type Second = Int where 0 <= it < 60
+type SlowPace = Int where 2 <= it <= 20
+type Extras = Int where 1 <= it <= 70
+
+test "however many extra readings a slower feed has within a minute, it's judged the same" (
+  pace: SlowPace,
+  second: Second,
+  extras: Extras,
+  seed: u64,
+) {
+  // The extras are cut to the minute or fall anywhere in it, with each poll or with half of them.
+  (seconds, one_in) = (each(1, 60), each(1, 2))
+  var rng = random.new(seed), plain = List<Reading>(), more = List<Reading>()
+  for back in reverse 0..=2 {
+    for poll in 0..12 {
+      if back == 0 and poll == 9 { continue }
+      value = [if poll is 1 | 5 | 6 | 7 { four_spreads } else { 0.0 }, 1.0, -1.0][back]
+      start = 1m * pace * poll - 168h * back
+      plain.push(reading(start + 1s * second, value))
+      if rng.below(one_in) > 0 { continue }
+      for _ in 0..extras { more.push(reading(start + 1s * rng.below(seconds), value)) }
+    }
+  }
+
+  setup = Setup { shift: shift_of(13m * pace), incidents: [], weeks: 8, local: Zone.new_utc() }
+  alone = Row.of(Metric { name: "a", readings: plain }, setup)
+  both = Row.of(Metric { name: "a", readings: (plain + more).sorted_by(taken => taken.at) }, setup)
+  expect both.cells == alone.cells
+  expect both.episodes == alone.episodes
+}
+
+type FastPace = Int where 1 <= it <= 59
+
+test "however fast a feed is read, a minute that lost its readings is a gap" (
+  pace: FastPace,
+  second: Second,
+  lost: Pace,
+) {
+  polls = List.filled_by(1200 / pace, poll => 1s * (poll * pace - second))
+  readings = [2, 1, 0].flat_map(back => {
+    kept = polls.filter(after => back > 0 or after / 1m != lost)
+    kept.map(after => reading(after - 168h * back, 1.0))
+  })
+
+  setup = Setup { shift: shift_of(15m), incidents: [], weeks: 8, local: Zone.new_utc() }
+  expect Row.of(Metric { name: "a", readings }, setup).cells
+    == cells_of("{"0".repeat(lost)}.{"0".repeat(14 - lost)}")
+}
