@@ -30,7 +30,8 @@ Input
 Minutes
 - Nothing finer than a minute is shown. A minute's value is the mean of its readings, however few arrived. If they differ, it's rounded to 12 figures.
 - A reading stands until the next is due, or until the next arrives if that's within one and a half polling intervals.
-- The polling interval is the median gap between the last 60 readings that the baseline may use, and at most an hour. Wherever the median gap among a reading and the five on each side is three quarters of that or less, it's the interval there. So a feed that speeds up is held to its new pace after about three readings, and one that slows down shows gaps.
+- A poll is all the readings in one minute of the clock, or after 90 seconds of silence, all those within 60 seconds. If two polls' midpoints are under 75 seconds apart, their gap is the silence between them. Otherwise it's the middle one of the times between their first readings, their last readings and their minutes. So with extra readings, a feed that's read every 61 to 89 seconds can pass for a fast one that loses minutes, and show gaps.
+- The polling interval is the median gap between the last 60 polls that the baseline may use, and at most an hour. Wherever the median gap among a poll and the five on each side is three quarters of that or less, it's the interval there. So a feed that speeds up is held to its new pace after about three polls, and one that slows down shows gaps.
 - A slower feed never counts as complete. If polling slows for the night, the minutes between readings are striped. If earlier weeks are rolled up to five minutes and the last hour isn't, four minutes in five have no baseline, and a spike in them isn't shown.
 
 Baseline

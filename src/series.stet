@@ -3,20 +3,20 @@ import math
 import printf
 import ./metrics { Reading }
 
-// The time from one reading to the next. If it had no limit, one old reading of a sparse metric
-// could stand in for a whole shift.
+// The time from one poll to the next. If it had no limit, one old reading of a sparse metric could
+// stand in for a whole shift.
 pub type Interval = Duration where 0s <= it <= 1h
 
-// Only this many of the latest readings set the interval, since polling rates get changed.
-const recent_readings = 60
+// Only this many of the latest polls set the interval, since polling rates get changed.
+const recent_polls = 60
 
-// The median time between readings, or none if there aren't two.
+// The median time between polls, or none if there aren't two.
 pub fn usual_interval(readings: [Reading]) -> Interval? {
-  recent = readings.last_items(recent_readings)
-  var gaps = List<Interval>()
-  for i in 1..recent.size {
-    gap = recent[i].at - recent[i - 1].at
-    if gap > 0s { gaps.push(min(gap, 1h)) }
+  var gaps = List<Interval>(), end = readings.size, later = start_of_last_poll(readings)
+  while later > 0 and gaps.size < recent_polls - 1 {
+    earlier = start_of_last_poll(readings[..later])
+    gaps.push(time_between(readings[earlier..later], readings[later..end]))
+    (later, end) = (earlier, later)
   }
 
   if gaps.is_empty() { return none }
@@ -24,17 +24,64 @@ pub fn usual_interval(readings: [Reading]) -> Interval? {
   gaps[(gaps.size - 1) / 2]
 }
 
-// A change of pace is seen in this many readings on each side, which one retry can't sway.
-const nearby_readings = 5
+// A feed that's read every minute is never silent for this long, unless it loses a reading.
+const slow_silence = 90s
 
-// The time between readings around the minute that begins at `start`. A feed that speeds up is held
+// A poll is all the readings in one minute of the clock, so that retries and second exports add
+// none. After a silence, it's all those within 60 seconds, even if a minute ends among them.
+fn start_of_last_poll(readings: [Reading]) -> Size {
+  claim result <= readings.size
+
+  [.., previous, last] = readings else return 0
+  if last.at - previous.at >= 1m { return readings.size - 1 }
+
+  first = readings.partition_point(reading => reading.at <= last.at - 1m)
+  if first > 0 and readings[first].at - readings[first - 1].at >= slow_silence { return first }
+  minute = last.at.round_down(1m)
+  readings.partition_point(reading => reading.at < minute)
+}
+
+// How many of the readings are in the same minute as the first.
+fn count_in_first_minute(readings: [Reading]) -> Size {
+  claim result <= readings.size
+
+  [first, second, ..] = readings else return readings.size
+  end = first.at.round_down(1m) + 1m
+  if second.at >= end { 1 } else { readings.partition_point(reading => reading.at < end) }
+}
+
+// The polls of a feed that's read all through each minute are about a minute apart, and seldom
+// this.
+const slow_pace = 75s
+
+// The time from one poll to the next, given the readings of each.
+fn time_between(earlier: [Reading], later: [Reading]) -> Interval {
+  (first, last) = (earlier[0].at, earlier[earlier.size - 1].at)
+  (by_first, by_last) = (later[0].at - first, later[later.size - 1].at - last)
+
+  // A fast feed is held to the time between its readings, so that an empty minute is a gap.
+  if (by_first + by_last) / 2 < slow_pace { return later[0].at - last }
+
+  // Extra readings may have come first or last, so if those disagree, the minutes decide.
+  by_minute = later[0].at.round_down(1m) - first.round_down(1m)
+  min(by_minute.clamp(min(by_first, by_last), max(by_first, by_last)), 1h)
+}
+
+// A change of pace is seen in this many polls on each side, which one retry can't sway.
+const nearby_polls = 5
+
+// The time between polls around the minute that begins at `start`. A feed that speeds up is held
 // to its new pace, but one that slows down is still held to the usual `interval`, and shows gaps.
 pub fn pace_in(readings: [Reading], interval: Interval, start: Moment) -> Interval {
   claim result <= interval
 
-  latest = readings.partition_point(reading => reading.at < start + 1m) - 1
-  first = max(latest - nearby_readings, 0)
-  end = min(latest + nearby_readings + 1, readings.size)
+  var end = readings.partition_point(reading => reading.at < start + 1m)
+  var first = start_of_last_poll(readings[..end])
+  for _ in 0..nearby_polls {
+    first = start_of_last_poll(readings[..first])
+    end += count_in_first_minute(readings[end..])
+  }
+
   nearby = usual_interval(readings[first..end]) else return interval
 
   // Jitter is no change of pace. It's one if a lost reading would pass for a late one.

@@ -94,3 +94,17 @@ test "the interval is the median of the last 59 gaps, or the shorter of the midd
   expect interval_of(List.filled(30, 5m) + List.filled(29, 1m)) == 5m
   expect interval_of(List.filled(90, 1m) + List.filled(30, 5m)) == 5m
 }
+
+test "a retry is no poll of its own, even if it's in the next minute" {
+  (pace, retry) = (each(2m, 150s, 5m, 1h), each(5s, 30s))
+  polls = List.filled_by(20, i => 58s + pace * i)
+  expect usual_interval(polls.flat_map(at => [reading(at, 1.0), reading(at + retry, 1.0)])) == pace
+}
+
+test "a second export, with its times cut to the minute, puts no gaps in a 90-second feed" {
+  phase = 1s * each(0..60)
+  polls = List.filled_by(80, i => phase + 90s * i)
+  readings = polls.flat_map(at => [reading(at.round_down(1m), 1.0), reading(at, 1.0)])
+  interval = usual_interval(readings) else panic("there are many polls")
+  expect minutes(readings, interval, 110) == "1".repeat(110)
+}
