@@ -760,3 +760,56 @@ test "sixty readings to a timestamp have a baseline" with scenarios {
 
   expect captions_of(page_of(feeds, 0, 4), "ms") == "06:02|+off scale|5.03k|49.5|still astray"
 }
+
+// A metric that's about `level(weeks back, minute)`, with a spread of 3.7. It's read every `pace`
+// minutes, at `phases.0` minutes past in earlier weeks and `phases.1` now.
+fn polled(name: Str, pace: Int, phases: (Int, Int), level: fn(Int, Int) -> Int) -> Text {
+  feed(name, -180, 510, (back, minute) => {
+    if minute.floor_mod(pace) != (if back > 0 { phases.0 } else { phases.1 }) { return none }
+    F64(level(back, minute) + [0, -2, -1, 1, 2][back])
+  })
+}
+
+fn opens_at_nine(minute: Int) -> Int {
+  if minute < 180 { 50 } else { 500 }
+}
+
+test "polls that move raise no false alarm, and hide no fault" with scenarios {
+  feeds = [
+    polled("later", 5, (0, 2), (_, minute) => opens_at_nine(minute)),
+    polled("earlier", 5, (2, 0), (_, minute) => opens_at_nine(minute)),
+    polled("hourly", 60, (0, 24), (_, minute) => 720 + 2 * minute),
+    polled("broken", 5, (0, 2), (back, minute) => {
+      if back == 0 and minute >= 212 { 50 } else { opens_at_nine(minute) }
+    }),
+    polled("missed", 5, (0, 0), (back, minute) => if back > 0 and minute == 150 {
+      500
+    } else {
+      50
+    }),
+  ]
+
+  view = page_of(feeds, 120, 240)
+  expect view.contents() == [
+    "2 went astray separately",
+    "missed",
+    "broken",
+    "3 ran as usual",
+    "earlier",
+    "hourly",
+    "later",
+  ]
+  expect ["missed", "broken"].map(name => view.caption(name, "From")) == ["08:30", "09:32"]
+}
+
+test "a reading that stands across a holiday's midnight is judged by its own day" with scenarios {
+  saturday = utc("2026-11-21T00:02")
+  hourly = List.filled_by(920, hours => {
+    day = hours / 24
+    value = if day % 7 == 0 { 900 } else if day % 7 == 1 or day == 37 { 50 } else { 500 }
+    "{saturday + 1h * hours},atm,{value}\n"
+  })
+
+  view = page_with("--from 2026-12-27T22:00 --to 2026-12-29T06:00 --holiday 2026-12-28", hourly)
+  expect view.contents() == ["1 ran as usual", "atm"]
+}
