@@ -426,3 +426,54 @@ test "however fast a feed is read, a minute that lost its readings is a gap" (
   expect Row.of(Metric { name: "a", readings }, setup).cells
     == cells_of("{"0".repeat(lost)}.{"0".repeat(14 - lost)}")
 }
+
+type AnyPace = Int where 2 <= it <= 60
+type Phases = List<Second> where 3 <= it.size <= 9
+
+// A poller reads every `pace` minutes. It has a phase in the shift, and one in each earlier week.
+data Poller { pace: AnyPace, phases: Phases }
+
+fn Poller.row(self, value: fn(Int, Int) -> Int) -> Row {
+  var readings = List<Reading>()
+  for back, phase in reverse @phases {
+    for minute in -300..360 {
+      if (minute - phase) % @pace != 0 { continue }
+      for after in [0s, 9s] {
+        readings.push(reading(1m * minute + after - 168h * back, F64(value(back, minute))))
+      }
+    }
+  }
+
+  setup = Setup { shift: shift_of(1h), incidents: [], weeks: 8, local: Zone.new_utc() }
+  Row.of(Metric { name: "a", readings }, setup)
+}
+
+test "however polls move, a metric that rises or falls as it always does has no departure" (
+  drawn: Poller,
+  restart: u8,
+  step_at: Second,
+  change: i8,
+) {
+  // In the second, the poller restarted just once.
+  since = 1 + Int(restart) % drawn.phases.size
+  once = List.filled_by(drawn.phases.size, back => drawn.phases[Int(back >= since)])
+  (poller, slope) = (each(drawn, Poller { ..drawn, phases: once }), each(0, 1))
+  row = poller.row((_, minute) => Int(change) * (slope * minute + 100 * Int(minute >= step_at)))
+  expect row.cells == cells_of("0".repeat(60))
+}
+
+test "a reading has one departure for as long as it stands" (poller: Poller, seed: u64) {
+  var rng = random.new(seed)
+  cells = poller.row((_, minute) => minute + rng.below(200)).cells
+  for minute in 1..60 {
+    if (minute - poller.phases[0]) % poller.pace != 0 { expect cells[minute] == cells[minute - 1] }
+  }
+}
+
+test "however polls move, a reading beyond the polls on both sides is a departure" (
+  poller: Poller,
+) {
+  side = each(-1, 1)
+  row = poller.row((back, minute) => minute + if back == 0 { side * 9 * poller.pace } else { 0 })
+  expect row.cells.all(cell => cell is :measured(amount) and side * amount > 300)
+}
