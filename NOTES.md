@@ -1,8 +1,7 @@
 # Notes
 
 ## Open questions
-- **If a holiday's latest Sunday is in the shift, should an older one take its place?** Here none does. Rule 1 leaves it out, and it's still one of the `--weeks`, as a week in a listed incident is. So in a shift of over a day, such a minute has no baseline with `--weeks 2`, and needs `--weeks 5` to have rule 6's four complete weeks.
-- **Should a holiday change the spread of the minutes next to it?** Here it can, since the ticket keeps only their level, and a spread draws on the minutes on each side. That's so even if the shift ends as the holiday begins, when the header doesn't name it.
+- **At a holiday's midnights, may a poll from Saturday or Monday be one of the two on either side?** Here it may not, since rule 10 outranks the range. So if polls have moved, a holiday's first or last reading is judged by the Sunday's poll alone, and a slow feed that's changing quickly then can still go astray.
 
 ## Rules that must always hold
 1. Nothing that was measured during the shift, after it or in a listed incident affects what counts as usual, in the shift or in the minutes before it.
@@ -14,8 +13,9 @@
 7. A metric with a minute of the shift past a limit is always listed as astray.
 8. A metric that's astray without the watch list is never listed as usual with it.
 9. The watch list never changes a baseline, a shade or the mark of a gap.
-10. A holiday minute's usual level comes from Sundays alone.
-11. Any other minute keeps the usual level that it has without `--holiday`.
+10. The usual level of a reading that was taken on a holiday comes from Sundays alone.
+11. Any other reading keeps the usual level that it has without `--holiday`.
+12. A reading has one departure for as long as it stands in the shift.
 
 ## Other rules
 Input
@@ -29,13 +29,16 @@ Input
 
 Minutes
 - Nothing finer than a minute is shown. A minute's value is the mean of its readings, however few arrived. If they differ, it's rounded to 12 figures.
-- A reading stands until the next is due, or until the next arrives if that's within one and a half polling intervals.
+- A reading stands until the next is due, or until the next arrives if that's within one and a half polling intervals. If its minute had several, their mean stands. It has a baseline for just as long, if the minute that it was taken in has one.
 - A poll is all the readings in one minute of the clock, or after 90 seconds of silence, all those within 60 seconds. If two polls' midpoints are under 75 seconds apart, their gap is the silence between them. Otherwise it's the middle one of the times between their first readings, their last readings and their minutes. So with extra readings, a feed that's read every 61 to 89 seconds can pass for a fast one that loses minutes, and show gaps.
 - The polling interval is the median gap between the last 60 polls that the baseline may use, and at most an hour. Wherever the median gap among a poll and the five on each side is three quarters of that or less, it's the interval there. So a feed that speeds up is held to its new pace after about three polls, and one that slows down shows gaps.
 - A slower feed never counts as complete. If polling slows for the night, the minutes between readings are striped. If earlier weeks are rolled up to five minutes and the last hour isn't, four minutes in five have no baseline, and a spike in them isn't shown.
 
 Baseline
 - The level is the median of the same minute, on the local clocks, in earlier weeks. With fewer than two such weeks there's no baseline. Of an hour that came twice, the first is used.
+- Whether most weeks were read in a minute is asked of those that have a value in it. If they weren't, the two levels are the medians of each week's poll before and of its poll after. A week that was read in the minute, or has a gap next, gives its one value to both.
+- If just half were read in it, the range reaches no further than their median. Otherwise the false alarms would come back when a restart is halfway through the weeks.
+- The earlier level has the minute's spread, and the later has that of the minute by which most weeks were read again. For a value between them, Usual is the value itself.
 - The spread is 1.4826 times the median distance of a week from the other weeks' median, over 30 minutes or three polling intervals on each side, whichever is longer.
 - In a minute with six or more weeks, that distance is at most the second-farthest week's distance from the level, or the week's own if that's more.
 - Where the spread comes to 0, as for a count that's nearly always 0, it's those distances' root mean square, and at least a quarter of the largest blip that more than half of the weeks reached during the shift's hours. The root mean square leaves out any week that strayed from the levels over twice as far as more than half of the weeks did.
@@ -48,7 +51,9 @@ Baseline
 
 Holidays
 - A holiday runs from midnight to midnight on the zone's clocks. Its minutes' earlier weeks are the `--weeks` Sundays before it, at the same clock time, in the shift and in the 12 hours before it.
-- A Sunday's minutes have the values that they always do, so a reading from late on Saturday may still stand in the first of them.
+- Where a poll from late on Saturday still stands in a Sunday's first minutes, a holiday takes that Sunday's first poll in its place.
+- A Sunday that's in the shift is still one of the `--weeks`, as a week in a listed incident is, and no older one takes its place. So such a minute has no baseline with `--weeks 2`.
+- A holiday can change the spread of the minutes next to it, even if the shift ends as the holiday begins, when the header doesn't name it.
 - Where a spread or a blip takes in both a holiday and another day, the holiday's latest Sunday is one week with that day's latest week, and so on back. But whether at most one week left the level is asked on each side of that midnight by itself, since one bad Sunday could count as two weeks.
 - A past holiday's readings count for their own weekday, and never for a Sunday.
 - The header names each holiday that has a minute in the shift or in the 12 hours before it, once and in date order. One that's a Sunday changes nothing and isn't named.

@@ -85,6 +85,11 @@ a pattern that matches nothing gets a warning.
 - A black line under a chart marks the minutes past a limit. The list never changes the chart itself.
 - A metric that's nearly always the same is judged by the blip that most weeks have in those hours.
   Such a blip is usual unless it lasts. Where most weeks have none, even a lone error is astray.
+- While a reading stands, it's judged by what was usual in the minute it was taken. If most earlier
+  weeks weren't read in that minute, as after a poller restarts, anything between the levels of
+  their polls on either side is no departure, and anything else is judged by the nearer. So a rise
+  that's up to one poll late, or a missed job that lasts only one poll, can't be seen then. A
+  holiday uses only the polls on the Sunday itself.
 - If half of six or more weeks ran higher, through growth or a fortnightly payday, both levels are
   usual, since no week but the farthest counts as farther off than the second-farthest is from their
   median. An outage is astray if the higher level is up to about 55% above the lower, or 45% with an

@@ -6,12 +6,32 @@ import time { Date }
 import zone { Zone }
 import ./blips
 import ./history { History }
-import ./series
-import ./shift { Minute }
+import ./series { Poll, Polls }
 import ./times { Holidays }
 
 // The spread is 0 for a metric that doesn't vary at this time in most weeks.
 pub data Usual { level: F64, spread: F64 }
+
+// What's usual at the earlier weeks' polls on either side of a minute. The two are the same if most
+// of those weeks were read in it.
+pub data Range { before: Usual, after: Usual }
+
+// What a value is judged by. Nobody measured what came between the polls, so all of that is usual.
+pub fn Range.nearest(self, value: F64) -> Usual {
+  (before, after) = (@before.level, @after.level)
+  nearer = if (value - after).abs() < (value - before).abs() { @after } else { @before }
+  if before < value < after or after < value < before {
+    Usual { ..nearer, level: value }
+  } else {
+    nearer
+  }
+}
+
+// It begins `lead` minutes before the shift, since a reading from then may still stand in it.
+pub data Baseline { lead: Size = 0, ranges: List<Range?> = [] }
+
+// What's usual for a reading taken in this minute of the shift, or none if too few weeks can say.
+pub fn Baseline.at(self, minute: Int) -> Range? { try @ranges.get(@lead + minute) }
 
 // One week alone can't show how much weeks differ.
 const fewest_weeks = 2
@@ -31,68 +51,106 @@ const spreads_per_blip = 4.0
 // What the earlier weeks say of one minute. With too few of them it has no level, values or errors.
 data Evidence { level: F64?, by_week: List<F64?>, errors: List<F64>, holiday: Date? = none }
 
-// What's usual in each minute of the shift, or none where too few weeks have a value.
-pub fn learn(
-  history: History,
-  weeks: Weeks,
-  local: Zone,
-  holidays: Holidays = Set(),
-) -> List<Usual?> {
-  claim result.size == history.shift.minutes
-  claim every minute, usual in result {
-    identical(usual?.level, level_in(minute, history, weeks, local, holidays))
+pub fn learn(history: History, weeks: Weeks, local: Zone, holidays: Holidays = Set()) -> Baseline {
+  claim every minute in -result.lead..history.shift.minutes {
+    identical(levels_of(result.at(minute)), levels_in(minute, history, weeks, local, holidays))
   }
 
   shift = history.shift
-  interval = series.usual_interval(history.readings) else return List.filled(shift.minutes, none)
-  margin = margin_for(interval)
-  var evidence = earlier_values(history, interval, margin, weeks, local, holidays)
-    .map(values => Evidence.of(values))
+  interval = series.usual_interval(history.readings) else return Baseline {}
+  (lead, margin) = (farthest_poll(interval), margin_for(interval))
+  polls = earlier_polls(history, interval, weeks, local, holidays)
+  var evidence = polls.map(by_week => Evidence.of(by_week.map(week => week?.latest.value)))
   for i, edit minute in evidence {
-    minute.holiday = times.holiday_at(shift.time_of(i - margin), local, holidays)
+    minute.holiday = times.holiday_at(shift.time_of(i - lead - margin), local, holidays)
   }
 
-  blip = blips.usual_size(evidence[margin..margin + shift.minutes].map(minute => minute.by_week))
-  List.filled_by(shift.minutes, minute => {
-    usual_amid(evidence[minute..=minute + 2 * margin], interval, blip)
+  in_shift = evidence[lead + margin..lead + margin + shift.minutes]
+  blip = blips.usual_size(in_shift.map(minute => minute.by_week))
+  spreads = List.filled_by(shift.minutes + 2 * lead, i => {
+    spread_amid(evidence[i..=i + 2 * margin], interval, blip)
   })
+
+  ranges = List.filled_by(lead + shift.minutes, i => {
+    Range.of(polls[i + margin].filter_map(week => week), spreads[i..])
+  })
+
+  Baseline { lead, ranges }
 }
 
-// A minute's level goes by its own earlier weeks, whatever the minutes around it learn from.
-pub spec fn level_in(
+// `spreads` begins with that of the minute which these polls are around.
+fn Range.of(weeks: [Polls], spreads: [F64?]) -> Range? {
+  claim identical(levels_of(result), levels_among(weeks))
+
+  if weeks.size < fewest_weeks { return none }
+  spread = spreads[0] else panic("that minute has enough weeks")
+
+  // The later level has the spread of the minute by which most weeks were read again.
+  wait = weeks.map(week => max(week.next.offset, 0)).sorted()[weeks.size / 2]
+  Range {
+    before: Usual { level: level_before(weeks), spread },
+    after: Usual { level: level_after(weeks), spread: spreads[wait] else spread },
+  }
+}
+
+fn level_before(weeks: [Polls]) -> F64 { median(weeks.map(week => week.latest.value)) }
+
+fn level_after(weeks: [Polls]) -> F64 {
+  read = weeks.filter(week => week.latest.offset == 0)
+  if 2 * read.size > weeks.size { return level_before(weeks) }
+
+  // If just half were read in this minute, the range reaches no further than what they read.
+  next = median(weeks.map(week => week.next.value))
+  if 2 * read.size < weeks.size {
+    next
+  } else {
+    median([level_before(weeks), level_before(read), next])
+  }
+}
+
+pub spec fn levels_of(found: Range?) -> (F64, F64)? {
+  range = try found
+  (range.before.level, range.after.level)
+}
+
+spec fn levels_among(weeks: [Polls]) -> (F64, F64)? {
+  if weeks.size < fewest_weeks { none } else { (level_before(weeks), level_after(weeks)) }
+}
+
+// A minute's levels go by its own earlier weeks, whatever the minutes around it learn from.
+pub spec fn levels_in(
   minute: Int,
   history: History,
   weeks: Weeks,
   local: Zone,
   holidays: Holidays,
-) -> F64? {
+) -> (F64, F64)? {
   interval = try series.usual_interval(history.readings)
-  count = weeks_in_reach(history, margin_for(interval), weeks)
-  values = values_back(count, minute, history, local, holidays)
-  if values.size < fewest_weeks { none } else { median(values) }
+  levels_among(
+    polls_back(weeks_in_reach(history, interval, weeks), minute, history, local, holidays)
+  )
 }
 
-// The values that a minute finds in this many earlier weeks, latest first.
-spec fn values_back(
+// The polls that a minute finds in this many earlier weeks, latest first.
+spec fn polls_back(
   count: Int,
   minute: Int,
   history: History,
   local: Zone,
   holidays: Holidays,
-) -> List<F64> {
+) -> List<Polls> {
   claim result.size <= max(count, 0)
 
   if count <= 0 { return [] }
-  later = values_back(count - 1, minute, history, local, holidays)
+  later = polls_back(count - 1, minute, history, local, holidays)
   interval = series.usual_interval(history.readings) else return later
-  then = times.weeks_before(history.shift.time_of(minute), count, local, holidays) else return later
-  value = series.value_in(history.readings, interval, then) else return later
-  later + [value]
+  polls = polls_in_week(count, minute, history, interval, local, holidays) else return later
+  later + [polls]
 }
 
-// A minute that's in no holiday has the level that it would have if there were none.
+// A minute that's in no holiday has the levels that it would have if there were none.
 pub proof fn holidays_keep_other_levels(
-  minute: Minute,
+  minute: Int,
   history: History,
   weeks: Weeks,
   local: Zone,
@@ -101,19 +159,19 @@ pub proof fn holidays_keep_other_levels(
   require not holidays.has(local.to_local(history.shift.time_of(minute)).date)
 
   claim identical(
-    level_in(minute, history, weeks, local, holidays),
-    level_in(minute, history, weeks, local, Set()),
+    levels_in(minute, history, weeks, local, holidays),
+    levels_in(minute, history, weeks, local, Set()),
   )
 
   if series.usual_interval(history.readings) is some(interval) {
-    count = weeks_in_reach(history, margin_for(interval), weeks)
-    holidays_keep_other_values(count, minute, history, local, holidays)
+    count = weeks_in_reach(history, interval, weeks)
+    holidays_keep_other_polls(count, minute, history, local, holidays)
   }
 }
 
-proof fn holidays_keep_other_values(
+proof fn holidays_keep_other_polls(
   count: Int,
-  minute: Minute,
+  minute: Int,
   history: History,
   local: Zone,
   holidays: Holidays,
@@ -121,12 +179,12 @@ proof fn holidays_keep_other_values(
   require not holidays.has(local.to_local(history.shift.time_of(minute)).date)
 
   claim identical(
-    values_back(count, minute, history, local, holidays),
-    values_back(count, minute, history, local, Set()),
+    polls_back(count, minute, history, local, holidays),
+    polls_back(count, minute, history, local, Set()),
   )
 
   if count > 0 {
-    holidays_keep_other_values(count - 1, minute, history, local, holidays)
+    holidays_keep_other_polls(count - 1, minute, history, local, holidays)
   }
 }
 
@@ -134,54 +192,98 @@ proof fn holidays_keep_other_values(
 // The level doesn't, or a short job that runs every night would look like a departure.
 fn margin_for(interval: series.Interval) -> Size { max(30, 3 * (interval / 1m)) }
 
-// For each minute of the shift and its margins, the metric's value at that time of week in each
-// earlier week that has any.
-fn earlier_values(
+// A poll on either side of a minute is at most this many minutes from it.
+fn farthest_poll(interval: series.Interval) -> Size { interval * 3 / 2 / 1m + 1 }
+
+// How many minutes on each side of the shift the baseline draws on.
+fn reach_for(interval: series.Interval) -> Size { farthest_poll(interval) + margin_for(interval) }
+
+// For each minute of the shift and within reach of it, the metric's polls at that time of week in
+// each earlier week that has any.
+fn earlier_polls(
   history: History,
   interval: series.Interval,
-  margin: Size,
   weeks: Weeks,
   local: Zone,
   holidays: Holidays,
-) -> List<List<F64?>> {
+) -> List<List<Polls?>> {
   require history.readings.size > 0
   proved require series.usual_interval(history.readings) == interval
 
-  claim every i, values in result {
+  claim every i, polls in result {
     identical(
-      values.filter_map(value => value),
-      values_back(weeks_in_reach(history, margin, weeks), i - margin, history, local, holidays),
+      polls.filter_map(week => week),
+      polls_back(
+        weeks_in_reach(history, interval, weeks),
+        i - reach_for(interval),
+        history,
+        local,
+        holidays,
+      ),
     )
   }
 
-  shift = history.shift
-  minutes = shift.minutes + 2 * margin
-  var by_week = List<List<F64?>>()
-  for back in 1..weeks_in_reach(history, margin, weeks) + 1 {
+  reach = reach_for(interval)
+  minutes = history.shift.minutes + 2 * reach
+  var by_week = List<List<Polls?>>()
+  for back in 1..weeks_in_reach(history, interval, weeks) + 1 {
     invariant every week in by_week { week.size == minutes }
     invariant every i in 0..minutes {
       identical(
-        by_week.map(week => week[i]).filter_map(value => value),
-        values_back(back - 1, i - margin, history, local, holidays),
+        by_week.map(week => week[i]).filter_map(week => week),
+        polls_back(back - 1, i - reach, history, local, holidays),
       )
     }
 
-    values = List.filled_by(minutes, i => {
-      then = try times.weeks_before(shift.time_of(i - margin), back, local, holidays)
-      series.value_in(history.readings, interval, then)
-    })
-
-    if values.any(value => value is not none) { by_week.push(values) }
+    polls = List.filled_by(
+      minutes,
+      i => polls_in_week(back, i - reach, history, interval, local, holidays),
+    )
+    if polls.any(found => found is not none) { by_week.push(polls) }
   }
 
   by_minute = List.filled_by(minutes, i => by_week.map(week => week[i]))
-  prove every i, values in by_minute { identical(values, by_week.map(week => week[i])) }
+  prove every i, polls in by_minute { identical(polls, by_week.map(week => week[i])) }
   by_minute
 }
 
+// The polls around a minute's time of week, some weeks back.
+fn polls_in_week(
+  back: Int,
+  minute: Int,
+  history: History,
+  interval: series.Interval,
+  local: Zone,
+  holidays: Holidays,
+) -> Polls? {
+  // Even beside midnight, a holiday learns only from polls on the Sunday itself.
+  spec now = history.shift.time_of(minute)
+  claim if result is some(found) and times.holiday_at(now, local, holidays) is not none {
+    times.weeks_before(now, back, local, holidays) is some(sunday)
+      and local.to_local(sunday + 1m * found.latest.offset).date == local.to_local(sunday).date
+      and local.to_local(sunday + 1m * found.next.offset).date == local.to_local(sunday).date
+  }
+
+  at = history.shift.time_of(minute)
+  then = try times.weeks_before(at, back, local, holidays)
+  polls = try series.polls_around(history.readings, interval, then)
+  if polls.latest.offset == 0 or times.holiday_at(at, local, holidays) is none { return polls }
+
+  match (is_on_day_of(then, polls.latest, local), is_on_day_of(then, polls.next, local)) {
+    (true, true) => polls
+    (true, false) => Polls.only(polls.latest)
+    (false, true) => Polls.only(polls.next)
+    (false, false) => none
+  }
+}
+
+fn is_on_day_of(start: Moment, poll: Poll, local: Zone) -> Bool {
+  local.to_local(start + 1m * poll.offset).date == local.to_local(start).date
+}
+
 // How many of the weeks the readings may go back to.
-fn weeks_in_reach(history: History, margin: Size, weeks: Weeks) -> Int {
-  span = history.shift.time_of(history.shift.minutes + margin) - history.readings[0].at
+fn weeks_in_reach(history: History, interval: series.Interval, weeks: Weeks) -> Int {
+  span = history.shift.time_of(history.shift.minutes + reach_for(interval)) - history.readings[0].at
   min(weeks, span / 168h + 1)
 }
 
@@ -230,8 +332,8 @@ const unlike_beyond = 3.0
 // A number of readings, and how many times wider their spread has to be for that not to be chance.
 const spells = [(1, 4.0), (3, 2.5), (9, 1.5)]
 
-// What's usual in the middle one of these minutes.
-fn usual_amid(nearby: [Evidence], interval: series.Interval, blip: F64) -> Usual? {
+// The spread of the middle one of these minutes.
+fn spread_amid(nearby: [Evidence], interval: series.Interval, blip: F64) -> F64? {
   middle = nearby[nearby.size / 2]
   level = try middle.level
   weeks = List.filled_by(middle.by_week.size, week => week)
@@ -239,7 +341,7 @@ fn usual_amid(nearby: [Evidence], interval: series.Interval, blip: F64) -> Usual
 
   // What only one week did sets nothing, even if the minutes nearby have too few to outvote it.
   if middle.errors.size >= weeks_to_outvote and is_one_away_at_most(level, nearby, weeks) {
-    return Usual { level, spread: least }
+    return least
   }
 
   // A count that's nearly always 0 has no median error, but its occasional 1 is usual.
@@ -249,7 +351,7 @@ fn usual_amid(nearby: [Evidence], interval: series.Interval, blip: F64) -> Usual
     minute.level is some(other) and (other - level).abs() > unlike_beyond * pooled
   })
 
-  if not is_uneven { return Usual { level, spread: pooled } }
+  if not is_uneven { return pooled }
 
   // The quiet minutes around a busy spell outvote it, and would make its usual noise a departure.
   // So the minutes that are most like this one get a say of their own.
@@ -261,7 +363,7 @@ fn usual_amid(nearby: [Evidence], interval: series.Interval, blip: F64) -> Usual
     if own > times_wider * pooled { spread = max(spread, own) }
   }
 
-  Usual { level, spread }
+  spread
 }
 
 // The positions of the minutes that have a level, by how near that is to `level`, and then by how

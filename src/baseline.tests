@@ -5,6 +5,17 @@ import ./incidents { Incident }
 import ./metrics { Reading }
 import ./shift { Shift }
 
+// What's usual in each minute of the shift, by the polls that stood in it.
+fn usual_by_minute(
+  past: History,
+  weeks: Weeks,
+  local: Zone,
+  holidays: Holidays = Set(),
+) -> List<Usual?> {
+  found = learn(past, weeks, local, holidays)
+  List.filled_by(past.shift.minutes, minute => found.at(minute)?.before)
+}
+
 // Learns an hour's shift from `value(weeks back, minute)`.
 fn learned(weeks_of_data: Int, value: fn(Int, Int) -> F64, weeks: Weeks = 8) -> List<Usual?> {
   var readings = List<Reading>()
@@ -14,7 +25,7 @@ fn learned(weeks_of_data: Int, value: fn(Int, Int) -> F64, weeks: Weeks = 8) -> 
     }
   }
 
-  learn(History.of(readings, shift_of(1h), []), weeks, Zone.new_utc())
+  usual_by_minute(History.of(readings, shift_of(1h), []), weeks, Zone.new_utc())
 }
 
 test "the level is the weeks' median, and the spread is how far they miss each other" {
@@ -71,7 +82,8 @@ test "a week that has no readings doesn't count as one without blips" {
     }
   }
 
-  expect learn(History.of(readings, shift_of(1h), []), 8, Zone.new_utc())[59]?.spread == 0.25
+  expect usual_by_minute(History.of(readings, shift_of(1h), []), 8, Zone.new_utc())[59]?.spread
+    == 0.25
 }
 
 test "the spread of bell-shaped noise is a little over its standard deviation" {
@@ -89,7 +101,8 @@ test "an hourly metric's spread isn't set by two hours whose weeks happened to a
     }
   }
 
-  expect learn(History.of(readings, shift_of(1h), []), 8, Zone.new_utc())[0]?.spread == 1.4826
+  expect usual_by_minute(History.of(readings, shift_of(1h), []), 8, Zone.new_utc())[0]?.spread
+    == 1.4826
 }
 
 test "opening time stays at nine when the clocks change" {
@@ -100,7 +113,7 @@ test "opening time stays at nine when the clocks change" {
   }
 
   shift = Shift.between(utc("2026-10-26T09:00"), utc("2026-10-26T09:01"))
-  expect learn(History.of(readings, shift, []), 8, london())[0]?.level == 900.0
+  expect usual_by_minute(History.of(readings, shift, []), 8, london())[0]?.level == 900.0
 }
 
 test "the errors match leaving each week out in turn" (first: i8, second: i8, more: List<i8>) {
@@ -237,14 +250,14 @@ test "levels and spreads match a plain model, whichever weeks lack a reading" (s
     }
   }
 
-  expect learn(History.of(readings, shift_of(15m), []), 8, Zone.new_utc())
+  expect usual_by_minute(History.of(readings, shift_of(15m), []), 8, Zone.new_utc())
     == List.filled_by(15, minute => plain_usual(weeks, pace, reach, minute))
 }
 
 test "a week whose clocks skipped this time doesn't hide the weeks before it" {
   readings = ["15", "22"].map(day => Reading { at: utc("2026-03-{day}T01:30"), value: 7.0 })
   shift = Shift.between(utc("2026-04-05T00:30"), utc("2026-04-05T00:31"))
-  expect learn(History.of(readings, shift, []), 8, london())[0]?.level == 7.0
+  expect usual_by_minute(History.of(readings, shift, []), 8, london())[0]?.level == 7.0
 }
 
 test "an outage in an earlier week isn't filled in because the feed has since slowed" {
@@ -255,7 +268,7 @@ test "an outage in an earlier week isn't filled in because the feed has since sl
 
   pace = 1m * each(2, 5, 60)
   for back in reverse 1..=60 { readings.push(reading(-pace * back, 1.0)) }
-  usual = learn(History.of(readings, shift_of(1h), []), 8, Zone.new_utc())
+  usual = usual_by_minute(History.of(readings, shift_of(1h), []), 8, Zone.new_utc())
   expect usual.count(minute => minute is not none) == 10
 }
 
@@ -323,7 +336,7 @@ test "a steady metric's spread is a quarter of most weeks' blip, whatever job it
   }
 
   blip = most_reach(weeks.map(week => F64(week.blip).abs()))
-  usual = learn(History.of(readings, shift_of(3h), []), 8, Zone.new_utc())
+  usual = usual_by_minute(History.of(readings, shift_of(3h), []), 8, Zone.new_utc())
   expect usual[179]?.spread == blip / 4.0
 }
 
@@ -346,7 +359,7 @@ test "with four or more weeks, an incident in one doesn't widen a spread that bl
     }
   }
 
-  for minute, usual in learn(History.of(readings, shift_of(1h), []), 8, Zone.new_utc()) {
+  for minute, usual in usual_by_minute(History.of(readings, shift_of(1h), []), 8, Zone.new_utc()) {
     has_three_weeks = weeks == 4 and minute == start
     if not has_three_weeks { expect usual?.spread == 0.25 }
   }
@@ -388,7 +401,7 @@ test "around any midnight, with a holiday on either side, the baseline matches t
   shift = Shift { start: sunday + 24h * today - 5m, minutes: 10 }
   holidays = Set.of(days_off.map(day => time.date(sunday + 24h * day)))
   midnight = if [today - 1, today].any(day => days_off.has(day) and day % 7 != 0) { 35 } else { 0 }
-  expect learn(History.of(readings, shift, []), count, Zone.new_utc(), holidays)
+  expect usual_by_minute(History.of(readings, shift, []), count, Zone.new_utc(), holidays)
     == List.filled_by(10, minute => plain_usual(weeks, 1, 30, minute, midnight))
 }
 
@@ -401,6 +414,60 @@ test "a holiday's Sunday is left out if it's in the shift or an incident, and is
   (start, listed) = each(("27", List<Incident>()), ("28", List.filled(1, incident)))
   shift = Shift.between(utc("2026-12-{start}T09:00"), utc("2026-12-28T09:01"))
   (past, holidays) = (History.of(readings, shift, listed), Set.of([date_of("2026-12-28")]))
-  expect learn(past, 3, london(), holidays)[shift.minutes - 1]?.level == 16.5
-  expect learn(past, 2, london(), holidays)[shift.minutes - 1] is none
+  expect usual_by_minute(past, 3, london(), holidays)[shift.minutes - 1]?.level == 16.5
+  expect usual_by_minute(past, 2, london(), holidays)[shift.minutes - 1] is none
+}
+
+// The range at 06:30, as a metric rises from about 50 to about 500 and gets ten times as noisy. Its
+// four weeks are read every five minutes, at these minutes past, but for any at the minute `lost`.
+fn range_at_rise(phases: [Int], lost: Int? = none) -> Range {
+  var readings = List<Reading>()
+  for i, phase in phases {
+    for minute in phase - 30..90 by 5 {
+      value = [48, 49, 51, 52][i] * if minute < 30 { 1 } else { 10 }
+      if minute != lost {
+        readings.push(reading(1m * minute - 168h * (4 - i), F64(value)))
+      }
+    }
+  }
+
+  learn(History.of(readings, shift_of(1h), []), 8, Zone.new_utc()).at(30)
+    else panic("it has four weeks")
+}
+
+test "between two polls any level is usual, and beyond them the nearer has its own spread" {
+  range = range_at_rise(each([2, 2, 2, 2], [1, 2, 3, 4]))
+  expect [0.0, 50.0, 51.0, 499.0, 600.0].map(value => range.nearest(value).level)
+    == [50.0, 50.0, 51.0, 499.0, 500.0]
+
+  // The weeks miss each other by 2 or 3 before the rise, and by 20 or 30 after it.
+  expect [0.0, 600.0].map(value => range.nearest(value).spread) == [3.0 * 1.4826, 20.0 * 1.4826]
+}
+
+test "the range is one level if most weeks were read in the minute, and stops at half's" {
+  most = range_at_rise([2, 0, 0, 0])
+  expect most.before == most.after
+  half = range_at_rise([0, 0, 2, 2])
+  expect (half.before.level, half.after.level) == (266.0, 485.0)
+}
+
+test "a range doesn't reach across a gap" {
+  expect range_at_rise([2, 2, 2, 2], lost: 32).after.level == 50.0
+}
+
+test "beside midnight, a holiday's range is a Sunday's, and the next day's is as it always is" {
+  saturday = utc("2026-11-21T00:30")
+  readings = List.filled_by(37 * 24, hours => {
+    Reading {
+      at: saturday + 1h * hours,
+      value: [900.0, 50.0, 500.0, 600.0, 0.0, 0.0, 0.0][hours / 24 % 7],
+    }
+  })
+
+  shift = Shift.between(utc("2026-12-28T00:00"), utc("2026-12-29T06:00"))
+  found = learn(History.of(readings, shift, []), 8, london(), Set.of([date_of("2026-12-28")]))
+  expect [-1, 0, 1439, 1440]
+      .filter_map(minute => found.at(minute))
+      .map(range => (range.before.level, range.after.level))
+    == [(50.0, 500.0), (50.0, 50.0), (50.0, 50.0), (500.0, 600.0)]
 }

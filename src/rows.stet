@@ -1,6 +1,6 @@
 // Judges one metric's shift against its baseline.
 import zone { Zone }
-import ./baseline { Usual, Weeks }
+import ./baseline { Baseline, Usual, Weeks }
 import ./episodes { Episode }
 import ./history { History }
 import ./incidents { Incident }
@@ -32,11 +32,12 @@ pub type Status =
 // sooner. If the minute before wasn't seen, the trouble may have begun sooner still.
 pub data Onset { minute: Int, was_seen: Bool }
 
-// Its values, what's usual, its cells and its verdicts each have an item for every minute of the
-// shift.
+// Its values, what they're judged by, its cells and its verdicts each have an item for every minute
+// of the shift.
 pub data Row {
   name: Text,
   watch: Watch = Watch {},
+  learned: Baseline = Baseline {},
   values: List<F64?>,
   usual: List<Usual?>,
   cells: List<Cell>,
@@ -80,6 +81,8 @@ pub fn Row.of(metric: Metric, setup: Setup) -> Row {
       }
     }
   }
+
+  claim goes_by(result.learned, result.values, result.usual, metric, setup.shift)
 
   claim result.verdicts.size == result.cells.size
   claim identical(result.watch, setup.watch_list.watch_for(metric.name))
@@ -127,8 +130,19 @@ pub fn Row.of(metric: Metric, setup: Setup) -> Row {
     :excused | :usual => none
   }
 
-  Judgment { values, usual, cells, verdicts, .. } = take during
-  Row { name: metric.name, watch, values, usual, cells, verdicts, episodes: found, status, onset }
+  Judgment { learned, values, usual, cells, verdicts, .. } = take during
+  Row {
+    name: metric.name,
+    watch,
+    learned,
+    values,
+    usual,
+    cells,
+    verdicts,
+    episodes: found,
+    status,
+    onset,
+  }
 }
 
 fn past_of(metric: Metric, setup: Setup) -> History {
@@ -137,6 +151,7 @@ fn past_of(metric: Metric, setup: Setup) -> History {
 
 // Each list has an item for every minute of the period that was judged.
 data Judgment {
+  learned: Baseline,
   values: List<F64?>,
   usual: List<Usual?>,
   cells: List<Cell>,
@@ -144,17 +159,46 @@ data Judgment {
   paces: List<series.Interval>,
 }
 
+// Each value is judged by what was learned for the minute of the latest reading.
+spec fn goes_by(
+  learned: Baseline,
+  values: [F64?],
+  usual: [Usual?],
+  metric: Metric,
+  period: Shift,
+) -> Bool {
+  usual.size == values.size and every minute, value in values {
+    if value is some(read) {
+      any offset: Int {
+        series.was_last_read(metric.readings, period.time_of(minute), offset)
+          and identical(
+            usual[minute],
+            learned.at(minute + offset).map(range => range.nearest(read)),
+          )
+      }
+    }
+  }
+}
+
 // Compares a metric with its past, over the period that the past leads up to.
 fn judge(metric: Metric, past: History, setup: Setup, watch: Watch) -> Judgment {
+  claim goes_by(result.learned, result.values, result.usual, metric, past.shift)
+
   period = past.shift
-  usual = baseline.learn(past, setup.weeks, setup.local, setup.holidays)
+  learned = baseline.learn(past, setup.weeks, setup.local, setup.holidays)
 
   // History sets the interval, so that a feed that slows down during the shift shows gaps. Without
   // any, there's no baseline either, and the interval only decides which kind of gap is shown.
   interval =
     series.usual_interval(past.readings) else series.usual_interval(metric.readings) else 0s
-  values = List.filled_by(period.minutes, minute => {
-    series.value_in(metric.readings, interval, period.time_of(minute))
+  polls = List.filled_by(period.minutes, minute => {
+    series.polls_around(metric.readings, interval, period.time_of(minute))?.latest
+  })
+
+  values = polls.map(poll => poll?.value)
+  usual: List<Usual?> = List.filled_by(period.minutes, minute => {
+    poll = try polls[minute]
+    (try learned.at(minute + poll.offset)).nearest(poll.value)
   })
 
   cells = List.filled_by(period.minutes, minute => Cell.of(values[minute], usual[minute]))
@@ -163,7 +207,7 @@ fn judge(metric: Metric, past: History, setup: Setup, watch: Watch) -> Judgment 
     series.pace_in(metric.readings, interval, period.time_of(minute))
   })
 
-  Judgment { values, usual, cells, verdicts, paces }
+  Judgment { learned, values, usual, cells, verdicts, paces }
 }
 
 // Over the hours before the shift and the shift together, an episode begins at the onset and takes
@@ -205,30 +249,30 @@ pub proof fn baseline_ignores_excluded_readings(a: Metric, b: Metric, setup: Set
   )
 
   claim if Row.of(a, setup) returns first {
-    if Row.of(b, setup) returns second { identical(first.usual, second.usual) }
+    if Row.of(b, setup) returns second { identical(first.learned, second.learned) }
   }
 
   claim if judge(a, past_of(a, setup).lead_in(), setup, watch) returns first {
     if judge(b, past_of(b, setup).lead_in(), setup, watch) returns second {
-      identical(first.usual, second.usual)
+      identical(first.learned, second.learned)
     }
   }
 }
 
-// So what's claimed of `level_in` holds in the shift and in the hours before it.
+// So what's claimed of `levels_in` holds in the shift and in the hours before it.
 pub proof fn levels_go_by_holidays(metric: Metric, setup: Setup, watch: Watch) {
   spec past = past_of(metric, setup)
-  claim if Row.of(metric, setup) returns row { has_levels_of(row.usual, past, setup) }
+  claim if Row.of(metric, setup) returns row { has_levels_of(row.learned, past, setup) }
   claim if judge(metric, past.lead_in(), setup, watch) returns before {
-    has_levels_of(before.usual, past.lead_in(), setup)
+    has_levels_of(before.learned, past.lead_in(), setup)
   }
 }
 
-spec fn has_levels_of(learned: [Usual?], past: History, setup: Setup) -> Bool {
-  every minute, usual in learned {
+spec fn has_levels_of(learned: Baseline, past: History, setup: Setup) -> Bool {
+  every minute in -learned.lead..past.shift.minutes {
     identical(
-      usual?.level,
-      baseline.level_in(minute, past, setup.weeks, setup.local, setup.holidays),
+      baseline.levels_of(learned.at(minute)),
+      baseline.levels_in(minute, past, setup.weeks, setup.local, setup.holidays),
     )
   }
 }

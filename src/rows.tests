@@ -53,6 +53,7 @@ test "the worst episode counts, or the earlier of two that tie" {
 
 fn judgment_of(cells: [Cell], pace: series.Interval) -> Judgment {
   Judgment {
+    learned: Baseline {},
     values: [],
     usual: [],
     cells,

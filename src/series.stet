@@ -88,9 +88,25 @@ pub fn pace_in(readings: [Reading], interval: Interval, start: Moment) -> Interv
   if nearby * 2 <= interval * 3 / 2 { nearby } else { interval }
 }
 
-// The value in the minute that begins at `start`: the mean of that minute's readings, or else the
-// latest reading, if it still stands. The readings have to be in order of time.
-pub fn value_in(readings: [Reading], interval: Interval, start: Moment) -> F64? {
+// The mean of the readings in a minute, which is `offset` minutes after the one that was asked
+// about.
+pub data Poll { offset: Int, value: F64 }
+
+// The poll that stands in a minute, and the one after it. They're the same if the minute has
+// readings of its own, or if a gap follows.
+pub data Polls { latest: Poll, next: Poll }
+
+pub fn Polls.only(poll: Poll) -> Polls { Polls { latest: poll, next: poll } }
+
+// By the end of the minute that begins at `start`, the latest reading is `offset` minutes from it.
+pub spec fn was_last_read(readings: [Reading], start: Moment, offset: Int) -> Bool {
+  readings.get(readings.partition_point(reading => reading.at < start + 1m) - 1) is some(latest)
+    and offset == (latest.at - start).micros().floor_div(60_000_000)
+}
+
+// The polls on either side of the minute that begins at `start`, or none if it's in a gap. The
+// readings have to be in order of time.
+pub fn polls_around(readings: [Reading], interval: Interval, start: Moment) -> Polls? {
   // No value is made up for a metric that has fallen silent.
   claim if result is not none {
     any reading in readings {
@@ -110,21 +126,38 @@ pub fn value_in(readings: [Reading], interval: Interval, start: Moment) -> F64? 
     result is none
   }
 
-  end = start + 1m
-  first = readings.partition_point(reading => reading.at < start)
-  next = readings.get(first)?.at
-  if next is some(at) and at < end {
-    rest = readings[first..]
-    return mean(rest[..rest.find_where(reading => reading.at >= end) else rest.size])
-  }
+  claim if result is some(found) { was_last_read(readings, start, found.latest.offset) }
 
-  latest = try readings.get(first - 1)
-  pace = pace_in(readings, interval, start)
-  is_next_due = end - latest.at > pace
+  end = start + 1m
+  count = readings.partition_point(reading => reading.at < end)
+  latest = (try readings.get(count - 1)).at
+  if latest >= start { return Polls.only(poll_with(readings, count - 1, start)) }
 
   // Pollers jitter, and a reading that came a little late wasn't lost.
-  came_soon_after = next is some(at) and at - latest.at <= pace * 3 / 2
-  if is_next_due and not came_soon_after { none } else { latest.value }
+  pace = pace_in(readings, interval, start)
+  if readings.get(count) is some(next) and next.at - latest <= pace * 3 / 2 {
+    return Polls {
+      latest: poll_with(readings, count - 1, start),
+      next: poll_with(readings, count, start),
+    }
+  }
+
+  is_next_due = end - latest > pace
+  if is_next_due { none } else { Polls.only(poll_with(readings, count - 1, start)) }
+}
+
+// The poll that has the reading at `index`, seen from the minute that begins at `start`.
+fn poll_with(readings: [Reading], index: Size, start: Moment) -> Poll {
+  offset = (readings[index].at - start).round_down(1m) / 1m
+  Poll { offset, value: mean_around(readings, index, start + 1m * offset) }
+}
+
+// The mean of the minute that begins at `start`, which has the reading at `index`.
+fn mean_around(readings: [Reading], index: Size, start: Moment) -> F64 {
+  var first = index, end = index + 1
+  while first > 0 and readings[first - 1].at >= start { first -= 1 }
+  while end < readings.size and readings[end].at < start + 1m { end += 1 }
+  mean(readings[first..end])
 }
 
 // A mean is rounded to this many figures. Those after them depend on how the readings added up,

@@ -1,5 +1,9 @@
 import ./helpers { reading, six_am }
 
+fn value_in(readings: [Reading], interval: Interval, start: Moment) -> F64? {
+  polls_around(readings, interval, start)?.latest.value
+}
+
 // A digit for each minute's value, or a dot if it has none.
 fn minutes(readings: [Reading], interval: Interval, count: Size) -> Text {
   List
