@@ -813,3 +813,33 @@ test "a reading that stands across a holiday's midnight is judged by its own day
   view = page_with("--from 2026-12-27T22:00 --to 2026-12-29T06:00 --holiday 2026-12-28", hourly)
   expect view.contents() == ["1 ran as usual", "atm"]
 }
+
+test "one old bad spell hides no errors in a long shift with a holiday" with scenarios {
+  hourly = List.filled_by(848, hours => {
+    at = utc("2026-11-23T00:00") + 1h * hours
+    was_bad = utc("2026-12-13T05:00") <= at < utc("2026-12-14T07:00")
+    is_fault = utc("2026-12-23T09:00") <= at < utc("2026-12-23T12:00")
+    "{at},errors,{if was_bad { 5000 } else if is_fault { 3000 } else { 0 }}\n"
+  })
+
+  view = page_with("--from 2026-12-21T06:00 --to 2026-12-28T06:00 --holiday 2026-12-28", hourly)
+  expect view.contents() == ["1 went astray alone", "errors"]
+  expect view.caption("errors", "From") == "Wed 09:00"
+}
+
+test "one old bad spell hides no errors a week after the clocks went forward" with scenarios {
+  weeks = List.filled_by(5, week => {
+    spells: List<(Int, Int)> = match week {
+      1 => [(180, 0), (60, 5000), (120, 0)]
+      4 => [(140, 0), (20, 3000), (200, 0)]
+      else => [(360, 0)]
+    }
+
+    lines = spells_from(utc("2027-03-06T22:00") + 168h * week, "errors", spells)
+    lines.lines().chunks(5).map(five => "{five[0]}\n").join("")
+  })
+
+  view = page_with("--from 2027-04-04T00:00 --to 2027-04-04T03:00 --zone Europe/London", weeks)
+  expect view.contents() == ["1 went astray alone", "errors"]
+  expect view.caption("errors", "From") == "01:20"
+}
