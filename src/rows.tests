@@ -1,6 +1,6 @@
 import random
 import time
-import ./helpers { cells_of, reading, shift_of, six_am, unwatched, utc }
+import ./helpers { cells_of, london, reading, shift_of, six_am, unwatched, utc }
 import ./metrics { Reading, Value }
 
 // Three weeks of a metric that's read every minute and is 10, or `last_week` a week ago.
@@ -477,4 +477,52 @@ test "however polls move, a reading beyond the polls on both sides is a departur
   side = each(-1, 1)
   row = poller.row((back, minute) => minute + if back == 0 { side * 9 * poller.pace } else { 0 })
   expect row.cells.all(cell => cell is :measured(amount) and side * amount > 300)
+}
+
+type DaysBefore = Int where 0 <= it <= 6
+
+// A shift in London ends early on one of three days, and begins some days and hours before. Its
+// count is read every 20 minutes, and has just four complete weeks.
+data Calendar {
+  day: Few,
+  days_before: DaysBefore,
+  hours_before: Few,
+  phase: Pace,
+  days_off: List<DaysBefore>,
+}
+
+test "whatever the clocks and holidays, one bad spell in one of four weeks hides no errors" (
+  calendar: Calendar,
+  which: u8,
+  from: HourOfWeek,
+  to: HourOfWeek,
+) {
+  // These are the day after the clocks went forward, a week after, and a plain Monday.
+  day = utc("{["2027-03-29", "2027-04-04", "2026-12-28"][calendar.day]}T00:00")
+  shift = Shift.between(day - 24h * calendar.days_before - 1h * calendar.hours_before, day + 6h)
+  holidays = Set.of(calendar.days_off.map(before => time.date(day - 24h * before)))
+  setup = Setup { shift, incidents: [], weeks: each(4, 8), local: london(), holidays }
+
+  // In the second, the spell fills its week.
+  week = shift.start - 168h * (1 + which % 4)
+  (first, last) = each((min(from, to), max(from, to)), (0, 167))
+  past = List.filled_by(4 * 168 * 3, poll => {
+    at = shift.start - 4 * 168h + 1m * calendar.phase + 20m * poll
+    Reading {
+      at,
+      value: if first <= (at - week).round_down(1h) / 1h <= last { 5000.0 } else { 0.0 },
+    }
+  })
+
+  storm =
+    List.filled_by(shift.minutes / 20, poll => Reading { at: shift.time_of(20 * poll), value: 1.0 })
+  for minute, verdict in Row.of(Metric { name: "errors", readings: past + storm }, setup).verdicts {
+    taken = shift.time_of(minute - minute % 20)
+    weeks_left = [1, 2, 3, 4].count(back => {
+      times.weeks_before(taken, back, setup.local, holidays) is some(then)
+        and past[0].at <= then < shift.start
+    })
+
+    if weeks_left >= 3 { expect verdict.counts() }
+  }
 }
