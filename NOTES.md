@@ -9,7 +9,7 @@
 3. Missing data never looks normal. A minute with no reading, or with nothing to compare it with, is marked, and its metric is never listed as usual.
 4. A shade means the same number of usual spreads in every row.
 5. Metrics whose worst episodes were together are in one group, with the earliest mover first, even if it moved up to 12 hours before the shift.
-6. With four or more complete weeks, one bad spell in one of them never hides a lasting fault in a count that's otherwise always 0.
+6. With four or more complete weeks, one bad spell in one of them never hides a lasting fault in a count that's otherwise always 0. README.md gives the limit, where clocks and holidays leave a minute under three weeks.
 7. A metric with a minute of the shift past a limit is always listed as astray.
 8. A metric that's astray without the watch list is never listed as usual with it.
 9. The watch list never changes a baseline, a shade or the mark of a gap.
@@ -42,9 +42,9 @@ Baseline
 - The spread is 1.4826 times the median distance of a week from the other weeks' median, over 30 minutes or three polling intervals on each side, whichever is longer.
 - In a minute with six or more weeks, that distance is at most the second-farthest week's distance from the level, or the week's own if that's more.
 - Where the spread comes to 0, as for a count that's nearly always 0, it's those distances' root mean square, and at least a quarter of the largest blip that more than half of the weeks reached during the shift's hours. The root mean square leaves out any week that strayed from the levels over twice as far as more than half of the weeks did.
-- A blip is a spell in which a week left the value that's commonest in those hours, and its size is how far it went. A spell that includes a minute in which most weeks were away is a weekly job, and no blip. A week with no readings in those hours isn't counted.
+- A blip is a spell in which a week left the value that's commonest in those hours, and its size is how far it went. A spell that includes a minute in which most weeks were away is a weekly job, and no blip. A week with no readings in those hours isn't counted. With four complete weeks, one spell of under 168 hours is never most weeks' blip.
 - So a metric that keeps two exact levels has blips only at the commoner one, a job that runs at another time each week is a blip, and a job that always ran on time is astray if it's a minute late.
-- If a minute has four or more weeks, and at most one week left its level in the minutes around it, its spread is just that quarter of a blip.
+- If a minute has four or more weeks, and all the polls that left its level in the minutes around it were within 168 hours, its spread is just that quarter of a blip. Three weeks will do if the clocks skipped another, or it's in the shift, or it's within about three polling intervals before the metric's first reading.
 - A busy spell has a spread of its own. If a level in those minutes is over 3 spreads from this one's, the median distance is also taken over the 1, 3 and 9 polls that are nearest in level, where a poll is at least a minute. The widest that gives over 4, 2.5 or 1.5 times the spread, in that order, replaces it.
 - A short quiet spell in a busy hour has the hour's spread, which can hide a small change in it.
 - Where the spread is 0, any change is "off scale", as is a departure of 999 spreads or more.
@@ -54,7 +54,7 @@ Holidays
 - Where a poll from late on Saturday still stands in a Sunday's first minutes, a holiday takes that Sunday's first poll in its place.
 - A Sunday that's in the shift is still one of the `--weeks`, as a week in a listed incident is, and no older one takes its place. So such a minute has no baseline with `--weeks 2`.
 - A holiday can change the spread of the minutes next to it, even if the shift ends as the holiday begins, when the header doesn't name it.
-- Where a spread or a blip takes in both a holiday and another day, the holiday's latest Sunday is one week with that day's latest week, and so on back. But whether at most one week left the level is asked on each side of that midnight by itself, since one bad Sunday could count as two weeks.
+- Where a spread or a blip takes in both a holiday and another day, the holiday's latest Sunday is one week with that day's latest week, and so on back. But for a blip, a Sunday that's in the shift is passed over, since one bad spell could then count as three weeks.
 - A past holiday's readings count for their own weekday, and never for a Sunday.
 - The header names each holiday that has a minute in the shift or in the 12 hours before it, once and in date order. One that's a Sunday changes nothing and isn't named.
 

@@ -46,6 +46,10 @@ clocks. Each of its minutes learns what's usual from the same clock time on the 
 before it, so your files have to cover those. A Sunday's readings that are in the shift or a listed
 incident are still left out, and no older Sunday takes their place.
 
+With four complete weeks, one old bad spell doesn't hide a fault in a count that's otherwise 0. The
+limit is a minute that's left with under three weeks, as when a holiday's latest Sunday is in the
+shift and the clocks skipped that time on another. Five weeks are enough for that too.
+
 Repeat the option for each date. You can always pass the whole year's, since the header names only
 those in the shift or the 12 hours before it, as in "Judged as a Sunday: Fri 25 Dec, Mon 28 Dec". A
 holiday that's a Sunday changes nothing and isn't named. A past holiday's readings still count for
@@ -115,7 +119,7 @@ just its own values in earlier weeks, and it has none if there are fewer than tw
 are looked at, taking their median, and the spreads are only tested, against a plain model.
 
 One bad week in four or more shouldn't hide a fault in a count that's otherwise 0. That's only
-tested, and REVIEWS.md has cases where it fails.
+tested.
 
 **Holidays.** A holiday minute's level comes only from the values at the same clock time on the
 latest Sundays before it. Just after midnight, such a value can be a reading from late on Saturday.

@@ -2,11 +2,11 @@
 // earlier weeks. It goes by what most weeks did, so that an incident that nobody listed does little
 // harm. That takes four weeks or more.
 import sorted
-import time { Date }
 import zone { Zone }
 import ./blips
 import ./history { History }
-import ./series { Poll, Polls }
+import ./series { Polls }
+import ./shift { Shift }
 import ./times { Holidays }
 
 // The spread is 0 for a metric that doesn't vary at this time in most weeks.
@@ -49,7 +49,7 @@ const weeks_to_outvote = 4
 const spreads_per_blip = 4.0
 
 // What the earlier weeks say of one minute. With too few of them it has no level, values or errors.
-data Evidence { level: F64?, by_week: List<F64?>, errors: List<F64>, holiday: Date? = none }
+data Evidence { level: F64?, by_week: List<F64?>, errors: List<F64>, can_outvote: Bool = false }
 
 pub fn learn(history: History, weeks: Weeks, local: Zone, holidays: Holidays = Set()) -> Baseline {
   claim every minute in -result.lead..history.shift.minutes {
@@ -62,13 +62,15 @@ pub fn learn(history: History, weeks: Weeks, local: Zone, holidays: Holidays = S
   polls = earlier_polls(history, interval, weeks, local, holidays)
   var evidence = polls.map(by_week => Evidence.of(by_week.map(week => week?.latest.value)))
   for i, edit minute in evidence {
-    minute.holiday = times.holiday_at(shift.time_of(i - lead - margin), local, holidays)
+    minute.can_outvote = minute.errors.size >= weeks_to_outvote
+      or (minute.errors.size == weeks_to_outvote - 1
+        and is_week_cut_off(i - lead - margin, history, interval, weeks, local, holidays))
   }
 
-  in_shift = evidence[lead + margin..lead + margin + shift.minutes]
-  blip = blips.usual_size(in_shift.map(minute => minute.by_week))
+  (first, end) = (lead + margin, lead + margin + shift.minutes)
+  blip = usual_blip(evidence[first..end], polls[first..end], shift, local, holidays)
   spreads = List.filled_by(shift.minutes + 2 * lead, i => {
-    spread_amid(evidence[i..=i + 2 * margin], interval, blip)
+    spread_amid(evidence[i..=i + 2 * margin], polls[i..=i + 2 * margin], interval, blip)
   })
 
   ranges = List.filled_by(lead + shift.minutes, i => {
@@ -260,8 +262,8 @@ fn polls_in_week(
   spec now = history.shift.time_of(minute)
   claim if result is some(found) and times.holiday_at(now, local, holidays) is not none {
     times.weeks_before(now, back, local, holidays) is some(sunday)
-      and local.to_local(sunday + 1m * found.latest.offset).date == local.to_local(sunday).date
-      and local.to_local(sunday + 1m * found.next.offset).date == local.to_local(sunday).date
+      and local.to_local(found.latest.at).date == local.to_local(sunday).date
+      and local.to_local(found.next.at).date == local.to_local(sunday).date
   }
 
   at = history.shift.time_of(minute)
@@ -269,16 +271,13 @@ fn polls_in_week(
   polls = try series.polls_around(history.readings, interval, then)
   if polls.latest.offset == 0 or times.holiday_at(at, local, holidays) is none { return polls }
 
-  match (is_on_day_of(then, polls.latest, local), is_on_day_of(then, polls.next, local)) {
+  day = local.to_local(then).date
+  match (local.to_local(polls.latest.at).date == day, local.to_local(polls.next.at).date == day) {
     (true, true) => polls
     (true, false) => Polls.only(polls.latest)
     (false, true) => Polls.only(polls.next)
     (false, false) => none
   }
-}
-
-fn is_on_day_of(start: Moment, poll: Poll, local: Zone) -> Bool {
-  local.to_local(start + 1m * poll.offset).date == local.to_local(start).date
 }
 
 // How many of the weeks the readings may go back to.
@@ -326,6 +325,30 @@ fn forecast_errors(rising: [F64]) -> List<F64> {
   })
 }
 
+// The blip that most weeks had in the shift's minutes.
+fn usual_blip(
+  evidence: [Evidence],
+  polls: [List<Polls?>],
+  shift: Shift,
+  local: Zone,
+  holidays: Holidays,
+) -> F64 {
+  // One long spell can reach into two weeks, and that's most of three.
+  if evidence[0].can_outvote
+      and evidence[0].level is some(level)
+      and is_one_spell_at_most(level, polls) {
+    return 0.0
+  }
+
+  // Weeks are counted back from the shift's start, or one bad Sunday could pass for two.
+  blips.usual_size(List.filled_by(shift.minutes, minute => {
+    by_week = evidence[minute].by_week
+    begins_in_shift =
+      times.is_latest_week_since(shift.start, shift.time_of(minute), local, holidays)
+    if begins_in_shift and by_week is [none, ..] { by_week[1..] + [none] } else { copy by_week }
+  }))
+}
+
 // Minutes whose levels are this many spreads apart may differ in their noise too.
 const unlike_beyond = 3.0
 
@@ -333,16 +356,19 @@ const unlike_beyond = 3.0
 const spells = [(1, 4.0), (3, 2.5), (9, 1.5)]
 
 // The spread of the middle one of these minutes.
-fn spread_amid(nearby: [Evidence], interval: series.Interval, blip: F64) -> F64? {
+fn spread_amid(
+  nearby: [Evidence],
+  polls: [List<Polls?>],
+  interval: series.Interval,
+  blip: F64,
+) -> F64? {
   middle = nearby[nearby.size / 2]
   level = try middle.level
   weeks = List.filled_by(middle.by_week.size, week => week)
   least = blip / spreads_per_blip
 
-  // What only one week did sets nothing, even if the minutes nearby have too few to outvote it.
-  if middle.errors.size >= weeks_to_outvote and is_one_away_at_most(level, nearby, weeks) {
-    return least
-  }
+  // What only one spell did sets nothing, even if the minutes nearby have too few to outvote it.
+  if middle.can_outvote and is_one_spell_at_most(level, polls) { return least }
 
   // A count that's nearly always 0 has no median error, but its occasional 1 is usual.
   typical = median(nearby.flat_map(minute => minute.errors)) * deviations_per_median
@@ -379,15 +405,41 @@ fn most_alike_first(nearby: [Evidence], level: F64) -> List<Int> {
   ranks.map(((_, _, at)) => at)
 }
 
-// A holiday's weeks are counted apart from those of the days beside it. A Sunday that's one week
-// back for a Sunday is two for a holiday on the Monday, and one bad spell would pass for two.
-fn is_one_away_at_most(level: F64, nearby: [Evidence], weeks: [Int]) -> Bool {
-  nearby.chunks_by(minute => minute.holiday).all(day => weeks_away_from(level, day, weeks) <= 1)
+// Whether all the polls that left the level were within one week. It goes by when they were taken,
+// since one Sunday can be one week back for a Sunday, and two for a holiday on the Monday.
+fn is_one_spell_at_most(level: F64, nearby: [List<Polls?>]) -> Bool {
+  var spell: (Moment, Moment)? = none
+  for by_week in nearby {
+    for week in by_week {
+      poll = week?.latest else continue
+      if poll.value == level { continue }
+
+      (first, last) = spell else (poll.at, poll.at)
+      if poll.at - first >= 168h or last - poll.at >= 168h { return false }
+      spell = (min(first, poll.at), max(last, poll.at))
+    }
+  }
+
+  true
 }
 
-// How many of the weeks had any other value in these minutes.
-fn weeks_away_from(level: F64, nearby: [Evidence], weeks: [Int]) -> Int {
-  weeks.count(week => nearby.any(minute => minute.value(week) is some(value) and value != level))
+// Whether even complete weeks leave this minute one short: the clocks skipped its time in one, or
+// that's in the shift, or the poll for it came just before the readings begin.
+fn is_week_cut_off(
+  minute: Int,
+  history: History,
+  interval: series.Interval,
+  weeks: Weeks,
+  local: Zone,
+  holidays: Holidays,
+) -> Bool {
+  for back in 1..=weeks_in_reach(history, interval, weeks) {
+    then = times.weeks_before(history.shift.time_of(minute), back, local, holidays) else return true
+    is_just_before = 0s < history.readings[0].at - then <= 2m * farthest_poll(interval)
+    if then >= history.shift.start or is_just_before { return true }
+  }
+
+  false
 }
 
 fn Evidence.value(self, week: Int) -> F64? { try @by_week.get(week) }

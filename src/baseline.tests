@@ -132,20 +132,26 @@ fn middle(values: [F64]) -> F64 {
 type ByWeek = Map<Int, F64>
 
 // The rules in NOTES.md. `weeks` has the earlier weeks' values for each minute, from `reach`
-// minutes before the shift to as long after it. A holiday may begin or end at its position
-// `midnight`.
-fn plain_usual(weeks: [ByWeek], pace: Int, reach: Int, minute: Int, midnight: Int = 0) -> Usual? {
+// minutes before the shift to as long after it. `taken` gives the minute in which the value at a
+// position and in a week was read.
+fn plain_usual(
+  weeks: [ByWeek],
+  pace: Int,
+  reach: Int,
+  minute: Int,
+  taken: fn(Int, Int) -> Int,
+) -> Usual? {
   own = reach + minute
   if weeks[own].size < 2 { return none }
 
   level = level_of(weeks[own])
   least = plain_blip(weeks[reach..weeks.size - reach].filter(values => values.size >= 2)) / 4.0
   nearby = List.filled_by(2 * reach + 1, i => minute + i).filter(at => weeks[at].size >= 2)
-  away = [nearby.filter(at => at < midnight), nearby.filter(at => at >= midnight)].map(side => {
-    Set.of(side.flat_map(at => weeks[at].keys().filter(back => weeks[at].get(back) != level))).size
+  away = nearby.flat_map(at => {
+    weeks[at].keys().filter(back => weeks[at].get(back) != level).map(back => taken(at, back))
   })
 
-  if weeks[own].size >= 4 and away[0] <= 1 and away[1] <= 1 {
+  if weeks[own].size >= 4 and (away.max() else 0) - (away.min() else 0) < 10_080 {
     return Usual { level, spread: least }
   }
 
@@ -251,7 +257,16 @@ test "levels and spreads match a plain model, whichever weeks lack a reading" (s
   }
 
   expect usual_by_minute(History.of(readings, shift_of(15m), []), 8, Zone.new_utc())
-    == List.filled_by(15, minute => plain_usual(weeks, pace, reach, minute))
+    == List.filled_by(
+      15,
+      minute => plain_usual(
+        weeks,
+        pace,
+        reach,
+        minute,
+        (at, back) => at - at % pace - 10_080 * back,
+      ),
+    )
 }
 
 test "a week whose clocks skipped this time doesn't hide the weeks before it" {
@@ -388,21 +403,30 @@ test "around any midnight, with a holiday on either side, the baseline matches t
   }
 
   count: Weeks = 2 + rng.below(7)
-  var weeks = List.filled(70, Map<Int, F64>())
+  var weeks = List.filled(70, Map<Int, F64>()), taken = Map<(Int, Int), Int>()
   for minute in -35..35 {
     day = today - Int(minute < 0)
     weekday = if days_off.has(day) { 0 } else { day % 7 }
     alike = List.filled_by(day + 1, i => day - 1 - i).filter(other => other.floor_mod(7) == weekday)
     for back, earlier in alike.first_items(count) {
+      taken[(minute + 35, back)] = 1440 * earlier + minute.floor_mod(1440)
       if values.get((earlier, minute)) is some(value) { weeks[minute + 35][back] = value }
     }
   }
 
   shift = Shift { start: sunday + 24h * today - 5m, minutes: 10 }
   holidays = Set.of(days_off.map(day => time.date(sunday + 24h * day)))
-  midnight = if [today - 1, today].any(day => days_off.has(day) and day % 7 != 0) { 35 } else { 0 }
   expect usual_by_minute(History.of(readings, shift, []), count, Zone.new_utc(), holidays)
-    == List.filled_by(10, minute => plain_usual(weeks, 1, 30, minute, midnight))
+    == List.filled_by(
+      10,
+      minute => plain_usual(
+        weeks,
+        1,
+        30,
+        minute,
+        (at, back) => taken.get((at, back)) else panic("that week has a value"),
+      ),
+    )
 }
 
 test "a holiday's Sunday is left out if it's in the shift or an incident, and isn't replaced" {
@@ -470,4 +494,16 @@ test "beside midnight, a holiday's range is a Sunday's, and the next day's is as
       .filter_map(minute => found.at(minute))
       .map(range => (range.before.level, range.after.level))
     == [(50.0, 500.0), (50.0, 50.0), (50.0, 50.0), (500.0, 600.0)]
+}
+
+test "one spell of a week is no blip, even in a shift that's all in an hour that a week skipped" {
+  start = utc("2027-03-07T01:30")
+  readings = List.filled_by(27 * 288, poll => {
+    at = utc("2027-03-07T00:00") + 5m * poll
+    Reading { at, value: if start <= at < start + 168h { 5000.0 } else { 0.0 } }
+  })
+
+  shift = Shift.between(utc("2027-04-04T00:10"), utc("2027-04-04T00:50"))
+  expect usual_by_minute(History.of(readings, shift, []), 8, london())
+    .all(usual => usual?.spread == 0.0)
 }

@@ -491,23 +491,17 @@ data Calendar {
   days_off: List<DaysBefore>,
 }
 
-test "whatever the clocks and holidays, one bad spell in one of four weeks hides no errors" (
-  calendar: Calendar,
-  which: u8,
-  from: HourOfWeek,
-  to: HourOfWeek,
-) {
+// The spell is from the hour `first` to the hour `last` of `bad_week`, counting back.
+fn Calendar.expect_errors_to_count(self, weeks: Weeks, bad_week: Int, first: Int, last: Int) {
   // These are the day after the clocks went forward, a week after, and a plain Monday.
-  day = utc("{["2027-03-29", "2027-04-04", "2026-12-28"][calendar.day]}T00:00")
-  shift = Shift.between(day - 24h * calendar.days_before - 1h * calendar.hours_before, day + 6h)
-  holidays = Set.of(calendar.days_off.map(before => time.date(day - 24h * before)))
-  setup = Setup { shift, incidents: [], weeks: each(4, 8), local: london(), holidays }
+  day = utc("{["2027-03-29", "2027-04-04", "2026-12-28"][@day]}T00:00")
+  shift = Shift.between(day - 24h * @days_before - 1h * @hours_before, day + 6h)
+  holidays = Set.of(@days_off.map(before => time.date(day - 24h * before)))
+  setup = Setup { shift, incidents: [], weeks, local: london(), holidays }
 
-  // In the second, the spell fills its week.
-  week = shift.start - 168h * (1 + which % 4)
-  (first, last) = each((min(from, to), max(from, to)), (0, 167))
+  week = shift.start - 168h * bad_week
   past = List.filled_by(4 * 168 * 3, poll => {
-    at = shift.start - 4 * 168h + 1m * calendar.phase + 20m * poll
+    at = shift.start - 4 * 168h + 1m * @phase + 20m * poll
     Reading {
       at,
       value: if first <= (at - week).round_down(1h) / 1h <= last { 5000.0 } else { 0.0 },
@@ -525,4 +519,21 @@ test "whatever the clocks and holidays, one bad spell in one of four weeks hides
 
     if weeks_left >= 3 { expect verdict.counts() }
   }
+}
+
+test "a bad week hides no errors on Easter Monday, in the hour that the clocks skipped the day before" {
+  easter = Calendar { day: 0, days_before: 0, hours_before: 0, phase: 1, days_off: [0] }
+  easter.expect_errors_to_count(4, bad_week: 2, first: 0, last: 167)
+}
+
+test "whatever the clocks and holidays, one bad spell in one of four weeks hides no errors" (
+  calendar: Calendar,
+  weeks: EnoughWeeks,
+  which: u8,
+  from: HourOfWeek,
+  to: HourOfWeek,
+) {
+  // In the second, the spell fills its week.
+  (first, last) = each((min(from, to), max(from, to)), (0, 167))
+  calendar.expect_errors_to_count(weeks, 1 + which % 4, first, last)
 }

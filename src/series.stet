@@ -88,9 +88,9 @@ pub fn pace_in(readings: [Reading], interval: Interval, start: Moment) -> Interv
   if nearby * 2 <= interval * 3 / 2 { nearby } else { interval }
 }
 
-// The mean of the readings in a minute, which is `offset` minutes after the one that was asked
-// about.
-pub data Poll { offset: Int, value: F64 }
+// The mean of the readings in the minute that begins `at`, which is `offset` minutes after the one
+// that was asked about.
+pub data Poll { at: Moment, offset: Int, value: F64 }
 
 // The poll that stands in a minute, and the one after it. They're the same if the minute has
 // readings of its own, or if a gap follows.
@@ -149,7 +149,8 @@ pub fn polls_around(readings: [Reading], interval: Interval, start: Moment) -> P
 // The poll that has the reading at `index`, seen from the minute that begins at `start`.
 fn poll_with(readings: [Reading], index: Size, start: Moment) -> Poll {
   offset = (readings[index].at - start).round_down(1m) / 1m
-  Poll { offset, value: mean_around(readings, index, start + 1m * offset) }
+  at = start + 1m * offset
+  Poll { at, offset, value: mean_around(readings, index, at) }
 }
 
 // The mean of the minute that begins at `start`, which has the reading at `index`.

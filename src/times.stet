@@ -58,6 +58,14 @@ pub fn weeks_before(at: Moment, weeks: Int, local: Zone, holidays: Holidays = Se
   }
 }
 
+// Whether the clocks had reached `start` by the time that `at` learns from in its latest week, as
+// when a holiday's Sunday is in the shift.
+pub fn is_latest_week_since(start: Moment, at: Moment, local: Zone, holidays: Holidays) -> Bool {
+  (first, wall) = (local.to_local(start), local.to_local(at))
+  earlier_date(wall.date, 1, holidays) is some(date)
+    and (date, wall.time) >= (first.date, first.time)
+}
+
 // The day that stands for `date`, some weeks before it. A holiday's first week back is the Sunday
 // before it, which is as many days back as its weekday's number.
 fn earlier_date(date: Date, weeks: Int, holidays: Holidays) -> Date? {
