@@ -843,3 +843,55 @@ test "one old bad spell hides no errors a week after the clocks went forward" wi
   expect view.contents() == ["1 went astray alone", "errors"]
   expect view.caption("errors", "From") == "01:20"
 }
+
+test "a second watch list adds to the first" with scenarios {
+  with_tool(() => {
+    feeds = [
+      feed("disk", -30, 90, (_, minute) => if minute < 30 { 85.0 } else { 95.0 }, 5),
+      feed("spool", -30, 90, (_, _) => 95.0, 5),
+      polled("ms", 5, (0, 0), (back, minute) => if back == 0 and 10 <= minute < 20 {
+        10
+      } else {
+        50
+      }),
+    ]
+
+    write_file("r.csv", "time,metric,value\n{feeds.join("")}")
+    write_file("a.csv", "metric,high\ndisk,90\nspool,90\n")
+    write_file("b.csv", "metric,side,high\nms,above,\nspool,,99\n")
+    view = printed_by("draw r.csv {hour} --watch a.csv --watch b.csv")
+    expect view.contents() == [
+      "1 went astray alone",
+      "disk",
+      "1 excused by the watch list",
+      "ms",
+      "1 ran as usual",
+      "spool",
+    ]
+    expect captions_of(view, "disk") == "06:30|0.0|95|95|over limit"
+  })
+}
+
+test "each watch list's mistakes and warnings name its own file and line" with scenarios {
+  with_tool(() => {
+    command = "draw in.csv {hour} --watch a.csv --watch b.csv"
+    write_file("a.csv", "metric,low\ngo*,\ndisk,4\nx*,\n")
+    write_file("b.csv", "metric\ny*\ngone\n")
+    expect run_command(command).stderr.lines() == [
+      "horizon: warning: a.csv, line 4: x* matches no metric",
+      "horizon: warning: b.csv, line 2: y* matches no metric",
+    ]
+
+    for list in ["a.csv", "b.csv"] {
+      expect run_command("{command} -o {list}") == refused("--out is one of the inputs")
+    }
+
+    write_file("b.csv", "metric,high\ndisk,3\n")
+    expect run_command(command) == refused("b.csv, line 2: disk is left with low 4 above high 3")
+    expect run_command("draw in.csv {hour} --watch b.csv --watch a.csv")
+      == refused("a.csv, line 3: disk is left with low 4 above high 3")
+    write_file("a.csv", "metric,low\ndisk,x\n")
+    expect run_command(command)
+      == refused("a.csv, line 2: low is \"x\", but has to be a number or none")
+  })
+}
