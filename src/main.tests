@@ -895,3 +895,26 @@ test "each watch list's mistakes and warnings name its own file and line" with s
       == refused("a.csv, line 2: low is \"x\", but has to be a number or none")
   })
 }
+
+type Limit = Int where 0 <= it <= 12
+type Lists = List<List<(u8, Limit?)>> where 2 <= it.size <= 3
+
+test "however a watch list is split into files, the page is the same" (lists: Lists)
+    with scenarios {
+  with_tool(() => {
+    var whole = "metric,high\n", options = ""
+    for i, list in lists {
+      lines = list.map(((name, limit)) => {
+        "{["*", "cpu", "disk", "gone"][name % 4]},{limit.map(high => "{high}") else "none"}\n"
+      })
+
+      write_file("./{i}.csv", "metric,high\n{lines.join("")}")
+      whole.add(lines.join(""))
+      options.add(" --watch {i}.csv")
+    }
+
+    write_file("w.csv", whole)
+    expect printed_by("draw in.csv {hour}{options}")
+      == printed_by("draw in.csv {hour} --watch w.csv")
+  })
+}
