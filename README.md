@@ -56,8 +56,9 @@ holiday that's a Sunday changes nothing and isn't named. A past holiday's readin
 their own weekday, unless you list it as an incident.
 
 ## Saying what matters
-`--watch` is optional. It takes one CSV, and if it's repeated, only the last is read. The first
-column is `metric`, and any of the others below may follow, in any order:
+`--watch` is optional, and takes a CSV. If it's repeated, the lists add up as one, in the order
+given, and each has its own columns. The first is `metric`, and any of the others below may follow,
+in any order:
 
     metric,side,margin,minutes,low,high,note
     *.latency_ms,above,,10,,,latencies are jumpy and faster is fine

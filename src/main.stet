@@ -30,7 +30,7 @@ data Draw {
   from: Text,  // when the shift starts, as in 2027-01-07T06:00
   to: Text,  // when it ends
   incidents: List<cli.File>,  // CSV, with the columns start,end: periods not to learn from
-  watch: cli.File?,  // CSV, with the column metric and any of side,margin,minutes,low,high,note
+  watch: List<cli.File>,  // CSV, with a metric column and any of side,margin,minutes,low,high,note
   zone: Text = "UTC",  // whose clocks the week follows, as in Europe/London
   weeks: Weeks = 8,  // how many earlier weeks to learn from
   holidays: List<Date>,  // a date to judge as a Sunday, as in 2026-12-28
@@ -102,9 +102,7 @@ fn draw(options: Draw) {
   }
 
   if options.out is some(out) {
-    var inputs = options.files + options.incidents
-    if options.watch is some(file) { inputs.push(file) }
-    for input in inputs {
+    for input in options.files + options.incidents + options.watch {
       if io.is_same_file(input.path(), out.path()) {
         fail Refusal { message: "--out is one of the inputs" }
       }
@@ -113,7 +111,7 @@ fn draw(options: Draw) {
 
   setup = read_setup(options)
   all = read_metrics(options.files, setup)
-  if options.watch is some(file) { check_watch_list(file, setup.watch_list, all) }
+  check_watch_list(setup.watch_list, all)
   svg = page.draw(page.lay_out(all, setup), setup)
   io.save_or_print(options.out?.path(), add => add(svg))
 }
@@ -127,13 +125,14 @@ fn read_setup(options: Draw) -> Setup {
   var listed = List<Incident>()
   for file in options.incidents {
     text = io.read_text(file.path())
-    listed.append(incidents.parse(text, local) catch e { fail refusal_of(file, e) })
+    listed.append(incidents.parse(text, local) catch e { fail refusal_of(file.text(), e) })
   }
 
   var watched = WatchList {}
-  if options.watch is some(file) {
+  for file in options.watch {
     text = io.read_text(file.path())
-    watched = watch_list.parse(text) catch e { fail refusal_of(file, e) }
+    list = watch_list.parse(text, file.text()) catch e { fail refusal_of(file.text(), e) }
+    watched.entries.append(list.entries)
   }
 
   Setup {
@@ -154,7 +153,7 @@ fn read_metrics(files: [cli.File], setup: Setup) -> List<Metric> {
   var collection = Collection.new()
   for file in files {
     text = io.read_text(file.path())
-    collection.add_file(text, setup.local) catch e { fail refusal_of(file, e) }
+    collection.add_file(text, setup.local) catch e { fail refusal_of(file.text(), e) }
   }
 
   // An empty page would say that nothing went astray.
@@ -168,19 +167,19 @@ fn read_metrics(files: [cli.File], setup: Setup) -> List<Metric> {
 }
 
 // Reports what can only be seen to be wrong with the list once the metrics are known.
-fn check_watch_list(file: cli.File, list: WatchList, all: [Metric]) {
+fn check_watch_list(list: WatchList, all: [Metric]) {
   for metric in all {
-    list.check_limits(metric.name) catch e { fail refusal_of(file, e) }
+    list.check_limits(metric.name) catch e { fail refusal_of(e.file_name, e.mistake) }
   }
 
   for entry in list.entries {
     if entry.is_pattern() and not all.any(metric => entry.matches(metric.name)) {
-      warning = "{file.text()}, line {entry.line}: {entry.name} matches no metric"
+      warning = "{entry.file_name}, line {entry.line}: {entry.name} matches no metric"
       Log.line("horizon: warning: {system.unquoted_line(warning)}")
     }
   }
 }
 
-fn refusal_of(file: cli.File, mistake: Mistake) -> Refusal {
-  Refusal { message: "{file.text()}, line {mistake.line}: {mistake.message}" }
+fn refusal_of(file_name: Str, mistake: Mistake) -> Refusal {
+  Refusal { message: "{file_name}, line {mistake.line}: {mistake.message}" }
 }

@@ -1,4 +1,4 @@
-// The file in which the operations center says what matters for each metric.
+// The files in which the operations center says what matters for each metric.
 import glob
 import ./metrics
 import ./sheet { Mistake, Sheet }
@@ -17,12 +17,17 @@ table Column | expected: Str {
 // What one cell says.
 type Setting = side(Sides) | margin(Margin?) | minutes(Minutes?) | low(F64?) | high(F64?) | nothing
 
-// One line of the file.
-pub type Entry { pub readonly line: Int, pub readonly name: Text, settings: List<Setting> }
+// One line of a file.
+pub type Entry {
+  pub readonly file_name: Text,
+  pub readonly line: Int,
+  pub readonly name: Text,
+  settings: List<Setting>,
+}
 
 pub data WatchList { entries: List<Entry> = [] }
 
-pub fn parse(text: Str) -> WatchList {
+pub fn parse(text: Str, file_name: Str = "") -> WatchList {
   var file = Sheet.open(text), entries = List<Entry>()
   columns = read_columns(file)
   while file.next() {
@@ -37,7 +42,7 @@ pub fn parse(text: Str) -> WatchList {
       settings.push(setting)
     }
 
-    entries.push(Entry { line: file.line(), name, settings })
+    entries.push(Entry { file_name, line: file.line(), name, settings })
   }
 
   WatchList { entries }
@@ -113,13 +118,17 @@ pub fn WatchList.watch_for(self, metric: Str) -> Watch {
   watch
 }
 
+// Lines that disagree, with the file and the line of the last of them.
+pub data Conflict { file_name: Text, mistake: Mistake }
+
 // Fails if the metric is left with its low above its high.
 pub fn WatchList.check_limits(self, metric: Str) {
   watch = @watch_for(metric)
   if (watch.low, watch.high) is (some(low), some(high)) and low > high {
     latest = @entries.last_where(entry => entry.matches(metric) and entry.sets_limit())
       else panic("some line set those limits")
-    fail Mistake { line: latest.line, message: "{metric} is left with low {low} above high {high}" }
+    message = "{metric} is left with low {low} above high {high}"
+    fail Conflict { file_name: latest.file_name, mistake: Mistake { line: latest.line, message } }
   }
 }
 

@@ -96,6 +96,6 @@ test "a bad setting is refused with its line" {
 test "only a metric that's left with its low above its high is refused" {
   list = parse("metric,low,high\n*,10,5\nequal,,10\nfree,none,\nlater,20,\n*,,\n")
   list.check_limits(each("equal", "free"))
-  expect list.check_limits("other") fails Mistake { line: 2, .. }
-  expect list.check_limits("later") fails Mistake { line: 5, .. }
+  expect list.check_limits("other") fails Conflict { mistake: Mistake { line: 2, .. }, .. }
+  expect list.check_limits("later") fails Conflict { mistake: Mistake { line: 5, .. }, .. }
 }
