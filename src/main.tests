@@ -918,3 +918,21 @@ test "however a watch list is split into files, the page is the same" (lists: Li
       == printed_by("draw in.csv {hour} --watch w.csv")
   })
 }
+
+test "one mild minute long after an episode isn't still astray" with scenarios {
+  spells = [
+    ("db", 30, 70, 119),
+    ("queue", 31, 70, 117),
+    ("cards", 32, 104, 119),
+    ("web", 33, 103, 119),
+  ]
+  feeds = spells.map(((name, start, end, mild)) => {
+    feed(name, -30, 150, (back, minute) => {
+      if back == 0 and minute == mild { 65.0 } else { fault(back, minute, start, end, 90.0) }
+    })
+  })
+
+  view = page_of(feeds, 0, 120)
+  expect ["db", "web", "queue", "cards"].map(name => view.caption(name, "At the end"))
+    == ["just moved", "just moved", "back to usual", "still astray"]
+}
