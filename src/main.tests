@@ -936,3 +936,23 @@ test "one mild minute long after an episode isn't still astray" with scenarios {
   expect ["db", "web", "queue", "cards"].map(name => view.caption(name, "At the end"))
     == ["just moved", "just moved", "back to usual", "still astray"]
 }
+
+type Lull = Int where 9 <= it <= 18
+
+test "a metric is still astray only if it counts near the end, within a lull of its episode" (
+  lull: Lull,
+  closing: [Bool; 5],
+) with scenarios {
+  // The closing minutes are too few for an episode. Neither a gap nor a mild minute is calm, and
+  // nor does the mild one begin a new lull.
+  mild = closing.map(is_mild => if is_mild { "4" } else { "0" }).join("").replace("44444", "44044")
+  view = page_for([cells_of("9000{each("", "...", "4")}{"0".repeat(lull - 3)}{mild}")])
+  expect view.caption("m0", "At the end")
+    == if mild.find('4') is some(calm) and lull + calm <= 15 {
+      "still astray"
+    } else if mild.ends_with("4") {
+      "just moved"
+    } else {
+      "back to usual"
+    }
+}
