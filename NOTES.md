@@ -70,7 +70,7 @@ Order
 - Of two metrics that began in the same minute, the worse is first. Other ties go by name. Metrics with gaps are ordered by their first gap.
 - "by 06:00" means that the minute before wasn't seen, so the trouble may have begun sooner. That's so at the 12-hour limit too, and for a gap at the start of the shift, since gaps aren't followed back.
 - Read and Usual both have the fewest figures, from three to seven, at which they differ, or three if none do. Zeros at the end of a fraction are left off, and the columns widen to fit.
-- "still astray" means that any of the last five minutes counts, whatever `minutes` is. "just moved" means that the last minute counts, with no episode yet. "over limit" and "under limit" come before any other ending.
+- "still astray" means that one of the last five minutes counts, whatever `minutes` is, and is in an episode or follows one after at most 15 calm minutes. Otherwise it's "just moved" if the last minute counts, and else "back to usual" if the metric went astray. A limit or a gap in the last minute comes before those.
 
 Watch list
 - A minute counts if it's past a limit, or if it's beyond 3 spreads and neither `side` nor `margin` makes it calm. Episodes, groups and following back go by those minutes.

@@ -139,7 +139,7 @@ fn Board.draw_row(self, row: Row) -> Html {
     if peak.level is not none { drawing.add(figure(@level_x(), level, "quiet")) }
   }
 
-  ending = captions.ending(row.cells, row.verdicts, row.status is :astray(_))
+  ending = captions.ending(row.cells, row.verdicts, row.episodes)
   tone = if ending.needs_attention { "alert" } else { "quiet" }
   drawing.add("<text class='{tone}' x='{@ending_x()}' y='11'>{ending.words}</text>")
   drawing

@@ -1,6 +1,7 @@
 // The words and numbers beside a row's chart.
 import printf
 import unicode
+import ./episodes { Episode }
 import ./rows { Row }
 import ./scale { Cell, Departure }
 import ./watches { Verdict }
@@ -35,20 +36,23 @@ pub table Ending | words: Str      | needs_attention: Bool {
 // A metric that's flapping may happen to be calm in the very last minute.
 const closing_minutes = 5
 
-pub fn ending(cells: [Cell], verdicts: [Verdict], went_astray: Bool) -> Ending {
+pub fn ending(cells: [Cell], verdicts: [Verdict], found: [Episode]) -> Ending {
   require cells.size > 0, verdicts.size == cells.size
 
   claim if not result.needs_attention { verdicts.last() is some(:calm) }
 
   last = verdicts[verdicts.size - 1]
-  was_just_astray = verdicts.last_items(closing_minutes).any(verdict => verdict.counts())
+  carries_on = any minute in max(verdicts.size - closing_minutes, 0)..verdicts.size {
+    verdicts[minute].counts() and found.any(episode => episode.reaches(minute, verdicts))
+  }
+
   match last {
     :unknown => if cells[cells.size - 1] is :no_reading { :no_reading } else { :no_baseline }
     :past(:high, _) => :over_limit
     :past(:low, _) => :under_limit
-    :departed(_) => if went_astray { :still_astray } else { :just_moved }
-    :calm if went_astray => if was_just_astray { :still_astray } else { :recovered }
-    :calm => :calm
+    :departed(_) | :calm if carries_on => :still_astray
+    :departed(_) => :just_moved
+    :calm => if found.is_empty() { :calm } else { :recovered }
   }
 }
 

@@ -4,7 +4,9 @@ import ./helpers { cells_of, unwatched }
 import ./watches { Watch }
 
 fn ending_of(sketch: Str, went_astray: Bool) -> Ending {
-  ending(cells_of(sketch), unwatched(cells_of(sketch)), went_astray)
+  verdicts = unwatched(cells_of(sketch))
+  found = episodes.find(verdicts, List.filled(verdicts.size, 1m))
+  ending(cells_of(sketch), verdicts, if went_astray { found } else { [] })
 }
 
 test "a row says how it stands at the end" {

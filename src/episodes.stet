@@ -83,8 +83,7 @@ pub fn find(verdicts: [Verdict], paces: [Interval], lasting: Minutes? = none) ->
 
     weight = burst.sum(minute => verdicts[minute].weight())
     var episode = Episode { start: burst[0], end: burst[burst.size - 1] + 1, weight }
-    if found.last() is some(last)
-        and calm_minutes(verdicts[last.end..episode.start]) <= lull_minutes {
+    if found.last() is some(last) and is_lull(verdicts[last.end..episode.start]) {
       episode = Episode { ..episode, start: last.start, weight: last.weight + episode.weight }
       _ = found.pop()
     }
@@ -94,6 +93,13 @@ pub fn find(verdicts: [Verdict], paces: [Interval], lasting: Minutes? = none) ->
 
   found
 }
+
+// Whether the minute is in the episode, or follows it after no more than a lull.
+pub fn Episode.reaches(self, minute: Size, verdicts: [Verdict]) -> Bool {
+  @start <= minute and (minute < @end or is_lull(verdicts[@end..minute]))
+}
+
+fn is_lull(verdicts: [Verdict]) -> Bool { calm_minutes(verdicts) <= lull_minutes }
 
 spec fn is_burst(minutes: [Size], verdicts: [Verdict]) -> Bool {
   minutes.size > 0 and not counts(verdicts, minutes[0] - 1) and every minute in minutes {

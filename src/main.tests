@@ -928,7 +928,8 @@ test "one mild minute long after an episode isn't still astray" with scenarios {
   ]
   feeds = spells.map(((name, start, end, mild)) => {
     feed(name, -30, 150, (back, minute) => {
-      if back == 0 and minute == mild { 65.0 } else { fault(back, minute, start, end, 90.0) }
+      if back > 0 { return [48.0, 49.0, 51.0, 52.0][back - 1] }
+      if minute == mild { 65.0 } else if start <= minute < end { 90.0 } else { 50.0 }
     })
   })
 
