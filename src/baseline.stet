@@ -60,7 +60,7 @@ pub fn learn(history: History, weeks: Weeks, local: Zone, holidays: Holidays = S
   interval = series.usual_interval(history.readings) else return Baseline {}
   (lead, margin) = (farthest_poll(interval), margin_for(interval))
   polls = earlier_polls(history, interval, weeks, local, holidays)
-  var evidence = polls.map(by_week => Evidence.of(by_week.map(week => week?.latest.value)))
+  var evidence = evidence_from(polls)
   for i, edit minute in evidence {
     minute.can_outvote = minute.errors.size >= weeks_to_outvote
       or (minute.errors.size == weeks_to_outvote - 1
@@ -284,6 +284,23 @@ fn polls_in_week(
 fn weeks_in_reach(history: History, interval: series.Interval, weeks: Weeks) -> Int {
   span = history.shift.time_of(history.shift.minutes + reach_for(interval)) - history.readings[0].at
   min(weeks, span / 168h + 1)
+}
+
+fn evidence_from(polls: [List<Polls?>]) -> List<Evidence> {
+  var evidence = List<Evidence>()
+  for by_week in polls {
+    // A slow feed's values stand for many minutes, and needn't be weighed again in each.
+    values = by_week.map(week => week?.latest.value)
+    minute = if evidence.last() is some(last) and last.by_week == values {
+      copy last
+    } else {
+      Evidence.of(values)
+    }
+
+    evidence.push(minute)
+  }
+
+  evidence
 }
 
 fn Evidence.of(by_week: [F64?]) -> Evidence {

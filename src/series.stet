@@ -13,6 +13,7 @@ const recent_polls = 60
 // The median time between polls, or none if there aren't two.
 pub fn usual_interval(readings: [Reading]) -> Interval? {
   var gaps = List<Interval>(), end = readings.size, later = start_of_last_poll(readings)
+  gaps.reserve(min(readings.size, recent_polls))
   while later > 0 and gaps.size < recent_polls - 1 {
     earlier = start_of_last_poll(readings[..later])
     gaps.push(time_between(readings[earlier..later], readings[later..end]))
@@ -50,14 +51,14 @@ fn count_in_first_minute(readings: [Reading]) -> Size {
   if second.at >= end { 1 } else { readings.partition_point(reading => reading.at < end) }
 }
 
-// The polls of a feed that's read all through each minute are about a minute apart, and seldom
-// this.
+// The polls of a feed that's read all through each minute are seldom this far apart.
 const slow_pace = 75s
 
 // The time from one poll to the next, given the readings of each.
 fn time_between(earlier: [Reading], later: [Reading]) -> Interval {
   (first, last) = (earlier[0].at, earlier[earlier.size - 1].at)
   (by_first, by_last) = (later[0].at - first, later[later.size - 1].at - last)
+  if earlier.size == 1 and later.size == 1 { return min(by_first, 1h) }
 
   // A fast feed is held to the time between its readings, so that an empty minute is a gap.
   if (by_first + by_last) / 2 < slow_pace { return later[0].at - last }

@@ -28,6 +28,7 @@ pub type Holidays = Set<Date>
 
 // The holiday that `at` is in, unless that's a Sunday anyway.
 pub fn holiday_at(at: Moment, local: Zone, holidays: Holidays) -> Date? {
+  if holidays.is_empty() { return none }
   date = local.to_local(at).date
   if holidays.has(date) and date.weekday() != sunday { date } else { none }
 }
