@@ -259,6 +259,26 @@ pub proof fn baseline_ignores_excluded_readings(a: Metric, b: Metric, setup: Set
   }
 }
 
+// In a minute with no reading, a row has a gap, or else just the cell of the minute before.
+pub proof fn a_reading_has_one_departure(metric: Metric, setup: Setup, minute: Size) {
+  require metrics.is_in_order(metric.readings), minute + 1 < setup.shift.minutes
+  require setup.shift.end() - setup.shift.start == 1m * setup.shift.minutes
+  require every reading in metric.readings {
+    not (setup.shift.time_of(minute + 1) <= reading.at < setup.shift.time_of(minute + 2))
+  }
+
+  claim if Row.of(metric, setup) returns row {
+    if row.values[minute] is not none and row.values[minute + 1] is not none {
+      row.cells[minute + 1] == row.cells[minute]
+    }
+  }
+
+  interval = series.usual_interval(past_of(metric, setup).readings)
+    else series.usual_interval(metric.readings)
+    else 0s
+  series.same_poll_stands(metric.readings, interval, setup.shift.time_of(minute))
+}
+
 // So what's claimed of `levels_in` holds in the shift and in the hours before it.
 pub proof fn levels_go_by_holidays(metric: Metric, setup: Setup, watch: Watch) {
   spec past = past_of(metric, setup)

@@ -147,6 +147,19 @@ pub fn polls_around(readings: [Reading], interval: Interval, start: Moment) -> P
   if is_next_due { none } else { Polls.only(poll_with(readings, count - 1, start)) }
 }
 
+// If a poll still stands in a minute with no readings, it's the one that stood in the minute
+// before.
+pub proof fn same_poll_stands(readings: [Reading], interval: Interval, start: Moment) {
+  require metrics.is_in_order(readings), (start + 2m) - start == 2m
+  require every reading in readings { not (start + 1m <= reading.at < start + 2m) }
+
+  claim if (polls_around(readings, interval, start), polls_around(readings, interval, start + 1m))
+      is (some(earlier), some(later)) {
+    later.latest.offset == earlier.latest.offset - 1
+      and identical(later.latest.value, earlier.latest.value)
+  }
+}
+
 // The poll that has the reading at `index`, seen from the minute that begins at `start`.
 fn poll_with(readings: [Reading], index: Size, start: Moment) -> Poll {
   offset = (readings[index].at - start).round_down(1m) / 1m
