@@ -29,7 +29,8 @@ any order:
     2027-01-07T06:01,23.8,                       2027-01-07T06:00,san.queue_depth,7
 
 Export all weeks at one pace. If earlier weeks are rolled up and recent data isn't, the minutes
-between their readings have no baseline.
+between their readings have no baseline. Exports may overlap, even if only one has seconds, since all
+the readings in a minute count as one poll.
 
 List the periods that it mustn't learn from in another. One with no end is still going on. An
 incident that isn't listed can make its repeat look usual.
@@ -112,21 +113,27 @@ files, and end with the rows and sections that the page is drawn from. They cove
 gets that far.
 
 The rules below share two limits. Finding a metric's polling interval is only tested, and so is
-which value a minute gets: the mean of its readings, or else an earlier reading that still stands.
+which value a minute gets: the mean of its readings, or else an earlier mean that still stands.
 
 **The baseline.** No reading from the shift, from after it or from a listed incident can change a
-baseline, whether the shift's or that of the 12 hours before it. A minute's level is worked out from
-just its own values in earlier weeks, and it has none if there are fewer than two. How many weeks
-are looked at, taking their median, and the spreads are only tested, against a plain model.
+baseline, whether the shift's or that of the 12 hours before it. A minute's levels are worked out
+from just the polls in it or on either side of it in earlier weeks, and it has none if fewer than
+two weeks have any. How many weeks are looked at, finding the poll after a minute, taking the
+medians, and the spreads are only tested, mostly against a plain model. So is finding an outage when
+half of the weeks ran higher.
 
 One bad week in four or more shouldn't hide a fault in a count that's otherwise 0. That's only
 tested.
 
-**Holidays.** A holiday minute's level comes only from the values at the same clock time on the
-latest Sundays before it. Just after midnight, such a value can be a reading from late on Saturday.
-Any other minute has the level that it would have with no holidays, though its spread can change.
-Both rules hold in the shift and in the 12 hours before it. Reading `--holiday`, and which dates the
-header names, are only tested.
+**A reading that stands.** It's judged by the baseline of the minute in which it was taken, and its
+departure doesn't change from one minute of the shift to the next. That a value between the two
+levels is no departure, and that any other is judged by the nearer, are only tested.
+
+**Holidays.** The levels for a reading that was taken on a holiday come only from polls on the
+latest Sundays before it, at or on either side of the same clock time. Any other reading has the
+levels that it would have with no holidays, though its spread can change. Both rules hold in the
+shift and in the 12 hours before it. Reading `--holiday`, and which dates the header names, are only
+tested.
 
 **Each metric once.** Each metric that was read has exactly one row, made from its own readings.
 
@@ -134,15 +141,15 @@ header names, are only tested.
 reading in it or in the 90 minutes before. That a shorter silence shows as a gap is only tested. A
 minute with no value or no baseline gets no departure, and its metric is never listed as usual.
 
-**Shades.** A departure is the distance of a minute's value from that minute's level, in that
-minute's spreads, to the nearest hundredth and as far as 999. The shades begin at departures of 0,
-3, 6 and 9 in every row, and the bands add up to the departure, as far as 12. Where the spread is 0,
-any change is off the scale.
+**Shades.** A departure is the distance of a minute's value from the level that it's judged by, in
+that level's spreads, to the nearest hundredth and as far as 999. The shades begin at departures of
+0, 3, 6 and 9 in every row, and the bands add up to the departure, as far as 12. Where the spread is
+0, any change is off the scale.
 
 **The watch list.** A metric with a minute of the shift past a limit is listed as astray. A metric
 that's astray without the list is never listed as usual with it, and only such a metric can be
-excused. The list changes none of the shift's baselines, departures or gaps. Which settings a metric
-takes from the list is only tested.
+excused. The list changes none of the shift's baselines, departures or gaps. Adding up several
+lists, and which settings a metric takes from them, are only tested.
 
 **Which minutes count.** A minute past a limit always counts toward going astray, and weighs at
 least 6 spreads. Any other minute has to be beyond 3 spreads, on a side that's watched, and then
@@ -165,10 +172,11 @@ begins in a minute that counts, and never in the middle of a run of them, except
 departures in those 12 hours are only tested. That following back never loses the episode is checked
 on every call.
 
-**Reading the files and writing the SVG are only tested,** as is which minute gives a row's Peak.
-The tests compare mixes of files with a plain model. They read the finished page by its own key, and
-check the shades, gaps and black lines beside each name, the times of the pointers and the axis, and
-that no name, caption or chart covers another. They estimate the widths of words, and use no real
-SVG renderer. A script checks that the sample's planted faults are found, and no others.
+**Reading the files and writing the SVG are only tested,** as are which minute gives a row's Peak
+and whether it ends "still astray". The tests compare mixes of files with a plain model. They read
+the finished page by its own key, and check the shades, gaps and black lines beside each name, the
+times of the pointers and the axis, and that no name, caption or chart covers another. They estimate
+the widths of words, and use no real SVG renderer. A script checks that the sample's planted faults
+are found, and no others.
 
 Indexes and arithmetic that the compiler can't prove safe are checked at run time.

@@ -1,5 +1,7 @@
 # Reviews
 
+Of the numbered bugs below, only 4 is still open.
+
 ## 2027-01-08, at 40f5d30
 These were tried on the built program, and were right:
 - Holiday levels and headers against a separate model, in 150 drawn shifts of up to a week, in seven
