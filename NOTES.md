@@ -40,7 +40,7 @@ Baseline
 - If just half were read in it, the range reaches no further than their median. Otherwise the false alarms would come back when a restart is halfway through the weeks.
 - The earlier level has the minute's spread, and the later has that of the minute by which most weeks were read again. For a value between them, Usual is the value itself.
 - The spread is 1.4826 times the median distance of a week from the other weeks' median, over 30 minutes or three polling intervals on each side, whichever is longer.
-- In a minute with six or more weeks, that distance is at most the second-farthest week's distance from the level, or the week's own if that's more.
+- In a minute with six or more weeks, that distance is at most the farthest week's from the level, and at most 1.15 times the second-farthest's, in case the farthest had an incident. It's never less than the week's own from the level.
 - Where the spread comes to 0, as for a count that's nearly always 0, it's those distances' root mean square, and at least a quarter of the largest blip that more than half of the weeks reached during the shift's hours. The root mean square leaves out any week that strayed from the levels over twice as far as more than half of the weeks did.
 - A blip is a spell in which a week left the value that's commonest in those hours, and its size is how far it went. A spell that includes a minute in which most weeks were away is a weekly job, and no blip. A week with no readings in those hours isn't counted. With four complete weeks, one spell of under 168 hours is never most weeks' blip.
 - So a metric that keeps two exact levels has blips only at the commoner one, a job that runs at another time each week is a blip, and a job that always ran on time is astray if it's a minute late.

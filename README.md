@@ -96,11 +96,11 @@ a pattern that matches nothing gets a warning.
   their polls on either side is no departure, and anything else is judged by the nearer. So a rise
   that's up to one poll late, or a missed job that lasts only one poll, can't be seen then. A
   holiday uses only the polls on the Sunday itself.
-- If half of six or more weeks ran higher, through growth or a fortnightly payday, both levels are
-  usual, since no week but the farthest counts as farther off than the second-farthest is from their
-  median. An outage is astray if the higher level is up to about 55% above the lower, or 45% with an
-  odd number of weeks. Noise of 5% brings that down to about 30%. Beyond that, or with fewer weeks,
-  an outage can run as usual, so give such a metric a `low` limit.
+- With six or more weeks, the spread counts none as farther off than the farthest is from the level.
+  So if half ran higher, through growth or a fortnightly payday, both levels are usual and an outage
+  is astray. That holds while the higher is up to about 55% above the lower, or 45% with an odd
+  number of weeks, and noise of 5% brings it down to about 30%. Beyond that, or with fewer weeks, an
+  outage can run as usual, so give such a metric a `low` limit.
 - Beside each chart are when its trouble began, its peak, and how it stands at the end of the shift.
   Trouble that carries on from before the shift is followed back for up to 12 hours, and its pointer
   is at the chart's left edge.

@@ -313,9 +313,11 @@ fn Evidence.of(by_week: [F64?]) -> Evidence {
 // With this many weeks, two halves that differ have two ordinary levels, and it isn't chance.
 const weeks_for_two_levels = 6
 
+// The farthest week may have had an incident, so it stands for at most this many times the next.
+const farthest_over_next = 1.15
+
 // Leaving out a week of one such half swings the median to the other, so every week seems to miss
-// by twice its distance from the level. So no error is pushed past the second-farthest week's
-// distance. The farthest may have had an incident.
+// by twice its distance from the level. So no error is pushed past the farthest week's distance.
 fn errors_among(values: [F64], level: F64) -> List<F64> {
   require values.size >= fewest_weeks
 
@@ -324,8 +326,9 @@ fn errors_among(values: [F64], level: F64) -> List<F64> {
   if rising.size < weeks_for_two_levels { return errors }
 
   distances = rising.map(value => (value - level).abs())
-  second_farthest = distances.sorted_by(distance => distance)[distances.size - 2]
-  for i, edit error in errors { error = min(error, max(distances[i], second_farthest)) }
+  farthest = distances.sorted_by(distance => -distance)
+  limit = min(farthest[0], farthest_over_next * farthest[1])
+  for i, edit error in errors { error = min(error, max(distances[i], limit)) }
   errors
 }
 

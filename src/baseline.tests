@@ -184,7 +184,9 @@ fn misses_among(values: [F64]) -> List<F64> {
   List.filled_by(values.size, i => {
     miss = (values[i] - middle(values[..i] + values[i + 1..])).abs()
     if values.size < 6 { return miss }
-    min(miss, max(distances[i], distances.sorted_by(distance => -distance)[1]))
+    rising = distances.sorted_by(distance => distance)
+    allowed = min(min(miss, rising[rising.size - 1]), 1.15 * rising[rising.size - 2])
+    min(miss, max(distances[i], allowed))
   })
 }
 
