@@ -502,10 +502,11 @@ fn Calendar.expect_errors_to_count(self, weeks: Weeks, bad_week: Int, first: Int
   week = shift.start - 168h * bad_week
   past = List.filled_by(4 * 168 * 3, poll => {
     at = shift.start - 4 * 168h + 1m * @phase + 20m * poll
-    Reading {
-      at,
-      value: if first <= (at - week).round_down(1h) / 1h <= last { 5000.0 } else { 0.0 },
-    }
+
+    // The week in which the clocks go forward is an hour short, and the spell ends with it.
+    is_bad = first <= (at - week).round_down(1h) / 1h <= last
+      and not (times.weeks_before(at, 1, setup.local) is some(then) and then >= week + 1h * first)
+    Reading { at, value: if is_bad { 5000.0 } else { 0.0 } }
   })
 
   storm =
@@ -524,6 +525,11 @@ fn Calendar.expect_errors_to_count(self, weeks: Weeks, bad_week: Int, first: Int
 test "a bad week hides no errors on Easter Monday, in the hour that the clocks skipped the day before" {
   easter = Calendar { day: 0, days_before: 0, hours_before: 0, phase: 1, days_off: [0] }
   easter.expect_errors_to_count(4, bad_week: 2, first: 0, last: 167)
+}
+
+test "a bad week in which the clocks went forward hides no errors on the holiday after it" {
+  week = Calendar { day: 1, days_before: 6, hours_before: 1, phase: 1, days_off: [1] }
+  week.expect_errors_to_count(4, bad_week: 1, first: 0, last: 167)
 }
 
 test "whatever the clocks and holidays, one bad spell in one of four weeks hides no errors" (
