@@ -1,8 +1,5 @@
 # Notes
 
-## Open questions
-- **At a holiday's midnights, may a poll from Saturday or Monday be one of the two on either side?** Here it may not, since rule 10 outranks the range. So if polls have moved, a holiday's first or last reading is judged by the Sunday's poll alone, and a slow feed that's changing quickly then can still go astray.
-
 ## Rules that must always hold
 1. Nothing that was measured during the shift, after it or in a listed incident affects what counts as usual, in the shift or in the minutes before it.
 2. Every metric in my files is on the page exactly once, even if it has no readings.
@@ -13,7 +10,7 @@
 7. A metric with a minute of the shift past a limit is always listed as astray.
 8. A metric that's astray without the watch list is never listed as usual with it.
 9. The watch list never changes a baseline, a shade or the mark of a gap.
-10. The usual level of a reading that was taken on a holiday comes from Sundays alone.
+10. The usual level of a reading that was taken on a holiday comes from polls on Sundays alone, even beside its midnights.
 11. Any other reading keeps the usual level that it has without `--holiday`.
 12. A reading has one departure for as long as it stands in the shift.
 
@@ -53,7 +50,7 @@ Holidays
 - A holiday runs from midnight to midnight on the zone's clocks. Its minutes' earlier weeks are the `--weeks` Sundays before it, at the same clock time, in the shift and in the 12 hours before it.
 - Where a poll from late on Saturday still stands in a Sunday's first minutes, a holiday takes that Sunday's first poll in its place.
 - A Sunday that's in the shift is still one of the `--weeks`, as a week in a listed incident is, and no older one takes its place. So such a minute has no baseline with `--weeks 2`.
-- A holiday can change the spread of the minutes next to it, even if the shift ends as the holiday begins, when the header doesn't name it.
+- A holiday can change the spread of minutes that are hours away from it. It can change one even if the shift ends as the holiday begins, when the header doesn't name it.
 - Where a spread or a blip takes in both a holiday and another day, the holiday's latest Sunday is one week with that day's latest week, and so on back. But for a blip, a Sunday that's in the shift is passed over, since one bad spell could then count as three weeks.
 - A past holiday's readings count for their own weekday, and never for a Sunday.
 - The header names each holiday that has a minute in the shift or in the 12 hours before it, once and in date order. One that's a Sunday changes nothing and isn't named.
