@@ -814,17 +814,40 @@ test "a reading that stands across a holiday's midnight is judged by its own day
   expect view.contents() == ["1 ran as usual", "atm"]
 }
 
-test "one old bad spell hides no errors in a long shift with a holiday" with scenarios {
-  hourly = List.filled_by(848, hours => {
-    at = utc("2026-11-23T00:00") + 1h * hours
-    was_bad = utc("2026-12-13T05:00") <= at < utc("2026-12-14T07:00")
-    is_fault = utc("2026-12-23T09:00") <= at < utc("2026-12-23T12:00")
-    "{at},errors,{if was_bad { 5000 } else if is_fault { 3000 } else { 0 }}\n"
+// A count that's read every hour from `first` to `last`. It's 0, but for each spell's value from
+// its start up to its end.
+fn hourly_errors(first: Str, last: Str, spells: [(Str, Str, Int)]) -> List<Text> {
+  List.filled_by((utc(last) - utc(first)) / 1h + 1, hours => {
+    at = utc(first) + 1h * hours
+    spell = spells.first_where(((start, end, _)) => utc(start) <= at < utc(end))
+    "{at},errors,{spell?.2 else 0}\n"
   })
+}
 
-  view = page_with("--from 2026-12-21T06:00 --to 2026-12-28T06:00 --holiday 2026-12-28", hourly)
+test "one old bad spell hides no errors in a long shift with a holiday" with scenarios {
+  // The spell is in two weeks. If the holiday counted its weeks from the Sunday in the shift, it
+  // would be in three, and pass for most weeks' blip. With the lone error, it isn't the only spell.
+  errors = hourly_errors("2026-11-23T00:00", "2026-12-28T07:00", [
+    ("2026-12-13T05:00", "2026-12-14T07:00", 5000),
+    ("2026-12-20T18:00", "2026-12-20T19:00", each(0, 1)),
+    ("2026-12-23T09:00", "2026-12-23T12:00", 3000),
+  ])
+
+  view = page_with("--from 2026-12-21T06:00 --to 2026-12-28T06:00 --holiday 2026-12-28", errors)
   expect view.contents() == ["1 went astray alone", "errors"]
-  expect view.caption("errors", "From") == "Wed 09:00"
+  expect captions_of(view, "errors") == "Wed 09:00|+off scale|3k|0|back to usual"
+}
+
+test "one bad Sunday hides no errors on a holiday that has only three left" with scenarios {
+  errors = hourly_errors("2026-11-28T00:00", "2026-12-28T18:00", [
+    ("2026-12-13T04:00", "2026-12-13T17:00", 5000),
+    ("2026-12-28T09:00", "2026-12-28T12:00", 3000),
+  ])
+
+  period = "--from 2026-12-27T06:00 --to 2026-12-28T18:00"
+  view = page_with("{period} --weeks 4 --holiday 2026-12-28", errors)
+  expect view.contents() == ["1 went astray alone", "errors"]
+  expect captions_of(view, "errors") == "Mon 09:00|+off scale|3k|0|back to usual"
 }
 
 test "one old bad spell hides no errors a week after the clocks went forward" with scenarios {
@@ -956,4 +979,102 @@ test "a metric is still astray only if it counts near the end, within a lull of 
     } else {
       "back to usual"
     }
+}
+
+test "with two files' incidents left out, their repeat is astray" with scenarios {
+  db = feed("db", -10, 60, pace: 5, weeks: 8, value: (back, minute) => {
+    is_bad = back % 2 == 1 or (back == 0 and 20 <= minute < 40)
+    if is_bad { 90.0 } else { [50.0, 48.0, 49.0, 51.0, 52.0][back / 2] }
+  })
+
+  with_tool(() => {
+    write_file("r.csv", "time,metric,value\n{db}")
+    for (file, days) in [("a", ["11-19", "12-03"]), ("b", ["12-31", "12-17"])] {
+      lines = days.map(day => "2026-{day}T05:50,2026-{day}T06:55\n")
+      write_file("./{file}.csv", "start,end\n{lines.join("")}")
+    }
+
+    expect run_command("draw r.csv {hour} --incidents a.csv --incidents b.csv -o page.svg")
+      == CommandResult {}
+    view = View.of(read_file("page.svg") else panic("it was saved"))
+    expect view.contents() == ["1 went astray alone", "db"]
+    expect captions_of(view, "db") == "06:20|+10.8|90|50|back to usual"
+  })
+}
+
+test "a chain of faults is one group, but for a metric whose worse episode came later"
+    with scenarios {
+  feeds = [
+    about_50("san", [(5, 20, 70.0)]),
+    about_50("db", [(15, 35, 90.0)]),
+    about_50("cards", [(30, 45, 90.0)]),
+    about_50("web", [(6, 12, 70.0), (50, 60, 90.0)]),
+  ]
+
+  view = page_of(feeds, 0, 60)
+  expect view.contents()
+    == ["3 went astray together", "| san", "| db", "| cards", "1 went astray alone", "web"]
+  expect ["san", "db", "cards", "web"].map(name => view.caption(name, "From"))
+    == ["06:05", "06:15", "06:30", "06:50"]
+}
+
+test "a minute's mean stands, and a feed that changes pace is held to the faster" with scenarios {
+  usual = [50.0, 48.0, 49.0, 51.0, 52.0]
+  mean = feed("mean", -30, 65, pace: 5, value: (back, minute) => {
+    if back == 0 and minute is 20 | 25 { 90.0 } else { usual[back] }
+  })
+
+  retries = "2027-01-07T06:20:10,mean,50\n2027-01-07T06:25:10,mean,50\n"
+  slowed = feed("slowed", -30, 65, (back, minute) => {
+    is_fast = back > 0 or minute < 30
+    if is_fast or minute % 5 == 0 { usual[back] } else { none }
+  })
+
+  quickened = feed("quickened", -30, 65, (back, minute) => {
+    is_fast = back == 0 and minute >= 0 and minute is not 41..=43
+    if is_fast or minute % 5 == 0 { usual[back] } else { none }
+  })
+
+  view = page_of([mean, retries, slowed, quickened], 0, 60)
+  expect view.contents()
+    == ["1 went astray alone", "mean", "2 can’t be fully judged", "slowed", "quickened"]
+  expect captions_of(view, "mean") == "06:20|+5.4|70|50|back to usual"
+  expect ["slowed", "quickened"].map(name => view.caption(name, "From")) == ["06:31", "06:41"]
+}
+
+test "if polls moved halfway through the weeks, a rise is usual as far as half of them read"
+    with scenarios {
+  feeds = [("within", 0), ("beyond", 5)].map(((name, excess)) => {
+    feed(name, -40, 100, (back, minute) => {
+      if minute.floor_mod(5) != (if back > 2 { 2 } else { 0 }) { return none }
+      F64(500 + 10 * minute + if (back, minute) == (0, 30) { excess } else { 0 })
+    })
+  })
+
+  view = page_of(feeds, 0, 60)
+  expect view.contents() == ["2 ran as usual", "beyond", "within"]
+  expect view.caption("within", "Peak") == "0.0"
+  expect ["Read", "Usual"].map(title => view.caption("beyond", title)) == ["805", "800"]
+}
+
+test "a time that came twice is refused, with its file and line" with scenarios {
+  with_tool(() => {
+    write_file("r.csv", "time,db\n2026-10-25T00:30,50\n2026-10-25T01:30,50\n")
+    period = "--from 2026-10-25T06:00 --to 2026-10-25T07:00 --zone Europe/London"
+    reason = "came twice as the clocks went back, so it needs an offset such as +01:00"
+    expect run_command("draw r.csv {period} -o page.svg")
+      == refused("r.csv, line 3: \"2026-10-25T01:30\" {reason}")
+    expect read_file("page.svg") is none
+  })
+}
+
+test "limits that clash across two lists are refused, with the later line" with scenarios {
+  with_tool(() => {
+    write_file("r.csv", "time,disk\n2027-01-07T06:00,50\n")
+    write_file("a.csv", "metric,low\ndisk,10\n")
+    write_file("b.csv", "metric,high\ncpu,90\nd*,5\n")
+    expect run_command("draw r.csv {hour} --watch a.csv --watch b.csv -o page.svg")
+      == refused("b.csv, line 3: disk is left with low 10 above high 5")
+    expect read_file("page.svg") is none
+  })
 }
