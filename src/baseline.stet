@@ -5,8 +5,8 @@ import sorted
 import zone { Zone }
 import ./blips
 import ./history { History }
+import ./lookback { Lookback, Weeks, fewest_weeks }
 import ./series { Polls }
-import ./shift { Shift }
 import ./times { Holidays }
 
 // The spread is 0 for a metric that doesn't vary at this time in most weeks.
@@ -33,11 +33,6 @@ pub data Baseline { lead: Size = 0, ranges: List<Range?> = [] }
 // What's usual for a reading taken in this minute of the shift, or none if too few weeks can say.
 pub fn Baseline.at(self, minute: Int) -> Range? { try @ranges.get(@lead + minute) }
 
-// One week alone can't show how much weeks differ.
-const fewest_weeks = 2
-
-pub type Weeks = Int where it >= fewest_weeks, "has to be at least 2"
-
 // Turns a median error into the standard deviation of a bell curve.
 const deviations_per_median = 1.4826
 
@@ -58,17 +53,18 @@ pub fn learn(history: History, weeks: Weeks, local: Zone, holidays: Holidays = S
 
   shift = history.shift
   interval = series.usual_interval(history.readings) else return Baseline {}
-  (lead, margin) = (farthest_poll(interval), margin_for(interval))
-  polls = earlier_polls(history, interval, weeks, local, holidays)
+  earlier = Lookback { history, interval, weeks, local, holidays }
+  (lead, margin) = (earlier.farthest_poll(), earlier.nearby_minutes())
+  polls = earlier.polls()
   var evidence = evidence_from(polls)
   for i, edit minute in evidence {
     minute.can_outvote = minute.errors.size >= weeks_to_outvote
       or (minute.errors.size == weeks_to_outvote - 1
-        and is_week_cut_off(i - lead - margin, history, interval, weeks, local, holidays))
+        and is_week_cut_off(i - lead - margin, earlier))
   }
 
   (first, end) = (lead + margin, lead + margin + shift.minutes)
-  blip = usual_blip(evidence[first..end], polls[first..end], shift, local, holidays)
+  blip = usual_blip(evidence[first..end], polls[first..end], earlier)
   spreads = List.filled_by(shift.minutes + 2 * lead, i => {
     spread_amid(evidence[i..=i + 2 * margin], polls[i..=i + 2 * margin], interval, blip)
   })
@@ -128,26 +124,8 @@ pub spec fn levels_in(
   holidays: Holidays,
 ) -> (F64, F64)? {
   interval = try series.usual_interval(history.readings)
-  levels_among(
-    polls_back(weeks_in_reach(history, interval, weeks), minute, history, local, holidays)
-  )
-}
-
-// The polls that a minute finds in this many earlier weeks, latest first.
-spec fn polls_back(
-  count: Int,
-  minute: Int,
-  history: History,
-  local: Zone,
-  holidays: Holidays,
-) -> List<Polls> {
-  claim result.size <= max(count, 0)
-
-  if count <= 0 { return [] }
-  later = polls_back(count - 1, minute, history, local, holidays)
-  interval = series.usual_interval(history.readings) else return later
-  polls = polls_in_week(count, minute, history, interval, local, holidays) else return later
-  later + [polls]
+  earlier = Lookback { history, interval, weeks, local, holidays }
+  levels_among(lookback.polls_back(earlier.weeks_in_reach(), minute, earlier))
 }
 
 // A minute that's in no holiday has the levels that it would have if there were none.
@@ -166,124 +144,9 @@ pub proof fn holidays_keep_other_levels(
   )
 
   if series.usual_interval(history.readings) is some(interval) {
-    count = weeks_in_reach(history, interval, weeks)
-    holidays_keep_other_polls(count, minute, history, local, holidays)
+    earlier = Lookback { history, interval, weeks, local, holidays }
+    lookback.holidays_keep_other_polls(earlier.weeks_in_reach(), minute, earlier)
   }
-}
-
-proof fn holidays_keep_other_polls(
-  count: Int,
-  minute: Int,
-  history: History,
-  local: Zone,
-  holidays: Holidays,
-) {
-  require not holidays.has(local.to_local(history.shift.time_of(minute)).date)
-
-  claim identical(
-    polls_back(count, minute, history, local, holidays),
-    polls_back(count, minute, history, local, Set()),
-  )
-
-  if count > 0 {
-    holidays_keep_other_polls(count - 1, minute, history, local, holidays)
-  }
-}
-
-// A few weeks are too few to give a steady spread, so it draws on this many minutes on each side.
-// The level doesn't, or a short job that runs every night would look like a departure.
-fn margin_for(interval: series.Interval) -> Size { max(30, 3 * (interval / 1m)) }
-
-// A poll on either side of a minute is at most this many minutes from it.
-fn farthest_poll(interval: series.Interval) -> Size { interval * 3 / 2 / 1m + 1 }
-
-// How many minutes on each side of the shift the baseline draws on.
-fn reach_for(interval: series.Interval) -> Size { farthest_poll(interval) + margin_for(interval) }
-
-// For each minute of the shift and within reach of it, the metric's polls at that time of week in
-// each earlier week that has any.
-fn earlier_polls(
-  history: History,
-  interval: series.Interval,
-  weeks: Weeks,
-  local: Zone,
-  holidays: Holidays,
-) -> List<List<Polls?>> {
-  require history.readings.size > 0
-  proved require series.usual_interval(history.readings) == interval
-
-  claim every i, polls in result {
-    identical(
-      polls.filter_map(week => week),
-      polls_back(
-        weeks_in_reach(history, interval, weeks),
-        i - reach_for(interval),
-        history,
-        local,
-        holidays,
-      ),
-    )
-  }
-
-  reach = reach_for(interval)
-  minutes = history.shift.minutes + 2 * reach
-  var by_week = List<List<Polls?>>()
-  for back in 1..weeks_in_reach(history, interval, weeks) + 1 {
-    invariant every week in by_week { week.size == minutes }
-    invariant every i in 0..minutes {
-      identical(
-        by_week.map(week => week[i]).filter_map(week => week),
-        polls_back(back - 1, i - reach, history, local, holidays),
-      )
-    }
-
-    polls = List.filled_by(
-      minutes,
-      i => polls_in_week(back, i - reach, history, interval, local, holidays),
-    )
-    if polls.any(found => found is not none) { by_week.push(polls) }
-  }
-
-  by_minute = List.filled_by(minutes, i => by_week.map(week => week[i]))
-  prove every i, polls in by_minute { identical(polls, by_week.map(week => week[i])) }
-  by_minute
-}
-
-// The polls around a minute's time of week, some weeks back.
-fn polls_in_week(
-  back: Int,
-  minute: Int,
-  history: History,
-  interval: series.Interval,
-  local: Zone,
-  holidays: Holidays,
-) -> Polls? {
-  // Even beside midnight, a holiday learns only from polls on the Sunday itself.
-  spec now = history.shift.time_of(minute)
-  claim if result is some(found) and times.holiday_at(now, local, holidays) is not none {
-    times.weeks_before(now, back, local, holidays) is some(sunday)
-      and local.to_local(found.latest.at).date == local.to_local(sunday).date
-      and local.to_local(found.next.at).date == local.to_local(sunday).date
-  }
-
-  at = history.shift.time_of(minute)
-  then = try times.weeks_before(at, back, local, holidays)
-  polls = try series.polls_around(history.readings, interval, then)
-  if polls.latest.offset == 0 or times.holiday_at(at, local, holidays) is none { return polls }
-
-  day = local.to_local(then).date
-  match (local.to_local(polls.latest.at).date == day, local.to_local(polls.next.at).date == day) {
-    (true, true) => polls
-    (true, false) => Polls.only(polls.latest)
-    (false, true) => Polls.only(polls.next)
-    (false, false) => none
-  }
-}
-
-// How many of the weeks the readings may go back to.
-fn weeks_in_reach(history: History, interval: series.Interval, weeks: Weeks) -> Int {
-  span = history.shift.time_of(history.shift.minutes + reach_for(interval)) - history.readings[0].at
-  min(weeks, span / 168h + 1)
 }
 
 fn evidence_from(polls: [List<Polls?>]) -> List<Evidence> {
@@ -346,13 +209,7 @@ fn forecast_errors(rising: [F64]) -> List<F64> {
 }
 
 // The blip that most weeks had in the shift's minutes.
-fn usual_blip(
-  evidence: [Evidence],
-  polls: [List<Polls?>],
-  shift: Shift,
-  local: Zone,
-  holidays: Holidays,
-) -> F64 {
+fn usual_blip(evidence: [Evidence], polls: [List<Polls?>], earlier: Lookback) -> F64 {
   // One long spell can reach into two weeks, and that's most of three.
   if evidence[0].can_outvote
       and evidence[0].level is some(level)
@@ -361,10 +218,15 @@ fn usual_blip(
   }
 
   // Weeks are counted back from the shift's start, or one bad Sunday could pass for two.
+  shift = earlier.history.shift
   blips.usual_size(List.filled_by(shift.minutes, minute => {
     by_week = evidence[minute].by_week
-    begins_in_shift =
-      times.is_latest_week_since(shift.start, shift.time_of(minute), local, holidays)
+    begins_in_shift = times.is_latest_week_since(
+      shift.start,
+      shift.time_of(minute),
+      earlier.local,
+      earlier.holidays,
+    )
     if begins_in_shift and by_week is [none, ..] { by_week[1..] + [none] } else { copy by_week }
   }))
 }
@@ -445,17 +307,11 @@ fn is_one_spell_at_most(level: F64, nearby: [List<Polls?>]) -> Bool {
 
 // Whether even complete weeks leave this minute one short: the clocks skipped its time in one, or
 // that's in the shift, or the poll for it came just before the readings begin.
-fn is_week_cut_off(
-  minute: Int,
-  history: History,
-  interval: series.Interval,
-  weeks: Weeks,
-  local: Zone,
-  holidays: Holidays,
-) -> Bool {
-  for back in 1..=weeks_in_reach(history, interval, weeks) {
-    then = times.weeks_before(history.shift.time_of(minute), back, local, holidays) else return true
-    is_just_before = 0s < history.readings[0].at - then <= 2m * farthest_poll(interval)
+fn is_week_cut_off(minute: Int, earlier: Lookback) -> Bool {
+  history = earlier.history
+  for back in 1..=earlier.weeks_in_reach() {
+    then = earlier.time_in_week(back, minute) else return true
+    is_just_before = 0s < history.readings[0].at - then <= 2m * earlier.farthest_poll()
     if then >= history.shift.start or is_just_before { return true }
   }
 

@@ -5,8 +5,8 @@ import system
 import time { Date }
 import tzdata
 import zone { Zone }
-import ./baseline { Weeks }
 import ./incidents { Incident }
+import ./lookback { Weeks }
 import ./metrics { Collection, Metric }
 import ./page
 import ./rows { Setup }

@@ -1,9 +1,10 @@
 // Judges one metric's shift against its baseline.
 import zone { Zone }
-import ./baseline { Baseline, Usual, Weeks }
+import ./baseline { Baseline, Usual }
 import ./episodes { Episode }
 import ./history { History }
 import ./incidents { Incident }
+import ./lookback { Weeks }
 import ./metrics { Metric }
 import ./scale { Cell }
 import ./series
