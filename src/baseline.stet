@@ -7,6 +7,7 @@ import ./blips
 import ./history { History }
 import ./lookback { Lookback, Weeks, fewest_weeks }
 import ./series { Polls }
+import ./timeline { Span, Timeline }
 import ./times { Holidays }
 
 // The spread is 0 for a metric that doesn't vary at this time in most weeks.
@@ -27,11 +28,11 @@ pub fn Range.nearest(self, value: F64) -> Usual {
   }
 }
 
-// It begins `lead` minutes before the shift, since a reading from then may still stand in it.
-pub data Baseline { lead: Size = 0, ranges: List<Range?> = [] }
+// It begins before the shift, since a reading from then may still stand in it.
+pub data Baseline { ranges: Timeline<Range?> = Timeline { start: 0, items: [] } }
 
 // What's usual for a reading taken in this minute of the shift, or none if too few weeks can say.
-pub fn Baseline.at(self, minute: Int) -> Range? { try @ranges.get(@lead + minute) }
+pub fn Baseline.at(self, minute: Int) -> Range? { try @ranges.get(minute) }
 
 // Turns a median error into the standard deviation of a bell curve.
 const deviations_per_median = 1.4826
@@ -47,47 +48,34 @@ const spreads_per_blip = 4.0
 data Evidence { level: F64?, by_week: List<F64?>, errors: List<F64>, can_outvote: Bool = false }
 
 pub fn learn(history: History, weeks: Weeks, local: Zone, holidays: Holidays = Set()) -> Baseline {
-  claim every minute in -result.lead..history.shift.minutes {
+  claim every minute in result.ranges.start..history.shift.minutes {
     identical(levels_of(result.at(minute)), levels_in(minute, history, weeks, local, holidays))
   }
 
-  shift = history.shift
   interval = series.usual_interval(history.readings) else return Baseline {}
   earlier = Lookback { history, interval, weeks, local, holidays }
-  (lead, margin) = (earlier.farthest_poll(), earlier.nearby_minutes())
   polls = earlier.polls()
-  var evidence = evidence_from(polls)
-  for i, edit minute in evidence {
-    minute.can_outvote = minute.errors.size >= weeks_to_outvote
-      or (minute.errors.size == weeks_to_outvote - 1
-        and is_week_cut_off(i - lead - margin, earlier))
-  }
-
-  (first, end) = (lead + margin, lead + margin + shift.minutes)
-  blip = usual_blip(evidence[first..end], polls[first..end], earlier)
-  spreads = List.filled_by(shift.minutes + 2 * lead, i => {
-    spread_amid(evidence[i..=i + 2 * margin], polls[i..=i + 2 * margin], interval, blip)
+  spreads = learn_spreads(earlier, polls)
+  standing = Span { start: -earlier.farthest_poll(), end: history.shift.minutes }
+  ranges = timeline.over(standing, minute => {
+    Range.of(minute, polls.at(minute).filter_map(week => week), spreads)
   })
 
-  ranges = List.filled_by(lead + shift.minutes, i => {
-    Range.of(polls[i + margin].filter_map(week => week), spreads[i..])
-  })
-
-  Baseline { lead, ranges }
+  Baseline { ranges }
 }
 
-// `spreads` begins with that of the minute which these polls are around.
-fn Range.of(weeks: [Polls], spreads: [F64?]) -> Range? {
+// `weeks` has the polls around the minute in each earlier week that has any.
+fn Range.of(minute: Int, weeks: [Polls], spreads: Timeline<F64?>) -> Range? {
   claim identical(levels_of(result), levels_among(weeks))
 
   if weeks.size < fewest_weeks { return none }
-  spread = spreads[0] else panic("that minute has enough weeks")
+  spread = spreads.at(minute) else panic("that minute has enough weeks")
 
   // The later level has the spread of the minute by which most weeks were read again.
   wait = weeks.map(week => max(week.next.offset, 0)).sorted()[weeks.size / 2]
   Range {
     before: Usual { level: level_before(weeks), spread },
-    after: Usual { level: level_after(weeks), spread: spreads[wait] else spread },
+    after: Usual { level: level_after(weeks), spread: spreads.at(minute + wait) else spread },
   }
 }
 
@@ -149,9 +137,24 @@ pub proof fn holidays_keep_other_levels(
   }
 }
 
-fn evidence_from(polls: [List<Polls?>]) -> List<Evidence> {
+fn learn_spreads(earlier: Lookback, polls: Timeline<List<Polls?>>) -> Timeline<F64?> {
+  var evidence = evidence_from(polls)
+  for i, edit minute in evidence.items {
+    minute.can_outvote = minute.errors.size >= weeks_to_outvote
+      or (minute.errors.size == weeks_to_outvote - 1 and is_week_cut_off(polls.start + i, earlier))
+  }
+
+  shift = earlier.shift_span()
+  blip = usual_blip(evidence.during(shift), polls.during(shift), earlier)
+  timeline.over(earlier.polled_span(), minute => {
+    nearby = earlier.surroundings(Span { start: minute, end: minute + 1 })
+    spread_amid(evidence.during(nearby), polls.during(nearby), earlier.interval, blip)
+  })
+}
+
+fn evidence_from(polls: Timeline<List<Polls?>>) -> Timeline<Evidence> {
   var evidence = List<Evidence>()
-  for by_week in polls {
+  for by_week in polls.items {
     // A slow feed's values stand for many minutes, and needn't be weighed again in each.
     values = by_week.map(week => week?.latest.value)
     minute = if evidence.last() is some(last) and last.by_week == values {
@@ -163,7 +166,7 @@ fn evidence_from(polls: [List<Polls?>]) -> List<Evidence> {
     evidence.push(minute)
   }
 
-  evidence
+  Timeline { start: polls.start, items: evidence }
 }
 
 fn Evidence.of(by_week: [F64?]) -> Evidence {

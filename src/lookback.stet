@@ -2,6 +2,7 @@
 import zone { Zone }
 import ./history { History }
 import ./series { Interval, Polls }
+import ./timeline { Span, Timeline }
 import ./times { Holidays }
 
 // One week alone can't show how much weeks differ.
@@ -22,17 +23,23 @@ pub data Lookback {
 // A poll on either side of a minute is at most this many minutes from it.
 pub fn Lookback.farthest_poll(self) -> Size { @interval * 3 / 2 / 1m + 1 }
 
-// A few weeks are too few to give a steady spread, so it draws on this many minutes on each side.
-// The level doesn't, or a short job that runs every night would look like a departure.
-pub fn Lookback.nearby_minutes(self) -> Size { max(30, 3 * (@interval / 1m)) }
+pub fn Lookback.shift_span(self) -> Span { Span { start: 0, end: @history.shift.minutes } }
 
-// How many minutes on each side of the shift the baseline draws on.
-fn Lookback.reach(self) -> Size { @farthest_poll() + @nearby_minutes() }
+// The shift, and as far as the polls on either side of it.
+pub fn Lookback.polled_span(self) -> Span { @shift_span().widened(@farthest_poll()) }
+
+// The minutes that a span's spreads draw on, since a few weeks of one minute are too few for a
+// steady spread. Levels don't, or a short job that runs every night would look like a departure.
+pub fn Lookback.surroundings(self, span: Span) -> Span {
+  span.widened(max(30, 3 * (@interval / 1m)))
+}
+
+// All the minutes that the baseline draws on.
+fn Lookback.reach(self) -> Span { @surroundings(@polled_span()) }
 
 // How many of the weeks the readings may go back to.
 pub fn Lookback.weeks_in_reach(self) -> Int {
-  shift = @history.shift
-  min(@weeks, (shift.time_of(shift.minutes + @reach()) - @history.readings[0].at) / 168h + 1)
+  min(@weeks, (@history.shift.time_of(@reach().end) - @history.readings[0].at) / 168h + 1)
 }
 
 // The time that a minute learns from, some weeks back. It's none if the clocks skipped it.
@@ -40,34 +47,34 @@ pub fn Lookback.time_in_week(self, back: Int, minute: Int) -> Moment? {
   times.weeks_before(@history.shift.time_of(minute), back, @local, @holidays)
 }
 
-// For each minute of the shift and within reach of it, the metric's polls at that time of week in
-// each earlier week that has any.
-pub fn Lookback.polls(self) -> List<List<Polls?>> {
+// For each minute in reach, the metric's polls at that time of week in each earlier week, latest
+// first. A week that has none in any of those minutes is left out.
+pub fn Lookback.polls(self) -> Timeline<List<Polls?>> {
   require @history.readings.size > 0
 
-  claim every i, polls in result {
-    identical(polls.filter_map(week => week), polls_back(@weeks_in_reach(), i - @reach(), self))
+  claim every i, polls in result.items {
+    identical(polls.filter_map(week => week), polls_back(@weeks_in_reach(), result.start + i, self))
   }
 
-  reach = @reach()
-  minutes = @history.shift.minutes + 2 * reach
+  Span { start, end } = @reach()
+  minutes = end - start
   var by_week = List<List<Polls?>>()
   for back in 1..@weeks_in_reach() + 1 {
     invariant every week in by_week { week.size == minutes }
     invariant every i in 0..minutes {
       identical(
         by_week.map(week => week[i]).filter_map(week => week),
-        polls_back(back - 1, i - reach, self),
+        polls_back(back - 1, start + i, self),
       )
     }
 
-    polls = List.filled_by(minutes, i => @polls_in_week(back, i - reach))
+    polls = List.filled_by(minutes, i => @polls_in_week(back, start + i))
     if polls.any(found => found is not none) { by_week.push(polls) }
   }
 
   by_minute = List.filled_by(minutes, i => by_week.map(week => week[i]))
   prove every i, polls in by_minute { identical(polls, by_week.map(week => week[i])) }
-  by_minute
+  Timeline { start, items: by_minute }
 }
 
 // The polls around a minute's time of week, some weeks back.
