@@ -1,5 +1,6 @@
 import random
 import time
+import ./averages
 import ./helpers { date_of, london, reading, shift_of, utc }
 import ./incidents { Incident }
 import ./metrics { Reading }
@@ -89,7 +90,7 @@ test "a week that has no readings doesn't count as one without blips" {
 test "the spread of bell-shaped noise is a little over its standard deviation" {
   var rng = random.new(1)
   spreads = learned(8, (_, _) => 50.0 + 2.0 * rng.normal()).filter_map(minute => minute?.spread)
-  expect 1.9 < median(spreads) < 2.6
+  expect 1.9 < averages.median(spreads) < 2.6
 }
 
 test "an hourly metric's spread isn't set by two hours whose weeks happened to agree" {
@@ -114,13 +115,6 @@ test "opening time stays at nine when the clocks change" {
 
   shift = Shift.between(utc("2026-10-26T09:00"), utc("2026-10-26T09:01"))
   expect usual_by_minute(History.of(readings, shift, []), 8, london())[0]?.level == 900.0
-}
-
-test "the errors match leaving each week out in turn" (first: i8, second: i8, more: List<i8>) {
-  values = (more + [first, second]).sorted().map(value => F64(value))
-  expect forecast_errors(values) == List.filled_by(values.size, i => {
-    (values[i] - median(values[..i] + values[i + 1..])).abs()
-  })
 }
 
 fn middle(values: [F64]) -> F64 {

@@ -1,5 +1,6 @@
 // Finds the blips of a metric that's nearly always the same. Each of the `minutes` here has every
 // earlier week's value, if it has one, or is empty if too few weeks do.
+import ./averages { commonest, reached_by_most }
 
 // The largest blip that more than half of the weeks reached, or 0 if most had none.
 pub fn usual_size(minutes: [List<F64?>]) -> F64 {
@@ -7,12 +8,6 @@ pub fn usual_size(minutes: [List<F64?>]) -> F64 {
   rest = commonest(known.flat_map(values => values.filter_map(value => value))) else return 0.0
   sizes = List.filled_by(known[0].size, week => largest_in(week, known, rest))
   reached_by_most(sizes.filter_map(size => size))
-}
-
-// Of values that are equally common, it's the lowest.
-fn commonest(values: [F64]) -> F64? {
-  rising = values.sorted_by(value => value)
-  rising.chunks_by(value => value).min_by(same => -same.size).map(same => same[0])
 }
 
 // How far a week's largest blip took it from `rest`, or none if it has no values. A spell that
@@ -29,11 +24,4 @@ fn largest_in(week: Size, minutes: [List<F64?>], rest: F64) -> F64? {
 
 fn are_most_away(values: [F64?], rest: F64) -> Bool {
   2 * values.count(value => value == rest) < values.count(value => value is not none)
-}
-
-// The largest of these sizes that more than half of them reach.
-pub fn reached_by_most(sizes: [F64]) -> F64 {
-  require sizes.size > 0
-
-  sizes.sorted_by(size => size)[(sizes.size - 1) / 2]
 }
