@@ -1,8 +1,10 @@
 // Learns a metric's usual level and spread for each minute of a shift, from the same time in
 // earlier weeks. It goes by what most weeks did, so that an incident that nobody listed does little
-// harm. That takes four weeks or more.
+// harm. That takes four weeks, or three where bad_spells.stet finds that a fourth was cut off.
+// The levels are taken here, from the polls that lookback.stet finds. spreads.stet has the spreads.
 import zone { Zone }
 import ./averages { median }
+import ./evidence { Survey }
 import ./history { History }
 import ./lookback { Lookback, Weeks, fewest_weeks }
 import ./series { Polls }
@@ -41,11 +43,11 @@ pub fn learn(history: History, weeks: Weeks, local: Zone, holidays: Holidays = S
 
   interval = series.usual_interval(history.readings) else return Baseline {}
   earlier = Lookback { history, interval, weeks, local, holidays }
-  polls = earlier.polls()
-  spread_by_minute = spreads.learn(earlier, polls)
+  survey = Survey.of(earlier)
+  spread_by_minute = spreads.learn(survey)
   standing = Span { start: -earlier.farthest_poll(), end: history.shift.minutes }
   ranges = timeline.over(standing, minute => {
-    Range.of(minute, polls.at(minute).filter_map(week => week), spread_by_minute)
+    Range.of(minute, survey.polls.at(minute).filter_map(week => week), spread_by_minute)
   })
 
   Baseline { ranges }

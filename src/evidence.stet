@@ -1,13 +1,22 @@
 // What the earlier weeks say of a minute: its level, and how far they differ.
 import ./averages { median }
-import ./lookback { fewest_weeks }
+import ./lookback { Lookback, fewest_weeks }
 import ./series { Polls }
 import ./timeline { Timeline }
 
 // What the earlier weeks say of one minute. With too few of them it has no level, values or errors.
-pub data Evidence { level: F64?, by_week: List<F64?>, errors: List<F64>, can_outvote: Bool = false }
+pub data Evidence { level: F64?, by_week: List<F64?>, errors: List<F64> }
 
-pub fn evidence_from(polls: Timeline<List<Polls?>>) -> Timeline<Evidence> {
+// The polls that a lookback finds for each minute in its reach, and what they say.
+pub data Survey { lookback: Lookback, polls: Timeline<List<Polls?>>, evidence: Timeline<Evidence> }
+
+pub fn Survey.of(earlier: Lookback) -> Survey {
+  polls = earlier.polls()
+  evidence = evidence_from(polls)
+  Survey { lookback: earlier, polls, evidence }
+}
+
+fn evidence_from(polls: Timeline<List<Polls?>>) -> Timeline<Evidence> {
   var evidence = List<Evidence>()
   for by_week in polls.items {
     // A slow feed's values stand for many minutes, and needn't be weighed again in each.

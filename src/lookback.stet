@@ -47,6 +47,12 @@ pub fn Lookback.time_in_week(self, back: Int, minute: Int) -> Moment? {
   times.weeks_before(@history.shift.time_of(minute), back, @local, @holidays)
 }
 
+// Whether the time that a minute learns from one week back is in the shift, as a holiday's can be.
+pub fn Lookback.is_latest_week_in_shift(self, minute: Int) -> Bool {
+  shift = @history.shift
+  times.is_latest_week_since(shift.start, shift.time_of(minute), @local, @holidays)
+}
+
 // For each minute in reach, the metric's polls at that time of week in each earlier week, latest
 // first. A week that has none in any of those minutes is left out.
 pub fn Lookback.polls(self) -> Timeline<List<Polls?>> {

@@ -1,60 +1,27 @@
 // Works out how much a metric usually varies in each minute, from how much the earlier weeks
 // differed in the minutes around it.
 import ./averages { median, reached_by_most, root_mean_square }
-import ./blips
-import ./evidence { Evidence, evidence_from }
-import ./lookback { Lookback }
-import ./series { Polls }
+import ./bad_spells
+import ./evidence { Evidence, Survey }
+import ./series { Interval }
 import ./timeline { Span, Timeline }
-import ./times
 
 // Turns a median error into the standard deviation of a bell curve.
 const deviations_per_median = 1.4826
-
-// With this many weeks, the others always outvote one that had an incident.
-const weeks_to_outvote = 4
 
 // A metric that seldom changes is at most this many spreads off when it has its usual blip. That's
 // astray if it lasts, and is too little to count as a spike.
 const spreads_per_blip = 4.0
 
 // Each minute's spread, or none if it has too few weeks.
-pub fn learn(earlier: Lookback, polls: Timeline<List<Polls?>>) -> Timeline<F64?> {
-  var evidence = evidence_from(polls)
-  for i, edit minute in evidence.items {
-    minute.can_outvote = minute.errors.size >= weeks_to_outvote
-      or (minute.errors.size == weeks_to_outvote - 1 and is_week_cut_off(polls.start + i, earlier))
-  }
-
-  shift = earlier.shift_span()
-  blip = usual_blip(evidence.during(shift), polls.during(shift), earlier)
+pub fn learn(survey: Survey) -> Timeline<F64?> {
+  earlier = survey.lookback
+  blip_spread = bad_spells.usual_blip(survey) / spreads_per_blip
   timeline.over(earlier.polled_span(), minute => {
     nearby = earlier.surroundings(Span { start: minute, end: minute + 1 })
-    spread_amid(evidence.during(nearby), polls.during(nearby), earlier.interval, blip)
+    if bad_spells.is_otherwise_steady(survey, minute, nearby) { return some(blip_spread) }
+    spread_amid(survey.evidence.during(nearby), earlier.interval, blip_spread)
   })
-}
-
-// The blip that most weeks had in the shift's minutes.
-fn usual_blip(evidence: [Evidence], polls: [List<Polls?>], earlier: Lookback) -> F64 {
-  // One long spell can reach into two weeks, and that's most of three.
-  if evidence[0].can_outvote
-      and evidence[0].level is some(level)
-      and is_one_spell_at_most(level, polls) {
-    return 0.0
-  }
-
-  // Weeks are counted back from the shift's start, or one bad Sunday could pass for two.
-  shift = earlier.history.shift
-  blips.usual_size(List.filled_by(shift.minutes, minute => {
-    by_week = evidence[minute].by_week
-    begins_in_shift = times.is_latest_week_since(
-      shift.start,
-      shift.time_of(minute),
-      earlier.local,
-      earlier.holidays,
-    )
-    if begins_in_shift and by_week is [none, ..] { by_week[1..] + [none] } else { copy by_week }
-  }))
 }
 
 // Minutes whose levels are this many spreads apart may differ in their noise too.
@@ -64,23 +31,19 @@ const unlike_beyond = 3.0
 const spells = [(1, 4.0), (3, 2.5), (9, 1.5)]
 
 // The spread of the middle one of these minutes.
-fn spread_amid(
-  nearby: [Evidence],
-  polls: [List<Polls?>],
-  interval: series.Interval,
-  blip: F64,
-) -> F64? {
+fn spread_amid(nearby: [Evidence], interval: Interval, blip_spread: F64) -> F64? {
   middle = nearby[nearby.size / 2]
   level = try middle.level
   weeks = List.filled_by(middle.by_week.size, week => week)
-  least = blip / spreads_per_blip
-
-  // What only one spell did sets nothing, even if the minutes nearby have too few to outvote it.
-  if middle.can_outvote and is_one_spell_at_most(level, polls) { return least }
 
   // A count that's nearly always 0 has no median error, but its occasional 1 is usual.
   typical = median(nearby.flat_map(minute => minute.errors)) * deviations_per_median
-  pooled = if typical > 0.0 { typical } else { max(spread_without_incidents(nearby, weeks), least) }
+  pooled = if typical > 0.0 {
+    typical
+  } else {
+    max(spread_without_incidents(nearby, weeks), blip_spread)
+  }
+
   is_uneven = nearby.any(minute => {
     minute.level is some(other) and (other - level).abs() > unlike_beyond * pooled
   })
@@ -111,37 +74,6 @@ fn most_alike_first(nearby: [Evidence], level: F64) -> List<Int> {
 
   ranks.sort_by(rank => rank)
   ranks.map(((_, _, at)) => at)
-}
-
-// Whether all the polls that left the level were within one week. It goes by when they were taken,
-// since one Sunday can be one week back for a Sunday, and two for a holiday on the Monday.
-fn is_one_spell_at_most(level: F64, nearby: [List<Polls?>]) -> Bool {
-  var spell: (Moment, Moment)? = none
-  for by_week in nearby {
-    for week in by_week {
-      poll = week?.latest else continue
-      if poll.value == level { continue }
-
-      (first, last) = spell else (poll.at, poll.at)
-      if poll.at - first >= 168h or last - poll.at >= 168h { return false }
-      spell = (min(first, poll.at), max(last, poll.at))
-    }
-  }
-
-  true
-}
-
-// Whether even complete weeks leave this minute one short: the clocks skipped its time in one, or
-// that's in the shift, or the poll for it came just before the readings begin.
-fn is_week_cut_off(minute: Int, earlier: Lookback) -> Bool {
-  history = earlier.history
-  for back in 1..=earlier.weeks_in_reach() {
-    then = earlier.time_in_week(back, minute) else return true
-    is_just_before = 0s < history.readings[0].at - then <= 2m * earlier.farthest_poll()
-    if then >= history.shift.start or is_just_before { return true }
-  }
-
-  false
 }
 
 // A week had an incident if it strayed over this many times as far as most weeks did.
