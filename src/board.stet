@@ -118,12 +118,12 @@ fn Board.draw_row(self, row: Row) -> Html {
   name = captions.name(row.name)
   var drawing: Html = "<text class='name' x='{10 - @names_width}' y='11'>{name}</text>"
   drawing.add("<path d='M{10 - @names_width} {row_pitch - 2}.5H{@right_edge()}' stroke='#dcdfe4'/>")
-  drawing.add(chart.draw(row.cells, chart_width, chart_height))
-  drawing.add("{chart.limit_lines(row.verdicts, chart_width, chart_height)}")
+  drawing.add(chart.draw(row.judged.cells, chart_width, chart_height))
+  drawing.add("{chart.limit_lines(row.judged.verdicts, chart_width, chart_height)}")
 
   if row.onset is some(onset) {
     if row.status is :astray(_) {
-      x = max(onset.minute, 0) * chart_width / row.cells.size
+      x = max(onset.minute, 0) * chart_width / row.judged.cells.size
       drawing.add("<path d='M{x} 7l-6 -4v8z' fill='#1d232b' stroke='#fff' stroke-width='0.6'/>")
     }
 
@@ -139,7 +139,7 @@ fn Board.draw_row(self, row: Row) -> Html {
     if peak.level is not none { drawing.add(figure(@level_x(), level, "quiet")) }
   }
 
-  ending = captions.ending(row.cells, row.verdicts, row.episodes)
+  ending = captions.ending(row.judged.cells, row.judged.verdicts, row.episodes)
   tone = if ending.needs_attention { "alert" } else { "quiet" }
   drawing.add("<text class='{tone}' x='{@ending_x()}' y='11'>{ending.words}</text>")
   drawing

@@ -1,8 +1,6 @@
 import ./baseline { Usual }
 import ./episodes { Episode }
-import ./helpers { london, shift_of, texts, unwatched, utc }
-import ./rows { Onset }
-import ./scale { Cell }
+import ./helpers { judgment_of, london, row_with, shift_of, texts, utc }
 import ./shift { Shift }
 
 fn setup_for(period: Shift) -> Setup {
@@ -16,18 +14,7 @@ fn axis(period: Shift) -> Text {
 fn lone_section(name: Str, values: [F64?]) -> Section {
   usual = Usual { level: 40.0, spread: 4.0 }
   episode = Episode { start: 1, end: 2, weight: 1000 }
-  cells = values.map(value => Cell.of(value, usual))
-  row = Row {
-    name,
-    values,
-    usual: [usual, usual],
-    cells,
-    verdicts: unwatched(cells),
-    episodes: [episode],
-    status: :astray(episode),
-    onset: Onset { minute: 1, was_seen: values[0] is not none },
-  }
-
+  row = row_with(name, :astray(episode), judgment_of(values, [usual, usual]))
   Section { heading: :alone, rows: [row] }
 }
 

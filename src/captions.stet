@@ -62,30 +62,30 @@ pub data Peak { value: F64, amount: Departure? = none, level: F64? = none }
 // The minute that a row's figures are from, or none if no minute could be judged.
 pub fn peak(row: Row) -> Peak? {
   minute = try (furthest_past_limit(row) else largest_departure(row))
-  value = row.values[minute] else panic("that minute was judged by its value")
-  :measured(amount) = row.cells[minute] else return Peak { value }
-  Peak { value, amount, level: row.usual[minute]?.level }
+  value = row.judged.values[minute] else panic("that minute was judged by its value")
+  :measured(amount) = row.judged.cells[minute] else return Peak { value }
+  Peak { value, amount, level: row.judged.usual[minute]?.level }
 }
 
 // The earliest of the minutes that are furthest past a limit.
 fn furthest_past_limit(row: Row) -> Size? {
-  breaches = row.values.map(value => row.watch.breach(try value))
+  breaches = row.judged.values.map(value => row.watch.breach(try value))
   furthest = try breaches.filter_map(breach => breach).max_by(breach => breach.by.least)
   breaches.find_where(found => found is some(breach) and breach.by.most >= furthest.by.least)
 }
 
 // In a row that went astray, it's one of the minutes that count.
 fn largest_departure(row: Row) -> Size? {
-  var judged = List<(Size, Int, F64)>()
-  for minute, cell in row.cells {
-    if row.status is :astray(_) and not row.verdicts[minute].counts() { continue }
-    if (cell, row.values[minute], row.usual[minute])
+  var departures = List<(Size, Int, F64)>()
+  for minute, cell in row.judged.cells {
+    if row.status is :astray(_) and not row.judged.verdicts[minute].counts() { continue }
+    if (cell, row.judged.values[minute], row.judged.usual[minute])
         is (:measured(amount), some(value), some(usual)) {
-      judged.push((minute, amount.abs(), (value - usual.level).abs()))
+      departures.push((minute, amount.abs(), (value - usual.level).abs()))
     }
   }
 
-  judged.max_by(((_, in_spreads, in_units)) => (in_spreads, in_units))?.0
+  departures.max_by(((_, in_spreads, in_units)) => (in_spreads, in_units))?.0
 }
 
 pub fn spreads(amount: Departure) -> Text {

@@ -1,6 +1,6 @@
 import ./baseline { Usual }
 import ./episodes { Episode }
-import ./helpers { cells_of, unwatched }
+import ./helpers { cells_of, judgment_of, row_with, unwatched }
 import ./watches { Watch }
 
 fn ending_of(sketch: Str, went_astray: Bool) -> Ending {
@@ -20,34 +20,14 @@ test "a row says how it stands at the end" {
 
 test "of two departures that are off the scale, the peak is the farther" {
   usual = Usual { level: 10.0, spread: 0.0 }
-  values: List<F64?> = [11.0, none, 2.0, 10.0]
-  cells = values.map(value => Cell.of(value, usual))
-  row = Row {
-    name: "a",
-    values,
-    usual: [usual, usual, usual, usual],
-    cells,
-    verdicts: unwatched(cells),
-    episodes: [],
-    status: :incomplete(1),
-    onset: none,
-  }
-
+  judged = judgment_of([11.0, none, 2.0, 10.0], [usual, usual, usual, usual])
+  row = row_with("a", :incomplete(1), judged)
   expect peak(row) == Peak { amount: -scale.off_the_scale, value: 2.0, level: 10.0 }
 }
 
-fn peak_of(watch: Watch, values: [F64], usual: [Usual?]) -> Peak? {
-  peak(Row {
-    name: "a",
-    watch,
-    values: values.map(value => some(value)),
-    usual,
-    cells: List.filled_by(values.size, i => Cell.of(values[i], usual[i])),
-    verdicts: List.filled_by(values.size, i => watch.verdict(values[i], usual[i])),
-    episodes: [],
-    status: :astray(Episode { start: 0, end: values.size, weight: 600 }),
-    onset: none,
-  })
+fn peak_of(watch: Watch, values: [F64?], usual: [Usual?]) -> Peak? {
+  episode = Episode { start: 0, end: values.size, weight: 600 }
+  peak(Row { ..row_with("a", :astray(episode), judgment_of(values, usual, watch)), watch })
 }
 
 test "if a limit was broken, the peak is the earliest minute that's furthest past one" {

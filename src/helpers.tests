@@ -2,10 +2,13 @@
 import time
 import tzdata
 import zone { Zone }
+import ./baseline { Baseline, Usual }
 import ./metrics { Reading, Value }
+import ./rows { Judgment, Onset, Row, Status }
 import ./scale { Cell }
+import ./series { Interval }
 import ./shift { Shift }
-import ./watches { Verdict }
+import ./watches { Verdict, Watch }
 
 // Reads a time such as "2027-01-07T06:00".
 pub fn utc(text: Str) -> Moment { time.parse("{text}:00Z") else panic("that's a time") }
@@ -37,6 +40,40 @@ fn cell_of(mark: u8) -> Cell {
 
 // The verdicts on these cells if there's no watch list.
 pub fn unwatched(cells: [Cell]) -> List<Verdict> { cells.map(cell => Verdict.of(cell)) }
+
+// A judgment that has just these cells, with no values behind them.
+pub fn showing(cells: [Cell], pace: Interval = 1m) -> Judgment {
+  Judgment {
+    learned: Baseline {},
+    values: List.filled(cells.size, none),
+    usual: List.filled(cells.size, none),
+    cells,
+    verdicts: unwatched(cells),
+    paces: List.filled(cells.size, pace),
+  }
+}
+
+pub fn judgment_of(values: [F64?], usual: [Usual?], watch: Watch = Watch {}) -> Judgment {
+  cells = List.filled_by(values.size, i => Cell.of(values[i], usual[i]))
+  verdicts = List.filled_by(values.size, i => watch.verdict(values[i], usual[i]))
+  Judgment { ..showing(cells), values, usual, verdicts }
+}
+
+// A row whose trouble began when its status says.
+pub fn row_with(name: Str, status: Status, judged: Judgment = showing([])) -> Row {
+  var row = Row { name, judged, episodes: [], status, onset: none }
+  minute = match status {
+    :astray(worst) => {
+      row.episodes.push(worst)
+      worst.start
+    }
+    :incomplete(first_gap) => first_gap
+    :excused | :usual => return row
+  }
+
+  row.onset = Onset { minute, was_seen: judged.verdicts.get(minute - 1) is some(:calm) }
+  row
+}
 
 // The contents of each text element whose tag contains `marker`.
 pub fn texts(svg: Str, marker: Str) -> List<Text> {

@@ -21,7 +21,7 @@ fn header_height(setup: Setup) -> Int {
 
 // What a reader takes a heading to say about each row under it.
 spec fn belongs_under(heading: Heading, row: Row) -> Bool {
-  has_gap = any cell in row.cells { cell is :no_reading | :no_baseline }
+  has_gap = any cell in row.judged.cells { cell is :no_reading | :no_baseline }
   match heading {
     :together(_) | :alone => row.status is :astray(shown) and rows.is_worst(shown, row.episodes)
     :incomplete => row.episodes.size == 0 and has_gap

@@ -2,10 +2,9 @@ import printf
 import tzdata
 import zone { Zone }
 import ./episodes { Episode }
-import ./helpers { cells_of, date_of, reading, shift_of, six_am, texts, unwatched }
+import ./helpers { cells_of, date_of, reading, row_with, shift_of, showing, six_am, texts }
 import ./incidents { Incident }
 import ./metrics { Reading }
-import ./rows { Onset }
 import ./shift { Shift }
 import ./viewer { View }
 import ./watch_list
@@ -126,17 +125,7 @@ test "the page defines the patterns that gaps are filled with" {
 fn view_of_fault(minutes: Int, gap: Size) -> View {
   cells = cells_of("{"0".repeat(gap)}.{"9".repeat(minutes - gap - 1)}")
   episode = Episode { start: gap + 1, end: minutes, weight: 900 }
-  row = Row {
-    name: "a",
-    values: List.filled(minutes, none),
-    usual: List.filled(minutes, none),
-    cells,
-    verdicts: unwatched(cells),
-    episodes: [episode],
-    status: :astray(episode),
-    onset: Onset { minute: gap + 1, was_seen: false },
-  }
-
+  row = row_with("a", :astray(episode), showing(cells))
   setup = Setup { shift: shift_of(1m * minutes), incidents: [], weeks: 8, local: Zone.new_utc() }
   View.of(draw([Section { heading: :alone, rows: [row] }], setup))
 }

@@ -33,30 +33,35 @@ pub type Status =
 // sooner. If the minute before wasn't seen, the trouble may have begun sooner still.
 pub data Onset { minute: Int, was_seen: Bool }
 
-// Its values, what they're judged by, its cells and its verdicts each have an item for every minute
-// of the shift.
-pub data Row {
-  name: Text,
-  watch: Watch = Watch {},
-  learned: Baseline = Baseline {},
+// How a metric compared with its past. Each list has an item for every minute that was judged.
+pub data Judgment {
+  learned: Baseline,
   values: List<F64?>,
   usual: List<Usual?>,
   cells: List<Cell>,
   verdicts: List<Verdict>,
+  paces: List<series.Interval>,
+}
+
+pub data Row {
+  name: Text,
+  watch: Watch = Watch {},
+  judged: Judgment,  // over the shift
   episodes: List<Episode>,
   status: Status,
   onset: Onset?,
 }
 
 pub fn Row.of(metric: Metric, setup: Setup) -> Row {
+  spec judged = result.judged
   claim result.name == metric.name
-  claim result.cells.size == setup.shift.minutes
-  claim every minute, cell in result.cells {
-    cell == Cell.of(result.values[minute], result.usual[minute])
+  claim judged.cells.size == setup.shift.minutes
+  claim every minute, cell in judged.cells {
+    cell == Cell.of(judged.values[minute], judged.usual[minute])
   }
 
-  claim every minute, cell in result.cells {
-    match (result.values[minute], result.usual[minute]) {
+  claim every minute, cell in judged.cells {
+    match (judged.values[minute], judged.usual[minute]) {
       (none, _) => cell is :no_reading
       (some(_), none) => cell is :no_baseline
       (some(value), some(expected)) =>
@@ -65,7 +70,7 @@ pub fn Row.of(metric: Metric, setup: Setup) -> Row {
   }
 
   // However its polling interval was judged, a metric that has long been silent has no value.
-  claim every minute, value in result.values {
+  claim every minute, value in judged.values {
     value is none or any reading in metric.readings {
       reading.at < setup.shift.time_of(minute) + 1m
         and setup.shift.time_of(minute) - reading.at <= 90m
@@ -74,7 +79,7 @@ pub fn Row.of(metric: Metric, setup: Setup) -> Row {
 
   // A minute with a reading is never shown as having none.
   claim if metrics.is_in_order(metric.readings) {
-    every minute, value in result.values {
+    every minute, value in judged.values {
       every reading in metric.readings {
         if setup.shift.time_of(minute) <= reading.at < setup.shift.time_of(minute) + 1m {
           value is not none
@@ -83,29 +88,25 @@ pub fn Row.of(metric: Metric, setup: Setup) -> Row {
     }
   }
 
-  claim goes_by(result.learned, result.values, result.usual, metric, setup.shift)
+  claim goes_by(judged, metric, setup.shift)
 
-  claim result.verdicts.size == result.cells.size
+  claim judged.verdicts.size == judged.cells.size and judged.paces.size == judged.cells.size
   claim identical(result.watch, setup.watch_list.watch_for(metric.name))
-  claim every minute, verdict in result.verdicts {
-    verdict == result.watch.verdict(result.values[minute], result.usual[minute])
+  claim every minute, verdict in judged.verdicts {
+    verdict == result.watch.verdict(judged.values[minute], judged.usual[minute])
   }
 
-  claim sums_up(result.status, result.cells, result.episodes)
-  claim any paces: List<series.Interval> {
-    paces.size == result.cells.size
-      and result.episodes == episodes.find(result.verdicts, paces, result.watch.minutes)
-  }
-
-  claim every episode in result.episodes { episodes.is_borne_out(episode, result.verdicts) }
+  claim sums_up(result.status, judged.cells, result.episodes)
+  claim result.episodes == episodes.find(judged.verdicts, judged.paces, result.watch.minutes)
+  claim every episode in result.episodes { episodes.is_borne_out(episode, judged.verdicts) }
   claim if result.watch is Watch { side: :both, margin: none, minutes: none, .. } {
-    every cell in result.cells {
+    every cell in judged.cells {
       if cell is :measured(amount) and amount.abs() > 600 { result.status is :astray(_) }
     }
   }
 
   // Whatever the other settings are, and even with no baseline, a broken limit isn't missed.
-  claim every value in result.values {
+  claim every value in judged.values {
     if value is some(read) and watches.is_past_limit(read, result.watch) {
       result.status is :astray(_)
     }
@@ -115,7 +116,7 @@ pub fn Row.of(metric: Metric, setup: Setup) -> Row {
     spec before = judge(metric, past_of(metric, setup).lead_in(), setup, result.watch).verdicts
     before.size == 720
       and result.onset is some(began)
-      and leads_up_to(began, worst, before, result.verdicts, result.watch.minutes)
+      and leads_up_to(began, worst, before, judged.verdicts, result.watch.minutes)
   }
 
   past = past_of(metric, setup)
@@ -131,43 +132,16 @@ pub fn Row.of(metric: Metric, setup: Setup) -> Row {
     :excused | :usual => none
   }
 
-  Judgment { learned, values, usual, cells, verdicts, .. } = take during
-  Row {
-    name: metric.name,
-    watch,
-    learned,
-    values,
-    usual,
-    cells,
-    verdicts,
-    episodes: found,
-    status,
-    onset,
-  }
+  Row { name: metric.name, watch, judged: during, episodes: found, status, onset }
 }
 
 fn past_of(metric: Metric, setup: Setup) -> History {
   History.of(metric.readings, setup.shift, setup.incidents)
 }
 
-// Each list has an item for every minute of the period that was judged.
-data Judgment {
-  learned: Baseline,
-  values: List<F64?>,
-  usual: List<Usual?>,
-  cells: List<Cell>,
-  verdicts: List<Verdict>,
-  paces: List<series.Interval>,
-}
-
 // Each value is judged by what was learned for the minute of the latest reading.
-spec fn goes_by(
-  learned: Baseline,
-  values: [F64?],
-  usual: [Usual?],
-  metric: Metric,
-  period: Shift,
-) -> Bool {
+spec fn goes_by(judged: Judgment, metric: Metric, period: Shift) -> Bool {
+  Judgment { learned, values, usual, .. } = judged
   usual.size == values.size and every minute, value in values {
     if value is some(read) {
       any offset: Int {
@@ -183,7 +157,7 @@ spec fn goes_by(
 
 // Compares a metric with its past, over the period that the past leads up to.
 fn judge(metric: Metric, past: History, setup: Setup, watch: Watch) -> Judgment {
-  claim goes_by(result.learned, result.values, result.usual, metric, past.shift)
+  claim goes_by(result, metric, past.shift)
 
   period = past.shift
   learned = baseline.learn(past, setup.weeks, setup.local, setup.holidays)
@@ -250,7 +224,7 @@ pub proof fn baseline_ignores_excluded_readings(a: Metric, b: Metric, setup: Set
   )
 
   claim if Row.of(a, setup) returns first {
-    if Row.of(b, setup) returns second { identical(first.learned, second.learned) }
+    if Row.of(b, setup) returns second { identical(first.judged.learned, second.judged.learned) }
   }
 
   claim if judge(a, past_of(a, setup).lead_in(), setup, watch) returns first {
@@ -269,8 +243,8 @@ pub proof fn a_reading_has_one_departure(metric: Metric, setup: Setup, minute: S
   }
 
   claim if Row.of(metric, setup) returns row {
-    if row.values[minute] is not none and row.values[minute + 1] is not none {
-      row.cells[minute + 1] == row.cells[minute]
+    if row.judged.values[minute] is not none and row.judged.values[minute + 1] is not none {
+      row.judged.cells[minute + 1] == row.judged.cells[minute]
     }
   }
 
@@ -283,7 +257,7 @@ pub proof fn a_reading_has_one_departure(metric: Metric, setup: Setup, minute: S
 // So what's claimed of `levels_in` holds in the shift and in the hours before it.
 pub proof fn levels_go_by_holidays(metric: Metric, setup: Setup, watch: Watch) {
   spec past = past_of(metric, setup)
-  claim if Row.of(metric, setup) returns row { has_levels_of(row.learned, past, setup) }
+  claim if Row.of(metric, setup) returns row { has_levels_of(row.judged.learned, past, setup) }
   claim if judge(metric, past.lead_in(), setup, watch) returns before {
     has_levels_of(before.learned, past.lead_in(), setup)
   }
@@ -304,7 +278,8 @@ spec fn without_watch_list(setup: Setup) -> Setup { Setup { ..setup, watch_list:
 pub proof fn watch_list_changes_no_chart(metric: Metric, setup: Setup) {
   claim if Row.of(metric, setup) returns watched {
     if Row.of(metric, without_watch_list(setup)) returns plain {
-      identical(watched.usual, plain.usual) and watched.cells == plain.cells
+      identical(watched.judged.usual, plain.judged.usual)
+        and watched.judged.cells == plain.judged.cells
     }
   }
 }

@@ -1,6 +1,6 @@
 import random
 import time
-import ./helpers { cells_of, london, reading, shift_of, six_am, unwatched, utc }
+import ./helpers { cells_of, london, reading, shift_of, showing, six_am, utc }
 import ./metrics { Reading, Value }
 
 // Three weeks of a metric that's read every minute and is 10, or `last_week` a week ago.
@@ -29,19 +29,19 @@ test "a repeat of last week's incident stands out once that is listed" {
 }
 
 test "a silent metric isn't usual" {
-  expect judged([]).cells == cells_of("....")
+  expect judged([]).judged.cells == cells_of("....")
   expect judged([]).status == :incomplete(0)
 }
 
 test "a feed that slows down shows gaps" {
   row = judged(List.filled_by(100, i => reading(2m * i, 10.0)))
-  expect row.cells == cells_of("0.0.")
+  expect row.judged.cells == cells_of("0.0.")
   expect row.status == :incomplete(1)
 }
 
 test "a metric whose history is all incidents isn't usual" {
   row = judged(steady(10.0), listed: [Incident { start: six_am() - 1000h, end: none }])
-  expect row.cells == cells_of("????")
+  expect row.judged.cells == cells_of("????")
   expect row.status == :incomplete(0)
 }
 
@@ -51,23 +51,12 @@ test "the worst episode counts, or the earlier of two that tie" {
   expect Status.of([], found, found) is :astray(Episode { start: 20, .. })
 }
 
-fn judgment_of(cells: [Cell], pace: series.Interval) -> Judgment {
-  Judgment {
-    learned: Baseline {},
-    values: [],
-    usual: [],
-    cells,
-    verdicts: unwatched(cells),
-    paces: List.filled(cells.size, pace),
-  }
-}
-
 // The From of a shift's worst episode, in minutes, given sketches of it and of the time before it.
 fn followed_back(before: Str, during: Str) -> Text {
-  shift = judgment_of(cells_of(during), 1m)
+  shift = showing(cells_of(during))
   :astray(worst) = Status.of(shift.cells, episodes.find(shift.verdicts, shift.paces), [])
     else panic("it went astray")
-  onset = follow_back(worst, judgment_of(cells_of(before), 1m), shift, none)
+  onset = follow_back(worst, showing(cells_of(before)), shift, none)
   "{if onset.was_seen { "" } else { "by " }}{onset.minute}"
 }
 
@@ -105,8 +94,7 @@ test "any episode begins before the shift, or just where it did" (
   pace: Pace,
   lasting: Minutes?,
 ) {
-  (lead_in, shift) =
-    (judgment_of(cells_in(before), 1m * pace), judgment_of(cells_in(during), 1m * pace))
+  (lead_in, shift) = (showing(cells_in(before), 1m * pace), showing(cells_in(during), 1m * pace))
   for i, episode in episodes.find(shift.verdicts, shift.paces, lasting) {
     began = follow_back(episode, lead_in, shift, lasting).minute
     expect began == episode.start or (i == 0 and began < 0)
@@ -151,13 +139,13 @@ fn slow_metric(high: Int, weeks_of_data: Int = 2) -> Row {
 }
 
 test "a slow metric has no gaps between its readings, and one high reading isn't an episode" {
-  expect slow_metric(1).cells == cells_of("44444{"0".repeat(55)}")
+  expect slow_metric(1).judged.cells == cells_of("44444{"0".repeat(55)}")
   expect slow_metric(1).status == :usual
   expect slow_metric(2).status == :astray(Episode { start: 0, end: 10, weight: 4000 })
 }
 
 test "a new slow metric lacks a baseline, and not readings" {
-  expect slow_metric(0, weeks_of_data: 0).cells == cells_of("?".repeat(60))
+  expect slow_metric(0, weeks_of_data: 0).judged.cells == cells_of("?".repeat(60))
 }
 
 // Four hours of a metric whose history has a reading every `before`, with a level of 0 and a spread
@@ -210,7 +198,7 @@ fn Feed.row(self, in_trouble: Value?) -> Row {
 }
 
 test "however a feed speeds up, each lost reading leaves a gap, and no other does" (feed: Feed) {
-  for minute, cell in feed.row(in_trouble: none).cells {
+  for minute, cell in feed.row(in_trouble: none).judged.cells {
     is_next_due = (minute + 1 - feed.trouble_start()) % feed.pace == 0
     if not (feed.trouble_start() <= minute < feed.trouble_end()) {
       expect cell == :measured(0)
@@ -374,7 +362,7 @@ test "whichever half of six or more weeks ran higher, an outage is astray, and n
   }
 
   setup = Setup { shift: shift_of(1h), incidents: [], weeks, local: Zone.new_utc() }
-  expect Row.of(Metric { name: "traffic", readings }, setup).verdicts
+  expect Row.of(Metric { name: "traffic", readings }, setup).judged.verdicts
       .map(verdict => verdict.counts())
     == List.filled_by(60, minute => 20 <= minute < 40)
 }
@@ -406,7 +394,7 @@ test "however many extra readings a slower feed has within a minute, it's judged
   setup = Setup { shift: shift_of(13m * pace), incidents: [], weeks: 8, local: Zone.new_utc() }
   alone = Row.of(Metric { name: "a", readings: plain }, setup)
   both = Row.of(Metric { name: "a", readings: (plain + more).sorted_by(taken => taken.at) }, setup)
-  expect both.cells == alone.cells
+  expect both.judged.cells == alone.judged.cells
   expect both.episodes == alone.episodes
 }
 
@@ -424,7 +412,7 @@ test "however fast a feed is read, a minute that lost its readings is a gap" (
   })
 
   setup = Setup { shift: shift_of(15m), incidents: [], weeks: 8, local: Zone.new_utc() }
-  expect Row.of(Metric { name: "a", readings }, setup).cells
+  expect Row.of(Metric { name: "a", readings }, setup).judged.cells
     == cells_of("{"0".repeat(lost)}.{"0".repeat(14 - lost)}")
 }
 
@@ -460,12 +448,12 @@ test "however polls move, a metric that rises or falls as it always does has no 
   once = List.filled_by(drawn.phases.size, back => drawn.phases[Int(back >= since)])
   (poller, slope) = (each(drawn, Poller { ..drawn, phases: once }), each(0, 1))
   row = poller.row((_, minute) => Int(change) * (slope * minute + 100 * Int(minute >= step_at)))
-  expect row.cells == cells_of("0".repeat(60))
+  expect row.judged.cells == cells_of("0".repeat(60))
 }
 
 test "a reading has one departure for as long as it stands" (poller: Poller, seed: u64) {
   var rng = random.new(seed)
-  cells = poller.row((_, minute) => minute + rng.below(200)).cells
+  cells = poller.row((_, minute) => minute + rng.below(200)).judged.cells
   for minute in 1..60 {
     if (minute - poller.phases[0]) % poller.pace != 0 { expect cells[minute] == cells[minute - 1] }
   }
@@ -476,7 +464,7 @@ test "however polls move, a reading beyond the polls on both sides is a departur
 ) {
   side = each(-1, 1)
   row = poller.row((back, minute) => minute + if back == 0 { side * 9 * poller.pace } else { 0 })
-  expect row.cells.all(cell => cell is :measured(amount) and side * amount > 300)
+  expect row.judged.cells.all(cell => cell is :measured(amount) and side * amount > 300)
 }
 
 type DaysBefore = Int where 0 <= it <= 6
@@ -511,7 +499,10 @@ fn Calendar.expect_errors_to_count(self, weeks: Weeks, bad_week: Int, first: Int
 
   storm =
     List.filled_by(shift.minutes / 20, poll => Reading { at: shift.time_of(20 * poll), value: 1.0 })
-  for minute, verdict in Row.of(Metric { name: "errors", readings: past + storm }, setup).verdicts {
+  for minute, verdict in Row.of(
+    Metric { name: "errors", readings: past + storm },
+    setup,
+  ).judged.verdicts {
     taken = shift.time_of(minute - minute % 20)
     weeks_left = [1, 2, 3, 4].count(back => {
       times.weeks_before(taken, back, setup.local, holidays) is some(then)

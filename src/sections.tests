@@ -1,18 +1,10 @@
+import ./helpers { row_with }
 import ./rows { Onset }
 
-// Its trouble began `sooner` minutes before its status says.
-fn row(name: Str, status: Status, sooner: Int = 0) -> Row {
-  onset: Onset? = match status {
-    :astray(episode) => Onset { minute: episode.start - sooner, was_seen: true }
-    :incomplete(first_gap) => Onset { minute: first_gap, was_seen: true }
-    :excused | :usual => none
-  }
-
-  Row { name, values: [], usual: [], cells: [], verdicts: [], episodes: [], status, onset }
-}
-
+// Its trouble began `sooner` minutes before its episode in the shift.
 fn astray(name: Str, start: Size, end: Size, weight: Size = 1, sooner: Int = 0) -> Row {
-  row(name, :astray(Episode { start, end, weight }), sooner)
+  onset = Onset { minute: start - sooner, was_seen: true }
+  Row { ..row_with(name, :astray(Episode { start, end, weight })), onset }
 }
 
 fn outline(all: [Row]) -> Text {
@@ -28,18 +20,18 @@ test "no rows make no sections" { expect outline([]) == "" }
 
 test "the page is ordered by what went wrong first" {
   all = [
-    row("a", :usual),
-    row("b", :incomplete(9)),
-    row("c", :incomplete(0)),
+    row_with("a", :usual),
+    row_with("b", :incomplete(9)),
+    row_with("c", :incomplete(0)),
     astray("d", 310, 350),
     astray("e", 300, 340),
     astray("f", 200, 210),
     astray("g", 100, 110),
     astray("h", 25, 60),
     astray("i", 20, 30),
-    row("j", :usual),
-    row("k", :excused),
-    row("l", :excused),
+    row_with("j", :usual),
+    row_with("k", :excused),
+    row_with("l", :excused),
   ]
 
   expect outline(all) == "together ih, alone gf, together ed, incomplete cb, excused kl, usual aj"
