@@ -7,6 +7,7 @@ import ./metrics { Reading, Value }
 import ./rows { Judgment, Onset, Row, Status }
 import ./scale { Cell }
 import ./series { Interval }
+import ./sheet { Mistake, Source }
 import ./shift { Shift }
 import ./watches { Verdict, Watch }
 
@@ -24,6 +25,14 @@ pub fn shift_of(length: Duration) -> Shift { Shift.between(six_am(), six_am() + 
 
 // A reading that was taken this long after the shift began.
 pub fn reading(after: Duration, value: Value) -> Reading { Reading { at: six_am() + after, value } }
+
+pub fn file_of(text: Str) -> Source { Source { name: "in.csv", text } }
+
+// The line of the mistake that `attempt` fails with, if it does.
+pub fn line_refused<T>(attempt: fn() -> T fails Mistake) -> Int? {
+  _ = attempt() catch mistake { return mistake.place.line }
+  none
+}
 
 // A cell for each character. A digit is that many spreads above usual, v is 5 below, a dot has no
 // reading, and a question mark has no baseline.

@@ -1,6 +1,6 @@
 // The listed periods in which things were known to be wrong.
 import zone { Zone }
-import ./sheet { Mistake, Sheet }
+import ./sheet { Sheet, Source }
 
 // It includes both its start and its end. One with no end is still going on.
 pub data Incident { start: Moment, end: Moment? }
@@ -10,10 +10,10 @@ pub fn Incident.covers(self, at: Moment) -> Bool {
 }
 
 // Reads a file whose first columns are `start,end`. Any others are for people.
-pub fn parse(text: Str, local: Zone) -> List<Incident> {
-  var file = Sheet.open(text), listed = List<Incident>()
+pub fn parse(source: Source, local: Zone) -> List<Incident> {
+  var file = Sheet.open(source), listed = List<Incident>()
   if not file.begins_with(["start", "end"]) {
-    fail Mistake { line: 1, message: "the first columns have to be named start and end" }
+    fail file.mistake_at_top("the first columns have to be named start and end")
   }
 
   while file.next() {

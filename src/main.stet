@@ -12,7 +12,7 @@ import ./page
 import ./rows { Setup }
 import ./sample
 import ./sections
-import ./sheet { Mistake }
+import ./sheet { Mistake, Source }
 import ./shift { Shift }
 import ./times
 import ./watch_list { WatchList }
@@ -50,20 +50,23 @@ Draw is cli.Cli {
   out as "-o --out"
 }
 
-// What's wrong with the input, in words for the user.
+// What's wrong with the input, in words for the user, when no line of a file is at fault.
 data Refusal { message: Text }
 
 fn main() -> u8 {
   command = cli.read<Command>("horizon") catch e { return cli.report(e) }
   run(command) catch e {
     return match e {
-      Refusal(refusal) => io.report(2, "horizon: {system.unquoted_line(refusal.message)}")
+      Refusal(refusal) => refuse(refusal.message)
+      Mistake(mistake) => refuse("{mistake.place}: {mistake.message}")
       io.Error(problem) => io.report(1, "horizon: {problem}")
     }
   }
 
   0
 }
+
+fn refuse(message: Str) -> u8 { io.report(2, "horizon: {system.unquoted_line(message)}") }
 
 fn run(command: Command) {
   match command {
@@ -123,16 +126,11 @@ fn read_setup(options: Draw) -> Setup {
   period = Shift.between(start, end) catch e { fail Refusal { message: e.message } }
 
   var listed = List<Incident>()
-  for file in options.incidents {
-    text = io.read_text(file.path())
-    listed.append(incidents.parse(text, local) catch e { fail refusal_of(file.text(), e) })
-  }
+  for file in options.incidents { listed.append(incidents.parse(read_source(file), local)) }
 
   var watched = WatchList {}
   for file in options.watch {
-    text = io.read_text(file.path())
-    list = watch_list.parse(text, file.text()) catch e { fail refusal_of(file.text(), e) }
-    watched.entries.append(list.entries)
+    watched.entries.append(watch_list.parse(read_source(file)).entries)
   }
 
   Setup {
@@ -151,10 +149,7 @@ fn read_time(option: Str, text: Str, local: Zone) -> Moment {
 
 fn read_metrics(files: [cli.File], setup: Setup) -> List<Metric> {
   var collection = Collection.new()
-  for file in files {
-    text = io.read_text(file.path())
-    collection.add_file(text, setup.local) catch e { fail refusal_of(file.text(), e) }
-  }
+  for file in files { collection.add_file(read_source(file), setup.local) }
 
   // An empty page would say that nothing went astray.
   if collection.is_empty() { fail Refusal { message: "the files name no metrics" } }
@@ -168,18 +163,16 @@ fn read_metrics(files: [cli.File], setup: Setup) -> List<Metric> {
 
 // Reports what can only be seen to be wrong with the list once the metrics are known.
 fn check_watch_list(list: WatchList, all: [Metric]) {
-  for metric in all {
-    list.check_limits(metric.name) catch e { fail refusal_of(e.file_name, e.mistake) }
-  }
+  for metric in all { list.check_limits(metric.name) }
 
   for entry in list.entries {
     if entry.is_pattern() and not all.any(metric => entry.matches(metric.name)) {
-      warning = "{entry.file_name}, line {entry.line}: {entry.name} matches no metric"
+      warning = "{entry.place}: {entry.name} matches no metric"
       Log.line("horizon: warning: {system.unquoted_line(warning)}")
     }
   }
 }
 
-fn refusal_of(file_name: Str, mistake: Mistake) -> Refusal {
-  Refusal { message: "{file_name}, line {mistake.line}: {mistake.message}" }
+fn read_source(file: cli.File) -> Source {
+  Source { name: file.text(), text: io.read_text(file.path()) }
 }

@@ -1,7 +1,7 @@
 // The measurements, gathered by name from one or more CSV files.
 import unicode
 import zone { Zone }
-import ./sheet { Mistake, Sheet }
+import ./sheet { Sheet, Source }
 
 // The range keeps a sum of squares from overflowing.
 pub type Value = F64 where -1e100 <= it <= 1e100
@@ -30,10 +30,10 @@ pub fn Collection.is_empty(self) -> Bool { @by_name.is_empty() }
 pub fn Collection.add_name(edit self, name: Str) { _ = @by_name.get_or_insert(name, []) }
 
 // Adds a file whose columns are either `time,metric,value`, or `time` and one for each metric.
-pub fn Collection.add_file(edit self, text: Str, local: Zone) {
-  var file = Sheet.open(text)
+pub fn Collection.add_file(edit self, source: Source, local: Zone) {
+  var file = Sheet.open(source)
   if not file.begins_with(["time"]) {
-    fail Mistake { line: 1, message: "the first column has to be named time" }
+    fail file.mistake_at_top("the first column has to be named time")
   }
 
   if not file.header.any(name => name.equals_no_case_ascii("metric")) {
@@ -43,17 +43,14 @@ pub fn Collection.add_file(edit self, text: Str, local: Zone) {
       @add(file, name_of(file.cell(1)), file.time(0, local), file.cell(2))
     }
   } else {
-    fail Mistake {
-      line: 1,
-      message: "with a metric column, the header has to be time,metric,value",
-    }
+    fail file.mistake_at_top("with a metric column, the header has to be time,metric,value")
   }
 }
 
 fn Collection.add_columns(edit self, edit file: Sheet, local: Zone) {
   names = file.header.map(written => name_of(written))
   if Set.of(names).size != names.size or names.has("") {
-    fail Mistake { line: 1, message: "each column needs a name of its own" }
+    fail file.mistake_at_top("each column needs a name of its own")
   }
 
   // A column is a metric even if the file has no rows.

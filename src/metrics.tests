@@ -1,8 +1,8 @@
-import ./helpers { reading }
+import ./helpers { file_of, line_refused, reading }
 
 fn load(files: [Str]) -> List<Metric> {
   var collection = Collection.new()
-  for text in files { collection.add_file(text, Zone.new_utc()) }
+  for text in files { collection.add_file(file_of(text), Zone.new_utc()) }
   collection.into_metrics()
 }
 
@@ -33,13 +33,14 @@ test "overlapping files are merged by name" {
 
 test "a bad header is refused" {
   header = each("", "a,b", "time,a,a", "time,a, a", "time,,a", "time,host,metric,value")
-  expect load([header]) fails Mistake { line: 1, .. }
+  expect line_refused(() => load([header])) == 1
 }
 
 test "a bad row is refused with its line" {
   row = each("noon,1", "2027-01-07T06:01", "2027-01-07T06:01,inf", "2027-01-07T06:01,1e101")
-  expect load(["time,a\n2027-01-07T06:00,1\n{row}\n"]) fails Mistake { line: 3, .. }
-  expect load(["time,metric,value\n2027-01-07T06:00,,1"]) fails Mistake { line: 2, .. }
+  expect line_refused(() => load(["time,a\n2027-01-07T06:00,1\n{row}\n"])) == 3
+
+  expect line_refused(() => load(["time,metric,value\n2027-01-07T06:00,,1"])) == 2
 }
 
 test "each way of writing a blank is no reading, and never a 0" {
@@ -94,5 +95,5 @@ test "one name is one metric, whatever space is around it and however its accent
   later = each("time,{other}\n2027-01-07T06:01,2", "time,metric,value\n2027-01-07T06:01,{other},2")
   expect load(["time,café\n2027-01-07T06:00,1", later])
     == [Metric { name: "café", readings: [reading(0m, 1.0), reading(1m, 2.0)] }]
-  expect load(["time,café,{other}"]) fails Mistake { line: 1, .. }
+  expect line_refused(() => load(["time,café,{other}"])) == 1
 }

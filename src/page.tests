@@ -2,7 +2,7 @@ import printf
 import tzdata
 import zone { Zone }
 import ./episodes { Episode }
-import ./helpers { cells_of, date_of, reading, row_with, shift_of, showing, six_am, texts }
+import ./helpers { cells_of, date_of, file_of, reading, row_with, shift_of, showing, six_am, texts }
 import ./incidents { Incident }
 import ./metrics { Reading }
 import ./shift { Shift }
@@ -16,7 +16,7 @@ fn drawn(all: [Metric], watch: Str = "metric") -> Text {
     incidents: [],
     weeks: 8,
     local: Zone.new_utc(),
-    watch_list: watch_list.parse(watch),
+    watch_list: watch_list.parse(file_of(watch)),
   }
 
   draw(lay_out(all, setup), setup)
@@ -297,7 +297,7 @@ fn Watched.view(self, line: Str) -> View {
     }
   }
 
-  list = watch_list.parse("metric,side,margin,minutes,low,high\n{line}")
+  list = watch_list.parse(file_of("metric,side,margin,minutes,low,high\n{line}"))
   setup = Setup {
     shift: shift_of(8m),
     incidents: [],
@@ -364,7 +364,7 @@ fn named(from: Str, to: Str, days: [Int], watch: Str = "metric") -> List<Text> {
     weeks: 8,
     local,
     holidays: Set.of(days.map(day => date_of("2026-12-{day.zero_pad(2)}"))),
-    watch_list: watch_list.parse(watch),
+    watch_list: watch_list.parse(file_of(watch)),
   }
 
   view = View.of(draw(lay_out([Metric { name: "a", readings: [] }], setup), setup))

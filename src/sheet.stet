@@ -1,20 +1,29 @@
-// A CSV file with a header, read a row at a time. Every mistake in it is reported with its line.
+// A CSV file with a header, read a row at a time. Every mistake in it names its file and line.
 import csv
 import zone { Zone }
 import ./times
 
-pub data Mistake { line: Int, message: Text }
+// A file's name, as the user gave it, and what's in it.
+pub data Source { name: Text, text: Text }
 
-pub type Sheet { pub readonly header: List<Text>, rows: csv.Reader }
+pub data Place { file_name: Text, line: Int }
 
-pub fn Sheet.open(text: Str) -> Sheet {
-  rows = csv.named_reader(text, ',') catch e { fail malformed(e) }
-  Sheet { header: rows.names.map(name => copy name.trim()), rows }
+pub Place is Shown {
+  fn text(self) -> Text { "{@file_name}, line {@line}" }
+}
+
+pub data Mistake { place: Place, message: Text }
+
+pub type Sheet { file_name: Str, pub readonly header: List<Text>, rows: csv.Reader }
+
+pub fn Sheet.open(source: Source) -> Sheet {
+  rows = csv.named_reader(source.text, ',') catch e { fail malformed(source.name, e) }
+  Sheet { file_name: source.name, header: rows.names.map(name => copy name.trim()), rows }
 }
 
 // Moves to the next row, or returns false if there's none.
 pub fn Sheet.next(edit self) -> Bool {
-  @rows.next() catch e { fail malformed(e) }
+  @rows.next() catch e { fail malformed(@file_name, e) }
 }
 
 pub fn Sheet.cell(self, column: Size) -> Str { @rows.row[column].trim() }
@@ -29,11 +38,17 @@ pub fn Sheet.begins_with(self, names: [Str]) -> Bool {
     and every i in 0..names.size { @header[i].equals_no_case_ascii(names[i]) }
 }
 
-pub fn Sheet.line(self) -> Int { @rows.line }
+// Where the current row is.
+pub fn Sheet.place(self) -> Place { Place { file_name: @file_name, line: @rows.line } }
 
 // A mistake in the current row.
-pub fn Sheet.mistake(self, message: Str) -> Mistake { Mistake { line: @line(), message } }
+pub fn Sheet.mistake(self, message: Str) -> Mistake { Mistake { place: @place(), message } }
 
-fn malformed(e: csv.ParseError) -> Mistake {
-  Mistake { line: e.line, message: "{e.kind.message()}" }
+// It's on line 1, even if blank lines come before the header.
+pub fn Sheet.mistake_at_top(self, message: Str) -> Mistake {
+  Mistake { place: Place { ..@place(), line: 1 }, message }
+}
+
+fn malformed(file_name: Str, e: csv.ParseError) -> Mistake {
+  Mistake { place: Place { file_name, line: e.line }, message: "{e.kind.message()}" }
 }

@@ -1,7 +1,7 @@
 // The files in which the operations center says what matters for each metric.
 import glob
 import ./metrics
-import ./sheet { Mistake, Sheet }
+import ./sheet { Mistake, Place, Sheet, Source }
 import ./watches { Margin, Minutes, Sides, Watch }
 
 // The columns after the first.
@@ -18,17 +18,12 @@ table Column | expected: Str {
 type Setting = side(Sides) | margin(Margin?) | minutes(Minutes?) | low(F64?) | high(F64?) | nothing
 
 // One line of a file.
-pub type Entry {
-  pub readonly file_name: Text,
-  pub readonly line: Int,
-  pub readonly name: Text,
-  settings: List<Setting>,
-}
+pub type Entry { pub readonly place: Place, pub readonly name: Text, settings: List<Setting> }
 
 pub data WatchList { entries: List<Entry> = [] }
 
-pub fn parse(text: Str, file_name: Str = "") -> WatchList {
-  var file = Sheet.open(text), entries = List<Entry>()
+pub fn parse(source: Source) -> WatchList {
+  var file = Sheet.open(source), entries = List<Entry>()
   columns = read_columns(file)
   while file.next() {
     name = metrics.name_of(file.cell(0))
@@ -42,7 +37,7 @@ pub fn parse(text: Str, file_name: Str = "") -> WatchList {
       settings.push(setting)
     }
 
-    entries.push(Entry { file_name, line: file.line(), name, settings })
+    entries.push(Entry { place: file.place(), name, settings })
   }
 
   WatchList { entries }
@@ -118,17 +113,14 @@ pub fn WatchList.watch_for(self, metric: Str) -> Watch {
   watch
 }
 
-// Lines that disagree, with the file and the line of the last of them.
-pub data Conflict { file_name: Text, mistake: Mistake }
-
-// Fails if the metric is left with its low above its high.
+// Fails if the metric is left with its low above its high, at the last line that set either.
 pub fn WatchList.check_limits(self, metric: Str) {
   watch = @watch_for(metric)
   if (watch.low, watch.high) is (some(low), some(high)) and low > high {
     latest = @entries.last_where(entry => entry.matches(metric) and entry.sets_limit())
       else panic("some line set those limits")
     message = "{metric} is left with low {low} above high {high}"
-    fail Conflict { file_name: latest.file_name, mistake: Mistake { line: latest.line, message } }
+    fail Mistake { place: latest.place, message }
   }
 }
 

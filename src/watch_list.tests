@@ -1,13 +1,16 @@
+import ./helpers { file_of, line_refused }
+
+fn load(text: Str) -> WatchList { parse(file_of(text)) }
+
 test "the columns may be in any order and either case, and a note is ignored" {
-  list =
-    parse("Metric,HIGH,note, minutes ,side,low,margin\r\n a ,9e1,\"x, y\",120, Above ,-5,0\r\n")
+  list = load("Metric,HIGH,note, minutes ,side,low,margin\r\n a ,9e1,\"x, y\",120, Above ,-5,0\r\n")
   expect list.watch_for("a")
     == Watch { side: :above, margin: 0.0, minutes: 120, low: -5.0, high: 90.0 }
   expect list.watch_for(each("A", "ab")) == Watch {}
 }
 
 test "none unsets a setting, and an empty cell leaves it" {
-  list = parse("metric,side,margin,minutes,low,high\n*,below,1,2,3,4\na,,,,,\nb{",none".repeat(5)}")
+  list = load("metric,side,margin,minutes,low,high\n*,below,1,2,3,4\na,,,,,\nb{",none".repeat(5)}")
   expect list.watch_for("a") == Watch { side: :below, margin: 1.0, minutes: 2, low: 3.0, high: 4.0 }
   expect list.watch_for("b") == Watch {}
 }
@@ -38,13 +41,13 @@ test "each setting is from the last matching line that fills it in, however exac
 ) {
   body = lines.map(((name, margin, high)) => "{name.written},{margin.written()},{high.written()}\n")
   matching = lines.filter(line => line.0.is_match)
-  expect parse("metric,margin,high\n{body.join("")}").watch_for("db.ms") == Watch {
+  expect load("metric,margin,high\n{body.join("")}").watch_for("db.ms") == Watch {
     margin: last_filled(matching.map(line => line.1)),
     high: last_filled(matching.map(line => line.2)),
   }
 }
 
-fn is_match(pattern: Str, name: Str) -> Bool { parse("metric\n{pattern}").entries[0].matches(name) }
+fn is_match(pattern: Str, name: Str) -> Bool { load("metric\n{pattern}").entries[0].matches(name) }
 
 test "a star matches any run of characters, even none" {
   expect is_match(each("*", "**", "a*", "*c", "a*/*c", "*a.b/c*", "a.*b/c"), "a.b/c")
@@ -71,12 +74,12 @@ test "any other or repeated column is refused" {
     "metric,low,low",
     "metric,note, Note",
   )
-  expect parse(header) fails Mistake { line: 1, .. }
-  expect parse("\nmetric,hihg") fails Mistake { line: 2, .. }
+  expect line_refused(() => load(header)) == 1
+  expect line_refused(() => load("\nmetric,hihg")) == 2
 }
 
 test "an empty name is refused with its line" {
-  expect parse("metric,low\na,1\n{each("", " ", "\u{a0}")},1") fails Mistake { line: 3, .. }
+  expect line_refused(() => load("metric,low\na,1\n{each("", " ", "\u{a0}")},1")) == 3
 }
 
 test "a bad setting is refused with its line" {
@@ -89,13 +92,13 @@ test "a bad setting is refused with its line" {
   )
 
   for cell in cells.words() {
-    expect parse("metric,{column}\na,none\n\nb*,{cell}") fails Mistake { line: 4, .. }
+    expect line_refused(() => load("metric,{column}\na,none\n\nb*,{cell}")) == 4
   }
 }
 
 test "only a metric that's left with its low above its high is refused" {
-  list = parse("metric,low,high\n*,10,5\nequal,,10\nfree,none,\nlater,20,\n*,,\n")
+  list = load("metric,low,high\n*,10,5\nequal,,10\nfree,none,\nlater,20,\n*,,\n")
   list.check_limits(each("equal", "free"))
-  expect list.check_limits("other") fails Conflict { mistake: Mistake { line: 2, .. }, .. }
-  expect list.check_limits("later") fails Conflict { mistake: Mistake { line: 5, .. }, .. }
+  expect line_refused(() => list.check_limits("other")) == 2
+  expect line_refused(() => list.check_limits("later")) == 5
 }
