@@ -155,7 +155,8 @@ fn bursts(verdicts: [Verdict], paces: [Interval]) -> List<List<Size>> {
 
 // One reading of a slow metric can fill many minutes, so lasting also means outlasting that.
 fn has_lasted(burst: [Size], paces: [Interval], minutes: Minutes) -> Bool {
-  burst.size >= minutes and burst.any(minute => 1m * burst.size > paces[minute] * 3 / 2)
+  burst.size >= minutes
+    and burst.any(minute => 1m * burst.size > series.longest_wait(paces[minute]))
 }
 
 fn counts_at_once(verdict: Verdict, lasting: Minutes?) -> Bool {

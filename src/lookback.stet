@@ -21,7 +21,7 @@ pub data Lookback {
 }
 
 // A poll on either side of a minute is at most this many minutes from it.
-pub fn Lookback.farthest_poll(self) -> Size { @interval * 3 / 2 / 1m + 1 }
+pub fn Lookback.farthest_poll(self) -> Size { series.longest_wait(@interval) / 1m + 1 }
 
 pub fn Lookback.shift_span(self) -> Span { Span { start: 0, end: @history.shift.minutes } }
 

@@ -7,6 +7,9 @@ import ./metrics { Reading }
 // stand in for a whole shift.
 pub type Interval = Duration where 0s <= it <= 1h
 
+// Pollers jitter, so a reading that comes this long after the last is late, and wasn't lost.
+pub fn longest_wait(interval: Interval) -> Duration { interval * 3 / 2 }
+
 // Only this many of the latest polls set the interval, since polling rates get changed.
 const recent_polls = 60
 
@@ -86,7 +89,7 @@ pub fn pace_in(readings: [Reading], interval: Interval, start: Moment) -> Interv
   nearby = usual_interval(readings[first..end]) else return interval
 
   // Jitter is no change of pace. It's one if a lost reading would pass for a late one.
-  if nearby * 2 <= interval * 3 / 2 { nearby } else { interval }
+  if nearby * 2 <= longest_wait(interval) { nearby } else { interval }
 }
 
 // The mean of the readings in the minute that begins `at`, which is `offset` minutes after the one
@@ -134,9 +137,8 @@ pub fn polls_around(readings: [Reading], interval: Interval, start: Moment) -> P
   latest = (try readings.get(count - 1)).at
   if latest >= start { return Polls.only(poll_with(readings, count - 1, start)) }
 
-  // Pollers jitter, and a reading that came a little late wasn't lost.
   pace = pace_in(readings, interval, start)
-  if readings.get(count) is some(next) and next.at - latest <= pace * 3 / 2 {
+  if readings.get(count) is some(next) and next.at - latest <= longest_wait(pace) {
     return Polls {
       latest: poll_with(readings, count - 1, start),
       next: poll_with(readings, count, start),
