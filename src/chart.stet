@@ -6,9 +6,9 @@ import ./watches { Verdict }
 
 // A departure upward rises from the row's floor, and one downward hangs from its ceiling, so the
 // two differ in a gray print too.
-pub type Side = above | below
+pub type Direction = above | below
 
-pub table shade(side: Side, band: Band) -> Literal {
+pub table shade(direction: Direction, band: Band) -> Literal {
   :above | :pale   => "#fce2d2"
   :above | :light  => "#f59a70"
   :above | :strong => "#dc4a38"
@@ -38,11 +38,11 @@ pub fn patterns() -> Html {
 
 pub fn draw(cells: [Cell], width: Int, height: Int) -> Html {
   var bands = List<Html>()
-  for side in Side.all {
+  for direction in Direction.all {
     for band in Band.all {
-      fills = cells.map(cell => fill_of(cell, side, band))
+      fills = cells.map(cell => fill_of(cell, direction, band))
       if fills.all(fill => fill == 0) { continue }
-      bands.push("<path fill='{shade(side, band)}' d='{outline(fills, side)}'/>")
+      bands.push("<path fill='{shade(direction, band)}' d='{outline(fills, direction)}'/>")
     }
   }
 
@@ -51,16 +51,16 @@ pub fn draw(cells: [Cell], width: Int, height: Int) -> Html {
     """
 }
 
-fn fill_of(cell: Cell, side: Side, band: Band) -> Int {
+fn fill_of(cell: Cell, direction: Direction, band: Band) -> Int {
   match cell {
-    :measured(amount) if (amount > 0) == (side == :above) => band.fill(amount)
+    :measured(amount) if (amount > 0) == (direction == :above) => band.fill(amount)
     :measured(_) | :no_reading | :no_baseline => 0
   }
 }
 
 // A flat step for each minute. A slope would show values that nobody measured.
-fn outline(fills: [Int], side: Side) -> Text {
-  edge = if side == :above { band_height } else { 0 }
+fn outline(fills: [Int], direction: Direction) -> Text {
+  edge = if direction == :above { band_height } else { 0 }
   var path = "M0 {edge}", minute = 0
   for run in fills.chunks_by(fill => fill) {
     minute += run.size

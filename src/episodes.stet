@@ -1,7 +1,7 @@
 // Finds when a metric was astray. A hundred metrics cross any threshold now and then by chance, so
 // a departure has to last, be large or pass a limit.
 import ./series { Interval }
-import ./watches { Minutes, Verdict, spike_beyond }
+import ./watches { LastingMinutes, Verdict, spike_beyond }
 
 const fewest_minutes = 5
 
@@ -17,7 +17,7 @@ spec fn counts(verdicts: [Verdict], at: Int) -> Bool {
 }
 
 // That minute makes an episode by itself.
-spec fn is_enough(verdicts: [Verdict], at: Int, lasting: Minutes?) -> Bool {
+spec fn is_enough(verdicts: [Verdict], at: Int, lasting: LastingMinutes?) -> Bool {
   0 <= at < verdicts.size and match verdicts[at] {
     :past(_, _) => true
     :departed(size) => size > 600 and lasting is none
@@ -43,7 +43,11 @@ spec fn is_run(verdicts: [Verdict], from: Int, to: Int) -> Bool {
 
 // The episodes in a row's minutes, in order of time. `paces` has each minute's time between
 // readings. If `lasting` is given, a departure has to last that long, however large it is.
-pub fn find(verdicts: [Verdict], paces: [Interval], lasting: Minutes? = none) -> List<Episode> {
+pub fn find(
+  verdicts: [Verdict],
+  paces: [Interval],
+  lasting: LastingMinutes? = none,
+) -> List<Episode> {
   require paces.size == verdicts.size
 
   claim every episode in result { is_borne_out(episode, verdicts) }
@@ -154,12 +158,12 @@ fn bursts(verdicts: [Verdict], paces: [Interval]) -> List<List<Size>> {
 }
 
 // One reading of a slow metric can fill many minutes, so lasting also means outlasting that.
-fn has_lasted(burst: [Size], paces: [Interval], minutes: Minutes) -> Bool {
+fn has_lasted(burst: [Size], paces: [Interval], minutes: LastingMinutes) -> Bool {
   burst.size >= minutes
     and burst.any(minute => 1m * burst.size > series.longest_wait(paces[minute]))
 }
 
-fn counts_at_once(verdict: Verdict, lasting: Minutes?) -> Bool {
+fn counts_at_once(verdict: Verdict, lasting: LastingMinutes?) -> Bool {
   verdict is :past(_, _) or (lasting is none and verdict.weight() > spike_beyond)
 }
 

@@ -1,11 +1,11 @@
 import ./helpers { cells_of, unwatched }
 import ./scale { Cell }
 
-fn at_one_pace(cells: [Cell], pace: Interval, lasting: Minutes? = none) -> List<Episode> {
+fn at_one_pace(cells: [Cell], pace: Interval, lasting: LastingMinutes? = none) -> List<Episode> {
   find(unwatched(cells), List.filled(cells.size, pace), lasting)
 }
 
-fn spans(sketch: Str, interval: Interval = 1m, lasting: Minutes? = none) -> Text {
+fn spans(sketch: Str, interval: Interval = 1m, lasting: LastingMinutes? = none) -> Text {
   at_one_pace(cells_of(sketch), interval, lasting)
     .map(episode => "{episode.start}-{episode.end}")
     .join(" ")

@@ -3,7 +3,7 @@ import markup
 import time { Date }
 import zone
 import ./board { Board }
-import ./chart { Side }
+import ./chart { Direction }
 import ./metrics { Metric }
 import ./rows { Row, Setup }
 import ./scale { Band }
@@ -12,7 +12,7 @@ import ./times
 
 const style: Html = embed "style.html"
 
-const margin = 28
+const padding = 28
 
 // A watch list adds a line to the key, and holidays add one beside it.
 fn header_height(setup: Setup) -> Int {
@@ -63,8 +63,8 @@ pub fn draw(found: [Section], setup: Setup) -> Text {
     y += board.height_of(section)
   }
 
-  left = margin + layout.names_width
-  (width, height) = (left + layout.right_edge() + margin, y + margin)
+  left = padding + layout.names_width
+  (width, height) = (left + layout.right_edge() + padding, y + padding)
   image: Html = """
     <svg xmlns='http://www.w3.org/2000/svg' width='{width}' height='{height}' viewBox='0 0 {width} {height}'>
     {style}{chart.patterns()}
@@ -139,10 +139,10 @@ fn key(is_watched: Bool, notes_y: Int) -> Html {
     <text x='{middle + 8}' y='-8'>usual spreads above it →</text>
     <text class='quiet' y='{notes_y}'>A pointer and From mark where a metric’s worst episode began. Peak is its largest departure; Read and Usual are the values then.</text>
     """
-  for side in Side.all {
+  for direction in Direction.all {
     for i, band in Band.all {
-      x = middle + swatch_width * (if side == :above { i } else { -1 - i })
-      drawing.add(swatch(x, chart.shade(side, band), range_of(band)))
+      x = middle + swatch_width * (if direction == :above { i } else { -1 - i })
+      drawing.add(swatch(x, chart.shade(direction, band), range_of(band)))
     }
   }
 

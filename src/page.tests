@@ -8,7 +8,7 @@ import ./metrics { Reading }
 import ./shift { Shift }
 import ./viewer { View }
 import ./watch_list
-import ./watches { Sides }
+import ./watches { WatchedSide }
 
 fn drawn(all: [Metric], watch: Str = "metric") -> Text {
   setup = Setup {
@@ -272,7 +272,7 @@ data Watched {
   values: [Amount; 8],
   unread: Position?,
   unlearned: Position?,
-  side: Sides,
+  side: WatchedSide,
   margin: Leeway?,
   minutes: Lasting?,
   low: Leeway?,  // how far below 0
@@ -317,7 +317,7 @@ fn Watched.sketch(self) -> Text {
     if minute == @unread { return "?" }
     if value > (@high else 99) or -value > (@low else 99) { return "L" }
     if minute == @unlearned { return "?" }
-    if @side == (if value < 0 { Sides.above } else { Sides.below }) { return "." }
+    if @side == (if value < 0 { WatchedSide.above } else { WatchedSide.below }) { return "." }
     if value.abs() <= max(@margin else 0, 8) { "." } else if value.abs() < 18 { "D" } else { "S" }
   })
 

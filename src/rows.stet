@@ -11,7 +11,7 @@ import ./series
 import ./shift { Shift }
 import ./times { Holidays }
 import ./watch_list { WatchList }
-import ./watches { Minutes, Verdict, Watch }
+import ./watches { LastingMinutes, Verdict, Watch }
 
 // What every row is judged by.
 pub data Setup {
@@ -192,7 +192,7 @@ spec fn leads_up_to(
   worst: Episode,
   before: [Verdict],
   during: [Verdict],
-  lasting: Minutes?,
+  lasting: LastingMinutes?,
 ) -> Bool {
   (verdicts, at) = (before + during, before.size + onset.minute)
   onset.was_seen == (verdicts.get(at - 1) is some(:calm)) and any paces: List<series.Interval> {
@@ -205,7 +205,12 @@ spec fn leads_up_to(
 }
 
 // Where one of the shift's episodes begins if the minutes before the shift count too.
-fn follow_back(worst: Episode, before: Judgment, during: Judgment, lasting: Minutes?) -> Onset {
+fn follow_back(
+  worst: Episode,
+  before: Judgment,
+  during: Judgment,
+  lasting: LastingMinutes?,
+) -> Onset {
   claim leads_up_to(result, worst, before.verdicts, during.verdicts, lasting)
 
   (verdicts, lead) = (before.verdicts + during.verdicts, before.verdicts.size)

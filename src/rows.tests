@@ -92,7 +92,7 @@ test "any episode begins before the shift, or just where it did" (
   before: Sketch,
   during: Sketch,
   pace: Pace,
-  lasting: Minutes?,
+  lasting: LastingMinutes?,
 ) {
   (lead_in, shift) = (showing(cells_in(before), 1m * pace), showing(cells_in(during), 1m * pace))
   for i, episode in episodes.find(shift.verdicts, shift.paces, lasting) {

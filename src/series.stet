@@ -10,15 +10,15 @@ pub type Interval = Duration where 0s <= it <= 1h
 // Pollers jitter, so a reading that comes this long after the last is late, and wasn't lost.
 pub fn longest_wait(interval: Interval) -> Duration { interval * 3 / 2 }
 
-// Only this many of the latest polls set the interval, since polling rates get changed.
-const recent_polls = 60
+// Only this many of the latest batches set the interval, since polling rates get changed.
+const recent_batches = 60
 
-// The median time between polls, or none if there aren't two.
+// The median time between batches of readings, or none if there aren't two.
 pub fn usual_interval(readings: [Reading]) -> Interval? {
-  var gaps = List<Interval>(), end = readings.size, later = start_of_last_poll(readings)
-  gaps.reserve(min(readings.size, recent_polls))
-  while later > 0 and gaps.size < recent_polls - 1 {
-    earlier = start_of_last_poll(readings[..later])
+  var gaps = List<Interval>(), end = readings.size, later = start_of_last_batch(readings)
+  gaps.reserve(min(readings.size, recent_batches))
+  while later > 0 and gaps.size < recent_batches - 1 {
+    earlier = start_of_last_batch(readings[..later])
     gaps.push(time_between(readings[earlier..later], readings[later..end]))
     (later, end) = (earlier, later)
   }
@@ -31,9 +31,10 @@ pub fn usual_interval(readings: [Reading]) -> Interval? {
 // A feed that's read every minute is never silent for this long, unless it loses a reading.
 const slow_silence = 90s
 
-// A poll is all the readings in one minute of the clock, so that retries and second exports add
-// none. After a silence, it's all those within 60 seconds, even if a minute ends among them.
-fn start_of_last_poll(readings: [Reading]) -> Size {
+// A feed's pace is measured between batches, so that retries and second exports don't quicken it. A
+// batch is all the readings in one minute of the clock, or after a silence, all those within 60
+// seconds. So unlike a `Poll`, it can cross a minute's end.
+fn start_of_last_batch(readings: [Reading]) -> Size {
   claim result <= readings.size
 
   [.., previous, last] = readings else return 0
@@ -54,10 +55,10 @@ fn count_in_first_minute(readings: [Reading]) -> Size {
   if second.at >= end { 1 } else { readings.partition_point(reading => reading.at < end) }
 }
 
-// The polls of a feed that's read all through each minute are seldom this far apart.
+// The batches of a feed that's read all through each minute are seldom this far apart.
 const slow_pace = 75s
 
-// The time from one poll to the next, given the readings of each.
+// The time from one batch to the next.
 fn time_between(earlier: [Reading], later: [Reading]) -> Interval {
   (first, last) = (earlier[0].at, earlier[earlier.size - 1].at)
   (by_first, by_last) = (later[0].at - first, later[later.size - 1].at - last)
@@ -71,18 +72,18 @@ fn time_between(earlier: [Reading], later: [Reading]) -> Interval {
   min(by_minute.clamp(min(by_first, by_last), max(by_first, by_last)), 1h)
 }
 
-// A change of pace is seen in this many polls on each side, which one retry can't sway.
-const nearby_polls = 5
+// A change of pace is seen in this many batches on each side, which one retry can't sway.
+const nearby_batches = 5
 
-// The time between polls around the minute that begins at `start`. A feed that speeds up is held
+// The time between batches around the minute that begins at `start`. A feed that speeds up is held
 // to its new pace, but one that slows down is still held to the usual `interval`, and shows gaps.
 pub fn pace_in(readings: [Reading], interval: Interval, start: Moment) -> Interval {
   claim result <= interval
 
   var end = readings.partition_point(reading => reading.at < start + 1m)
-  var first = start_of_last_poll(readings[..end])
-  for _ in 0..nearby_polls {
-    first = start_of_last_poll(readings[..first])
+  var first = start_of_last_batch(readings[..end])
+  for _ in 0..nearby_batches {
+    first = start_of_last_batch(readings[..first])
     end += count_in_first_minute(readings[end..])
   }
 

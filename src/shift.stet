@@ -3,10 +3,10 @@
 // A longer shift would meet its own time of week.
 const minutes_in_week = 7 * 24 * 60
 
-// A number of minutes since the start of a shift.
-pub type Minute = Int where 0 <= it <= minutes_in_week
+// How many minutes a shift lasts.
+pub type ShiftLength = Int where 0 <= it <= minutes_in_week
 
-pub data Shift { start: Moment, minutes: Minute } where minutes > 0
+pub data Shift { start: Moment, minutes: ShiftLength } where minutes > 0
 
 pub table ShiftProblem | message: Str {
   not_on_minute        | "a shift has to start and end on a whole minute"
@@ -22,7 +22,7 @@ pub fn Shift.between(start: Moment, end: Moment) -> Shift {
 
   if not is_on_minute(start) or not is_on_minute(end) { fail ShiftProblem.not_on_minute }
   if end <= start { fail ShiftProblem.empty }
-  Shift { start, minutes: Minute.of((end - start) / 1m) else fail ShiftProblem.too_long }
+  Shift { start, minutes: ShiftLength.of((end - start) / 1m) else fail ShiftProblem.too_long }
 }
 
 fn is_on_minute(at: Moment) -> Bool { at.micros() % 1m.micros() == 0 }

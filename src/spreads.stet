@@ -27,8 +27,14 @@ pub fn learn(survey: Survey) -> Timeline<F64?> {
 // Minutes whose levels are this many spreads apart may differ in their noise too.
 const unlike_beyond = 3.0
 
-// A number of readings, and how many times wider their spread has to be for that not to be chance.
-const spells = [(1, 4.0), (3, 2.5), (9, 1.5)]
+// How many times wider the spread of so few polls has to be, for that not to be chance.
+data Threshold { polls: Int, times_wider: F64 }
+
+const own_spread_thresholds = [
+  Threshold { polls: 1, times_wider: 4.0 },
+  Threshold { polls: 3, times_wider: 2.5 },
+  Threshold { polls: 9, times_wider: 1.5 },
+]
 
 // The spread of the middle one of these minutes.
 fn spread_amid(nearby: [Evidence], interval: Interval, blip_spread: F64) -> F64? {
@@ -54,8 +60,8 @@ fn spread_amid(nearby: [Evidence], interval: Interval, blip_spread: F64) -> F64?
   // So the minutes that are most like this one get a say of their own.
   ranked = most_alike_first(nearby, level)
   var spread = pooled
-  for (readings, times_wider) in spells {
-    alike = ranked.first_items(readings * max(interval / 1m, 1))
+  for Threshold { polls, times_wider } in own_spread_thresholds {
+    alike = ranked.first_items(polls * max(interval / 1m, 1))
     own = median(alike.flat_map(at => nearby[at].errors)) * deviations_per_median
     if own > times_wider * pooled { spread = max(spread, own) }
   }

@@ -2,7 +2,7 @@
 import glob
 import ./metrics
 import ./sheet { Mistake, Place, Sheet, Source }
-import ./watches { Margin, Minutes, Sides, Watch }
+import ./watches { Margin, LastingMinutes, WatchedSide, Watch }
 
 // The columns after the first.
 table Column | expected: Str {
@@ -15,7 +15,13 @@ table Column | expected: Str {
 }
 
 // What one cell says.
-type Setting = side(Sides) | margin(Margin?) | minutes(Minutes?) | low(F64?) | high(F64?) | nothing
+type Setting =
+  | side(WatchedSide)
+  | margin(Margin?)
+  | minutes(LastingMinutes?)
+  | low(F64?)
+  | high(F64?)
+  | nothing
 
 // One line of a file.
 pub type Entry { pub readonly place: Place, pub readonly name: Text, settings: List<Setting> }
@@ -63,11 +69,11 @@ fn parse_setting(column: Column, cell: Str) -> Setting? {
   match (column, cell) {
     (:note, _) | (_, "") => :nothing
     (:side, "none") => :side(:both)
-    (:side, _) => :side(try Sides.from_name(cell))
+    (:side, _) => :side(try WatchedSide.from_name(cell))
     (:margin, "none") => :margin(none)
     (:margin, _) => :margin(try Margin.of(try parse_number(cell)))
     (:minutes, "none") => :minutes(none)
-    (:minutes, _) => :minutes(try Minutes.of(try cell.to_int()))
+    (:minutes, _) => :minutes(try LastingMinutes.of(try cell.to_int()))
     (:low, "none") => :low(none)
     (:low, _) => :low(try parse_number(cell))
     (:high, "none") => :high(none)

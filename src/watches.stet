@@ -3,15 +3,15 @@
 import ./baseline { Usual }
 import ./scale { Cell }
 
-pub type Sides = above | below | both
+pub type WatchedSide = above | below | both
 pub type Margin = F64 where it >= 0.0
-pub type Minutes = Int where 2 <= it <= 120
+pub type LastingMinutes = Int where 2 <= it <= 120
 
 // A metric that the watch list doesn't mention has the defaults.
 pub data Watch {
-  side: Sides = :both,
+  side: WatchedSide = :both,
   margin: Margin? = none,
-  minutes: Minutes? = none,
+  minutes: LastingMinutes? = none,
   low: F64? = none,
   high: F64? = none,
 }

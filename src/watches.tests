@@ -17,13 +17,13 @@ test "a minute counts only if it's beyond both the margin and 3 spreads" {
 }
 
 test "no setting makes a gap calm" {
-  watch = Watch { side: each(Sides.all), margin: 1e9 }
+  watch = Watch { side: each(WatchedSide.all), margin: 1e9 }
   expect watch.verdict(none, about_50) == :unknown
   expect watch.verdict(50.0, none) == :unknown
 }
 
 test "a minute that's strictly past a limit weighs at least 6 spreads, whatever else is set" {
-  watch = Watch { side: each(Sides.all), margin: 1e9, low: 49.0, high: 51.0 }
+  watch = Watch { side: each(WatchedSide.all), margin: 1e9, low: 49.0, high: 51.0 }
   expect verdicts(watch, [30.0, 48.0, 49.0, 51.0, 60.0, 70.0])
     == [:past(:low, 1000), :past(:low, 600), :calm, :calm, :past(:high, 600), :past(:high, 1000)]
   expect watch.verdict(1e9, none) == :past(:high, 600)
