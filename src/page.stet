@@ -14,9 +14,19 @@ const style: Html = embed "style.html"
 
 const padding = 28
 
-// A watch list adds a line to the key, and holidays add one beside it.
+// The header ends in lines of notes, which are under the summary on the left and the key on the
+// right, and then a rule where the next line would be.
+const first_note_y = 114
+const line_height = 14
+const second_note_y = first_note_y + line_height
+
+// From the top of the key's swatches down to the first note, unless the key is raised.
+const key_height = 58
+
+// Holidays add a second note on the left, and a watch list adds one on the right.
 fn header_height(setup: Setup) -> Int {
-  if setup.watch_list.is_empty() and holidays_met(setup).is_empty() { 128 } else { 142 }
+  has_one_note = setup.watch_list.is_empty() and holidays_met(setup).is_empty()
+  (if has_one_note { first_note_y } else { second_note_y }) + line_height
 }
 
 // What a reader takes a heading to say about each row under it.
@@ -82,14 +92,15 @@ fn header(found: [Section], setup: Setup, left: Int, right: Int) -> Html {
   listed = setup.incidents.size.with_noun("listed incident", "listed incidents")
   is_watched = not setup.watch_list.is_empty()
 
-  // A summary that counts the excused is long enough to reach under the key.
-  key_y = if is_watched { 42 } else { 56 }
+  // A summary that counts the excused is long enough to reach under the key, which is
+  // raised by a line to clear it.
+  key_y = first_note_y - key_height - (if is_watched { line_height } else { 0 })
   """
     <text class='title' x='{left}' y='48'>Shift handover</text>
     <text class='summary' x='{left}' y='72'>{start} to {end}</text>
     <text class='summary' x='{left}' y='92'>{summary(found)}</text>
-    <text class='quiet' x='{left}' y='114'>Usual is this time of week in up to {setup.weeks} earlier weeks, with {listed} left out.</text>{holiday_line(setup, left)}
-    <g transform='translate({right - key_width} {key_y})'>{key(is_watched, notes_y: 114 - key_y)}</g>
+    <text class='quiet' x='{left}' y='{first_note_y}'>Usual is this time of week in up to {setup.weeks} earlier weeks, with {listed} left out.</text>{holiday_line(setup, left)}
+    <g transform='translate({right - key_width} {key_y})'>{key(is_watched, notes_y: first_note_y - key_y)}</g>
     <path d='M{left} {header_height(setup)}H{right}' stroke='#1d232b'/>
     """
 }
@@ -97,7 +108,7 @@ fn header(found: [Section], setup: Setup, left: Int, right: Int) -> Html {
 fn holiday_line(setup: Setup, left: Int) -> Html {
   names = holidays_met(setup).map(date => zone.format("%a %-d %b", date.start_of_day()))
   if names.is_empty() { return "" }
-  "\n<text class='plain' x='{left}' y='128'>Judged as a Sunday: {names.join(", ")}</text>"
+  "\n<text class='plain' x='{left}' y='{second_note_y}'>Judged as a Sunday: {names.join(", ")}</text>"
 }
 
 // The holidays in the shift and the hours before it, in order, apart from Sundays.
@@ -153,7 +164,7 @@ fn key(is_watched: Bool, notes_y: Int) -> Html {
     x = last - 2 * pitch
     drawing.add("""
       {chart.limit_line(x, 14, swatch_width)}{swatch_label(x, "past a limit")}
-      <text class='quiet' y='{notes_y + 14}'>A black line underlines minutes past a limit. An astray row’s Peak is the furthest past one, or its largest departure that counts.</text>
+      <text class='quiet' y='{notes_y + line_height}'>A black line underlines minutes past a limit. An astray row’s Peak is the furthest past one, or its largest departure that counts.</text>
       """)
   }
 

@@ -110,10 +110,11 @@ fn names_shown(names: [Text]) -> List<Text> {
 }
 
 test "the key runs from the deepest blue to the deepest red" {
-  expect texts(key(false, 58).text(), "y='31'").join("|")
+  drawing = key(is_watched: false, notes_y: key_height).text()
+  expect texts(drawing, "y='31'").join("|")
     == "0–3|3–6|6–9|over 9|0–3|3–6|6–9|over 9|no reading|no baseline"
-  expect key(false, 58).text().contains("<rect x='0' width='56' height='16' fill='#0d3a75'/>")
-  expect key(false, 58).text().contains("<rect x='392' width='56' height='16' fill='#8c0f25'/>")
+  expect drawing.contains("<rect x='0' width='56' height='16' fill='#0d3a75'/>")
+  expect drawing.contains("<rect x='392' width='56' height='16' fill='#8c0f25'/>")
 }
 
 test "the page defines the patterns that gaps are filled with" {
