@@ -1,14 +1,10 @@
 import ./baseline { Usual }
 import ./episodes { Episode }
-import ./helpers { judgment_of, london, row_with, shift_of, texts, utc }
+import ./helpers { judgment_of, london, row_with, setup_for, shift_of, texts, utc }
 import ./shift { Shift }
 
-fn setup_for(period: Shift) -> Setup {
-  Setup { shift: period, incidents: [], weeks: 8, local: london() }
-}
-
 fn axis(period: Shift) -> Text {
-  ticks_of(setup_for(period)).map(tick => tick.label).join(" ")
+  ticks_of(setup_for(period, local: london())).map(tick => tick.label).join(" ")
 }
 
 fn lone_section(name: Str, values: [F64?]) -> Section {
@@ -43,6 +39,7 @@ test "the axis shows round local times" {
 
 test "a time has its weekday if it's on an earlier day on the local clocks" {
   // The shift begins at 00:30 on Thursday in London, when it's still Wednesday in UTC.
-  setup = setup_for(Shift.between(utc("2027-06-30T23:30"), utc("2027-07-01T07:30")))
+  setup =
+    setup_for(Shift.between(utc("2027-06-30T23:30"), utc("2027-07-01T07:30")), local: london())
   expect [-31, -30, 60].map(minute => clock(setup, minute)) == ["Wed 23:59", "00:00", "01:30"]
 }

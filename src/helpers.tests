@@ -3,12 +3,16 @@ import time
 import tzdata
 import zone { Zone }
 import ./baseline { Baseline, Usual }
-import ./metrics { Reading, Value }
-import ./rows { Judgment, Onset, Row, Status }
+import ./incidents { Incident }
+import ./lookback { Weeks }
+import ./metrics { Metric, Reading, Value }
+import ./rows { Judgment, Onset, Row, Setup, Status }
 import ./scale { Cell }
 import ./series { Interval }
 import ./sheet { Mistake, Source }
 import ./shift { Shift }
+import ./times { Holidays }
+import ./watch_list
 import ./watches { Verdict, Watch }
 
 // Reads a time such as "2027-01-07T06:00".
@@ -22,6 +26,23 @@ pub fn london() -> Zone { tzdata.load("Europe/London") else panic("that's a zone
 pub fn six_am() -> Moment { utc("2027-01-07T06:00") }
 
 pub fn shift_of(length: Duration) -> Shift { Shift.between(six_am(), six_am() + length) }
+
+// What a test leaves out is as it is when the command is given no options.
+pub fn setup_for(
+  period: Shift,
+  weeks: Weeks = 8,
+  local: Zone = Zone.new_utc(),
+  listed: [Incident] = [],
+  holidays: Holidays = Set(),
+  watch: Str = "metric",
+) -> Setup {
+  list = watch_list.parse(file_of(watch))
+  Setup { shift: period, incidents: listed, weeks, local, holidays, watch_list: list }
+}
+
+pub fn row_of(readings: [Reading], setup: Setup) -> Row {
+  Row.of(Metric { name: "a", readings }, setup)
+}
 
 // A reading that was taken this long after the shift began.
 pub fn reading(after: Duration, value: Value) -> Reading { Reading { at: six_am() + after, value } }

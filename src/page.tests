@@ -1,24 +1,17 @@
 import printf
 import tzdata
-import zone { Zone }
 import ./episodes { Episode }
-import ./helpers { cells_of, date_of, file_of, reading, row_with, shift_of, showing, six_am, texts }
+import ./helpers {
+  cells_of, date_of, file_of, reading, row_with, setup_for, shift_of, showing, six_am, texts,
+}
 import ./incidents { Incident }
 import ./metrics { Reading }
 import ./shift { Shift }
 import ./viewer { View }
-import ./watch_list
 import ./watches { WatchedSide }
 
 fn drawn(all: [Metric], watch: Str = "metric") -> Text {
-  setup = Setup {
-    shift: shift_of(2m),
-    incidents: [],
-    weeks: 8,
-    local: Zone.new_utc(),
-    watch_list: watch_list.parse(file_of(watch)),
-  }
-
+  setup = setup_for(shift_of(2m), watch: watch)
   draw(lay_out(all, setup), setup)
 }
 
@@ -127,7 +120,7 @@ fn view_of_fault(minutes: Int, gap: Size) -> View {
   cells = cells_of("{"0".repeat(gap)}.{"9".repeat(minutes - gap - 1)}")
   episode = Episode { start: gap + 1, end: minutes, weight: 900 }
   row = row_with("a", :astray(episode), showing(cells))
-  setup = Setup { shift: shift_of(1m * minutes), incidents: [], weeks: 8, local: Zone.new_utc() }
+  setup = setup_for(shift_of(1m * minutes))
   View.of(draw([Section { heading: :alone, rows: [row] }], setup))
 }
 
@@ -196,7 +189,7 @@ fn Mover.shown_from(self) -> Text {
 
 test "a group's earliest mover is first, whenever in the last 12 hours it moved" (movers: Movers) {
   last_week = Incident { start: six_am() - 192h, end: six_am() - 144h }
-  setup = Setup { shift: shift_of(40m), incidents: [last_week], weeks: 8, local: Zone.new_utc() }
+  setup = setup_for(shift_of(40m), listed: [last_week])
   all = List.filled_by(movers.size, i => Metric { name: "{i}", readings: movers[i].readings() })
   view = View.of(draw(lay_out(all, setup), setup))
   expect view.flaws() == []
@@ -298,15 +291,7 @@ fn Watched.view(self, line: Str) -> View {
     }
   }
 
-  list = watch_list.parse(file_of("metric,side,margin,minutes,low,high\n{line}"))
-  setup = Setup {
-    shift: shift_of(8m),
-    incidents: [],
-    weeks: 8,
-    local: Zone.new_utc(),
-    watch_list: list,
-  }
-
+  setup = setup_for(shift_of(8m), watch: "metric,side,margin,minutes,low,high\n{line}")
   View.of(draw(lay_out([Metric { name: "a", readings }], setup), setup))
 }
 
@@ -359,15 +344,12 @@ test "any settings put a metric where a plain model does, and leave its chart al
 // The holidays that are named for a shift in Tokyo. All of these days are in December 2026.
 fn named(from: Str, to: Str, days: [Int], watch: Str = "metric") -> List<Text> {
   local = tzdata.load("Asia/Tokyo") else panic("that's a zone")
-  setup = Setup {
-    shift: Shift.between(times.parse("2026-12-{from}", local), times.parse("2026-12-{to}", local)),
-    incidents: [],
-    weeks: 8,
-    local,
+  setup = setup_for(
+    Shift.between(times.parse("2026-12-{from}", local), times.parse("2026-12-{to}", local)),
+    local: local,
     holidays: Set.of(days.map(day => date_of("2026-12-{day.zero_pad(2)}"))),
-    watch_list: watch_list.parse(file_of(watch)),
-  }
-
+    watch: watch,
+  )
   view = View.of(draw(lay_out([Metric { name: "a", readings: [] }], setup), setup))
   expect view.flaws() == []
   view.holidays()

@@ -1,6 +1,6 @@
 import random
 import time
-import ./helpers { cells_of, london, reading, shift_of, showing, six_am, utc }
+import ./helpers { cells_of, london, reading, row_of, setup_for, shift_of, showing, six_am, utc }
 import ./metrics { Reading, Value }
 
 // Three weeks of a metric that's read every minute and is 10, or `last_week` a week ago.
@@ -12,8 +12,8 @@ fn judged(during: [Reading], last_week: Value = 10.0, listed: [Incident] = []) -
     }
   }
 
-  setup = Setup { shift: shift_of(4m), incidents: listed, weeks: 8, local: Zone.new_utc() }
-  Row.of(Metric { name: "a", readings: readings + during }, setup)
+  setup = setup_for(shift_of(4m), listed: listed)
+  row_of(readings + during, setup)
 }
 
 fn steady(value: Value) -> List<Reading> {
@@ -112,8 +112,7 @@ fn rare_errors(now: fn(Int) -> Value) -> Status {
   }
 
   for minute in 0..480 { readings.push(reading(1m * minute, now(minute))) }
-  setup = Setup { shift: shift_of(8h), incidents: [], weeks: 8, local: Zone.new_utc() }
-  Row.of(Metric { name: "errors", readings }, setup).status
+  row_of(readings, setup_for(shift_of(8h))).status
 }
 
 test "the odd error that every shift has is usual, but a run or a burst of them isn't" {
@@ -134,8 +133,7 @@ fn slow_metric(high: Int, weeks_of_data: Int = 2) -> Row {
     }
   }
 
-  setup = Setup { shift: shift_of(1h), incidents: [], weeks: 8, local: Zone.new_utc() }
-  Row.of(Metric { name: "a", readings }, setup)
+  row_of(readings, setup_for(shift_of(1h)))
 }
 
 test "a slow metric has no gaps between its readings, and one high reading isn't an episode" {
@@ -156,8 +154,7 @@ fn after_history_of(before: Duration, during: [Reading]) -> Row {
     for i in 0..=4h / before { readings.push(reading(before * i - 168h * back, value)) }
   }
 
-  setup = Setup { shift: shift_of(4h), incidents: [], weeks: 8, local: Zone.new_utc() }
-  Row.of(Metric { name: "a", readings: readings + during }, setup)
+  row_of(readings + during, setup_for(shift_of(4h)))
 }
 
 const four_spreads = 11.8608
@@ -228,8 +225,7 @@ test "the odd error is usual, whichever of a minute's three readings has it" {
     }
   }
 
-  setup = Setup { shift: shift_of(4h), incidents: [], weeks: 8, local: Zone.new_utc() }
-  expect Row.of(Metric { name: "errors", readings }, setup).status == :usual
+  expect row_of(readings, setup_for(shift_of(4h))).status == :usual
 }
 
 // A noisy metric with a weekly job at ten times its idle load, or at `load_now` in the shift.
@@ -242,8 +238,7 @@ fn weekly_job(load_now: F64) -> Status {
     }
   }
 
-  setup = Setup { shift: shift_of(1h), incidents: [], weeks: 8, local: Zone.new_utc() }
-  Row.of(Metric { name: "batch", readings }, setup).status
+  row_of(readings, setup_for(shift_of(1h))).status
 }
 
 test "a job that runs every week isn't astray for varying as much as it always has" {
@@ -282,8 +277,7 @@ test "one bad spell in one of four or more weeks hides no fault in a count that'
   }
 
   for minute in 0..120 { readings.push(reading(1m * minute, fault.count_in(minute))) }
-  setup = Setup { shift: shift_of(2h), incidents: [], weeks, local: Zone.new_utc() }
-  expect Row.of(Metric { name: "errors", readings }, setup).status is :astray(episode)
+  expect row_of(readings, setup_for(shift_of(2h), weeks)).status is :astray(episode)
     and (episode.start, episode.end) == (fault.start, min(fault.start + fault.minutes + 1, 120))
 }
 
@@ -301,15 +295,12 @@ fn finds_fault(
     Reading { at: holiday + after, value: F64(count) }
   })
 
-  setup = Setup {
-    shift: Shift.between(holiday + shift.0, holiday + shift.1),
-    incidents: [],
+  setup = setup_for(
+    Shift.between(holiday + shift.0, holiday + shift.1),
     weeks: 4,
-    local: Zone.new_utc(),
     holidays: Set.of([time.date(holiday)]),
-  }
-
-  Row.of(Metric { name: "errors", readings }, setup).status is :astray(_)
+  )
+  row_of(readings, setup).status is :astray(_)
 }
 
 test "one bad Sunday hides no fault, though a Sunday and the holiday after it both learn from it" {
@@ -361,8 +352,7 @@ test "whichever half of six or more weeks ran higher, an outage is astray, and n
     readings.push(reading(1m * minute, F64([500, 0, 500 + rise][minute / 20])))
   }
 
-  setup = Setup { shift: shift_of(1h), incidents: [], weeks, local: Zone.new_utc() }
-  expect Row.of(Metric { name: "traffic", readings }, setup).judged.verdicts
+  expect row_of(readings, setup_for(shift_of(1h), weeks)).judged.verdicts
       .map(verdict => verdict.counts())
     == List.filled_by(60, minute => 20 <= minute < 40)
 }
@@ -391,9 +381,9 @@ test "however many extra readings a slower feed has within a minute, it's judged
     }
   }
 
-  setup = Setup { shift: shift_of(13m * pace), incidents: [], weeks: 8, local: Zone.new_utc() }
-  alone = Row.of(Metric { name: "a", readings: plain }, setup)
-  both = Row.of(Metric { name: "a", readings: (plain + more).sorted_by(taken => taken.at) }, setup)
+  setup = setup_for(shift_of(13m * pace))
+  alone = row_of(plain, setup)
+  both = row_of((plain + more).sorted_by(taken => taken.at), setup)
   expect both.judged.cells == alone.judged.cells
   expect both.episodes == alone.episodes
 }
@@ -411,8 +401,7 @@ test "however fast a feed is read, a minute that lost its readings is a gap" (
     kept.map(after => reading(after - 168h * back, 1.0))
   })
 
-  setup = Setup { shift: shift_of(15m), incidents: [], weeks: 8, local: Zone.new_utc() }
-  expect Row.of(Metric { name: "a", readings }, setup).judged.cells
+  expect row_of(readings, setup_for(shift_of(15m))).judged.cells
     == cells_of("{"0".repeat(lost)}.{"0".repeat(14 - lost)}")
 }
 
@@ -433,8 +422,7 @@ fn Poller.row(self, value: fn(Int, Int) -> Int) -> Row {
     }
   }
 
-  setup = Setup { shift: shift_of(1h), incidents: [], weeks: 8, local: Zone.new_utc() }
-  Row.of(Metric { name: "a", readings }, setup)
+  row_of(readings, setup_for(shift_of(1h)))
 }
 
 test "however polls move, a metric that rises or falls as it always does has no departure" (
@@ -485,7 +473,7 @@ fn Calendar.expect_errors_to_count(self, weeks: Weeks, bad_week: Int, first: Int
   day = utc("{["2027-03-29", "2027-04-04", "2026-12-28"][@day]}T00:00")
   shift = Shift.between(day - 24h * @days_before - 1h * @hours_before, day + 6h)
   holidays = Set.of(@days_off.map(before => time.date(day - 24h * before)))
-  setup = Setup { shift, incidents: [], weeks, local: london(), holidays }
+  setup = setup_for(shift, weeks, local: london(), holidays: holidays)
 
   week = shift.start - 168h * bad_week
   past = List.filled_by(4 * 168 * 3, poll => {
