@@ -1,32 +1,17 @@
 import random
 import time
 import ./averages
-import ./helpers { date_of, london, reading, shift_of, utc }
+import ./helpers {
+  date_of, earlier_weeks, london, reading, setup_for, shift_of, usual_by_minute, utc,
+}
 import ./incidents { Incident }
 import ./metrics { Reading }
+import ./rows { Setup }
 import ./shift { Shift }
 
-// What's usual in each minute of the shift, by the polls that stood in it.
-fn usual_by_minute(
-  past: History,
-  weeks: Weeks,
-  local: Zone,
-  holidays: Holidays = Set(),
-) -> List<Usual?> {
-  found = learn(past, weeks, local, holidays)
-  List.filled_by(past.shift.minutes, minute => found.at(minute)?.before)
-}
-
 // Learns an hour's shift from `value(weeks back, minute)`.
-fn learned(weeks_of_data: Int, value: fn(Int, Int) -> F64, weeks: Weeks = 8) -> List<Usual?> {
-  var readings = List<Reading>()
-  for back in reverse 1..=weeks_of_data {
-    for minute in -60..120 {
-      readings.push(reading(1m * minute - 168h * back, value(back, minute)))
-    }
-  }
-
-  usual_by_minute(History.of(readings, shift_of(1h), []), weeks, Zone.new_utc())
+fn learned(weeks_of_data: Int, value: fn(Int, Int) -> F64?, weeks: Weeks = 8) -> List<Usual?> {
+  usual_by_minute(earlier_weeks(weeks_of_data, -60, 120, value), setup_for(shift_of(1h), weeks))
 }
 
 test "the level is the weeks' median, and the spread is how far they miss each other" {
@@ -76,15 +61,11 @@ test "such a count's spread goes by the blip that most weeks reached in the shif
 }
 
 test "a week that has no readings doesn't count as one without blips" {
-  var readings = List<Reading>()
-  for back in [8, 3, 1] {
-    for minute in 0..60 {
-      readings.push(reading(1m * minute - 168h * back, if minute == back { 1.0 } else { 0.0 }))
-    }
-  }
+  readings = earlier_weeks(8, 0, 60, (back, minute) => {
+    if back is not 8 | 3 | 1 { none } else if minute == back { 1.0 } else { 0.0 }
+  })
 
-  expect usual_by_minute(History.of(readings, shift_of(1h), []), 8, Zone.new_utc())[59]?.spread
-    == 0.25
+  expect usual_by_minute(readings, setup_for(shift_of(1h)))[59]?.spread == 0.25
 }
 
 test "the spread of bell-shaped noise is a little over its standard deviation" {
@@ -94,16 +75,11 @@ test "the spread of bell-shaped noise is a little over its standard deviation" {
 }
 
 test "an hourly metric's spread isn't set by two hours whose weeks happened to agree" {
-  var readings = List<Reading>()
-  for back in reverse 1..=2 {
-    for hour in -5..5 {
-      value = if hour == -1 or hour == 0 { 0.001 * F64(back) } else { F64(back) }
-      readings.push(reading(1h * hour - 168h * back, value))
-    }
-  }
+  readings = earlier_weeks(2, -300, 300, pace: 60, value: (back, minute) => {
+    if minute == -60 or minute == 0 { 0.001 * F64(back) } else { F64(back) }
+  })
 
-  expect usual_by_minute(History.of(readings, shift_of(1h), []), 8, Zone.new_utc())[0]?.spread
-    == 1.4826
+  expect usual_by_minute(readings, setup_for(shift_of(1h)))[0]?.spread == 1.4826
 }
 
 test "opening time stays at nine when the clocks change" {
@@ -114,7 +90,7 @@ test "opening time stays at nine when the clocks change" {
   }
 
   shift = Shift.between(utc("2026-10-26T09:00"), utc("2026-10-26T09:01"))
-  expect usual_by_minute(History.of(readings, shift, []), 8, london())[0]?.level == 900.0
+  expect usual_by_minute(readings, setup_for(shift, local: london()))[0]?.level == 900.0
 }
 
 fn middle(values: [F64]) -> F64 {
@@ -240,46 +216,35 @@ test "levels and spreads match a plain model, whichever weeks lack a reading" (s
   one_in = each(1, 8, 50)  // The last two are counts that are nearly always 0.
   load = each(1.0, 4.0)    // The second has a busy spell as the shift begins.
 
-  var readings = List<Reading>(), weeks = List.filled(15 + 2 * reach, Map<Int, F64>())
-  for back in reverse 1..=2 + rng.below(4) {
-    for poll in 0..weeks.size / pace {
-      // Too few are lost to change the polling interval.
-      if (poll + 3 * back) % 7 == 0 and rng.below(4) > 0 { continue }
-      idle = if rng.below(one_in) == 0 { F64(rng.below(20) - 5) } else { 0.0 }
-      value = if 0 <= poll * pace - reach < 6 { (idle + 30.0) * load - 30.0 } else { idle }
-      readings.push(reading(1m * (poll * pace - reach) - 168h * back, value))
-      for minute in 0..pace { weeks[poll * pace + minute][back] = value }
-    }
-  }
+  var weeks = List.filled(15 + 2 * reach, Map<Int, F64>())
+  count = 2 + rng.below(4)
+  readings = earlier_weeks(count, -reach, 15 + reach, pace: pace, value: (back, minute) => {
+    // Too few are lost to change the polling interval.
+    poll = (reach + minute) / pace
+    if (poll + 3 * back) % 7 == 0 and rng.below(4) > 0 { return none }
+    idle = if rng.below(one_in) == 0 { F64(rng.below(20) - 5) } else { 0.0 }
+    value = if 0 <= minute < 6 { (idle + 30.0) * load - 30.0 } else { idle }
+    for stood in minute..minute + pace { weeks[reach + stood][back] = value }
+    value
+  })
 
-  expect usual_by_minute(History.of(readings, shift_of(15m), []), 8, Zone.new_utc())
-    == List.filled_by(
-      15,
-      minute => plain_usual(
-        weeks,
-        pace,
-        reach,
-        minute,
-        (at, back) => at - at % pace - 10_080 * back,
-      ),
-    )
+  expect usual_by_minute(readings, setup_for(shift_of(15m))) == List.filled_by(
+    15,
+    minute => plain_usual(weeks, pace, reach, minute, (at, back) => at - at % pace - 10_080 * back),
+  )
 }
 
 test "a week whose clocks skipped this time doesn't hide the weeks before it" {
   readings = ["15", "22"].map(day => Reading { at: utc("2026-03-{day}T01:30"), value: 7.0 })
   shift = Shift.between(utc("2026-04-05T00:30"), utc("2026-04-05T00:31"))
-  expect usual_by_minute(History.of(readings, shift, []), 8, london())[0]?.level == 7.0
+  expect usual_by_minute(readings, setup_for(shift, local: london()))[0]?.level == 7.0
 }
 
 test "an outage in an earlier week isn't filled in because the feed has since slowed" {
-  var readings = List<Reading>()
-  for back in [2, 1] {
-    for minute in 0..10 { readings.push(reading(1m * minute - 168h * back, 1.0)) }
-  }
-
+  var readings = earlier_weeks(2, 0, 10, (_, _) => 1.0)
   pace = 1m * each(2, 5, 60)
   for back in reverse 1..=60 { readings.push(reading(-pace * back, 1.0)) }
-  usual = usual_by_minute(History.of(readings, shift_of(1h), []), 8, Zone.new_utc())
+  usual = usual_by_minute(readings, setup_for(shift_of(1h)))
   expect usual.count(minute => minute is not none) == 10
 }
 
@@ -330,24 +295,23 @@ test "a steady metric's spread is a quarter of most weeks' blip, whatever job it
   rest: i8,
   job_minutes: InHour,
 ) {
-  var readings = List<Reading>()
-  for i, week in weeks {
-    for minute in 0..180 {
-      into_job = minute - 35 - week.late
-      change = if minute == 2 * i {
-        Int(week.blip)
-      } else if 0 <= into_job < 3 + job_minutes + week.longer {
-        5000 + if into_job == 4 + i { 300 * week.extra } else { 0 }
-      } else {
-        0
-      }
-
-      readings.push(reading(1m * minute - 168h * (weeks.size - i), F64(rest + change)))
+  readings = earlier_weeks(weeks.size, 0, 180, (back, minute) => {
+    i = weeks.size - back
+    week = weeks[i]
+    into_job = minute - 35 - week.late
+    change = if minute == 2 * i {
+      Int(week.blip)
+    } else if 0 <= into_job < 3 + job_minutes + week.longer {
+      5000 + if into_job == 4 + i { 300 * week.extra } else { 0 }
+    } else {
+      0
     }
-  }
+
+    F64(rest + change)
+  })
 
   blip = most_reach(weeks.map(week => F64(week.blip).abs()))
-  usual = usual_by_minute(History.of(readings, shift_of(3h), []), 8, Zone.new_utc())
+  usual = usual_by_minute(readings, setup_for(shift_of(3h)))
   expect usual[179]?.spread == blip / 4.0
 }
 
@@ -360,17 +324,13 @@ test "with four or more weeks, an incident in one doesn't widen a spread that bl
   size: Load,
 ) {
   // Each week has a blip every half hour, and the oldest lacks the reading at the incident's start.
-  var readings = List<Reading>()
-  for back in reverse 1..=weeks {
-    for minute in -30..90 {
-      if back == weeks and minute == start { continue }
-      is_incident = back == 1 and start <= minute < start + minutes
-      count = if is_incident { size } else { Int(minute.floor_mod(30) == 3 * back) }
-      readings.push(reading(1m * minute - 168h * back, F64(count)))
-    }
-  }
+  readings = earlier_weeks(weeks, -30, 90, (back, minute) => {
+    if back == weeks and minute == start { return none }
+    is_incident = back == 1 and start <= minute < start + minutes
+    F64(if is_incident { size } else { Int(minute.floor_mod(30) == 3 * back) })
+  })
 
-  for minute, usual in usual_by_minute(History.of(readings, shift_of(1h), []), 8, Zone.new_utc()) {
+  for minute, usual in usual_by_minute(readings, setup_for(shift_of(1h))) {
     has_three_weeks = weeks == 4 and minute == start
     if not has_three_weeks { expect usual?.spread == 0.25 }
   }
@@ -412,17 +372,16 @@ test "around any midnight, with a holiday on either side, the baseline matches t
 
   shift = Shift { start: sunday + 24h * today - 5m, minutes: 10 }
   holidays = Set.of(days_off.map(day => time.date(sunday + 24h * day)))
-  expect usual_by_minute(History.of(readings, shift, []), count, Zone.new_utc(), holidays)
-    == List.filled_by(
-      10,
-      minute => plain_usual(
-        weeks,
-        1,
-        30,
-        minute,
-        (at, back) => taken.get((at, back)) else panic("that week has a value"),
-      ),
-    )
+  expect usual_by_minute(readings, setup_for(shift, count, holidays: holidays)) == List.filled_by(
+    10,
+    minute => plain_usual(
+      weeks,
+      1,
+      30,
+      minute,
+      (at, back) => taken.get((at, back)) else panic("that week has a value"),
+    ),
+  )
 }
 
 test "a holiday's Sunday is left out if it's in the shift or an incident, and isn't replaced" {
@@ -433,23 +392,18 @@ test "a holiday's Sunday is left out if it's in the shift or an incident, and is
   incident = Incident { start: utc("2026-12-27T09:00"), end: none }
   (start, listed) = each(("27", List<Incident>()), ("28", List.filled(1, incident)))
   shift = Shift.between(utc("2026-12-{start}T09:00"), utc("2026-12-28T09:01"))
-  (past, holidays) = (History.of(readings, shift, listed), Set.of([date_of("2026-12-28")]))
-  expect usual_by_minute(past, 3, london(), holidays)[shift.minutes - 1]?.level == 16.5
-  expect usual_by_minute(past, 2, london(), holidays)[shift.minutes - 1] is none
+  setup = setup_for(shift, 3, london(), listed, Set.of([date_of("2026-12-28")]))
+  expect usual_by_minute(readings, setup)[shift.minutes - 1]?.level == 16.5
+  expect usual_by_minute(readings, Setup { ..setup, weeks: 2 })[shift.minutes - 1] is none
 }
 
 // The range at 06:30, as a metric rises from about 50 to about 500 and gets ten times as noisy. Its
 // four weeks are read every five minutes, at these minutes past, but for any at the minute `lost`.
 fn range_at_rise(phases: [Int], lost: Int? = none) -> Range {
-  var readings = List<Reading>()
-  for i, phase in phases {
-    for minute in phase - 30..90 by 5 {
-      value = [48, 49, 51, 52][i] * if minute < 30 { 1 } else { 10 }
-      if minute != lost {
-        readings.push(reading(1m * minute - 168h * (4 - i), F64(value)))
-      }
-    }
-  }
+  readings = earlier_weeks(4, -30, 90, (back, minute) => {
+    if minute.floor_mod(5) != phases[4 - back] or minute == lost { return none }
+    F64([48, 49, 51, 52][4 - back] * if minute < 30 { 1 } else { 10 })
+  })
 
   learn(History.of(readings, shift_of(1h), []), 8, Zone.new_utc()).at(30)
     else panic("it has four weeks")
@@ -500,6 +454,6 @@ test "one spell of a week is no blip, even in a shift that's all in an hour that
   })
 
   shift = Shift.between(utc("2027-04-04T00:10"), utc("2027-04-04T00:50"))
-  expect usual_by_minute(History.of(readings, shift, []), 8, london())
+  expect usual_by_minute(readings, setup_for(shift, local: london()))
     .all(usual => usual?.spread == 0.0)
 }

@@ -3,6 +3,7 @@ import time
 import tzdata
 import zone { Zone }
 import ./baseline { Baseline, Usual }
+import ./history { History }
 import ./incidents { Incident }
 import ./lookback { Weeks }
 import ./metrics { Metric, Reading, Value }
@@ -44,8 +45,60 @@ pub fn row_of(readings: [Reading], setup: Setup) -> Row {
   Row.of(Metric { name: "a", readings }, setup)
 }
 
+// What's usual in each minute of the shift, by the polls that stood in it.
+pub fn usual_by_minute(readings: [Reading], setup: Setup) -> List<Usual?> {
+  past = History.of(readings, setup.shift, setup.incidents)
+  found = baseline.learn(past, setup.weeks, setup.local, setup.holidays)
+  List.filled_by(setup.shift.minutes, minute => found.at(minute)?.before)
+}
+
 // A reading that was taken this long after the shift began.
 pub fn reading(after: Duration, value: Value) -> Reading { Reading { at: six_am() + after, value } }
+
+// A metric's readings at these times after six on Thursday, in the shift's own week and in `weeks`
+// earlier ones, oldest first. `value` takes the weeks back and the time, and is none for no
+// reading.
+pub fn weekly_at(
+  weeks: Int,
+  offsets: [Duration],
+  value: fn(Int, Duration) -> F64?,
+) -> List<Reading> {
+  var readings = List<Reading>()
+  for back in reverse 0..=weeks {
+    for after in offsets {
+      if value(back, after) is some(read) { readings.push(reading(after - 168h * back, read)) }
+    }
+  }
+
+  readings
+}
+
+// The same in minutes, for a metric that's read at each multiple of `pace` from `from` up to `to`.
+// `phases` can make each week's polls that much later, by how many weeks back it is.
+pub fn weekly(
+  weeks: Int,
+  from: Int,
+  to: Int,
+  value: fn(Int, Int) -> F64?,
+  pace: Int = 1,
+  phases: [Int] = [],
+) -> List<Reading> {
+  weekly_at(weeks, List.filled_by(to - from, i => 1m * (from + i)), (back, after) => {
+    (minute, phase) = (after / 1m, if phases.is_empty() { 0 } else { phases[back] })
+    if (minute - phase) % pace == 0 { value(back, minute) } else { none }
+  })
+}
+
+// The same, without the shift's own week.
+pub fn earlier_weeks(
+  weeks: Int,
+  from: Int,
+  to: Int,
+  value: fn(Int, Int) -> F64?,
+  pace: Int = 1,
+) -> List<Reading> {
+  weekly(weeks, from, to, (back, minute) => if back > 0 { value(back, minute) } else { none }, pace)
+}
 
 pub fn file_of(text: Str) -> Source { Source { name: "in.csv", text } }
 

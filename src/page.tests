@@ -2,7 +2,7 @@ import printf
 import tzdata
 import ./episodes { Episode }
 import ./helpers {
-  cells_of, date_of, file_of, reading, row_with, setup_for, shift_of, showing, six_am, texts,
+  cells_of, date_of, reading, row_with, setup_for, shift_of, showing, six_am, texts, weekly,
 }
 import ./incidents { Incident }
 import ./metrics { Reading }
@@ -165,19 +165,13 @@ type Movers = List<Mover> where 2 <= it.size <= 3
 // Its level changes by the minute. It did the same a week ago, and the two weeks before are usual.
 fn Mover.readings(self) -> List<Reading> {
   first = -min(@lead, 720)
-  var readings = List<Reading>()
-  for back in reverse 0..=3 {
-    for minute in -790..40 {
-      is_interrupted = first < minute < 0
-      if back == 0 and @is_silent and is_interrupted and minute > first + @lull { continue }
-      is_calm = minute < -@lead or minute >= 20 or (is_interrupted and minute <= first + @lull)
-      departure = if is_calm { 0.0 } else { F64(@spreads) * 2.9652 }
-      change = [departure, departure, 1.0, -1.0][back]
-      readings.push(reading(1m * minute - 168h * back, F64(1000 + 7 * minute) + change))
-    }
-  }
-
-  readings
+  weekly(3, -790, 40, (back, minute) => {
+    is_interrupted = first < minute < 0
+    if back == 0 and @is_silent and is_interrupted and minute > first + @lull { return none }
+    is_calm = minute < -@lead or minute >= 20 or (is_interrupted and minute <= first + @lull)
+    departure = if is_calm { 0.0 } else { F64(@spreads) * 2.9652 }
+    F64(1000 + 7 * minute) + [departure, departure, 1.0, -1.0][back]
+  })
 }
 
 // When it moved, or the time 12 hours before the shift if it was sooner.
@@ -283,13 +277,10 @@ fn Watched.line(self) -> Text {
 }
 
 fn Watched.view(self, line: Str) -> View {
-  var readings = List<Reading>()
-  for back in reverse 0..=2 {
-    for minute, value in @values {
-      if (back == 0 and minute == @unread) or (back == 1 and minute == @unlearned) { continue }
-      readings.push(reading(1m * minute - 168h * back, [F64(value), 1.0, -1.0][back]))
-    }
-  }
+  readings = weekly(2, 0, @values.size, (back, minute) => {
+    if (back == 0 and minute == @unread) or (back == 1 and minute == @unlearned) { return none }
+    [F64(@values[minute]), 1.0, -1.0][back]
+  })
 
   setup = setup_for(shift_of(8m), watch: "metric,side,margin,minutes,low,high\n{line}")
   View.of(draw(lay_out([Metric { name: "a", readings }], setup), setup))

@@ -1,17 +1,14 @@
 import random
 import time
-import ./helpers { cells_of, london, reading, row_of, setup_for, shift_of, showing, six_am, utc }
+import ./helpers {
+  cells_of, earlier_weeks, london, reading, row_of, setup_for, shift_of, showing, six_am, utc,
+  weekly, weekly_at,
+}
 import ./metrics { Reading, Value }
 
 // Three weeks of a metric that's read every minute and is 10, or `last_week` a week ago.
 fn judged(during: [Reading], last_week: Value = 10.0, listed: [Incident] = []) -> Row {
-  var readings = List<Reading>()
-  for back in reverse 1..=3 {
-    for minute in -60..60 {
-      readings.push(reading(1m * minute - 168h * back, if back == 1 { last_week } else { 10.0 }))
-    }
-  }
-
+  readings = earlier_weeks(3, -60, 60, (back, _) => if back == 1 { last_week } else { 10.0 })
   setup = setup_for(shift_of(4m), listed: listed)
   row_of(readings + during, setup)
 }
@@ -104,14 +101,10 @@ test "any episode begins before the shift, or just where it did" (
 // An error count that's 1 for a minute in each of four earlier shifts, and `now(minute)` in this
 // one.
 fn rare_errors(now: fn(Int) -> Value) -> Status {
-  var readings = List<Reading>()
-  for back in reverse 1..=4 {
-    for minute in 0..480 {
-      readings.push(reading(1m * minute - 168h * back, if minute == 50 * back { 1.0 } else { 0.0 }))
-    }
-  }
+  readings = weekly(4, 0, 480, (back, minute) => {
+    if back == 0 { now(minute) } else if minute == 50 * back { 1.0 } else { 0.0 }
+  })
 
-  for minute in 0..480 { readings.push(reading(1m * minute, now(minute))) }
   row_of(readings, setup_for(shift_of(8h))).status
 }
 
@@ -125,13 +118,9 @@ test "the odd error that every shift has is usual, but a run or a burst of them 
 // An hour of a metric that's read every five minutes. It's 4 spreads up in its first `high`
 // readings, and usual after that.
 fn slow_metric(high: Int, weeks_of_data: Int = 2) -> Row {
-  var readings = List<Reading>()
-  for back in reverse 0..=weeks_of_data {
-    for i in 0..12 {
-      value = [if i < high { 11.8608 } else { 0.0 }, 1.0, -1.0][back]
-      readings.push(reading(5m * i - 168h * back, value))
-    }
-  }
+  readings = weekly(weeks_of_data, 0, 60, pace: 5, value: (back, minute) => {
+    usually_0(back, now: if minute < 5 * high { four_spreads } else { 0.0 })
+  })
 
   row_of(readings, setup_for(shift_of(1h)))
 }
@@ -146,16 +135,14 @@ test "a new slow metric lacks a baseline, and not readings" {
   expect slow_metric(0, weeks_of_data: 0).judged.cells == cells_of("?".repeat(60))
 }
 
-// Four hours of a metric whose history has a reading every `before`, with a level of 0 and a spread
-// of 2.9652.
+// Four hours of a metric whose history has a reading every `before`.
 fn after_history_of(before: Duration, during: [Reading]) -> Row {
-  var readings = List<Reading>()
-  for (back, value) in [(2, -1.0), (1, 1.0)] {
-    for i in 0..=4h / before { readings.push(reading(before * i - 168h * back, value)) }
-  }
-
+  readings = earlier_weeks(2, 0, 241, (back, _) => usually_0(back), pace: before / 1m)
   row_of(readings + during, setup_for(shift_of(4h)))
 }
+
+// With two earlier weeks, this metric's level is 0 and its spread is 2.9652.
+fn usually_0(back: Int, now: F64 = 0.0) -> F64 { [now, 1.0, -1.0][back] }
 
 const four_spreads = 11.8608
 
@@ -217,26 +204,20 @@ test "however a feed speeds up, two readings and five minutes make an episode" (
 }
 
 test "the odd error is usual, whichever of a minute's three readings has it" {
-  var readings = List<Reading>()
-  for back in reverse 0..=4 {
-    erred_at = [600, 30, 31, 200, 400][back]
-    for i in 0..720 {
-      readings.push(reading(20s * i - 168h * back, if i == erred_at { 1.0 } else { 0.0 }))
-    }
-  }
+  readings = weekly_at(4, List.filled_by(720, i => 20s * i), (back, after) => {
+    if after == 20s * [600, 30, 31, 200, 400][back] { 1.0 } else { 0.0 }
+  })
 
   expect row_of(readings, setup_for(shift_of(4h))).status == :usual
 }
 
 // A noisy metric with a weekly job at ten times its idle load, or at `load_now` in the shift.
 fn weekly_job(load_now: F64) -> Status {
-  var rng = random.new(1), readings = List<Reading>()
-  for back in reverse 0..=8 {
-    for minute in -30..90 {
-      load = if not (20 <= minute < 35) { 1.0 } else if back == 0 { load_now } else { 10.0 }
-      readings.push(reading(1m * minute - 168h * back, load * (20.0 + rng.normal())))
-    }
-  }
+  var rng = random.new(1)
+  readings = weekly(8, -30, 90, (back, minute) => {
+    load = if not (20 <= minute < 35) { 1.0 } else if back == 0 { load_now } else { 10.0 }
+    load * (20.0 + rng.normal())
+  })
 
   row_of(readings, setup_for(shift_of(1h))).status
 }
@@ -268,15 +249,12 @@ test "one bad spell in one of four or more weeks hides no fault in a count that'
 ) {
   // In the second, the export begins a whole number of weeks before the shift.
   oldest = each(-60, 0)
-  var readings = List<Reading>()
-  for back in reverse 1..=weeks {
-    for minute in (if back == weeks { oldest } else { -60 })..180 {
-      count = if back == 1 + Int(which) % weeks { spell.count_in(minute + 40) } else { 0.0 }
-      readings.push(reading(1m * minute - 168h * back, count))
-    }
-  }
+  past = earlier_weeks(weeks, -60, 180, (back, minute) => {
+    if back == weeks and minute < oldest { return none }
+    if back == 1 + Int(which) % weeks { spell.count_in(minute + 40) } else { 0.0 }
+  })
 
-  for minute in 0..120 { readings.push(reading(1m * minute, fault.count_in(minute))) }
+  readings = past + List.filled_by(120, minute => reading(1m * minute, fault.count_in(minute)))
   expect row_of(readings, setup_for(shift_of(2h), weeks)).status is :astray(episode)
     and (episode.start, episode.end) == (fault.start, min(fault.start + fault.minutes + 1, 120))
 }
@@ -340,19 +318,13 @@ test "whichever half of six or more weeks ran higher, an outage is astray, and n
   levels[1] = each(500 + rise, 9000)
   rng.shuffle(edit levels)
 
-  var readings = List<Reading>()
-  for i, level in levels {
-    for minute in -30..90 {
-      value = level - noise + rng.below(2 * noise + 1)
-      readings.push(reading(1m * minute - 168h * (weeks - i), F64(value)))
-    }
-  }
+  past = earlier_weeks(weeks, -30, 90, (back, _) => {
+    F64(levels[weeks - back] - noise + rng.below(2 * noise + 1))
+  })
 
-  for minute in 0..60 {
-    readings.push(reading(1m * minute, F64([500, 0, 500 + rise][minute / 20])))
-  }
-
-  expect row_of(readings, setup_for(shift_of(1h), weeks)).judged.verdicts
+  during =
+    List.filled_by(60, minute => reading(1m * minute, F64([500, 0, 500 + rise][minute / 20])))
+  expect row_of(past + during, setup_for(shift_of(1h), weeks)).judged.verdicts
       .map(verdict => verdict.counts())
     == List.filled_by(60, minute => 20 <= minute < 40)
 }
@@ -369,15 +341,18 @@ test "however many extra readings a slower feed has within a minute, it's judged
 ) {
   // The extras are cut to the minute or fall anywhere in it, with each poll or with half of them.
   (seconds, one_in) = (each(1, 60), each(1, 2))
-  var rng = random.new(seed), plain = List<Reading>(), more = List<Reading>()
-  for back in reverse 0..=2 {
-    for poll in 0..12 {
-      if back == 0 and poll == 9 { continue }
-      value = [if poll is 1 | 5 | 6 | 7 { four_spreads } else { 0.0 }, 1.0, -1.0][back]
-      start = 1m * pace * poll - 168h * back
-      plain.push(reading(start + 1s * second, value))
-      if rng.below(one_in) > 0 { continue }
-      for _ in 0..extras { more.push(reading(start + 1s * rng.below(seconds), value)) }
+  polls = List.filled_by(12, poll => 1m * pace * poll + 1s * second)
+  plain = weekly_at(2, polls, (back, after) => {
+    poll = after / (1m * pace)
+    if back == 0 and poll == 9 { return none }
+    usually_0(back, now: if poll is 1 | 5 | 6 | 7 { four_spreads } else { 0.0 })
+  })
+
+  var rng = random.new(seed), more = List<Reading>()
+  for Reading { at, value } in plain {
+    if rng.below(one_in) > 0 { continue }
+    for _ in 0..extras {
+      more.push(Reading { at: at.round_down(1m) + 1s * rng.below(seconds), value })
     }
   }
 
@@ -396,9 +371,8 @@ test "however fast a feed is read, a minute that lost its readings is a gap" (
   lost: Pace,
 ) {
   polls = List.filled_by(1200 / pace, poll => 1s * (poll * pace - second))
-  readings = [2, 1, 0].flat_map(back => {
-    kept = polls.filter(after => back > 0 or after / 1m != lost)
-    kept.map(after => reading(after - 168h * back, 1.0))
+  readings = weekly_at(2, polls, (back, after) => {
+    if back == 0 and after / 1m == lost { none } else { 1.0 }
   })
 
   expect row_of(readings, setup_for(shift_of(15m))).judged.cells
@@ -412,15 +386,11 @@ type Phases = List<Second> where 3 <= it.size <= 9
 data Poller { pace: AnyPace, phases: Phases }
 
 fn Poller.row(self, value: fn(Int, Int) -> Int) -> Row {
-  var readings = List<Reading>()
-  for back, phase in reverse @phases {
-    for minute in -300..360 {
-      if (minute - phase) % @pace != 0 { continue }
-      for after in [0s, 9s] {
-        readings.push(reading(1m * minute + after - 168h * back, F64(value(back, minute))))
-      }
-    }
-  }
+  offsets = List.filled_by(660, i => 1m * (i - 300)).flat_map(start => [start, start + 9s])
+  readings = weekly_at(@phases.size - 1, offsets, (back, after) => {
+    minute = after.round_down(1m) / 1m
+    if (minute - @phases[back]) % @pace == 0 { F64(value(back, minute)) } else { none }
+  })
 
   row_of(readings, setup_for(shift_of(1h)))
 }
