@@ -1,6 +1,7 @@
 // These tests run the real main on a simulated machine.
 import server/scenarios { CommandResult, check_all_or_nothing, read_file, run_command, write_file }
-import ./helpers { cells_of, six_am, texts, utc }
+import ./helpers { cells_of, earlier_weeks, six_am, texts, utc, weekly }
+import ./metrics { Reading }
 import ./scale { Cell }
 import ./viewer { View }
 
@@ -130,42 +131,30 @@ test "bad input is refused, with the reason" with scenarios {
   })
 }
 
-// A file in which the metrics m0, m1 and so on make these departures. Each has units of its own,
-// and a level that changes by the minute.
-fn csv_for(planted: [List<Cell>]) -> Text {
-  var csv = "time,metric,value\n"
-  for i, cells in planted {
-    unit = 10.0.powi(3 * (i % 4) - 3)
-    var series = List<(Duration, F64)>()
-    for minute in -60..0 { series.push((1m * minute, 1e6)) }  // These set the polling interval.
-    for minute, cell in cells {
-      // The two earlier weeks are 2 apart, which makes the spread 2 × 1.4826.
-      (at, level) = (1m * minute, F64(50 + 7 * minute + i))
-      series.push((at - 336h, level - 1.0))
-      if cell != :no_baseline { series.push((at - 168h, level + 1.0)) }
-      match cell {
-        :measured(amount) => series.push((at, level + F64(amount) / 100.0 * 2.9652))
-        :no_baseline => series.push((at, level))
-        :no_reading => {}
-      }
-    }
-
-    for (after, value) in series { csv.add("{six_am() + after},m{i},{value * unit}\n") }
-  }
-
-  csv
+// The page for metrics m0, m1 and so on that make these departures.
+fn page_showing(planted: [List<Cell>]) -> View {
+  feeds = List.filled_by(planted.size, i => lines_of("m{i}", readings_for(planted[i], i)))
+  page_of(feeds, minutes(0, planted[0].size))
 }
 
-// Runs the command on that file, and looks at the page that it saves.
-fn page_for(planted: [List<Cell>]) -> View {
-  var svg = ""
-  scenarios.run(main, autostart: false, files: [("in.csv", csv_for(planted))], () => {
-    period = "--from {six_am()} --to {six_am() + 1m * planted[0].size}"
-    expect run_command("draw in.csv {period} -o page.svg") == CommandResult {}
-    svg = read_file("page.svg") else panic("it was saved")
-  })
+// Each `number` has units of its own, and a level that changes by the minute.
+fn readings_for(cells: [Cell], number: Int) -> List<Reading> {
+  unit = 10.0.powi(3 * (number % 4) - 3)
+  weekly(2, -60, cells.size, (back, minute) => {
+    // The hour before the shift sets the polling interval.
+    if minute < 0 {
+      return if back == 0 { 1e6 * unit } else { none }
+    }
 
-  View.of(svg)
+    // The two earlier weeks are 2 apart, which makes the spread 2 × 1.4826.
+    change = match (back, cells[minute]) {
+      (0, :no_reading) | (1, :no_baseline) => return none
+      (0, :measured(amount)) => F64(amount) / 100.0 * 2.9652
+      else => [0.0, 1.0, -1.0][back]
+    }
+
+    (F64(50 + 7 * minute + number) + change) * unit
+  })
 }
 
 // The deepest shade fills its row at 12 spreads.
@@ -193,12 +182,12 @@ fn eventful() -> List<List<Cell>> {
 }
 
 test "beside each name are that metric's own shades and gaps" with scenarios {
-  view = page_for(eventful())
+  view = page_showing(eventful())
   for i, cells in eventful() { expect view.cells("m{i}", cells.size) == cells }
 }
 
 test "from the top down, the page has each group with its earliest mover first" with scenarios {
-  view = page_for(eventful())
+  view = page_showing(eventful())
   expect view.flaws() == []
   expect view.contents() == [
     "2 went astray together",
@@ -218,7 +207,7 @@ test "from the top down, the page has each group with its earliest mover first" 
 }
 
 test "a row's pointer, its From and the axis agree on when its trouble began" with scenarios {
-  view = page_for(eventful())
+  view = page_showing(eventful())
   for (name, minute) in [("m5", 2), ("m2", 5), ("m8", 16), ("m3", 19)] {
     expect view.pointer(name) == F64(minute) / 24.0
     expect view.caption(name, "From") == "06:{minute.zero_pad(2)}"
@@ -230,7 +219,7 @@ test "a row's pointer, its From and the axis agree on when its trouble began" wi
 }
 
 test "a row's other captions are under their own titles" with scenarios {
-  view = page_for(eventful())
+  view = page_showing(eventful())
   titles = ["Peak", "Read", "Usual", "At the end"]
   expect titles.map(title => view.caption("m8", title)) == ["+7.0", "0.191", "0.17", "no reading"]
   expect titles.map(title => view.caption("m4", title)) == ["", "", "", "no reading"]
@@ -257,15 +246,19 @@ fn cells_in(plan: Plan) -> List<List<Cell>> {
 test "any departures and gaps can be read back from the page by its key" (plan: Plan)
     with scenarios {
   planted = cells_in(plan)
-  view = page_for(planted)
+  view = page_showing(planted)
   expect view.flaws() == []
   for i, cells in planted {
     expect view.cells("m{i}", cells.size) == as_far_as_shown(cells)
   }
 }
 
-// A metric that's read every `pace` minutes from the minute `from` up to `to`, counted from six on
-// Thursday, and at the same times in earlier weeks. `value` takes the weeks back and the minute.
+// A metric's lines in a file of readings.
+fn lines_of(name: Str, taken: [Reading]) -> Text {
+  taken.map(reading => "{reading.at},{name},{reading.value}\n").join("")
+}
+
+// The lines of a metric whose readings are as `weekly` makes them.
 fn feed(
   name: Str,
   from: Int,
@@ -273,29 +266,47 @@ fn feed(
   value: fn(Int, Int) -> F64?,
   pace: Int = 1,
   weeks: Int = 4,
+  phases: [Int] = [],
 ) -> Text {
-  var lines = ""
-  for back in 0..=weeks {
-    for poll in 0..(to - from) / pace {
-      minute = from + poll * pace
-      read = value(back, minute) else continue
-      lines.add("{six_am() + 1m * minute - 168h * back},{name},{read}\n")
-    }
-  }
-
-  lines
+  lines_of(name, weekly(weeks, from, to, value, pace, phases))
 }
 
-// The page that's saved for those feeds, and a shift from the minute `from` up to `to`.
-fn page_of(feeds: [Text], from: Int, to: Int, watch: Str = "", incidents: Str = "") -> View {
+// It's just `level` now. Over four earlier weeks, that's its median, and its spread is 3.7.
+fn about(level: Int, back: Int) -> F64 { F64(level + [0, -2, -1, 1, 2][back]) }
+
+// A feed that's about 50, but for each spell's value from its start up to its end in this week.
+fn about_50(
+  name: Str,
+  spells: [(Int, Int, F64?)],
+  from: Int = 0,
+  to: Int = 60,
+  pace: Int = 1,
+) -> Text {
+  feed(name, from, to, pace: pace, value: (back, minute) => {
+    spell = spells.first_where(((start, end, _)) => back == 0 and start <= minute < end)
+      else return about(50, back)
+    spell.2
+  })
+}
+
+// The options for a shift from the minute `from` up to `to`, counted from six on Thursday.
+fn minutes(from: Int, to: Int) -> Text { "--from {six_am() + 1m * from} --to {six_am() + 1m * to}" }
+
+// The page that's saved for these feeds, which has to be readable. `watch` and `listed` have the
+// text of each watch list and each file of incidents.
+fn page_of(feeds: [Text], options: Str = hour, watch: [Str] = [], listed: [Str] = []) -> View {
   var svg = ""
-  (csv, listed) = ("time,metric,value\n{feeds.join("")}", "start,end\n{incidents}")
-  options = if watch.is_empty() { "" } else { "--watch w.csv" }
-  scenarios.run(main, autostart: false, files: [("r.csv", csv), ("i.csv", listed)], () => {
-    write_file("w.csv", watch)
-    period = "--from {six_am() + 1m * from} --to {six_am() + 1m * to}"
-    expect run_command("draw r.csv {period} --incidents i.csv -o page.svg {options}")
-      == CommandResult {}
+  scenarios.run(main, autostart: false, () => {
+    var command = "draw r.csv {options} -o page.svg"
+    write_file("r.csv", "time,metric,value\n{feeds.join("")}")
+    for (option, files) in [("watch", watch), ("incidents", listed)] {
+      for i, text in files {
+        write_file("./{option}{i}.csv", text)
+        command.add(" --{option} {option}{i}.csv")
+      }
+    }
+
+    expect run_command(command) == CommandResult {}
     svg = read_file("page.svg") else panic("it was saved")
   })
 
@@ -311,7 +322,7 @@ test "one unlisted spike doesn't hide three hours of errors" with scenarios {
     else => 0.0
   })
 
-  view = page_of([errors], 0, 240)
+  view = page_of([errors], minutes(0, 240))
   expect view.contents() == ["1 went astray alone", "errors"]
   expect view.caption("errors", "From") == "07:00"
 }
@@ -329,7 +340,7 @@ test "neither an unlisted incident nor a weekly job hides a fault" with scenario
     else => 0.0
   })
 
-  view = page_of([again, job], 0, 120)
+  view = page_of([again, job], minutes(0, 120))
   expect view.contents() == ["2 went astray separately", "again", "job"]
   expect ["again", "job"].map(name => view.caption(name, "From")) == ["07:00", "07:40"]
 }
@@ -347,20 +358,15 @@ fn rate_with_blips(name: Str, minutes: Int) -> Text {
 }
 
 test "a blip like every week's is usual, unless it lasts" with scenarios {
-  view = page_of([rate_with_blips("blip", 1), rate_with_blips("lasting", 10)], 0, 120)
+  view = page_of([rate_with_blips("blip", 1), rate_with_blips("lasting", 10)], minutes(0, 120))
   expect view.contents() == ["1 went astray alone", "lasting", "1 ran as usual", "blip"]
   expect view.caption("lasting", "From") == "06:50"
 }
 
-// A metric that was about 50 in earlier weeks, and is `peak` from the minute `start` up to `end`.
-fn fault(back: Int, minute: Int, start: Int, end: Int, peak: F64) -> F64 {
-  if back > 0 { F64(48 + back) } else if start <= minute < end { peak } else { 50.0 }
-}
-
 test "a cause that moved before the shift is above its effect, even in an incident" with scenarios {
-  cause = feed("cause", -60, 60, (back, minute) => fault(back, minute, -40, 30, 70.0))
-  effect = feed("effect", -60, 60, (back, minute) => fault(back, minute, -10, 30, 95.0))
-  view = page_of([cause, effect], 0, 60, incidents: each("", "2027-01-07T05:15,\n"))
+  cause = about_50("cause", [(-40, 30, 80.0)], from: -60)
+  effect = about_50("effect", [(-10, 30, 95.0)], from: -60)
+  view = page_of([cause, effect], listed: ["start,end\n{each("", "2027-01-07T05:15,\n")}"])
   expect view.contents() == ["2 went astray together", "| cause", "| effect"]
   expect ["cause", "effect"].map(name => view.caption(name, "From")) == ["05:20", "05:50"]
   expect ["cause", "effect"].all(name => view.pointer(name) == 0.0)
@@ -368,12 +374,10 @@ test "a cause that moved before the shift is above its effect, even in an incide
 
 test "trouble is followed back to the day before, as far as 12 hours or a gap" with scenarios {
   // The shift is from midnight to two, and the feeds begin at half past nine on Wednesday.
-  older = feed("old", -1230, -240, (back, minute) => fault(back, minute, -1200, -300, 70.0), 15)
-  late = feed("late", -1230, -240, pace: 15, value: (back, minute) => {
-    if back == 0 and minute < -390 { none } else { fault(back, minute, -390, -300, 95.0) }
-  })
-
-  view = page_of([older, late], -360, -240)
+  older = about_50("old", [(-1200, -300, 80.0)], from: -1230, to: -240, pace: 15)
+  late =
+    about_50("late", [(-1230, -390, none), (-390, -300, 95.0)], from: -1230, to: -240, pace: 15)
+  view = page_of([older, late], minutes(-360, -240))
   expect view.contents() == ["2 went astray together", "| old", "| late"]
   expect ["old", "late"].map(name => view.caption(name, "From")) == ["by Wed 12:00", "by Wed 23:30"]
 }
@@ -396,7 +400,7 @@ test "Read and Usual have enough figures to differ" with scenarios {
       }
   })
 
-  view = page_of([uptime, bytes], 0, 30)
+  view = page_of([uptime, bytes], minutes(0, 30))
   expect ["Read", "Usual"].map(title => view.caption("uptime", title)) == ["99.96", "99.99"]
   expect ["Read", "Usual"].map(title => view.caption("bytes", title)) == ["1.201M", "1.204M"]
 }
@@ -410,17 +414,7 @@ test "a busy spell whose weeks differ a lot keeps its wide spread" with scenario
     }
   })
 
-  expect page_of([busy], 0, 70).contents() == ["1 ran as usual", "busy"]
-}
-
-// A metric that was about 50 in earlier weeks, with a spread of 3.7, from the minute `from` until
-// seven. It's 50 now, but for each spell's value from its start up to its end.
-fn about_50(name: Str, spells: [(Int, Int, F64?)], from: Int = 0) -> Text {
-  feed(name, from, 60, (back, minute) => {
-    spell = spells.first_where(((start, end, _)) => back == 0 and start <= minute < end)
-      else return [50.0, 48.0, 49.0, 51.0, 52.0][back]
-    spell.2
-  })
+  expect page_of([busy], minutes(0, 70)).contents() == ["1 ran as usual", "busy"]
 }
 
 fn captions_of(view: View, name: Str) -> Text {
@@ -435,7 +429,7 @@ test "a spike that's shorter than its minutes is excused" with scenarios {
     about_50("cpu", []),
   ]
 
-  view = page_of(feeds, 0, 60, watch: "metric,minutes,note\n*.ms,5,jumpy\ndb.ms,none,any spike\n")
+  view = page_of(feeds, watch: ["metric,minutes,note\n*.ms,5,jumpy\ndb.ms,none,any spike\n"])
   expect view.contents() == [
     "2 went astray separately",
     "atm.ms",
@@ -471,7 +465,7 @@ test "a calm minute is no part of an episode, of its peak or of how it ends" wit
     storm,
   ]
 
-  view = page_of(feeds, 0, 60, watch: "metric,margin,side\n*,,above\nerrors,2,\nstorm,2,\n")
+  view = page_of(feeds, watch: ["metric,margin,side\n*,,above\nerrors,2,\nstorm,2,\n"])
   expect view.contents() == [
     "2 went astray separately",
     "latency",
@@ -487,8 +481,7 @@ test "a calm minute is no part of an episode, of its peak or of how it ends" wit
 
 test "a metric with a gap isn't excused, and one that is may have just moved" with scenarios {
   holed = about_50("holed", [(10, 11, 90.0), (30, 35, none)])
-  view =
-    page_of([holed, about_50("late", [(55, 60, 90.0)])], 0, 60, watch: "metric,minutes\n*,10\n")
+  view = page_of([holed, about_50("late", [(55, 60, 90.0)])], watch: ["metric,minutes\n*,10\n"])
   expect view.contents()
     == ["1 can’t be fully judged", "holed", "1 excused by the watch list", "late"]
   expect view.caption("holed", "From") == "06:30"
@@ -497,14 +490,14 @@ test "a metric with a gap isn't excused, and one that is may have just moved" wi
 
 test "a spike that's too short doesn't date the episode after the handover" with scenarios {
   jumpy = about_50("jumpy", [(-10, -9, 90.0), (0, 30, 70.0)], from: -60)
-  expect page_of([jumpy], 0, 60).caption("jumpy", "From") == "05:50"
-  expect page_of([jumpy], 0, 60, watch: "metric,minutes\n*,2\n").caption("jumpy", "From") == "06:00"
+  expect page_of([jumpy]).caption("jumpy", "From") == "05:50"
+  expect page_of([jumpy], watch: ["metric,minutes\n*,2\n"]).caption("jumpy", "From") == "06:00"
 }
 
 test "a limit makes an episode, whatever the other settings" with scenarios {
   disk = about_50("disk", [(10, 20, 55.0), (20, 40, 56.0), (40, 60, 58.0)])
   watch = "metric,high,side,margin,minutes\ndisk,55,,,\ndisk*,,below,20,120\n"
-  view = page_of([disk, about_50("db", [(25, 45, 90.0)])], 0, 60, watch)
+  view = page_of([disk, about_50("db", [(25, 45, 90.0)])], watch: [watch])
   expect view.lined("disk", 60) == List.filled_by(40, i => 20 + i)
   expect view.lined("db", 60) == []
   expect view.contents() == ["2 went astray together", "| disk", "| db"]
@@ -522,7 +515,7 @@ test "a limit needs no baseline" with scenarios {
     5.0
   })
 
-  view = page_of([new], 0, 60, watch: "metric,low\nnew,10\ngone,\n")
+  view = page_of([new], watch: ["metric,low\nnew,10\ngone,\n"])
   expect view.contents() == ["1 went astray alone", "new", "1 can’t be fully judged", "gone"]
   expect captions_of(view, "new") == "by 06:30||5||under limit"
   expect captions_of(view, "gone") == "by 06:00||||no reading"
@@ -534,14 +527,14 @@ test "a limit needs no baseline" with scenarios {
 test "trouble is followed back through the minutes that count" with scenarios {
   disk = about_50("disk", [(-40, 30, 56.0)], from: -60)
   db = about_50("db", [(-50, -10, 10.0), (-10, 30, 90.0)], from: -60)
-  view = page_of([disk, db], 0, 60, watch: "metric,high,side\ndisk,55,\ndb,,above\n")
+  view = page_of([disk, db], watch: ["metric,high,side\ndisk,55,\ndb,,above\n"])
   expect view.contents() == ["2 went astray together", "| disk", "| db"]
   expect ["disk", "db"].map(name => view.caption(name, "From")) == ["05:20", "05:50"]
 }
 
 test "one minute past a limit is enough, if it's in the shift" with scenarios {
   feeds = [about_50("early", [(-9, 0, 56.0)], from: -60), about_50("late", [(55, 56, 56.0)])]
-  view = page_of(feeds, 0, 60, watch: "metric,high,minutes\n*,55,120\n")
+  view = page_of(feeds, watch: ["metric,high,minutes\n*,55,120\n"])
   expect view.contents() == ["1 went astray alone", "late", "1 ran as usual", "early"]
   expect captions_of(view, "late") == "06:55|+1.6|56|50|still astray"
 }
@@ -584,19 +577,18 @@ test "a bad watch list is refused, with its file and line" with scenarios {
   })
 }
 
-// A metric that's read every minute from `start`, and has each value for so many minutes in turn.
-fn spells_from(start: Moment, name: Str, spells: [(Int, Int)]) -> Text {
-  values = spells.flat_map(((minutes, value)) => List.filled(minutes, value))
-  List.filled_by(values.size, i => "{start + 1m * i},{name},{values[i]}\n").join("")
+// A metric that's read every `pace` minutes from `start`, and has each value for so many minutes in
+// turn.
+fn spells_from(start: Moment, name: Str, spells: [(Int, Int)], pace: Int = 1) -> Text {
+  values = spells.flat_map(((length, value)) => List.filled(length / pace, F64(value)))
+  taken = List.filled_by(values.size, i => Reading { at: start + 1m * pace * i, value: values[i] })
+  lines_of(name, taken)
 }
 
-// Four weeks in which a metric was about `level` for an hour, with a spread of 3.7.
+// A metric that was about `level` for the hour from `latest`, and in the three weeks before.
 fn weeks_up_to(latest: Str, name: Str, level: Int) -> Text {
-  weeks = List.filled_by(4, back => {
-    spells_from(utc(latest) - 168h * back, name, [(60, level + [-2, -1, 1, 2][back])])
-  })
-
-  weeks.join("")
+  from = (utc(latest) + 168h - six_am()) / 1m
+  lines_of(name, earlier_weeks(4, from, from + 60, (back, _) => about(level, back)))
 }
 
 // A metric that's about 500 on Mondays and 50 on Sundays, and has these spells on Monday 28
@@ -613,22 +605,9 @@ fn quiet_monday() -> List<Text> {
 
 const monday: Str = "--from 2026-12-28T06:00 --to 2026-12-28T07:00"
 
-fn page_with(options: Str, feeds: [Text], watch: Str = "") -> View {
-  var svg = ""
-  csv = "time,metric,value\n{feeds.join("")}"
-  scenarios.run(main, autostart: false, files: [("r.csv", csv), ("w.csv", watch)], () => {
-    expect run_command("draw r.csv {options} -o page.svg") == CommandResult {}
-    svg = read_file("page.svg") else panic("it was saved")
-  })
-
-  view = View.of(svg)
-  expect view.flaws() == []
-  view
-}
-
 test "a quiet holiday is usual, and its one fault stands alone" with scenarios {
-  expect page_with(monday, quiet_monday()).contents()[0] == "2 went astray together"
-  view = page_with("{monday} --holiday 2026-12-28", quiet_monday())
+  expect page_of(quiet_monday(), monday).contents()[0] == "2 went astray together"
+  view = page_of(quiet_monday(), "{monday} --holiday 2026-12-28")
   expect view.contents() == ["1 went astray alone", "cards", "1 ran as usual", "atm"]
   expect captions_of(view, "cards") == "06:20|+10.8|90|50|back to usual"
   expect view.holidays() == ["Mon 28 Dec"]
@@ -636,7 +615,7 @@ test "a quiet holiday is usual, and its one fault stands alone" with scenarios {
 
 test "a holiday that's past, still to come or a Sunday changes nothing" with scenarios {
   others = "--holiday 2027-01-01 --holiday 2026-12-27 --holiday 2026-12-21"
-  expect page_with("{monday} {others}", quiet_monday()) == page_with(monday, quiet_monday())
+  expect page_of(quiet_monday(), "{monday} {others}") == page_of(quiet_monday(), monday)
 }
 
 test "a holiday begins at midnight in the zone, even in the middle of a shift" with scenarios {
@@ -647,7 +626,7 @@ test "a holiday begins at midnight in the zone, even in the middle of a shift" w
   })
 
   period = "--from 2026-12-24T23:30 --to 2026-12-25T00:30 --zone America/New_York"
-  view = page_with("{period} --holiday 2026-12-25", feeds)
+  view = page_of(feeds, "{period} --holiday 2026-12-25")
   expect view.contents() == ["1 went astray alone", "batch", "1 ran as usual", "atm"]
   expect captions_of(view, "batch") == "00:00|+10.8|90|50|still astray"
   expect view.holidays() == ["Fri 25 Dec"]
@@ -659,7 +638,7 @@ test "a holiday learns from as many Sundays as --weeks, by their own clocks" wit
   mondays = weeks_up_to("2027-03-22T06:00", "cards", 500)
   now = spells_from(utc("2027-03-29T05:00"), "cards", [(40, 50), (20, 80)])
   period = "--from 2027-03-29T06:00 --to 2027-03-29T07:00 --zone Europe/London"
-  view = page_with("{period} --weeks 2 --holiday 2027-03-29", feeds + [mondays, now])
+  view = page_of(feeds + [mondays, now], "{period} --weeks 2 --holiday 2027-03-29")
   expect view.contents() == ["1 went astray alone", "cards"]
   expect captions_of(view, "cards") == "06:40|+10.1|80|50|still astray"
 }
@@ -673,7 +652,7 @@ test "trouble is followed back into a holiday by what's usual on Sundays" with s
   ]
 
   holidays = "--holiday 2026-12-28 --holiday 2026-12-25 --holiday 2026-12-28"
-  view = page_with("--from 2026-12-29T00:00 --to 2026-12-29T01:00 {holidays}", feeds)
+  view = page_of(feeds, "--from 2026-12-29T00:00 --to 2026-12-29T01:00 {holidays}")
   expect view.contents() == ["1 went astray alone", "db"]
   expect view.caption("db", "From") == "Mon 23:40"
   expect view.holidays() == ["Mon 28 Dec"]
@@ -688,7 +667,7 @@ test "on a holiday the watch list goes by Sundays, and Mondays give no baseline"
   ]
 
   watch = "metric,margin,high\natm,25,\ndisk,,55\ngone,,\n"
-  view = page_with("{monday} --watch w.csv --holiday 2026-12-28", feeds, watch)
+  view = page_of(feeds, "{monday} --holiday 2026-12-28", watch: [watch])
   expect view.contents() == [
     "1 went astray alone",
     "disk",
@@ -727,7 +706,7 @@ test "an outage is astray though half of the weeks ran higher, and neither level
     })
   })
 
-  view = page_of(feeds, 120, 420)
+  view = page_of(feeds, minutes(120, 420))
   expect view.contents()
     == ["2 went astray together", "| grew", "| payday", "2 ran as usual", "high", "low"]
   expect captions_of(view, "grew") == "09:00|−5.2|0|575|back to usual"
@@ -741,11 +720,13 @@ test "a second export, with its times cut to the minute, changes nothing" with s
   })
 
   (exact, watch) = (cut.replace(":00.000Z", ":07Z"), "metric,minutes\nms,10\n")
-  view = page_of([exact, cut], 120, 240, watch)
+  view = page_of([exact, cut], minutes(120, 240), watch: [watch])
   expect view.contents() == ["1 went astray alone", "ms"]
   expect view.caption("ms", "From") == "09:00"
   expect view.cells("ms", 120).all(cell => cell is :measured(_))
-  for alone in [exact, cut] { expect page_of([alone], 120, 240, watch) == view }
+  for alone in [exact, cut] {
+    expect page_of([alone], minutes(120, 240), watch: [watch]) == view
+  }
 }
 
 test "sixty readings to a timestamp have a baseline" with scenarios {
@@ -758,38 +739,31 @@ test "sixty readings to a timestamp have a baseline" with scenarios {
     )
   })
 
-  expect captions_of(page_of(feeds, 0, 4), "ms") == "06:02|+off scale|5.03k|49.5|still astray"
+  expect captions_of(page_of(feeds, minutes(0, 4)), "ms")
+    == "06:02|+off scale|5.03k|49.5|still astray"
 }
 
-// A metric that's about `level(weeks back, minute)`, with a spread of 3.7. It's read every `pace`
-// minutes, at `phases.0` minutes past in earlier weeks and `phases.1` now.
-fn polled(name: Str, pace: Int, phases: (Int, Int), level: fn(Int, Int) -> Int) -> Text {
-  feed(name, -180, 510, (back, minute) => {
-    if minute.floor_mod(pace) != (if back > 0 { phases.0 } else { phases.1 }) { return none }
-    F64(level(back, minute) + [0, -2, -1, 1, 2][back])
-  })
-}
-
-fn opens_at_nine(minute: Int) -> Int {
-  if minute < 180 { 50 } else { 500 }
+fn opens_at_nine(back: Int, minute: Int) -> F64? {
+  about(if minute < 180 { 50 } else { 500 }, back)
 }
 
 test "polls that move raise no false alarm, and hide no fault" with scenarios {
+  (later, earlier) = ([2, 0, 0, 0, 0], [0, 2, 2, 2, 2])
   feeds = [
-    polled("later", 5, (0, 2), (_, minute) => opens_at_nine(minute)),
-    polled("earlier", 5, (2, 0), (_, minute) => opens_at_nine(minute)),
-    polled("hourly", 60, (0, 24), (_, minute) => 720 + 2 * minute),
-    polled("broken", 5, (0, 2), (back, minute) => {
-      if back == 0 and minute >= 212 { 50 } else { opens_at_nine(minute) }
+    feed("later", -180, 510, opens_at_nine, pace: 5, phases: later),
+    feed("earlier", -180, 510, opens_at_nine, pace: 5, phases: earlier),
+    feed("hourly", -180, 510, pace: 60, phases: [24, 0, 0, 0, 0], value: (back, minute) => {
+      about(720 + 2 * minute, back)
     }),
-    polled("missed", 5, (0, 0), (back, minute) => if back > 0 and minute == 150 {
-      500
-    } else {
-      50
+    feed("broken", -180, 510, pace: 5, phases: later, value: (back, minute) => {
+      if back == 0 and minute >= 212 { 50.0 } else { opens_at_nine(back, minute) }
+    }),
+    feed("missed", -180, 510, pace: 5, value: (back, minute) => {
+      about(if back > 0 and minute == 150 { 500 } else { 50 }, back)
     }),
   ]
 
-  view = page_of(feeds, 120, 240)
+  view = page_of(feeds, minutes(120, 240))
   expect view.contents() == [
     "2 went astray separately",
     "missed",
@@ -810,7 +784,7 @@ test "a reading that stands across a holiday's midnight is judged by its own day
     "{saturday + 1h * hours},atm,{value}\n"
   })
 
-  view = page_with("--from 2026-12-27T22:00 --to 2026-12-29T06:00 --holiday 2026-12-28", hourly)
+  view = page_of(hourly, "--from 2026-12-27T22:00 --to 2026-12-29T06:00 --holiday 2026-12-28")
   expect view.contents() == ["1 ran as usual", "atm"]
 }
 
@@ -833,7 +807,7 @@ test "one old bad spell hides no errors in a long shift with a holiday" with sce
     ("2026-12-23T09:00", "2026-12-23T12:00", 3000),
   ])
 
-  view = page_with("--from 2026-12-21T06:00 --to 2026-12-28T06:00 --holiday 2026-12-28", errors)
+  view = page_of(errors, "--from 2026-12-21T06:00 --to 2026-12-28T06:00 --holiday 2026-12-28")
   expect view.contents() == ["1 went astray alone", "errors"]
   expect captions_of(view, "errors") == "Wed 09:00|+off scale|3k|0|back to usual"
 }
@@ -845,7 +819,7 @@ test "one bad Sunday hides no errors on a holiday that has only three left" with
   ])
 
   period = "--from 2026-12-27T06:00 --to 2026-12-28T18:00"
-  view = page_with("{period} --weeks 4 --holiday 2026-12-28", errors)
+  view = page_of(errors, "{period} --weeks 4 --holiday 2026-12-28")
   expect view.contents() == ["1 went astray alone", "errors"]
   expect captions_of(view, "errors") == "Mon 09:00|+off scale|3k|0|back to usual"
 }
@@ -858,41 +832,32 @@ test "one old bad spell hides no errors a week after the clocks went forward" wi
       else => [(360, 0)]
     }
 
-    lines = spells_from(utc("2027-03-06T22:00") + 168h * week, "errors", spells)
-    lines.lines().chunks(5).map(five => "{five[0]}\n").join("")
+    spells_from(utc("2027-03-06T22:00") + 168h * week, "errors", spells, pace: 5)
   })
 
-  view = page_with("--from 2027-04-04T00:00 --to 2027-04-04T03:00 --zone Europe/London", weeks)
+  view = page_of(weeks, "--from 2027-04-04T00:00 --to 2027-04-04T03:00 --zone Europe/London")
   expect view.contents() == ["1 went astray alone", "errors"]
   expect view.caption("errors", "From") == "01:20"
 }
 
 test "a second watch list adds to the first" with scenarios {
-  with_tool(() => {
-    feeds = [
-      feed("disk", -30, 90, (_, minute) => if minute < 30 { 85.0 } else { 95.0 }, 5),
-      feed("spool", -30, 90, (_, _) => 95.0, 5),
-      polled("ms", 5, (0, 0), (back, minute) => if back == 0 and 10 <= minute < 20 {
-        10
-      } else {
-        50
-      }),
-    ]
+  feeds = [
+    feed("disk", -30, 90, (_, minute) => if minute < 30 { 85.0 } else { 95.0 }, pace: 5),
+    feed("spool", -30, 90, (_, _) => 95.0, pace: 5),
+    about_50("ms", [(10, 20, 10.0)], from: -180, to: 510, pace: 5),
+  ]
 
-    write_file("r.csv", "time,metric,value\n{feeds.join("")}")
-    write_file("a.csv", "metric,high\ndisk,90\nspool,90\n")
-    write_file("b.csv", "metric,side,high\nms,above,\nspool,,99\n")
-    view = printed_by("draw r.csv {hour} --watch a.csv --watch b.csv")
-    expect view.contents() == [
-      "1 went astray alone",
-      "disk",
-      "1 excused by the watch list",
-      "ms",
-      "1 ran as usual",
-      "spool",
-    ]
-    expect captions_of(view, "disk") == "06:30|0.0|95|95|over limit"
-  })
+  (first, second) = ("metric,high\ndisk,90\nspool,90\n", "metric,side,high\nms,above,\nspool,,99\n")
+  view = page_of(feeds, watch: [first, second])
+  expect view.contents() == [
+    "1 went astray alone",
+    "disk",
+    "1 excused by the watch list",
+    "ms",
+    "1 ran as usual",
+    "spool",
+  ]
+  expect captions_of(view, "disk") == "06:30|0.0|95|95|over limit"
 }
 
 test "each watch list's mistakes and warnings name its own file and line" with scenarios {
@@ -950,13 +915,10 @@ test "one mild minute long after an episode isn't still astray" with scenarios {
     ("web", 33, 103, 119),
   ]
   feeds = spells.map(((name, start, end, mild)) => {
-    feed(name, -30, 150, (back, minute) => {
-      if back > 0 { return [48.0, 49.0, 51.0, 52.0][back - 1] }
-      if minute == mild { 65.0 } else if start <= minute < end { 90.0 } else { 50.0 }
-    })
+    about_50(name, [(start, end, 90.0), (mild, mild + 1, 65.0)], from: -30, to: 150)
   })
 
-  view = page_of(feeds, 0, 120)
+  view = page_of(feeds, minutes(0, 120))
   expect ["db", "web", "queue", "cards"].map(name => view.caption(name, "At the end"))
     == ["just moved", "just moved", "back to usual", "still astray"]
 }
@@ -970,7 +932,7 @@ test "a metric is still astray only if it counts near the end, within a lull of 
   // The closing minutes are too few for an episode. Neither a gap nor a mild minute is calm, and
   // nor does the mild one begin a new lull.
   mild = closing.map(is_mild => if is_mild { "4" } else { "0" }).join("").replace("44444", "44044")
-  view = page_for([cells_of("9000{each("", "...", "4")}{"0".repeat(lull - 3)}{mild}")])
+  view = page_showing([cells_of("9000{each("", "...", "4")}{"0".repeat(lull - 3)}{mild}")])
   expect view.caption("m0", "At the end")
     == if mild.find('4') is some(calm) and lull + calm <= 15 {
       "still astray"
@@ -987,19 +949,13 @@ test "with two files' incidents left out, their repeat is astray" with scenarios
     if is_bad { 90.0 } else { [50.0, 48.0, 49.0, 51.0, 52.0][back / 2] }
   })
 
-  with_tool(() => {
-    write_file("r.csv", "time,metric,value\n{db}")
-    for (file, days) in [("a", ["11-19", "12-03"]), ("b", ["12-31", "12-17"])] {
-      lines = days.map(day => "2026-{day}T05:50,2026-{day}T06:55\n")
-      write_file("./{file}.csv", "start,end\n{lines.join("")}")
-    }
-
-    expect run_command("draw r.csv {hour} --incidents a.csv --incidents b.csv -o page.svg")
-      == CommandResult {}
-    view = View.of(read_file("page.svg") else panic("it was saved"))
-    expect view.contents() == ["1 went astray alone", "db"]
-    expect captions_of(view, "db") == "06:20|+10.8|90|50|back to usual"
+  files = [["11-19", "12-03"], ["12-31", "12-17"]].map(days => {
+    "start,end\n{days.map(day => "2026-{day}T05:50,2026-{day}T06:55\n").join("")}"
   })
+
+  view = page_of([db], listed: [files[0], files[1]])
+  expect view.contents() == ["1 went astray alone", "db"]
+  expect captions_of(view, "db") == "06:20|+10.8|90|50|back to usual"
 }
 
 test "a chain of faults is one group, but for a metric whose worse episode came later"
@@ -1011,7 +967,7 @@ test "a chain of faults is one group, but for a metric whose worse episode came 
     about_50("web", [(6, 12, 70.0), (50, 60, 90.0)]),
   ]
 
-  view = page_of(feeds, 0, 60)
+  view = page_of(feeds)
   expect view.contents()
     == ["3 went astray together", "| san", "| db", "| cards", "1 went astray alone", "web"]
   expect ["san", "db", "cards", "web"].map(name => view.caption(name, "From"))
@@ -1019,23 +975,19 @@ test "a chain of faults is one group, but for a metric whose worse episode came 
 }
 
 test "a minute's mean stands, and a feed that changes pace is held to the faster" with scenarios {
-  usual = [50.0, 48.0, 49.0, 51.0, 52.0]
-  mean = feed("mean", -30, 65, pace: 5, value: (back, minute) => {
-    if back == 0 and minute is 20 | 25 { 90.0 } else { usual[back] }
-  })
-
+  mean = about_50("mean", [(20, 30, 90.0)], from: -30, to: 65, pace: 5)
   retries = "2027-01-07T06:20:10,mean,50\n2027-01-07T06:25:10,mean,50\n"
   slowed = feed("slowed", -30, 65, (back, minute) => {
     is_fast = back > 0 or minute < 30
-    if is_fast or minute % 5 == 0 { usual[back] } else { none }
+    if is_fast or minute % 5 == 0 { about(50, back) } else { none }
   })
 
   quickened = feed("quickened", -30, 65, (back, minute) => {
     is_fast = back == 0 and minute >= 0 and minute is not 41..=43
-    if is_fast or minute % 5 == 0 { usual[back] } else { none }
+    if is_fast or minute % 5 == 0 { about(50, back) } else { none }
   })
 
-  view = page_of([mean, retries, slowed, quickened], 0, 60)
+  view = page_of([mean, retries, slowed, quickened])
   expect view.contents()
     == ["1 went astray alone", "mean", "2 can’t be fully judged", "slowed", "quickened"]
   expect captions_of(view, "mean") == "06:20|+5.4|70|50|back to usual"
@@ -1045,13 +997,12 @@ test "a minute's mean stands, and a feed that changes pace is held to the faster
 test "if polls moved halfway through the weeks, a rise is usual as far as half of them read"
     with scenarios {
   feeds = [("within", 0), ("beyond", 5)].map(((name, excess)) => {
-    feed(name, -40, 100, (back, minute) => {
-      if minute.floor_mod(5) != (if back > 2 { 2 } else { 0 }) { return none }
+    feed(name, -40, 100, pace: 5, phases: [0, 0, 0, 2, 2], value: (back, minute) => {
       F64(500 + 10 * minute + if (back, minute) == (0, 30) { excess } else { 0 })
     })
   })
 
-  view = page_of(feeds, 0, 60)
+  view = page_of(feeds)
   expect view.contents() == ["2 ran as usual", "beyond", "within"]
   expect view.caption("within", "Peak") == "0.0"
   expect ["Read", "Usual"].map(title => view.caption("beyond", title)) == ["805", "800"]
