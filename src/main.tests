@@ -1,43 +1,13 @@
-// These tests run the real main on a simulated machine.
+// The command's options, its files and its refusals.
 import server/scenarios { CommandResult, check_all_or_nothing, read_file, run_command, write_file }
-import ./helpers { cells_of, earlier_weeks, six_am, texts, utc, weekly }
+import ./command {
+  about, about_50, captions_of, feed, hour, lines_of, minutes, outline, page_of, printed_by,
+  refused, spells_from, with_tool,
+}
+import ./helpers { cells_of, earlier_weeks, six_am, utc, weekly }
 import ./metrics { Reading }
 import ./scale { Cell }
 import ./viewer { View }
-
-// The queue was long last week, as it is in the shift, and the disk has stopped reporting.
-const readings: Str = """
-  time,queue,disk,cpu
-  2026-12-17T06:00,1,5,9
-  2026-12-24T06:00,1,5,9
-  2026-12-31T06:00,80,5,9
-  2027-01-07T06:00,80,,9
-  """
-
-const hour: Str = "--from 2027-01-07T06:00 --to 2027-01-07T07:00"
-
-fn with_tool(scene: fn()) {
-  scenarios.run(
-    main,
-    autostart: false,
-    files: [
-      ("in.csv", readings),
-      ("incidents.csv", "start,end\n2026-12-31T05:00,2026-12-31T07:00\n"),
-      ("bad.csv", "time,cpu\n2027-01-07T06:00,high\n"),
-      ("empty.csv", "time,metric,value\n"),
-    ],
-    scene,
-  )
-}
-
-fn outline(command: Str) -> Text {
-  svg = run_command(command).stdout
-  "{texts(svg, "'name'").join(" ")}: {texts(svg, "'heading'").join(", ")}"
-}
-
-fn refused(message: Str) -> CommandResult {
-  CommandResult { exit_code: 2, stderr: "horizon: {message}\n" }
-}
 
 test "the incidents and the weeks decide what's usual" with scenarios {
   with_tool(() => {
@@ -47,24 +17,6 @@ test "the incidents and the weeks decide what's usual" with scenarios {
       == "queue disk cpu: 1 went astray alone, 1 can’t be fully judged, 1 ran as usual"
     expect outline("draw in.csv {hour} --incidents incidents.csv --weeks 2")
       == "cpu disk queue: 3 can’t be fully judged"
-  })
-}
-
-test "the page is in the zone's time" with scenarios {
-  with_tool(() => {
-    expect run_command("draw in.csv {hour} --zone Asia/Tokyo").stdout.contains("06:00 JST")
-  })
-}
-
-fn printed_by(command: Str) -> View { View.of(run_command(command).stdout) }
-
-test "each metric of each file is on the page once" with scenarios {
-  with_tool(() => {
-    write_file("more.csv", "time,metric,value\n2027-01-07T06:00,disk,5\n2027-01-07T06:00,fan,\n")
-    for files in ["in.csv more.csv empty.csv", "empty.csv more.csv in.csv"] {
-      expect outline("draw {files} {hour}")
-        == "fan cpu disk queue: 1 can’t be fully judged, 3 ran as usual"
-    }
   })
 }
 
@@ -89,12 +41,43 @@ test "every file's incidents are left out, and all times follow the zone" with s
   })
 }
 
+test "with two files' incidents left out, their repeat is astray" with scenarios {
+  db = feed("db", -10, 60, pace: 5, weeks: 8, value: (back, minute) => {
+    is_bad = back % 2 == 1 or (back == 0 and 20 <= minute < 40)
+    if is_bad { 90.0 } else { [50.0, 48.0, 49.0, 51.0, 52.0][back / 2] }
+  })
+
+  files = [["11-19", "12-03"], ["12-31", "12-17"]].map(days => {
+    "start,end\n{days.map(day => "2026-{day}T05:50,2026-{day}T06:55\n").join("")}"
+  })
+
+  view = page_of([db], listed: [files[0], files[1]])
+  expect view.contents() == ["1 went astray alone", "db"]
+  expect captions_of(view, "db") == "06:20|+10.8|90|50|back to usual"
+}
+
 test "it learns from eight weeks unless it's told otherwise" with scenarios {
   with_tool(() => {
     weeks = List.filled_by(12, back => "{six_am() - 168h * back},{back}\n")
     write_file("age.csv", "time,age\n{weeks.join("")}")
     expect printed_by("draw age.csv {hour}").caption("age", "Usual") == "4.5"
     expect printed_by("draw age.csv {hour} --weeks 99").caption("age", "Usual") == "6"
+  })
+}
+
+test "the page is in the zone's time" with scenarios {
+  with_tool(() => {
+    expect run_command("draw in.csv {hour} --zone Asia/Tokyo").stdout.contains("06:00 JST")
+  })
+}
+
+test "each metric of each file is on the page once" with scenarios {
+  with_tool(() => {
+    write_file("more.csv", "time,metric,value\n2027-01-07T06:00,disk,5\n2027-01-07T06:00,fan,\n")
+    for files in ["in.csv more.csv empty.csv", "empty.csv more.csv in.csv"] {
+      expect outline("draw {files} {hour}")
+        == "fan cpu disk queue: 1 can’t be fully judged, 3 ran as usual"
+    }
   })
 }
 
@@ -128,6 +111,17 @@ test "bad input is refused, with the reason" with scenarios {
     expect run_command("draw in.csv {hour} --weeks 1").exit_code == 2
     expect run_command("draw in.csv {hour} --incidents x")
       == CommandResult { exit_code: 1, stderr: "horizon: \"x\": no such file or folder\n" }
+  })
+}
+
+test "a time that came twice is refused, with its file and line" with scenarios {
+  with_tool(() => {
+    write_file("r.csv", "time,db\n2026-10-25T00:30,50\n2026-10-25T01:30,50\n")
+    period = "--from 2026-10-25T06:00 --to 2026-10-25T07:00 --zone Europe/London"
+    reason = "came twice as the clocks went back, so it needs an offset such as +01:00"
+    expect run_command("draw r.csv {period} -o page.svg")
+      == refused("r.csv, line 3: \"2026-10-25T01:30\" {reason}")
+    expect read_file("page.svg") is none
   })
 }
 
@@ -253,68 +247,6 @@ test "any departures and gaps can be read back from the page by its key" (plan: 
   }
 }
 
-// A metric's lines in a file of readings.
-fn lines_of(name: Str, taken: [Reading]) -> Text {
-  taken.map(reading => "{reading.at},{name},{reading.value}\n").join("")
-}
-
-// The lines of a metric whose readings are as `weekly` makes them.
-fn feed(
-  name: Str,
-  from: Int,
-  to: Int,
-  value: fn(Int, Int) -> F64?,
-  pace: Int = 1,
-  weeks: Int = 4,
-  phases: [Int] = [],
-) -> Text {
-  lines_of(name, weekly(weeks, from, to, value, pace, phases))
-}
-
-// It's just `level` now. Over four earlier weeks, that's its median, and its spread is 3.7.
-fn about(level: Int, back: Int) -> F64 { F64(level + [0, -2, -1, 1, 2][back]) }
-
-// A feed that's about 50, but for each spell's value from its start up to its end in this week.
-fn about_50(
-  name: Str,
-  spells: [(Int, Int, F64?)],
-  from: Int = 0,
-  to: Int = 60,
-  pace: Int = 1,
-) -> Text {
-  feed(name, from, to, pace: pace, value: (back, minute) => {
-    spell = spells.first_where(((start, end, _)) => back == 0 and start <= minute < end)
-      else return about(50, back)
-    spell.2
-  })
-}
-
-// The options for a shift from the minute `from` up to `to`, counted from six on Thursday.
-fn minutes(from: Int, to: Int) -> Text { "--from {six_am() + 1m * from} --to {six_am() + 1m * to}" }
-
-// The page that's saved for these feeds, which has to be readable. `watch` and `listed` have the
-// text of each watch list and each file of incidents.
-fn page_of(feeds: [Text], options: Str = hour, watch: [Str] = [], listed: [Str] = []) -> View {
-  var svg = ""
-  scenarios.run(main, autostart: false, () => {
-    var command = "draw r.csv {options} -o page.svg"
-    write_file("r.csv", "time,metric,value\n{feeds.join("")}")
-    for (option, files) in [("watch", watch), ("incidents", listed)] {
-      for i, text in files {
-        write_file("./{option}{i}.csv", text)
-        command.add(" --{option} {option}{i}.csv")
-      }
-    }
-
-    expect run_command(command) == CommandResult {}
-    svg = read_file("page.svg") else panic("it was saved")
-  })
-
-  view = View.of(svg)
-  expect view.flaws() == []
-  view
-}
-
 test "one unlisted spike doesn't hide three hours of errors" with scenarios {
   errors = feed("errors", 0, 240, pace: 5, value: (back, minute) => match (back, minute) {
     (3, 10) => 5000.0
@@ -415,10 +347,6 @@ test "a busy spell whose weeks differ a lot keeps its wide spread" with scenario
   })
 
   expect page_of([busy], minutes(0, 70)).contents() == ["1 ran as usual", "busy"]
-}
-
-fn captions_of(view: View, name: Str) -> Text {
-  ["From", "Peak", "Read", "Usual", "At the end"].map(title => view.caption(name, title)).join("|")
 }
 
 test "a spike that's shorter than its minutes is excused" with scenarios {
@@ -575,14 +503,6 @@ test "a bad watch list is refused, with its file and line" with scenarios {
       == refused("the files name no metrics")
     expect run_command("draw in.csv {hour} --watch x").exit_code == 1
   })
-}
-
-// A metric that's read every `pace` minutes from `start`, and has each value for so many minutes in
-// turn.
-fn spells_from(start: Moment, name: Str, spells: [(Int, Int)], pace: Int = 1) -> Text {
-  values = spells.flat_map(((length, value)) => List.filled(length / pace, F64(value)))
-  taken = List.filled_by(values.size, i => Reading { at: start + 1m * pace * i, value: values[i] })
-  lines_of(name, taken)
 }
 
 // A metric that was about `level` for the hour from `latest`, and in the three weeks before.
@@ -943,21 +863,6 @@ test "a metric is still astray only if it counts near the end, within a lull of 
     }
 }
 
-test "with two files' incidents left out, their repeat is astray" with scenarios {
-  db = feed("db", -10, 60, pace: 5, weeks: 8, value: (back, minute) => {
-    is_bad = back % 2 == 1 or (back == 0 and 20 <= minute < 40)
-    if is_bad { 90.0 } else { [50.0, 48.0, 49.0, 51.0, 52.0][back / 2] }
-  })
-
-  files = [["11-19", "12-03"], ["12-31", "12-17"]].map(days => {
-    "start,end\n{days.map(day => "2026-{day}T05:50,2026-{day}T06:55\n").join("")}"
-  })
-
-  view = page_of([db], listed: [files[0], files[1]])
-  expect view.contents() == ["1 went astray alone", "db"]
-  expect captions_of(view, "db") == "06:20|+10.8|90|50|back to usual"
-}
-
 test "a chain of faults is one group, but for a metric whose worse episode came later"
     with scenarios {
   feeds = [
@@ -1006,17 +911,6 @@ test "if polls moved halfway through the weeks, a rise is usual as far as half o
   expect view.contents() == ["2 ran as usual", "beyond", "within"]
   expect view.caption("within", "Peak") == "0.0"
   expect ["Read", "Usual"].map(title => view.caption("beyond", title)) == ["805", "800"]
-}
-
-test "a time that came twice is refused, with its file and line" with scenarios {
-  with_tool(() => {
-    write_file("r.csv", "time,db\n2026-10-25T00:30,50\n2026-10-25T01:30,50\n")
-    period = "--from 2026-10-25T06:00 --to 2026-10-25T07:00 --zone Europe/London"
-    reason = "came twice as the clocks went back, so it needs an offset such as +01:00"
-    expect run_command("draw r.csv {period} -o page.svg")
-      == refused("r.csv, line 3: \"2026-10-25T01:30\" {reason}")
-    expect read_file("page.svg") is none
-  })
 }
 
 test "limits that clash across two lists are refused, with the later line" with scenarios {
