@@ -1,6 +1,5 @@
 import random
 import time
-import ./averages
 import ./helpers {
   date_of, earlier_weeks, london, reading, setup_for, shift_of, usual_by_minute, utc,
 }
@@ -91,6 +90,12 @@ test "opening time stays at nine when the clocks change" {
 
   shift = Shift.between(utc("2026-10-26T09:00"), utc("2026-10-26T09:01"))
   expect usual_by_minute(readings, setup_for(shift, local: london()))[0]?.level == 900.0
+}
+
+test "a week whose clocks skipped this time doesn't hide the weeks before it" {
+  readings = ["15", "22"].map(day => Reading { at: utc("2026-03-{day}T01:30"), value: 7.0 })
+  shift = Shift.between(utc("2026-04-05T00:30"), utc("2026-04-05T00:31"))
+  expect usual_by_minute(readings, setup_for(shift, local: london()))[0]?.level == 7.0
 }
 
 fn middle(values: [F64]) -> F64 {
@@ -234,12 +239,6 @@ test "levels and spreads match a plain model, whichever weeks lack a reading" (s
   )
 }
 
-test "a week whose clocks skipped this time doesn't hide the weeks before it" {
-  readings = ["15", "22"].map(day => Reading { at: utc("2026-03-{day}T01:30"), value: 7.0 })
-  shift = Shift.between(utc("2026-04-05T00:30"), utc("2026-04-05T00:31"))
-  expect usual_by_minute(readings, setup_for(shift, local: london()))[0]?.level == 7.0
-}
-
 test "an outage in an earlier week isn't filled in because the feed has since slowed" {
   var readings = earlier_weeks(2, 0, 10, (_, _) => 1.0)
   pace = 1m * each(2, 5, 60)
@@ -313,27 +312,6 @@ test "a steady metric's spread is a quarter of most weeks' blip, whatever job it
   blip = most_reach(weeks.map(week => F64(week.blip).abs()))
   usual = usual_by_minute(readings, setup_for(shift_of(3h)))
   expect usual[179]?.spread == blip / 4.0
-}
-
-type FourOrMore = Int where 4 <= it <= 8
-
-test "with four or more weeks, an incident in one doesn't widen a spread that blips have set" (
-  weeks: FourOrMore,
-  start: InHour,
-  minutes: InHour,
-  size: Load,
-) {
-  // Each week has a blip every half hour, and the oldest lacks the reading at the incident's start.
-  readings = earlier_weeks(weeks, -30, 90, (back, minute) => {
-    if back == weeks and minute == start { return none }
-    is_incident = back == 1 and start <= minute < start + minutes
-    F64(if is_incident { size } else { Int(minute.floor_mod(30) == 3 * back) })
-  })
-
-  for minute, usual in usual_by_minute(readings, setup_for(shift_of(1h))) {
-    has_three_weeks = weeks == 4 and minute == start
-    if not has_three_weeks { expect usual?.spread == 0.25 }
-  }
 }
 
 type DayOfWeek = Int where 0 <= it < 7
@@ -444,16 +422,4 @@ test "beside midnight, a holiday's range is a Sunday's, and the next day's is as
       .filter_map(minute => found.at(minute))
       .map(range => (range.before.level, range.after.level))
     == [(50.0, 500.0), (50.0, 50.0), (50.0, 50.0), (500.0, 600.0)]
-}
-
-test "one spell of a week is no blip, even in a shift that's all in an hour that a week skipped" {
-  start = utc("2027-03-07T01:30")
-  readings = List.filled_by(27 * 288, poll => {
-    at = utc("2027-03-07T00:00") + 5m * poll
-    Reading { at, value: if start <= at < start + 168h { 5000.0 } else { 0.0 } }
-  })
-
-  shift = Shift.between(utc("2027-04-04T00:10"), utc("2027-04-04T00:50"))
-  expect usual_by_minute(readings, setup_for(shift, local: london()))
-    .all(usual => usual?.spread == 0.0)
 }

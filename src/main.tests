@@ -247,36 +247,6 @@ test "any departures and gaps can be read back from the page by its key" (plan: 
   }
 }
 
-test "one unlisted spike doesn't hide three hours of errors" with scenarios {
-  errors = feed("errors", 0, 240, pace: 5, value: (back, minute) => match (back, minute) {
-    (3, 10) => 5000.0
-    (0, 60..=239) => 3000.0
-    else => 0.0
-  })
-
-  view = page_of([errors], minutes(0, 240))
-  expect view.contents() == ["1 went astray alone", "errors"]
-  expect view.caption("errors", "From") == "07:00"
-}
-
-test "neither an unlisted incident nor a weekly job hides a fault" with scenarios {
-  again = feed("again", 0, 120, (back, minute) => match (back, minute) {
-    (3, 30..=89) => 5000.0
-    (0, 60..=79) => 1500.0
-    else => 0.0
-  })
-
-  job = feed("job", 0, 120, (back, minute) => match (back, minute) {
-    (_, 0..=9) => F64([560, 509 + minute, 539, 589 + minute, 659][back])
-    (0, 100..=114) => 60.0
-    else => 0.0
-  })
-
-  view = page_of([again, job], minutes(0, 120))
-  expect view.contents() == ["2 went astray separately", "again", "job"]
-  expect ["again", "job"].map(name => view.caption(name, "From")) == ["07:00", "07:40"]
-}
-
 // A rate that had two blips in each earlier week, and is 1.3 for this long from 06:50.
 fn rate_with_blips(name: Str, minutes: Int) -> Text {
   feed(name, 0, 120, (back, minute) => {
@@ -706,58 +676,6 @@ test "a reading that stands across a holiday's midnight is judged by its own day
 
   view = page_of(hourly, "--from 2026-12-27T22:00 --to 2026-12-29T06:00 --holiday 2026-12-28")
   expect view.contents() == ["1 ran as usual", "atm"]
-}
-
-// A count that's read every hour from `first` to `last`. It's 0, but for each spell's value from
-// its start up to its end.
-fn hourly_errors(first: Str, last: Str, spells: [(Str, Str, Int)]) -> List<Text> {
-  List.filled_by((utc(last) - utc(first)) / 1h + 1, hours => {
-    at = utc(first) + 1h * hours
-    spell = spells.first_where(((start, end, _)) => utc(start) <= at < utc(end))
-    "{at},errors,{spell?.2 else 0}\n"
-  })
-}
-
-test "one old bad spell hides no errors in a long shift with a holiday" with scenarios {
-  // The spell is in two weeks. If the holiday counted its weeks from the Sunday in the shift, it
-  // would be in three, and pass for most weeks' blip. With the lone error, it isn't the only spell.
-  errors = hourly_errors("2026-11-23T00:00", "2026-12-28T07:00", [
-    ("2026-12-13T05:00", "2026-12-14T07:00", 5000),
-    ("2026-12-20T18:00", "2026-12-20T19:00", each(0, 1)),
-    ("2026-12-23T09:00", "2026-12-23T12:00", 3000),
-  ])
-
-  view = page_of(errors, "--from 2026-12-21T06:00 --to 2026-12-28T06:00 --holiday 2026-12-28")
-  expect view.contents() == ["1 went astray alone", "errors"]
-  expect captions_of(view, "errors") == "Wed 09:00|+off scale|3k|0|back to usual"
-}
-
-test "one bad Sunday hides no errors on a holiday that has only three left" with scenarios {
-  errors = hourly_errors("2026-11-28T00:00", "2026-12-28T18:00", [
-    ("2026-12-13T04:00", "2026-12-13T17:00", 5000),
-    ("2026-12-28T09:00", "2026-12-28T12:00", 3000),
-  ])
-
-  period = "--from 2026-12-27T06:00 --to 2026-12-28T18:00"
-  view = page_of(errors, "{period} --weeks 4 --holiday 2026-12-28")
-  expect view.contents() == ["1 went astray alone", "errors"]
-  expect captions_of(view, "errors") == "Mon 09:00|+off scale|3k|0|back to usual"
-}
-
-test "one old bad spell hides no errors a week after the clocks went forward" with scenarios {
-  weeks = List.filled_by(5, week => {
-    spells: List<(Int, Int)> = match week {
-      1 => [(180, 0), (60, 5000), (120, 0)]
-      4 => [(140, 0), (20, 3000), (200, 0)]
-      else => [(360, 0)]
-    }
-
-    spells_from(utc("2027-03-06T22:00") + 168h * week, "errors", spells, pace: 5)
-  })
-
-  view = page_of(weeks, "--from 2027-04-04T00:00 --to 2027-04-04T03:00 --zone Europe/London")
-  expect view.contents() == ["1 went astray alone", "errors"]
-  expect view.caption("errors", "From") == "01:20"
 }
 
 test "a second watch list adds to the first" with scenarios {

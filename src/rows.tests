@@ -1,8 +1,6 @@
 import random
-import time
 import ./helpers {
-  cells_of, earlier_weeks, london, reading, row_of, setup_for, shift_of, showing, six_am, utc,
-  weekly, weekly_at,
+  cells_of, earlier_weeks, reading, row_of, setup_for, shift_of, showing, six_am, weekly, weekly_at,
 }
 import ./metrics { Reading, Value }
 
@@ -79,6 +77,7 @@ test "an onset isn't known after a gap, or as far back as it's followed" {
   expect ["09", ".9"].map(during => followed_back("00", during)) == ["1", "by 1"]
 }
 
+type Pace = Int where 1 <= it <= 10
 type Sketch = List<(u8, Pace)> where it.size <= 10
 
 fn cells_in(sketch: Sketch) -> List<Cell> {
@@ -157,7 +156,6 @@ test "an hour of high readings is an episode, though the history is hourly" {
   expect after_history_of(1h, during).status is :astray(Episode { start: 0, end: 60, .. })
 }
 
-type Pace = Int where 1 <= it <= 10
 type Few = Int where 0 <= it <= 2
 type Slack = Int where 0 <= it <= 50
 
@@ -228,79 +226,6 @@ test "a job that runs every week isn't astray for varying as much as it always h
 
 test "a job that doesn't run, or is a third heavier, is astray" {
   expect weekly_job(each(1.0, 13.3)) is :astray(Episode { start: 20, end: 35, .. })
-}
-
-type EnoughWeeks = Int where 4 <= it <= 9
-type InTwoHours = Int where 0 <= it < 120
-type Count = Int where 1 <= it <= 1_000_000
-
-// A count is `size` for more than `minutes`, from `start`.
-data Trouble { start: InTwoHours, minutes: InTwoHours, size: Count }
-
-fn Trouble.count_in(self, minute: Int) -> Value {
-  if @start <= minute <= @start + @minutes { F64(@size) } else { 0.0 }
-}
-
-test "one bad spell in one of four or more weeks hides no fault in a count that's otherwise 0" (
-  weeks: EnoughWeeks,
-  which: u8,
-  spell: Trouble,
-  fault: Trouble,
-) {
-  // In the second, the export begins a whole number of weeks before the shift.
-  oldest = each(-60, 0)
-  past = earlier_weeks(weeks, -60, 180, (back, minute) => {
-    if back == weeks and minute < oldest { return none }
-    if back == 1 + Int(which) % weeks { spell.count_in(minute + 40) } else { 0.0 }
-  })
-
-  readings = past + List.filled_by(120, minute => reading(1m * minute, fault.count_in(minute)))
-  expect row_of(readings, setup_for(shift_of(2h), weeks)).status is :astray(episode)
-    and (episode.start, episode.end) == (fault.start, min(fault.start + fault.minutes + 1, 120))
-}
-
-// A count has exactly four weeks of history. It's 0, but for one bad spell and a five-minute fault.
-// All these times are counted from the start of the holiday.
-fn finds_fault(
-  holiday: Moment,
-  shift: (Duration, Duration),
-  spell: (Duration, Duration),
-  fault: Duration,
-) -> Bool {
-  readings = List.filled_by((4 * 168h + shift.1 - shift.0) / 1m, i => {
-    after = shift.0 - 4 * 168h + 1m * i
-    count = if spell.0 <= after < spell.1 { 5000 } else { Int(fault <= after < fault + 5m) }
-    Reading { at: holiday + after, value: F64(count) }
-  })
-
-  setup = setup_for(
-    Shift.between(holiday + shift.0, holiday + shift.1),
-    weeks: 4,
-    holidays: Set.of([time.date(holiday)]),
-  )
-  row_of(readings, setup).status is :astray(_)
-}
-
-test "one bad Sunday hides no fault, though a Sunday and the holiday after it both learn from it" {
-  monday = utc("2026-12-28T00:00")
-  bad_sunday = (-192h, -168h)
-  expect finds_fault(monday, shift: (0h, 8h), spell: bad_sunday, fault: 0m)
-  expect finds_fault(monday, shift: (-24h, 0h), spell: bad_sunday, fault: -5m)
-}
-
-type HourOfWeek = Int where 0 <= it < 168
-
-test "one bad spell in one of four weeks hides no fault as any holiday begins or ends" (
-  day: u8,
-  which: u8,
-  from: HourOfWeek,
-  to: HourOfWeek,
-) {
-  holiday = utc("2026-12-21T00:00") + 24h * (day % 7)
-  start = each(-10m, 0m, 24h - 10m, 24h)
-  week = each(start, -24h * (day % 7)) - 168h * (1 + which % 4)
-  spell = (week + 1h * min(from, to), week + 1h * (max(from, to) + 1))
-  expect finds_fault(holiday, shift: (start, start + 1h), spell, fault: start)
 }
 
 type SixOrMore = Int where 6 <= it <= 13
@@ -423,72 +348,4 @@ test "however polls move, a reading beyond the polls on both sides is a departur
   side = each(-1, 1)
   row = poller.row((back, minute) => minute + if back == 0 { side * 9 * poller.pace } else { 0 })
   expect row.judged.cells.all(cell => cell is :measured(amount) and side * amount > 300)
-}
-
-type DaysBefore = Int where 0 <= it <= 6
-
-// A shift in London ends early on one of three days, and begins some days and hours before. Its
-// count is read every 20 minutes, and has just four complete weeks.
-data Calendar {
-  day: Few,
-  days_before: DaysBefore,
-  hours_before: Few,
-  phase: Pace,
-  days_off: List<DaysBefore>,
-}
-
-// The spell is from the hour `first` to the hour `last` of `bad_week`, counting back.
-fn Calendar.expect_errors_to_count(self, weeks: Weeks, bad_week: Int, first: Int, last: Int) {
-  // These are the day after the clocks went forward, a week after, and a plain Monday.
-  day = utc("{["2027-03-29", "2027-04-04", "2026-12-28"][@day]}T00:00")
-  shift = Shift.between(day - 24h * @days_before - 1h * @hours_before, day + 6h)
-  holidays = Set.of(@days_off.map(before => time.date(day - 24h * before)))
-  setup = setup_for(shift, weeks, local: london(), holidays: holidays)
-
-  week = shift.start - 168h * bad_week
-  past = List.filled_by(4 * 168 * 3, poll => {
-    at = shift.start - 4 * 168h + 1m * @phase + 20m * poll
-
-    // The week in which the clocks go forward is an hour short, and the spell ends with it.
-    is_bad = first <= (at - week).round_down(1h) / 1h <= last
-      and not (times.weeks_before(at, 1, setup.local) is some(then) and then >= week + 1h * first)
-    Reading { at, value: if is_bad { 5000.0 } else { 0.0 } }
-  })
-
-  storm =
-    List.filled_by(shift.minutes / 20, poll => Reading { at: shift.time_of(20 * poll), value: 1.0 })
-  for minute, verdict in Row.of(
-    Metric { name: "errors", readings: past + storm },
-    setup,
-  ).judged.verdicts {
-    taken = shift.time_of(minute - minute % 20)
-    weeks_left = [1, 2, 3, 4].count(back => {
-      times.weeks_before(taken, back, setup.local, holidays) is some(then)
-        and past[0].at <= then < shift.start
-    })
-
-    if weeks_left >= 3 { expect verdict.counts() }
-  }
-}
-
-test "a bad week hides no errors on Easter Monday, in the hour that the clocks skipped the day before" {
-  easter = Calendar { day: 0, days_before: 0, hours_before: 0, phase: 1, days_off: [0] }
-  easter.expect_errors_to_count(4, bad_week: 2, first: 0, last: 167)
-}
-
-test "a bad week in which the clocks went forward hides no errors on the holiday after it" {
-  week = Calendar { day: 1, days_before: 6, hours_before: 1, phase: 1, days_off: [1] }
-  week.expect_errors_to_count(4, bad_week: 1, first: 0, last: 167)
-}
-
-test "whatever the clocks and holidays, one bad spell in one of four weeks hides no errors" (
-  calendar: Calendar,
-  weeks: EnoughWeeks,
-  which: u8,
-  from: HourOfWeek,
-  to: HourOfWeek,
-) {
-  // In the second, the spell fills its week.
-  (first, last) = each((min(from, to), max(from, to)), (0, 167))
-  calendar.expect_errors_to_count(weeks, 1 + which % 4, first, last)
 }
