@@ -52,6 +52,11 @@ pub fn usual_by_minute(readings: [Reading], setup: Setup) -> List<Usual?> {
   List.filled_by(setup.shift.minutes, minute => found.at(minute)?.before)
 }
 
+// Learns an hour's shift from `value(weeks back, minute)`.
+pub fn learned(weeks_of_data: Int, value: fn(Int, Int) -> F64?, weeks: Weeks = 8) -> List<Usual?> {
+  usual_by_minute(earlier_weeks(weeks_of_data, -60, 120, value), setup_for(shift_of(1h), weeks))
+}
+
 // A reading that was taken this long after the shift began.
 pub fn reading(after: Duration, value: Value) -> Reading { Reading { at: six_am() + after, value } }
 

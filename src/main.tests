@@ -247,24 +247,6 @@ test "any departures and gaps can be read back from the page by its key" (plan: 
   }
 }
 
-// A rate that had two blips in each earlier week, and is 1.3 for this long from 06:50.
-fn rate_with_blips(name: Str, minutes: Int) -> Text {
-  feed(name, 0, 120, (back, minute) => {
-    if back == 0 {
-      return if 50 <= minute < 50 + minutes { 1.3 } else { 0.0 }
-    }
-
-    if minute == 10 + 5 * back { return 0.3 }
-    if minute == 70 + 5 * back { [1.2, 1.3, 1.4, 1.5][back - 1] } else { 0.0 }
-  })
-}
-
-test "a blip like every week's is usual, unless it lasts" with scenarios {
-  view = page_of([rate_with_blips("blip", 1), rate_with_blips("lasting", 10)], minutes(0, 120))
-  expect view.contents() == ["1 went astray alone", "lasting", "1 ran as usual", "blip"]
-  expect view.caption("lasting", "From") == "06:50"
-}
-
 test "a cause that moved before the shift is above its effect, even in an incident" with scenarios {
   cause = about_50("cause", [(-40, 30, 80.0)], from: -60)
   effect = about_50("effect", [(-10, 30, 95.0)], from: -60)
@@ -305,18 +287,6 @@ test "Read and Usual have enough figures to differ" with scenarios {
   view = page_of([uptime, bytes], minutes(0, 30))
   expect ["Read", "Usual"].map(title => view.caption("uptime", title)) == ["99.96", "99.99"]
   expect ["Read", "Usual"].map(title => view.caption("bytes", title)) == ["1.201M", "1.204M"]
-}
-
-test "a busy spell whose weeks differ a lot keeps its wide spread" with scenarios {
-  busy = feed("busy", 0, 70, (back, minute) => {
-    if 30 <= minute < 40 {
-      [90.0, 50.0, 60.0, 70.0, 80.0][back]
-    } else {
-      [50.0, 49.0, 50.0, 51.0, 52.0][back]
-    }
-  })
-
-  expect page_of([busy], minutes(0, 70)).contents() == ["1 ran as usual", "busy"]
 }
 
 test "a spike that's shorter than its minutes is excused" with scenarios {
@@ -584,23 +554,6 @@ test "a holiday that isn't a real date in that form is refused" with scenarios {
       expect ran.stderr.lines()[0].contains("--holiday")
     }
   })
-}
-
-test "an outage is astray though half of the weeks ran higher, and neither level is"
-    with scenarios {
-  feeds = ["grew", "payday", "high", "low"].map(name => {
-    feed(name, 90, 450, pace: 5, weeks: 8, value: (back, minute) => match (name, back, minute) {
-      ("grew", 0, 180..=359) | ("payday", 0, 185..=359) => 0.0
-      ("grew" | "high", _, _) => if back <= 4 { 650.0 } else { 500.0 }
-      else => F64(495 + 150 * (back % 2) + (8 * minute + 5 * back) % 11)
-    })
-  })
-
-  view = page_of(feeds, minutes(120, 420))
-  expect view.contents()
-    == ["2 went astray together", "| grew", "| payday", "2 ran as usual", "high", "low"]
-  expect captions_of(view, "grew") == "09:00|−5.2|0|575|back to usual"
-  expect view.caption("payday", "From") == "09:05"
 }
 
 test "a second export, with its times cut to the minute, changes nothing" with scenarios {

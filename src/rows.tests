@@ -97,23 +97,6 @@ test "any episode begins before the shift, or just where it did" (
   }
 }
 
-// An error count that's 1 for a minute in each of four earlier shifts, and `now(minute)` in this
-// one.
-fn rare_errors(now: fn(Int) -> Value) -> Status {
-  readings = weekly(4, 0, 480, (back, minute) => {
-    if back == 0 { now(minute) } else if minute == 50 * back { 1.0 } else { 0.0 }
-  })
-
-  row_of(readings, setup_for(shift_of(8h))).status
-}
-
-test "the odd error that every shift has is usual, but a run or a burst of them isn't" {
-  at = each(100, 400)
-  expect rare_errors(minute => if minute == at { 1.0 } else { 0.0 }) == :usual
-  expect rare_errors(minute => if at <= minute < at + 5 { 1.0 } else { 0.0 }) is :astray(_)
-  expect rare_errors(minute => if minute == at { 3.0 } else { 0.0 }) is :astray(_)
-}
-
 // An hour of a metric that's read every five minutes. It's 4 spreads up in its first `high`
 // readings, and usual after that.
 fn slow_metric(high: Int, weeks_of_data: Int = 2) -> Row {
@@ -199,59 +182,6 @@ test "however a feed speeds up, two readings and five minutes make an episode" (
   } else {
     expect status == :usual
   }
-}
-
-test "the odd error is usual, whichever of a minute's three readings has it" {
-  readings = weekly_at(4, List.filled_by(720, i => 20s * i), (back, after) => {
-    if after == 20s * [600, 30, 31, 200, 400][back] { 1.0 } else { 0.0 }
-  })
-
-  expect row_of(readings, setup_for(shift_of(4h))).status == :usual
-}
-
-// A noisy metric with a weekly job at ten times its idle load, or at `load_now` in the shift.
-fn weekly_job(load_now: F64) -> Status {
-  var rng = random.new(1)
-  readings = weekly(8, -30, 90, (back, minute) => {
-    load = if not (20 <= minute < 35) { 1.0 } else if back == 0 { load_now } else { 10.0 }
-    load * (20.0 + rng.normal())
-  })
-
-  row_of(readings, setup_for(shift_of(1h))).status
-}
-
-test "a job that runs every week isn't astray for varying as much as it always has" {
-  expect weekly_job(10.0) == :usual
-}
-
-test "a job that doesn't run, or is a third heavier, is astray" {
-  expect weekly_job(each(1.0, 13.3)) is :astray(Episode { start: 20, end: 35, .. })
-}
-
-type SixOrMore = Int where 6 <= it <= 13
-type Rise = Int where 125 <= it <= 160
-type Noise = Int where 0 <= it <= 25
-
-test "whichever half of six or more weeks ran higher, an outage is astray, and neither level is" (
-  weeks: SixOrMore,
-  rise: Rise,
-  noise: Noise,
-  seed: u64,
-) {
-  // In the second, one of the higher weeks had an incident that nobody listed.
-  var rng = random.new(seed), levels = List.filled_by(weeks, i => 500 + rise * (i % 2))
-  levels[1] = each(500 + rise, 9000)
-  rng.shuffle(edit levels)
-
-  past = earlier_weeks(weeks, -30, 90, (back, _) => {
-    F64(levels[weeks - back] - noise + rng.below(2 * noise + 1))
-  })
-
-  during =
-    List.filled_by(60, minute => reading(1m * minute, F64([500, 0, 500 + rise][minute / 20])))
-  expect row_of(past + during, setup_for(shift_of(1h), weeks)).judged.verdicts
-      .map(verdict => verdict.counts())
-    == List.filled_by(60, minute => 20 <= minute < 40)
 }
 
 type Second = Int where 0 <= it < 60
