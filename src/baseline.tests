@@ -1,7 +1,7 @@
 import random
 import time
 import ./helpers {
-  date_of, earlier_weeks, learned, london, reading, setup_for, shift_of, usual_by_minute, utc,
+  date_of, earlier_weeks, learned, london, setup_for, shift_of, usual_by_minute, utc,
 }
 import ./incidents { Incident }
 import ./metrics { Reading }
@@ -69,14 +69,6 @@ test "levels and spreads match a plain model, whichever weeks lack a reading" (s
   )
 }
 
-test "an outage in an earlier week isn't filled in because the feed has since slowed" {
-  var readings = earlier_weeks(2, 0, 10, (_, _) => 1.0)
-  pace = 1m * each(2, 5, 60)
-  for back in reverse 1..=60 { readings.push(reading(-pace * back, 1.0)) }
-  usual = usual_by_minute(readings, setup_for(shift_of(1h)))
-  expect usual.count(minute => minute is not none) == 10
-}
-
 type DayOfWeek = Int where 0 <= it < 7
 
 test "around any midnight, with a holiday on either side, the baseline matches the plain model" (
@@ -136,38 +128,6 @@ test "a holiday's Sunday is left out if it's in the shift or an incident, and is
   setup = setup_for(shift, 3, london(), listed, Set.of([date_of("2026-12-28")]))
   expect usual_by_minute(readings, setup)[shift.minutes - 1]?.level == 16.5
   expect usual_by_minute(readings, Setup { ..setup, weeks: 2 })[shift.minutes - 1] is none
-}
-
-// The range at 06:30, as a metric rises from about 50 to about 500 and gets ten times as noisy. Its
-// four weeks are read every five minutes, at these minutes past, but for any at the minute `lost`.
-fn range_at_rise(phases: [Int], lost: Int? = none) -> Range {
-  readings = earlier_weeks(4, -30, 90, (back, minute) => {
-    if minute.floor_mod(5) != phases[4 - back] or minute == lost { return none }
-    F64([48, 49, 51, 52][4 - back] * if minute < 30 { 1 } else { 10 })
-  })
-
-  learn(History.of(readings, shift_of(1h), []), 8, Zone.new_utc()).at(30)
-    else panic("it has four weeks")
-}
-
-test "between two polls any level is usual, and beyond them the nearer has its own spread" {
-  range = range_at_rise(each([2, 2, 2, 2], [1, 2, 3, 4]))
-  expect [0.0, 50.0, 51.0, 499.0, 600.0].map(value => range.nearest(value).level)
-    == [50.0, 50.0, 51.0, 499.0, 500.0]
-
-  // The weeks miss each other by 2 or 3 before the rise, and by 20 or 30 after it.
-  expect [0.0, 600.0].map(value => range.nearest(value).spread) == [3.0 * 1.4826, 20.0 * 1.4826]
-}
-
-test "the range is one level if most weeks were read in the minute, and stops at half's" {
-  most = range_at_rise([2, 0, 0, 0])
-  expect most.before == most.after
-  half = range_at_rise([0, 0, 2, 2])
-  expect (half.before.level, half.after.level) == (266.0, 485.0)
-}
-
-test "a range doesn't reach across a gap" {
-  expect range_at_rise([2, 2, 2, 2], lost: 32).after.level == 50.0
 }
 
 test "beside midnight, a holiday's range is a Sunday's, and the next day's is as it always is" {

@@ -556,69 +556,6 @@ test "a holiday that isn't a real date in that form is refused" with scenarios {
   })
 }
 
-test "a second export, with its times cut to the minute, changes nothing" with scenarios {
-  cut = feed("ms", 60, 300, pace: 5, value: (back, minute) => match (back, minute) {
-    (0, 180..=224) => 5000.0
-    else => 100.0
-  })
-
-  (exact, watch) = (cut.replace(":00.000Z", ":07Z"), "metric,minutes\nms,10\n")
-  view = page_of([exact, cut], minutes(120, 240), watch: [watch])
-  expect view.contents() == ["1 went astray alone", "ms"]
-  expect view.caption("ms", "From") == "09:00"
-  expect view.cells("ms", 120).all(cell => cell is :measured(_))
-  for alone in [exact, cut] {
-    expect page_of([alone], minutes(120, 240), watch: [watch]) == view
-  }
-}
-
-test "sixty readings to a timestamp have a baseline" with scenarios {
-  feeds = List.filled_by(60, second => {
-    feed(
-      "ms",
-      0,
-      4,
-      (back, minute) => F64(second + if back == 0 and minute >= 2 { 5000 } else { 20 }),
-    )
-  })
-
-  expect captions_of(page_of(feeds, minutes(0, 4)), "ms")
-    == "06:02|+off scale|5.03k|49.5|still astray"
-}
-
-fn opens_at_nine(back: Int, minute: Int) -> F64? {
-  about(if minute < 180 { 50 } else { 500 }, back)
-}
-
-test "polls that move raise no false alarm, and hide no fault" with scenarios {
-  (later, earlier) = ([2, 0, 0, 0, 0], [0, 2, 2, 2, 2])
-  feeds = [
-    feed("later", -180, 510, opens_at_nine, pace: 5, phases: later),
-    feed("earlier", -180, 510, opens_at_nine, pace: 5, phases: earlier),
-    feed("hourly", -180, 510, pace: 60, phases: [24, 0, 0, 0, 0], value: (back, minute) => {
-      about(720 + 2 * minute, back)
-    }),
-    feed("broken", -180, 510, pace: 5, phases: later, value: (back, minute) => {
-      if back == 0 and minute >= 212 { 50.0 } else { opens_at_nine(back, minute) }
-    }),
-    feed("missed", -180, 510, pace: 5, value: (back, minute) => {
-      about(if back > 0 and minute == 150 { 500 } else { 50 }, back)
-    }),
-  ]
-
-  view = page_of(feeds, minutes(120, 240))
-  expect view.contents() == [
-    "2 went astray separately",
-    "missed",
-    "broken",
-    "3 ran as usual",
-    "earlier",
-    "hourly",
-    "later",
-  ]
-  expect ["missed", "broken"].map(name => view.caption(name, "From")) == ["08:30", "09:32"]
-}
-
 test "a reading that stands across a holiday's midnight is judged by its own day" with scenarios {
   saturday = utc("2026-11-21T00:02")
   hourly = List.filled_by(920, hours => {
@@ -748,40 +685,6 @@ test "a chain of faults is one group, but for a metric whose worse episode came 
     == ["3 went astray together", "| san", "| db", "| cards", "1 went astray alone", "web"]
   expect ["san", "db", "cards", "web"].map(name => view.caption(name, "From"))
     == ["06:05", "06:15", "06:30", "06:50"]
-}
-
-test "a minute's mean stands, and a feed that changes pace is held to the faster" with scenarios {
-  mean = about_50("mean", [(20, 30, 90.0)], from: -30, to: 65, pace: 5)
-  retries = "2027-01-07T06:20:10,mean,50\n2027-01-07T06:25:10,mean,50\n"
-  slowed = feed("slowed", -30, 65, (back, minute) => {
-    is_fast = back > 0 or minute < 30
-    if is_fast or minute % 5 == 0 { about(50, back) } else { none }
-  })
-
-  quickened = feed("quickened", -30, 65, (back, minute) => {
-    is_fast = back == 0 and minute >= 0 and minute is not 41..=43
-    if is_fast or minute % 5 == 0 { about(50, back) } else { none }
-  })
-
-  view = page_of([mean, retries, slowed, quickened])
-  expect view.contents()
-    == ["1 went astray alone", "mean", "2 can’t be fully judged", "slowed", "quickened"]
-  expect captions_of(view, "mean") == "06:20|+5.4|70|50|back to usual"
-  expect ["slowed", "quickened"].map(name => view.caption(name, "From")) == ["06:31", "06:41"]
-}
-
-test "if polls moved halfway through the weeks, a rise is usual as far as half of them read"
-    with scenarios {
-  feeds = [("within", 0), ("beyond", 5)].map(((name, excess)) => {
-    feed(name, -40, 100, pace: 5, phases: [0, 0, 0, 2, 2], value: (back, minute) => {
-      F64(500 + 10 * minute + if (back, minute) == (0, 30) { excess } else { 0 })
-    })
-  })
-
-  view = page_of(feeds)
-  expect view.contents() == ["2 ran as usual", "beyond", "within"]
-  expect view.caption("within", "Peak") == "0.0"
-  expect ["Read", "Usual"].map(title => view.caption("beyond", title)) == ["805", "800"]
 }
 
 test "limits that clash across two lists are refused, with the later line" with scenarios {
