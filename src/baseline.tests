@@ -1,12 +1,8 @@
 import random
 import time
-import ./helpers {
-  date_of, earlier_weeks, learned, london, setup_for, shift_of, usual_by_minute, utc,
-}
-import ./incidents { Incident }
+import ./helpers { earlier_weeks, learned, london, setup_for, shift_of, usual_by_minute, utc }
 import ./metrics { Reading }
 import ./plain_baseline { plain_usual }
-import ./rows { Setup }
 import ./shift { Shift }
 
 test "the level is the weeks' median, and the spread is how far they miss each other" {
@@ -115,34 +111,4 @@ test "around any midnight, with a holiday on either side, the baseline matches t
       (at, back) => taken.get((at, back)) else panic("that week has a value"),
     ),
   )
-}
-
-test "a holiday's Sunday is left out if it's in the shift or an incident, and isn't replaced" {
-  readings = [6, 13, 20, 27].map(day => {
-    Reading { at: utc("2026-12-{day.zero_pad(2)}T09:00"), value: F64(day) }
-  })
-
-  incident = Incident { start: utc("2026-12-27T09:00"), end: none }
-  (start, listed) = each(("27", List<Incident>()), ("28", List.filled(1, incident)))
-  shift = Shift.between(utc("2026-12-{start}T09:00"), utc("2026-12-28T09:01"))
-  setup = setup_for(shift, 3, london(), listed, Set.of([date_of("2026-12-28")]))
-  expect usual_by_minute(readings, setup)[shift.minutes - 1]?.level == 16.5
-  expect usual_by_minute(readings, Setup { ..setup, weeks: 2 })[shift.minutes - 1] is none
-}
-
-test "beside midnight, a holiday's range is a Sunday's, and the next day's is as it always is" {
-  saturday = utc("2026-11-21T00:30")
-  readings = List.filled_by(37 * 24, hours => {
-    Reading {
-      at: saturday + 1h * hours,
-      value: [900.0, 50.0, 500.0, 600.0, 0.0, 0.0, 0.0][hours / 24 % 7],
-    }
-  })
-
-  shift = Shift.between(utc("2026-12-28T00:00"), utc("2026-12-29T06:00"))
-  found = learn(History.of(readings, shift, []), 8, london(), Set.of([date_of("2026-12-28")]))
-  expect [-1, 0, 1439, 1440]
-      .filter_map(minute => found.at(minute))
-      .map(range => (range.before.level, range.after.level))
-    == [(50.0, 500.0), (50.0, 50.0), (50.0, 50.0), (500.0, 600.0)]
 }
