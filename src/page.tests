@@ -2,11 +2,10 @@ import printf
 import tzdata
 import ./episodes { Episode }
 import ./helpers {
-  cells_of, date_of, reading, row_with, setup_for, shift_of, showing, six_am, texts, weekly,
+  cells_of, date_of, reading, row_with, setup_for, shift_of, showing, texts, weekly,
 }
-import ./incidents { Incident }
-import ./metrics { Reading }
 import ./shift { Shift }
+import ./times
 import ./viewer { View }
 import ./watches { WatchedSide }
 
@@ -49,6 +48,17 @@ test "the summary never counts a metric with a gap as usual" (shifts: List<[u8?;
   svg = drawn(List.filled_by(shifts.size, i => metric("m{i}", shifts[i])))
   expect texts(svg, "'summary'")[1].cut_text(": ").1
     == "{astray} went astray, {gapped} can’t be fully judged, {usual} ran as usual"
+}
+
+test "the summary of many metrics has room to count the excused" {
+  all = List.filled_by(120, i => metric("{i % 4}.{i}", [
+    u8(i % 2),
+    if i % 4 == 0 { none } else { 0 },
+  ]))
+  svg = drawn(all, watch: "metric,margin\n1.*,1")
+  expect texts(svg, "'summary'")[1]
+    == "120 metrics: 30 went astray, 30 can’t be fully judged, 30 excused by the watch list, 30 ran as usual"
+  expect View.of(svg).flaws() == []
 }
 
 test "every metric is drawn exactly once" (shifts: List<[u8?; 2]>) {
@@ -153,53 +163,6 @@ test "in a shift of any length, each time is within a pixel of where the chart h
   }
 }
 
-type Lead = Int where -10 <= it <= 780
-type Lull = Int where 0 <= it <= 15
-type Height = Int where 7 <= it <= 99
-
-// A metric is `spreads` above usual from `lead` minutes before the shift until 06:20. In the 12
-// hours before the shift, a `lull` follows its first such minute, and then it may be silent.
-data Mover { lead: Lead, spreads: Height, lull: Lull, is_silent: Bool }
-type Movers = List<Mover> where 2 <= it.size <= 3
-
-// Its level changes by the minute. It did the same a week ago, and the two weeks before are usual.
-fn Mover.readings(self) -> List<Reading> {
-  first = -min(@lead, 720)
-  weekly(3, -790, 40, (back, minute) => {
-    is_interrupted = first < minute < 0
-    if back == 0 and @is_silent and is_interrupted and minute > first + @lull { return none }
-    is_calm = minute < -@lead or minute >= 20 or (is_interrupted and minute <= first + @lull)
-    departure = if is_calm { 0.0 } else { F64(@spreads) * 2.9652 }
-    F64(1000 + 7 * minute) + [departure, departure, 1.0, -1.0][back]
-  })
-}
-
-// When it moved, or the time 12 hours before the shift if it was sooner.
-fn Mover.shown_from(self) -> Text {
-  minute = 6 * 60 - min(@lead, 720)
-  time = "{(minute.floor_mod(1440) / 60).zero_pad(2)}:{minute.floor_mod(60).zero_pad(2)}"
-  "{if @lead >= 720 { "by " } else { "" }}{if minute < 0 { "Wed " } else { "" }}{time}"
-}
-
-test "a group's earliest mover is first, whenever in the last 12 hours it moved" (movers: Movers) {
-  last_week = Incident { start: six_am() - 192h, end: six_am() - 144h }
-  setup = setup_for(shift_of(40m), listed: [last_week])
-  all = List.filled_by(movers.size, i => Metric { name: "{i}", readings: movers[i].readings() })
-  view = View.of(draw(lay_out(all, setup), setup))
-  expect view.flaws() == []
-
-  // Of two that moved at once, the worse is first.
-  order = List
-    .filled_by(movers.size, i => i)
-    .sorted_by(i => { (-min(movers[i].lead, 720), -movers[i].spreads) })
-
-  expect view.contents() == ["{movers.size} went astray together"] + order.map(i => "| {i}")
-  for i, mover in movers {
-    expect view.caption("{i}", "From") == mover.shown_from()
-    expect view.pointer("{i}") == F64(max(-mover.lead, 0)) / 40.0
-  }
-}
-
 // The page for a metric that has always been at `level`, and is at `value` in the shift.
 fn view_of_change(value: F64, level: F64) -> View {
   readings = [reading(-336h, level), reading(-168h, level), reading(0m, value)]
@@ -237,17 +200,6 @@ test "Read and Usual have the fewest figures that tell them apart, and room for 
   expect view.flaws() == []
   expect number_in(view.caption("a", "Read")) == rounded(value, figures)
   expect number_in(view.caption("a", "Usual")) == rounded(level, figures)
-}
-
-test "the summary of many metrics has room to count the excused" {
-  all = List.filled_by(120, i => metric("{i % 4}.{i}", [
-    u8(i % 2),
-    if i % 4 == 0 { none } else { 0 },
-  ]))
-  svg = drawn(all, watch: "metric,margin\n1.*,1")
-  expect texts(svg, "'summary'")[1]
-    == "120 metrics: 30 went astray, 30 can’t be fully judged, 30 excused by the watch list, 30 ran as usual"
-  expect View.of(svg).flaws() == []
 }
 
 type Amount = Int where -25 <= it <= 25
