@@ -3,7 +3,7 @@ import time
 import server/scenarios
 import ./command { captions_of, feed, minutes, page_of, spells_from }
 import ./helpers {
-  earlier_weeks, london, reading, row_of, setup_for, shift_of, usual_by_minute, utc,
+  earlier_weeks, london, reading, row_of, setup_for, shift_of, usual_by_minute, utc, weekly,
 }
 import ./lookback { Weeks }
 import ./metrics { Metric, Reading, Value }
@@ -68,6 +68,15 @@ test "one bad spell in one of four or more weeks hides no fault in a count that'
   readings = past + List.filled_by(120, minute => reading(1m * minute, fault.count_in(minute)))
   expect row_of(readings, setup_for(shift_of(2h), weeks)).status is :astray(episode)
     and (episode.start, episode.end) == (fault.start, min(fault.start + fault.minutes + 1, 120))
+}
+
+test "one bad spell hides no fault at a time that an export of four weeks misses by two polls" {
+  // The reading that stands at 06:00 is from 05:51, and the oldest week's first is from 06:09.
+  readings = weekly(4, -60, 60, pace: 10, phases: [1, 9, 9, 9, 9], value: (back, minute) => {
+    if back == 4 and minute < 0 { none } else { [1.0, 0.0, 5000.0, 0.0, 0.0][back] }
+  })
+
+  expect row_of(readings, setup_for(shift_of(10m))).judged.verdicts[0].counts()
 }
 
 type FourOrMore = Int where 4 <= it <= 8
