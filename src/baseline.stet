@@ -37,6 +37,7 @@ pub data Baseline { ranges: Timeline<Range?> = Timeline { start: 0, items: [] } 
 pub fn Baseline.at(self, minute: Int) -> Range? { try @ranges.get(minute) }
 
 pub fn learn(history: History, weeks: Weeks, local: Zone, holidays: Holidays = Set()) -> Baseline {
+  claim result.ranges.start <= 0
   claim every minute in result.ranges.start..history.shift.minutes {
     identical(levels_of(result.at(minute)), levels_in(minute, history, weeks, local, holidays))
   }

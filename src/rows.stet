@@ -269,7 +269,7 @@ pub proof fn levels_go_by_holidays(metric: Metric, setup: Setup, watch: Watch) {
 }
 
 spec fn has_levels_of(learned: Baseline, past: History, setup: Setup) -> Bool {
-  every minute in learned.ranges.start..past.shift.minutes {
+  learned.ranges.start <= 0 and every minute in learned.ranges.start..past.shift.minutes {
     identical(
       baseline.levels_of(learned.at(minute)),
       baseline.levels_in(minute, past, setup.weeks, setup.local, setup.holidays),
