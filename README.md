@@ -1,8 +1,12 @@
 # Shift handover horizon charts
 
-`horizon` draws a shift's metrics on one SVG page. It learns each metric's usual level and spread
-for that time of week from earlier weeks, and draws its departures as a thin horizon chart. Metrics
-that went astray together are grouped, with the earliest mover first.
+`horizon` is a command for an operations center's handover. It draws a shift's metrics on one SVG
+page, so that the next shift can see what went wrong, and what went wrong first.
+
+It learns each metric's usual level for that time of week from earlier weeks, and its *spread*, which
+is how much it usually varies. Then it draws the metric's departures from that level as a horizon
+chart, a thin strip whose color deepens as they grow. Metrics that went astray together are grouped,
+with the earliest mover first.
 
 ## Try it
 This builds the command, and draws a shift at a made-up bank with a hundred metrics.
@@ -15,9 +19,10 @@ This builds the command, and draws a shift at a made-up bank with a hundred metr
     out/horizon draw tmp/readings.csv --incidents tmp/incidents.csv --watch tmp/watch.csv \
       --from 2027-01-07T06:00 --to 2027-01-07T14:00 --zone Europe/London -o tmp/handover.svg
 
-Without `-o` it prints the page. `--zone` names the clocks that the week follows (UTC by default),
-and `--weeks` is how many earlier weeks to learn from (8 by default). It exits with 2 for a bad
-option or a mistake in a file, and with 1 if a file can't be read or written.
+Open tmp/handover.svg in a browser to see the page. Without `-o`, the command prints it. `--zone`
+names the clocks that the week follows (UTC by default), and `--weeks` is how many earlier weeks to
+learn from (8 by default). The command exits with 2 for a bad option or a mistake in a file, and with
+1 if a file can't be read or written.
 
 ## Your own data
 Give it one or more CSV files that cover the shift, the 12 hours before it, and those times in at
@@ -28,28 +33,22 @@ any order:
     2027-01-07T06:00,24.1,7                      2027-01-07T06:00,cards.latency_ms,24.1
     2027-01-07T06:01,23.8,                       2027-01-07T06:00,san.queue_depth,7
 
-Export all weeks at one pace. If earlier weeks are rolled up and recent data isn't, the minutes
-between their readings have no baseline. Exports may overlap, even if only one has seconds, since all
-the readings in a minute count as one poll.
+Export all weeks at one pace. Exports may overlap, even if only one has seconds, since all the
+readings in a minute count as one *poll*, whose value is their mean.
 
-List the periods that it mustn't learn from in another. One with no end is still going on. An
-incident that isn't listed can make its repeat look usual.
+`--incidents` takes a CSV of the periods that the command mustn't learn from, and may be repeated. An
+incident with no end is still going on.
 
     start,end,note
     2026-12-31T08:05,2026-12-31T10:25,slow storage
 
-Times are ISO 8601, and one with no offset is in `--zone`. A year of a hundred metrics, read every
-minute (350 MB), takes 3 to 5 seconds and 1.4 GB.
+Times are ISO 8601, and one with no offset is in `--zone`.
 
 ## Holidays
 `--holiday 2026-12-28` judges that date as a Sunday, from midnight to midnight on the `--zone`
 clocks. Each of its minutes learns what's usual from the same clock time on the `--weeks` Sundays
 before it, so your files have to cover those. A Sunday's readings that are in the shift or a listed
 incident are still left out, and no older Sunday takes their place.
-
-With four complete weeks, one old bad spell doesn't hide a fault in a count that's otherwise 0. The
-limit is a minute that's left with under three weeks, as when a holiday's latest Sunday is in the
-shift and the clocks skipped that time on another. Five weeks are enough for that too.
 
 Repeat the option for each date. You can always pass the whole year's, since the header names only
 those in the shift or the 12 hours before it, as in "Judged as a Sunday: Fri 25 Dec, Mon 28 Dec". A
@@ -82,8 +81,6 @@ a pattern that matches nothing gets a warning.
 ## Reading the page
 - Red rises from a row's floor when the metric is above usual, and blue hangs from its ceiling when
   it's below. Each 3 spreads fill the row once more in a deeper shade: 0–3, 3–6, 6–9 and over 9.
-- In a shift of over 12 hours a minute is less than a pixel, so a brief spike looks paler than its
-  shade.
 - Gray stripes mean no reading. Yellow dots mean no baseline to compare the reading with.
 - A metric went astray if it was beyond 3 spreads for five minutes, or beyond 6 at any time, unless
   the watch list says otherwise. Those come first, then those with gaps, then those that would be
@@ -91,29 +88,80 @@ a pattern that matches nothing gets a warning.
 - A black line under a chart marks the minutes past a limit. The list never changes the chart itself.
 - A metric that's nearly always the same is judged by the blip that most weeks have in those hours.
   Such a blip is usual unless it lasts. Where most weeks have none, even a lone error is astray.
-- While a reading stands, it's judged by what was usual in the minute it was taken. If most earlier
-  weeks weren't read in that minute, as after a poller restarts, anything between the levels of
-  their polls on either side is no departure, and anything else is judged by the nearer. So a rise
-  that's up to one poll late, or a missed job that lasts only one poll, can't be seen then. A
-  holiday uses only the polls on the Sunday itself.
-- With six or more weeks, the spread counts none as farther off than the farthest is from the level.
-  So if half ran higher, through growth or a fortnightly payday, both levels are usual and an outage
-  is astray. That holds while the higher is up to about 55% above the lower, or 45% with an odd
-  number of weeks, and noise of 5% brings it down to about 30%. Beyond that, or with fewer weeks, an
-  outage can run as usual, so give such a metric a `low` limit.
-- Beside each chart are when its trouble began, its peak, and how it stands at the end of the shift.
-  Trouble that carries on from before the shift is followed back for up to 12 hours, and its pointer
+- Beside each chart, From says when its trouble began, and Peak is its largest departure, in spreads.
+  Read and Usual are the values then, and the last column says how it stands at the end of the shift.
+- Trouble that carries on from before the shift is followed back for up to 12 hours, and its pointer
   is at the chart's left edge.
 
 NOTES.md has the finer rules.
+
+## Limits
+**A fault can run as usual.**
+- An incident that isn't listed can make its repeat look usual.
+- Two quiet past holidays on one weekday can hide an outage with `--weeks` 4 or 5, so list them as
+  incidents.
+- If half of the weeks ran higher, through growth or a fortnightly payday, an outage may need six or
+  more weeks to show. Even then the higher level can be only about 55% above the lower, or 45% with
+  an odd number of weeks, or 30% with noise of 5%. Give such a metric a `low` limit.
+- One old bad spell can hide a fault in a count that's otherwise 0, if there are under four complete
+  weeks. It can with four too, in a minute that's left with under three, as when a holiday's latest
+  Sunday is in the shift and the clocks skipped that time on another. Five weeks are enough for that.
+- A job that runs at another time each week, or that moved halfway through the weeks, passes for a
+  blip, and can hide smaller faults all through the shift.
+- A holiday can change a spread hours away, since its Sundays' blips count for the whole shift.
+- A short quiet spell in a busy hour has the hour's spread, which can hide a small change in it.
+- After polls move to other minutes, as when a poller restarts, a rise that's up to one poll late
+  can't be seen, and nor can a missed job that lasts only one poll.
+- An outage that begins just as a slow feed speeds up can pass for the slow pace, and show no gap.
+- A short fault that the handover cuts in two can be on neither shift's list.
+
+**A healthy metric can go astray, or show gaps.**
+- After polls move, a slow feed that's changing quickly can go astray in a holiday's first or last
+  reading, since a holiday uses the Sunday's polls alone.
+- A job that always ran on time is astray if it's a minute late.
+- A feed that slows down shows gaps, even if it does so every night, or was only fast for half an
+  hour shortly before the shift.
+- If earlier weeks are rolled up and recent data isn't, the minutes between their readings have no
+  baseline, and a spike in those isn't shown.
+- With extra readings, a feed that's read every 61 to 89 seconds can pass for a fast one with gaps.
+
+**The order and the groups can mislead.**
+- Groups go by timing alone, so unrelated faults that begin together share one, and one-minute spikes
+  that follow each other don't.
+- Where the spread is 0, one stray reading can outweigh an hour's outage, and so date and group its
+  metric.
+- A blip before a long gap dates the fault that follows it, and a lone error just before the handover
+  can too.
+- An effect can be listed above its cause, if the cause began in hours before the shift in which it
+  usually has a larger blip.
+
+**The page can mislead.**
+- In a shift of over 12 hours a minute is less than a pixel, so a brief spike looks paler than its
+  shade.
+- A gap is at least two pixels wide, so in a long shift it covers the next minute. In one of 12 hours,
+  stripes can cover a whole fault that loses every other reading, though it's listed as astray.
+- "back to usual" can mean only that the watch list overlooks where the metric is now.
+- Names whose letters are from different alphabets can look alike, and a 0 can be shown as -0.
+
+**A line of a file can be lost.** A ditto mark (`"`) in a note opens a CSV quotation, so two of them
+join their lines into one. The second line's setting or incident is dropped with no warning.
+
+**Some inputs are slow.** These times are for a year of a hundred metrics. If they're read every
+minute, that's a file of 350 MB, which takes 1.4 GB of memory.
+
+| Readings | Shift | Time |
+|-|-|-|
+| Every minute | 8 hours | 4 seconds, or nearly 2 minutes with 2,000 listed incidents |
+| Every minute | A week | 10 seconds, or 40 with `--weeks 52` |
+| Every hour | A week | 20 seconds, or 2 minutes with `--weeks 52` |
 
 ## What's proved, and what's tested
 The proofs begin with the metrics, the incidents and the watch list as they were read from your
 files, and end with the rows and sections that the page is drawn from. They cover every run that
 gets that far.
 
-The rules below share two limits. Finding a metric's polling interval is only tested, and so is
-which value a minute gets: the mean of its readings, or else an earlier mean that still stands.
+All the rules below rely on two jobs that are only tested: finding a metric's polling interval, and
+giving a minute the mean of its readings, or else an earlier mean that still stands.
 
 **The baseline.** No reading from the shift, from after it or from a listed incident can change a
 baseline, whether the shift's or that of the 12 hours before it. A minute's levels are worked out
@@ -125,9 +173,10 @@ half of the weeks ran higher.
 One bad week in four or more shouldn't hide a fault in a count that's otherwise 0. That's only
 tested.
 
-**A reading that stands.** It's judged by the baseline of the minute in which it was taken, and its
-departure doesn't change from one minute of the shift to the next. That a value between the two
-levels is no departure, and that any other is judged by the nearer, are only tested.
+**A reading that stands.** Until the next poll, a reading is judged by the baseline of the minute in
+which it was taken, and its departure doesn't change from one minute of the shift to the next. That a
+value between the levels of the earlier weeks' polls on either side is no departure, and that any
+other is judged by the nearer, are only tested.
 
 **Holidays.** The levels for a reading that was taken on a holiday come only from polls on the
 latest Sundays before it, at or on either side of the same clock time. Any other reading has the
