@@ -3,10 +3,10 @@
 `horizon` is a command for an operations center's handover. It draws a shift's metrics on one SVG
 page, so that the next shift can see what went wrong, and what went wrong first.
 
-It learns each metric's usual level for that time of week from earlier weeks, and its *spread*, which
-is how much it usually varies. Then it draws the metric's departures from that level as a horizon
-chart, a thin strip whose color deepens as they grow. Metrics that went astray together are grouped,
-with the earliest mover first.
+It learns each metric's usual level for that time of week from earlier weeks, and its *spread*,
+which is how much it usually varies. Then it draws the metric's departures from that level as a
+horizon chart, a thin strip whose color deepens as they grow. Metrics that went astray together are
+grouped, with the earliest mover first.
 
 ## Try it
 This builds the command, and draws a shift at a made-up bank with a hundred metrics.
@@ -21,8 +21,8 @@ This builds the command, and draws a shift at a made-up bank with a hundred metr
 
 Open tmp/handover.svg in a browser to see the page. Without `-o`, the command prints it. `--zone`
 names the clocks that the week follows (UTC by default), and `--weeks` is how many earlier weeks to
-learn from (8 by default). The command exits with 2 for a bad option or a mistake in a file, and with
-1 if a file can't be read or written.
+learn from (8 by default). The command exits with 2 for a bad option or a mistake in a file, and
+with 1 if a file can't be read or written.
 
 ## Your own data
 Give it one or more CSV files that cover the shift, the 12 hours before it, and those times in at
@@ -36,8 +36,8 @@ any order:
 Export all weeks at one pace. Exports may overlap, even if only one has seconds, since all the
 readings in a minute count as one *poll*, whose value is their mean.
 
-`--incidents` takes a CSV of the periods that the command mustn't learn from, and may be repeated. An
-incident with no end is still going on.
+`--incidents` takes a CSV of the periods that the command mustn't learn from, and may be repeated.
+An incident with no end is still going on.
 
     start,end,note
     2026-12-31T08:05,2026-12-31T10:25,slow storage
@@ -85,11 +85,13 @@ a pattern that matches nothing gets a warning.
 - A metric went astray if it was beyond 3 spreads for five minutes, or beyond 6 at any time, unless
   the watch list says otherwise. Those come first, then those with gaps, then those that would be
   astray but for the list, which are "excused", and then the rest.
-- A black line under a chart marks the minutes past a limit. The list never changes the chart itself.
+- A black line under a chart marks the minutes past a limit. The list never changes the chart
+  itself.
 - A metric that's nearly always the same is judged by the blip that most weeks have in those hours.
   Such a blip is usual unless it lasts. Where most weeks have none, even a lone error is astray.
-- Beside each chart, From says when its trouble began, and Peak is its largest departure, in spreads.
-  Read and Usual are the values then, and the last column says how it stands at the end of the shift.
+- Beside each chart, From says when its trouble began, and Peak is its largest departure, in
+  spreads. Read and Usual are the values then, and the last column says how it stands at the end of
+  the shift.
 - Trouble that carries on from before the shift is followed back for up to 12 hours, and its pointer
   is at the chart's left edge.
 
@@ -105,7 +107,8 @@ NOTES.md has the finer rules.
   an odd number of weeks, or 30% with noise of 5%. Give such a metric a `low` limit.
 - One old bad spell can hide a fault in a count that's otherwise 0, if there are under four complete
   weeks. It can with four too, in a minute that's left with under three, as when a holiday's latest
-  Sunday is in the shift and the clocks skipped that time on another. Five weeks are enough for that.
+  Sunday is in the shift and the clocks skipped that time on another. Five weeks are enough for
+  that.
 - A job that runs at another time each week, or that moved halfway through the weeks, passes for a
   blip, and can hide smaller faults all through the shift.
 - A holiday can change a spread hours away, since its Sundays' blips count for the whole shift.
@@ -119,27 +122,28 @@ NOTES.md has the finer rules.
 - After polls move, a slow feed that's changing quickly can go astray in a holiday's first or last
   reading, since a holiday uses the Sunday's polls alone.
 - A job that always ran on time is astray if it's a minute late.
-- A feed that slows down shows gaps, even if it does so every night, or was only fast for half an
-  hour shortly before the shift.
+- A feed that slows down shows gaps, even if it does so every night, or was only fast for about half
+  an hour shortly before the shift.
 - If earlier weeks are rolled up and recent data isn't, the minutes between their readings have no
   baseline, and a spike in those isn't shown.
 - With extra readings, a feed that's read every 61 to 89 seconds can pass for a fast one with gaps.
 
 **The order and the groups can mislead.**
-- Groups go by timing alone, so unrelated faults that begin together share one, and one-minute spikes
-  that follow each other don't.
+- Groups go by timing alone, so unrelated faults that begin together share one, and one-minute
+  spikes that follow each other don't.
 - Where the spread is 0, one stray reading can outweigh an hour's outage, and so date and group its
   metric.
-- A blip before a long gap dates the fault that follows it, and a lone error just before the handover
-  can too.
+- A blip before a long gap dates the fault that follows it, and a lone error just before the
+  handover can too.
 - An effect can be listed above its cause, if the cause began in hours before the shift in which it
   usually has a larger blip.
 
 **The page can mislead.**
 - In a shift of over 12 hours a minute is less than a pixel, so a brief spike looks paler than its
   shade.
-- A gap is at least two pixels wide, so in a long shift it covers the next minute. In one of 12 hours,
-  stripes can cover a whole fault that loses every other reading, though it's listed as astray.
+- A gap is at least two pixels wide, so in a long shift it covers the next minute. In one of 12
+  hours, stripes can cover a whole fault that loses every other reading, though it's listed as
+  astray.
 - "back to usual" can mean only that the watch list overlooks where the metric is now.
 - Names whose letters are from different alphabets can look alike, and a 0 can be shown as -0.
 
@@ -174,8 +178,8 @@ One bad week in four or more shouldn't hide a fault in a count that's otherwise 
 tested.
 
 **A reading that stands.** Until the next poll, a reading is judged by the baseline of the minute in
-which it was taken, and its departure doesn't change from one minute of the shift to the next. That a
-value between the levels of the earlier weeks' polls on either side is no departure, and that any
+which it was taken, and its departure doesn't change from one minute of the shift to the next. That
+a value between the levels of the earlier weeks' polls on either side is no departure, and that any
 other is judged by the nearer, are only tested.
 
 **Holidays.** The levels for a reading that was taken on a holiday come only from polls on the
